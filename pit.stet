@@ -1,0 +1,1 @@
+// An editable ground surface, made of survey points and breaklines.
