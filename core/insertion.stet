@@ -1,0 +1,34 @@
+// Adds points to the mesh.
+
+part of mesh
+
+import arrays
+
+// Adds a point, or changes the height of the one that's already at that spot.
+pub fn Mesh.put(edit self, spot: Spot, height: Millimeters) {
+  place = @locate(spot)
+  @heights[spot] = height
+  match place {
+    :vertex(_) => {}
+    :edge(edge) => @split_edge(edge)
+    :face(edge) => @settle(@split_face(edge))
+  }
+}
+
+// Joins the newest point to the vertices of the triangle on the edge's left, and returns that
+// triangle's sides.
+fn Mesh.split_face(edit self, edge: Edge) -> List<Edge> {
+  vertex = u32(@spokes.size)
+  sides = [edge, @next(edge), @previous(edge)]
+  spokes = arrays.map(sides, each_side => @new_edge(vertex, @origin(each_side)))
+  for i in 0..3 { @link(spokes[i], sides[i], twin(spokes[(i + 1) % 3])) }
+  @spokes.push(spokes[0])
+  sides
+}
+
+// Splitting the triangle on the edge's left leaves one with no area, which a flip removes.
+fn Mesh.split_edge(edit self, edge: Edge) {
+  var suspects = @split_face(edge)
+  @flip(edge, edit suspects)
+  @settle(suspects)
+}

@@ -1,0 +1,119 @@
+// A constrained Delaunay triangulation, which fills the frame that geometry.stet describes. The
+// triangles that don't touch a corner of the frame are the ground, and cover the convex hull of the
+// surveyed points.
+//
+// Each edge is stored as two halves that point opposite ways, and each half has a triangle on its
+// left. A triangle is just three halves that follow each other. An edge keeps its number when it's
+// flipped, so a list of edges to visit stays good while the mesh changes.
+
+part walk, insertion
+
+import ./geometry { Millimeters, Site, Spot, is_in_circle, side }
+
+// The frame's corners come first, and then the surveyed points in the order of `heights`.
+pub type Vertex = u32
+
+// One half of an edge. The halves are numbered 2n and 2n + 1, and the frame's sides come first.
+pub type Edge = u32
+
+const corner_count = 3
+
+type HalfEdge { origin: Vertex, next: Edge }
+
+pub type Mesh {
+  pub readonly heights: Map<Spot, Millimeters> = Map(),
+  halves: List<HalfEdge>,
+  spokes: List<Edge>,  // For each vertex, one of the edges that leave it.
+}
+
+// Returns a mesh that's just the frame.
+pub fn Mesh.new() -> Mesh {
+  var mesh = Mesh { halves: [], spokes: [0, 2, 4] }
+  (a, b, c) = (mesh.new_edge(0, 1), mesh.new_edge(1, 2), mesh.new_edge(2, 0))
+  mesh.link(a, b, c)
+  mesh.link(twin(c), twin(b), twin(a))
+  mesh
+}
+
+pub fn twin(edge: Edge) -> Edge { edge ^ 1 }
+pub fn Mesh.next(self, edge: Edge) -> Edge { @halves[edge].next }
+pub fn Mesh.previous(self, edge: Edge) -> Edge { @next(@next(edge)) }
+pub fn Mesh.origin(self, edge: Edge) -> Vertex { @halves[edge].origin }
+pub fn Mesh.target(self, edge: Edge) -> Vertex { @origin(twin(edge)) }
+
+// The third vertex of the triangle on the edge's left.
+pub fn Mesh.apex(self, edge: Edge) -> Vertex { @origin(@previous(edge)) }
+
+// The next edge counterclockwise that leaves the same vertex.
+fn Mesh.next_spoke(self, edge: Edge) -> Edge { twin(@previous(edge)) }
+
+pub fn is_surveyed(vertex: Vertex) -> Bool { vertex >= corner_count }
+pub fn Mesh.spot(self, vertex: Vertex) -> Spot { @heights.key_at(vertex - corner_count) }
+pub fn Mesh.height(self, vertex: Vertex) -> Millimeters { @heights.value_at(vertex - corner_count) }
+
+pub fn Mesh.vertex_at(self, spot: Spot) -> Vertex? {
+  u32((try @heights.position(spot)) + corner_count)
+}
+
+inline fn Mesh.site(self, vertex: Vertex) -> Site {
+  if is_surveyed(vertex) { :at(@spot(vertex)) } else { :corner(vertex) }
+}
+
+// The vertices of the triangle on the edge's left, counterclockwise from the edge's origin.
+pub fn Mesh.triangle(self, edge: Edge) -> [Vertex; 3] {
+  [@origin(edge), @target(edge), @apex(edge)]
+}
+
+// Whether the triangle on the edge's left is inside the outline.
+pub fn Mesh.is_ground(self, edge: Edge) -> Bool { @triangle(edge).all(v => is_surveyed(v)) }
+
+// Calls `visit` with one edge of each triangle of the ground.
+pub fn Mesh.each_triangle(self, visit: fn(Edge)) {
+  for index, half in @halves {
+    edge = u32(index)
+    if edge < half.next and edge < @next(half.next) and @is_ground(edge) { visit(edge) }
+  }
+}
+
+// Returns an edge that isn't in any triangle yet.
+fn Mesh.new_edge(edit self, origin: Vertex, target: Vertex) -> Edge {
+  edge = u32(@halves.size)
+  @halves.push(HalfEdge { origin, next: edge })
+  @halves.push(HalfEdge { origin: target, next: twin(edge) })
+  edge
+}
+
+fn Mesh.link(edit self, a: Edge, b: Edge, c: Edge) {
+  @halves[a].next = b
+  @halves[b].next = c
+  @halves[c].next = a
+}
+
+// Makes the edge the other diagonal of its two triangles, and adds the four edges around them to
+// `suspects`, since those may no longer be Delaunay.
+fn Mesh.flip(edit self, edge: Edge, edit suspects: List<Edge>) {
+  back = twin(edge)
+  (left_next, left_previous) = (@next(edge), @previous(edge))
+  (right_next, right_previous) = (@next(back), @previous(back))
+
+  @spokes[@origin(edge)] = right_next
+  @spokes[@origin(back)] = left_next
+  @halves[edge].origin = @origin(right_previous)
+  @halves[back].origin = @origin(left_previous)
+  @link(edge, left_previous, right_next)
+  @link(back, right_previous, left_next)
+  suspects.extend([left_next, left_previous, right_next, right_previous])
+}
+
+fn Mesh.should_flip(self, edge: Edge) -> Bool {
+  (origin, target) = (@origin(edge), @target(edge))
+  if not is_surveyed(origin) and not is_surveyed(target) { return false }
+  is_in_circle(@site(origin), @site(target), @site(@apex(edge)), @site(@apex(twin(edge))))
+}
+
+// Flips edges until all are Delaunay. Any edge that isn't has to be among the suspects.
+fn Mesh.settle(edit self, take suspects: List<Edge>) {
+  while suspects.pop() is some(edge) {
+    if @should_flip(edge) { @flip(edge, edit suspects) }
+  }
+}

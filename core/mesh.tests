@@ -1,0 +1,63 @@
+import ./geometry { double_area }
+
+// On so small a grid, most sets of points have three on a line and four on a circle.
+type Cell = Int where 0 <= it < 7
+
+fn spot_of(cell: (Cell, Cell)) -> Spot { Spot { x: cell.0, y: cell.1 } }
+
+fn mesh_of(cells: [(Cell, Cell)]) -> Mesh {
+  var mesh = Mesh.new()
+  for cell in cells { mesh.put(spot_of(cell), 0) }
+  mesh
+}
+
+fn Mesh.expect_sound(self) {
+  expect @spokes.size == @heights.size + corner_count
+  expect @halves.size == 6 * @heights.size + 6
+  for vertex, spoke in @spokes { expect @origin(spoke) == vertex }
+  for index in 2 * corner_count..@halves.size {
+    edge = u32(index)
+    expect @next(@previous(edge)) == edge and @origin(@next(edge)) == @target(edge)
+    expect side(@site(@origin(edge)), @site(@target(edge)), @site(@apex(edge))) == 1
+    expect not @should_flip(edge)
+  }
+}
+
+fn Mesh.is_at(self, place: Place, spot: Spot) -> Bool {
+  match place {
+    :vertex(vertex) => @spot(vertex) == spot
+    :edge(edge) => @sides_at(edge, spot) == [0, 1, 1]
+    :face(edge) => @sides_at(edge, spot) == [1, 1, 1]
+  }
+}
+
+fn Mesh.sides_at(self, edge: Edge, spot: Spot) -> List<Int> {
+  sides = [edge, @next(edge), @previous(edge)]
+  sides.map(e => side(@site(@origin(e)), @site(@target(e)), :at(spot)))
+}
+
+test "a mesh is sound after any points are added" (cells: List<(Cell, Cell)>) {
+  mesh_of(cells).expect_sound()
+}
+
+test "a walk ends at its goal, and passes each point on the way" (
+  cells: List<(Cell, Cell)>,
+  start: (Cell, Cell),
+) {
+  mesh = mesh_of(cells)
+  from = spot_of(start)
+  for cell in 0..49 {
+    to = Spot { x: cell % 7, y: cell / 7 }
+    var passed = List<Spot>()
+    end = mesh.walk(mesh.locate(from), from, to, place => {
+      if place is :vertex(vertex) { passed.push(mesh.spot(vertex)) }
+    })
+
+    on_the_way = mesh.heights.keys().filter(spot => {
+      double_area(from, to, spot) == 0 and (from < spot < to or to < spot < from)
+    })
+
+    expect mesh.is_at(end, to)
+    expect passed.sorted() == on_the_way.sorted()
+  }
+}
