@@ -1,1 +1,77 @@
-// An editable ground surface, made of survey points and breaklines.
+// An editable ground surface, made of survey points and breaklines. Every length is in millimeters.
+
+import ./core/geometry { Millimeters, Spot }
+import ./core/mesh { Mesh, Vertex }
+
+// No coordinate, height or level may be further from zero than this, which is 100,000 km.
+export const max_millimeters = geometry.max_millimeters
+
+// A surveyed point, whose height is z.
+pub data Point { x: Int, y: Int, z: Int }
+
+// Its corners are counterclockwise, when x is east and y is north.
+pub data Triangle { a: Point, b: Point, c: Point }
+
+// Why a call was refused. A refused call changes nothing.
+pub type Refusal =
+  // The item at this index has a number beyond `max_millimeters`.
+  | out_of_range(Size)
+  // The point at this index is straight above or below an earlier one in the same call.
+  | two_heights(Size)
+
+Refusal is Shown {
+  fn text(self) -> Text {
+    match self {
+      :out_of_range(index) => "item {index} has a number beyond {max_millimeters} mm"
+      :two_heights(index) => "point {index} is straight above or below an earlier one"
+    }
+  }
+}
+
+// Says in words why a call was refused.
+export fn explain(refusal: Refusal) -> Text { refusal.text() }
+
+// A triangulated surface, whose outline is the convex hull of its points.
+pub type Surface { mesh: Mesh }
+
+export fn Surface.new() -> Surface { Surface { mesh: Mesh.new() } }
+
+// Adds points. One that has the x and y of a point in the surface gives that point a new height.
+export fn Surface.add_points(edit self, points: [Point]) fails Refusal {
+  for spot, height in heights_of(points) { @mesh.put(spot, height) }
+}
+
+// Returns every point, including those of breaklines, in no particular order.
+export fn Surface.points(self) -> List<Point> {
+  @mesh.heights.map((spot, height) => Point { x: spot.x, y: spot.y, z: height })
+}
+
+// Returns every triangle, in no particular order. There are none while the points are on one line.
+export fn Surface.triangles(self) -> List<Triangle> {
+  var triangles = List<Triangle>()
+  @mesh.each_triangle(edge => {
+    [a, b, c] = @mesh.triangle(edge)
+    triangles.push(Triangle { a: @point(a), b: @point(b), c: @point(c) })
+  })
+
+  triangles
+}
+
+fn Surface.point(self, vertex: Vertex) -> Point {
+  spot = @mesh.spot(vertex)
+  Point { x: spot.x, y: spot.y, z: @mesh.height(vertex) }
+}
+
+fn spot_at(x: Int, y: Int) -> Spot? { Spot { x: try Millimeters.of(x), y: try Millimeters.of(y) } }
+
+// Checks the points of one call.
+fn heights_of(points: [Point]) -> Map<Spot, Millimeters> fails Refusal {
+  var heights = Map<Spot, Millimeters>()
+  for index, point in points {
+    spot = spot_at(point.x, point.y) else fail :out_of_range(index)
+    height = Millimeters.of(point.z) else fail :out_of_range(index)
+    if heights.put(spot, height) is some(earlier) and earlier != height { fail :two_heights(index) }
+  }
+
+  heights
+}

@@ -1,0 +1,77 @@
+// A slow and obvious account of what a surface has to be, written from SPEC.md. It calls nothing in
+// the library, and is only for small coordinates.
+
+import ../pit { Point, Triangle }
+
+pub type Xy = (Int, Int)
+
+pub data Model { heights: Map<Xy, Int> = Map() }
+
+pub fn xy(point: Point) -> Xy { (point.x, point.y) }
+
+// Twice the triangle's area, which is positive if it's counterclockwise.
+pub fn turn(a: Xy, b: Xy, c: Xy) -> Int { (b.0 - a.0) * (c.1 - a.1) - (b.1 - a.1) * (c.0 - a.0) }
+
+pub fn is_on_segment(a: Xy, b: Xy, p: Xy) -> Bool {
+  turn(a, b, p) == 0 and (a.0 - p.0) * (b.0 - p.0) + (a.1 - p.1) * (b.1 - p.1) <= 0
+}
+
+pub fn corners(triangle: Triangle) -> [Xy; 3] { [xy(triangle.a), xy(triangle.b), xy(triangle.c)] }
+
+fn sides(triangle: Triangle) -> [(Xy, Xy); 3] {
+  [a, b, c] = corners(triangle)
+  [(a, b), (b, c), (c, a)]
+}
+
+pub fn holds(triangle: Triangle, p: Xy) -> Bool {
+  sides(triangle).all(((a, b)) => turn(a, b, p) >= 0)
+}
+
+// Whether a side of the first triangle has all of the second outside it.
+fn shuts_out(first: Triangle, second: Triangle) -> Bool {
+  sides(first).any(((a, b)) => corners(second).all(p => turn(a, b, p) <= 0))
+}
+
+fn is_in_circumcircle(triangle: Triangle, p: Xy) -> Bool {
+  [a, b, c] = corners(triangle)
+  lift(p) * turn(a, b, c)
+    < lift(a) * turn(p, b, c) + lift(b) * turn(a, p, c) + lift(c) * turn(a, b, p)
+}
+
+fn lift(p: Xy) -> Int { p.0 * p.0 + p.1 * p.1 }
+
+// A side of the outline has no point on its right, and none in line with it beyond its ends.
+pub fn Model.outline(self) -> List<(Xy, Xy)> {
+  places = @heights.keys()
+  places.flat_map(a => {
+    ends =
+      places.filter(b => a != b and places.all(p => turn(a, b, p) > 0 or is_on_segment(a, b, p)))
+    ends.map(b => (a, b))
+  })
+}
+
+pub fn Model.points(self) -> List<Point> { @heights.map(((x, y), z) => Point { x, y, z }) }
+
+pub fn Model.add_points(edit self, points: [Point]) {
+  for point in points { @heights[xy(point)] = point.z }
+}
+
+// Triangles of surveyed points that don't overlap, and have the outline's area, must cover it.
+pub fn Model.expect_covered_by(self, triangles: [Triangle]) {
+  expect triangles.sum(t => turn(xy(t.a), xy(t.b), xy(t.c)))
+    == @outline().sum(((a, b)) => turn((0, 0), a, b))
+
+  for index, triangle in triangles {
+    expect turn(xy(triangle.a), xy(triangle.b), xy(triangle.c)) > 0
+    expect [triangle.a, triangle.b, triangle.c].all(point => @heights.get(xy(point)) == point.z)
+    expect @heights.count((place, _) => holds(triangle, place)) == 3
+    expect triangles[..index].all(other => shuts_out(triangle, other) or shuts_out(other, triangle))
+  }
+}
+
+// No triangle has a point inside its circle.
+pub fn Model.expect_delaunay(self, triangles: [Triangle]) {
+  for triangle in triangles {
+    expect @heights.all((place, _) => not is_in_circumcircle(triangle, place))
+  }
+}
