@@ -1,0 +1,78 @@
+// The library for C++17. It wraps the generated pit.h, which documents each call, so that memory is
+// freed for you and a refusal is an exception. Every length is in millimeters.
+#pragma once
+
+#include <stdexcept>
+#include <string>
+#include <utility>
+#include <vector>
+
+// Otherwise pit.h hides its types, and GCC warns about every class that has one as a member.
+#ifndef STET_HIDES_NOTHING
+#define STET_HIDES_NOTHING
+#endif
+#include "pit.h"
+
+namespace pit {
+
+using Point = pit_Point;
+using Triangle = pit_Triangle;
+
+namespace detail {
+
+// Frees a result of the library's on the way out, even if copying it throws.
+template <class T>
+struct Owned {
+  T value;
+  void (*drop)(T *);
+  ~Owned() { drop(&value); }
+};
+
+template <class List>
+auto to_vector(List list, void (*drop)(List *)) {
+  Owned<List> owned{list, drop};
+  return std::vector(list.data, list.data + list.size);
+}
+
+inline std::string explain(const pit_Refusal &reason) {
+  Owned<pit_Text> text{pit_explain(&reason), pit_drop_Text};
+  return std::string(text.value.data, text.value.size);
+}
+
+}  // namespace detail
+
+// Thrown by a call that was refused, which has then changed nothing.
+struct Refused : std::runtime_error {
+  pit_Refusal reason;
+  explicit Refused(const pit_Refusal &why) : runtime_error(detail::explain(why)), reason(why) {}
+};
+
+// Several threads may call const methods at once, but nothing else may run beside an edit.
+class Surface {
+ public:
+  Surface() { pit_Surface_new(&handle_); }
+  Surface(Surface &&other) noexcept : Surface() { std::swap(handle_, other.handle_); }
+  Surface &operator=(Surface &&other) noexcept {
+    std::swap(handle_, other.handle_);
+    return *this;
+  }
+  ~Surface() { pit_drop_Surface(&handle_); }
+
+  void add_points(const std::vector<Point> &points) {
+    auto result = pit_Surface_add_points(&handle_, {points.data(), points.size()});
+    if (result.kind == pit_NothingOrRefusal_failed) throw Refused(result.failed);
+  }
+
+  std::vector<Point> points() const {
+    return detail::to_vector(pit_Surface_points(&handle_), pit_drop_PointList);
+  }
+
+  std::vector<Triangle> triangles() const {
+    return detail::to_vector(pit_Surface_triangles(&handle_), pit_drop_TriangleList);
+  }
+
+ private:
+  pit_Surface handle_;
+};
+
+}  // namespace pit

@@ -1,0 +1,51 @@
+// Tests each call as a C++ program sees it.
+#include "check.hpp"
+#include "pit.hpp"
+
+// Returns the refusal that the call has to end in.
+template <class Call>
+static pit::Refused refusal_of(Call call) {
+  try {
+    call();
+  } catch (const pit::Refused &refused) {
+    return refused;
+  }
+  CHECK(!"the call was refused");
+}
+
+// A square of 10 m, with a peak of 6 m in the middle.
+static pit::Surface pyramid() {
+  pit::Surface surface;
+  surface.add_points({{0, 0, 0}, {10000, 0, 0}, {10000, 10000, 0}, {0, 10000, 0}, {5000, 5000, 6000}});
+  return surface;
+}
+
+static void points_become_triangles() {
+  pit::Surface surface;
+  surface.add_points({});
+  CHECK(surface.points().empty() && surface.triangles().empty());
+  surface = pyramid();
+  CHECK(surface.points().size() == 5 && surface.triangles().size() == 4);
+}
+
+static void a_surface_can_be_moved() {
+  std::vector<pit::Surface> weeks;
+  for (int week = 0; week < 5; week++) weeks.push_back(pyramid());
+  weeks[0].add_points({{20000, 5000, 0}});
+  CHECK(weeks[0].triangles().size() == 5 && weeks[4].triangles().size() == 4);
+}
+
+static void a_bad_number_is_an_exception() {
+  pit::Surface surface = pyramid();
+  auto refused = refusal_of([&] { surface.add_points({{1, 1, 1}, {INT64_MIN, 0, 0}}); });
+  CHECK(refused.reason.kind == pit_Refusal_out_of_range && refused.reason.out_of_range == 1);
+  CHECK(refused.what() == std::string("item 1 has a number beyond 100000000000 mm"));
+  CHECK(surface.points().size() == 5);
+}
+
+int main() {
+  points_become_triangles();
+  a_surface_can_be_moved();
+  a_bad_number_is_an_exception();
+  std::puts("The C++ tests passed.");
+}
