@@ -1,10 +1,14 @@
 // An editable ground surface, made of survey points and breaklines. Every length is in millimeters.
 
 import ./core/geometry { Millimeters, Spot }
+import ./core/height { height_in }
 import ./core/mesh { Mesh, Vertex }
 
 // No coordinate, height or level may be further from zero than this, which is 100,000 km.
 export const max_millimeters = geometry.max_millimeters
+
+// A place on the map.
+pub data Position { x: Int, y: Int }
 
 // A surveyed point, whose height is z.
 pub data Point { x: Int, y: Int, z: Int }
@@ -38,7 +42,14 @@ export fn Surface.new() -> Surface { Surface { mesh: Mesh.new() } }
 
 // Adds points. One that has the x and y of a point in the surface gives that point a new height.
 export fn Surface.add_points(edit self, points: [Point]) fails Refusal {
-  for spot, height in heights_of(points) { @mesh.put(spot, height) }
+  for spot, given in heights_of(points) { @mesh.put(spot, given) }
+}
+
+// Returns the height of the ground, or none outside the outline.
+export fn Surface.height_at(self, position: Position) -> F64? {
+  spot = try spot_at(position.x, position.y)
+  if @mesh.heights.get(spot) is some(given) { return F64(given) }
+  height_in(@mesh, @mesh.locate(spot), spot)
 }
 
 // Returns every point, including those of breaklines, in no particular order.

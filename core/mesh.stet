@@ -64,6 +64,11 @@ pub fn Mesh.triangle(self, edge: Edge) -> [Vertex; 3] {
   [@origin(edge), @target(edge), @apex(edge)]
 }
 
+// Whether the edge is inside the outline or on it.
+pub fn Mesh.joins_points(self, edge: Edge) -> Bool {
+  is_surveyed(@origin(edge)) and is_surveyed(@target(edge))
+}
+
 // Whether the triangle on the edge's left is inside the outline.
 pub fn Mesh.is_ground(self, edge: Edge) -> Bool { @triangle(edge).all(v => is_surveyed(v)) }
 

@@ -6,9 +6,9 @@ import ./helpers { in_order, plan, point, surface_of }
 import ./model { Model }
 
 // A small grid has many points on one line or one circle, and a larger one has few.
-type Width = Int where 2 <= it <= 14
+pub type Width = Int where 2 <= it <= 14
 
-type Trial { rng: random.Rng, width: Width, surface: Surface, model: Model = Model {} }
+pub data Trial { rng: random.Rng, width: Width, surface: Surface, model: Model = Model {} }
 
 // The same spot always gets the same height within one call.
 fn Trial.some_points(edit self, count: Size) -> List<Point> {
@@ -32,6 +32,13 @@ fn Trial.expect_agreement(self) {
   expect in_order(@surface.points()) == in_order(@model.points())
   @model.expect_covered_by(triangles)
   @model.expect_delaunay(triangles)
+}
+
+// Returns a trial that has had a random number of edits.
+pub fn edited_trial(seed: Int, width: Width) -> Trial {
+  var trial = new_trial(seed, width)
+  for _ in 0..trial.rng.below(30) { trial.edit_once() }
+  trial
 }
 
 fn new_trial(seed: Int, width: Width) -> Trial {

@@ -1,7 +1,11 @@
-import ../pit { Point, Surface }
+import ../pit { Point, Position, Surface }
 import ./model { Xy, corners }
 
 pub fn point(x: Int, y: Int, z: Int = 0) -> Point { Point { x, y, z } }
+
+pub fn at(x: Int, y: Int) -> Position { Position { x, y } }
+
+pub fn is_close(a: F64, b: F64) -> Bool { (a - b).abs() < 1e-9 }
 
 pub fn surface_of(points: [Point]) -> Surface {
   var surface = Surface.new()

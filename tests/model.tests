@@ -75,3 +75,33 @@ pub fn Model.expect_delaunay(self, triangles: [Triangle]) {
     expect @heights.all((place, _) => not is_in_circumcircle(triangle, place))
   }
 }
+
+// The height of the plane of a triangle that holds p. Points in one row have no triangles, and the
+// ground then runs straight from each to the next.
+pub fn Model.height_at(self, triangles: [Triangle], p: Xy) -> F64? {
+  if triangles.first_where(t => holds(t, p)) is some(triangle) {
+    return plane_height(triangle, F64(p.0), F64(p.1))
+  }
+
+  if @heights.get(p) is some(z) { return F64(z) }
+  if not triangles.is_empty() { return none }
+  row = @heights.keys().sorted()
+  for i in 1..row.size {
+    (a, b) = (row[i - 1], row[i])
+    if is_on_segment(a, b, p) {
+      return F64(@heights[a]) + F64(@heights[b] - @heights[a]) * distance(a, p) / distance(a, b)
+    }
+  }
+
+  none
+}
+
+pub fn distance(a: Xy, b: Xy) -> F64 { F64(a.0 - b.0).hypot(F64(a.1 - b.1)) }
+
+pub fn plane_height(triangle: Triangle, x: F64, y: F64) -> F64 {
+  Triangle { a, b, c } = triangle
+  area = F64(turn(xy(a), xy(b), xy(c)))
+  east_slope = F64((b.z - a.z) * (c.y - a.y) - (c.z - a.z) * (b.y - a.y)) / area
+  north_slope = F64((c.z - a.z) * (b.x - a.x) - (b.z - a.z) * (c.x - a.x)) / area
+  F64(a.z) + east_slope * (x - F64(a.x)) + north_slope * (y - F64(a.y))
+}

@@ -2,6 +2,7 @@
 // freed for you and a refusal is an exception. Every length is in millimeters.
 #pragma once
 
+#include <optional>
 #include <stdexcept>
 #include <string>
 #include <utility>
@@ -15,6 +16,7 @@
 
 namespace pit {
 
+using Position = pit_Position;
 using Point = pit_Point;
 using Triangle = pit_Triangle;
 
@@ -61,6 +63,11 @@ class Surface {
   void add_points(const std::vector<Point> &points) {
     auto result = pit_Surface_add_points(&handle_, {points.data(), points.size()});
     if (result.kind == pit_NothingOrRefusal_failed) throw Refused(result.failed);
+  }
+
+  std::optional<double> height_at(Position position) const {
+    auto height = pit_Surface_height_at(&handle_, &position);
+    return height.is_some ? std::optional(height.value) : std::nullopt;
   }
 
   std::vector<Point> points() const {

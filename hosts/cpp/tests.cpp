@@ -43,9 +43,17 @@ static void a_bad_number_is_an_exception() {
   CHECK(surface.points().size() == 5);
 }
 
+static void heights_are_interpolated() {
+  pit::Surface surface = pyramid();
+  CHECK(surface.height_at({5000, 5000}) == 6000.0);
+  CHECK(surface.height_at({5000, 2500}) == 3000.0);
+  CHECK(!surface.height_at({5000, -1}));
+}
+
 int main() {
   points_become_triangles();
   a_surface_can_be_moved();
   a_bad_number_is_an_exception();
+  heights_are_interpolated();
   std::puts("The C++ tests passed.");
 }
