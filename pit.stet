@@ -22,12 +22,15 @@ pub type Refusal =
   | out_of_range(Size)
   // The point at this index is straight above or below an earlier one in the same call.
   | two_heights(Size)
+  // The surface has no point at the position with this index.
+  | no_such_point(Size)
 
 Refusal is Shown {
   fn text(self) -> Text {
     match self {
       :out_of_range(index) => "item {index} has a number beyond {max_millimeters} mm"
       :two_heights(index) => "point {index} is straight above or below an earlier one"
+      :no_such_point(index) => "there is no point at position {index}"
     }
   }
 }
@@ -43,6 +46,18 @@ export fn Surface.new() -> Surface { Surface { mesh: Mesh.new() } }
 // Adds points. One that has the x and y of a point in the surface gives that point a new height.
 export fn Surface.add_points(edit self, points: [Point]) fails Refusal {
   for spot, given in heights_of(points) { @mesh.put(spot, given) }
+}
+
+// Removes the points at these positions. The outline shrinks if they were on it.
+export fn Surface.remove_points(edit self, positions: [Position]) fails Refusal {
+  var spots = Set<Spot>()
+  for index, position in positions {
+    spot = spot_at(position.x, position.y) else fail :out_of_range(index)
+    if not @mesh.heights.has(spot) { fail :no_such_point(index) }
+    spots.add(spot)
+  }
+
+  for spot in spots { @mesh.remove(spot) }
 }
 
 // Returns the height of the ground, or none outside the outline.

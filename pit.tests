@@ -42,3 +42,27 @@ test "a single row of points has heights along it, and an empty surface has none
   expect surface.height_at(at(1, 2)) == 10.25 and surface.height_at(at(1, 3)) is none
   expect Surface.new().height_at(at(0, 0)) is none
 }
+
+test "the outline shrinks as points go, down to a row and then to nothing" {
+  var surface = surface_of([point(0, 0), point(10, 0), point(0, 10), point(10, 10)])
+  surface.remove_points([at(10, 10), at(10, 10)])
+  expect plan(surface) == [[(0, 0), (0, 10), (10, 0)]] and surface.height_at(at(9, 9)) is none
+  surface.remove_points([at(0, 10)])
+  expect surface.triangles().is_empty() and surface.height_at(at(5, 0)) == 0.0
+  surface.remove_points([at(0, 0), at(10, 0)])
+  expect surface.points().is_empty()
+}
+
+test "a point where two diagonals meet can be removed" {
+  square = [point(0, 0), point(10, 0), point(0, 10), point(10, 10)]
+  var surface = surface_of([point(5, 5, 9)] + square)
+  surface.remove_points([at(5, 5)])
+  expect plan(surface) == plan(surface_of(square)) and surface.height_at(at(5, 5)) == 0.0
+}
+
+test "nothing is removed if one of the points isn't there" {
+  var surface = surface_of([point(0, 0)])
+  expect surface.remove_points([at(0, 0), at(0, 1)]) fails :no_such_point(1)
+  expect surface.remove_points([at(0, 0), at(far + 1, 0)]) fails :out_of_range(1)
+  expect surface.points() == [point(0, 0)]
+}

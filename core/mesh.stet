@@ -6,7 +6,7 @@
 // left. A triangle is just three halves that follow each other. An edge keeps its number when it's
 // flipped, so a list of edges to visit stays good while the mesh changes.
 
-part walk, insertion
+part walk, insertion, removal
 
 import ./geometry { Millimeters, Site, Spot, is_in_circle, side }
 
@@ -20,10 +20,14 @@ const corner_count = 3
 
 type HalfEdge { origin: Vertex, next: Edge }
 
+// A free edge has a corner of the frame at both ends, so it's never ground and is never flipped.
+const unused_half = HalfEdge { origin: 0, next: 0 }
+
 pub type Mesh {
   pub readonly heights: Map<Spot, Millimeters> = Map(),
   halves: List<HalfEdge>,
   spokes: List<Edge>,  // For each vertex, one of the edges that leave it.
+  free_edges: List<Edge> = [],
 }
 
 // Returns a mesh that's just the frame.
@@ -46,6 +50,16 @@ pub fn Mesh.apex(self, edge: Edge) -> Vertex { @origin(@previous(edge)) }
 
 // The next edge counterclockwise that leaves the same vertex.
 fn Mesh.next_spoke(self, edge: Edge) -> Edge { twin(@previous(edge)) }
+
+// The edges that leave a surveyed vertex, counterclockwise.
+fn Mesh.spokes_of(self, vertex: Vertex) -> List<Edge> {
+  var spokes = List<Edge>(), spoke = @spokes[vertex]
+  loop {
+    spokes.push(spoke)
+    spoke = @next_spoke(spoke)
+    if spoke == @spokes[vertex] { return spokes }
+  }
+}
 
 pub fn is_surveyed(vertex: Vertex) -> Bool { vertex >= corner_count }
 pub fn Mesh.spot(self, vertex: Vertex) -> Spot { @heights.key_at(vertex - corner_count) }
@@ -82,10 +96,21 @@ pub fn Mesh.each_triangle(self, visit: fn(Edge)) {
 
 // Returns an edge that isn't in any triangle yet.
 fn Mesh.new_edge(edit self, origin: Vertex, target: Vertex) -> Edge {
-  edge = u32(@halves.size)
-  @halves.push(HalfEdge { origin, next: edge })
-  @halves.push(HalfEdge { origin: target, next: twin(edge) })
+  if @free_edges.is_empty() {
+    @free_edges.push(u32(@halves.size))
+    @halves.grow_by(2, unused_half)
+  }
+
+  edge = @free_edges.remove(@free_edges.size - 1)
+  @halves[edge].origin = origin
+  @halves[twin(edge)].origin = target
   edge
+}
+
+fn Mesh.free_edge(edit self, edge: Edge) {
+  @halves[edge] = unused_half
+  @halves[twin(edge)] = unused_half
+  @free_edges.push(edge)
 }
 
 fn Mesh.link(edit self, a: Edge, b: Edge, c: Edge) {

@@ -13,10 +13,11 @@ fn mesh_of(cells: [(Cell, Cell)]) -> Mesh {
 
 fn Mesh.expect_sound(self) {
   expect @spokes.size == @heights.size + corner_count
-  expect @halves.size == 6 * @heights.size + 6
+  expect @halves.size - 2 * @free_edges.size == 6 * @heights.size + 6
   for vertex, spoke in @spokes { expect @origin(spoke) == vertex }
   for index in 2 * corner_count..@halves.size {
     edge = u32(index)
+    if @free_edges.has(edge) or @free_edges.has(twin(edge)) { continue }
     expect @next(@previous(edge)) == edge and @origin(@next(edge)) == @target(edge)
     expect side(@site(@origin(edge)), @site(@target(edge)), @site(@apex(edge))) == 1
     expect not @should_flip(edge)
@@ -38,6 +39,21 @@ fn Mesh.sides_at(self, edge: Edge, spot: Spot) -> List<Int> {
 
 test "a mesh is sound after any points are added" (cells: List<(Cell, Cell)>) {
   mesh_of(cells).expect_sound()
+}
+
+test "a mesh stays sound as its points are removed, and reuses their edges" (
+  cells: List<(Cell, Cell)>,
+) {
+  var mesh = mesh_of(cells)
+  most_halves = mesh.halves.size
+  for spot in mesh.heights.keys() {
+    mesh.remove(spot)
+    mesh.expect_sound()
+  }
+
+  for cell in cells { mesh.put(spot_of(cell), 0) }
+  mesh.expect_sound()
+  expect mesh.halves.size == most_halves
 }
 
 test "a walk ends at its goal, and passes each point on the way" (

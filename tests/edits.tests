@@ -2,7 +2,7 @@
 
 import random
 import ../pit { Point, Surface }
-import ./helpers { in_order, plan, point, surface_of }
+import ./helpers { at, in_order, plan, point, surface_of }
 import ./model { Model }
 
 // A small grid has many points on one line or one circle, and a larger one has few.
@@ -25,7 +25,15 @@ fn Trial.add_points(edit self) {
   @model.add_points(points)
 }
 
-fn Trial.edit_once(edit self) { @add_points() }
+fn Trial.remove_point(edit self) {
+  (x, y) = @rng.choice(@model.heights.keys()) else return
+  @surface.remove_points([at(x, y)])
+  @model.heights.swap_remove((x, y))
+}
+
+fn Trial.edit_once(edit self) {
+  if @rng.chance(0.5) { @add_points() } else { @remove_point() }
+}
 
 fn Trial.expect_agreement(self) {
   triangles = @surface.triangles()

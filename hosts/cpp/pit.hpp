@@ -61,8 +61,11 @@ class Surface {
   ~Surface() { pit_drop_Surface(&handle_); }
 
   void add_points(const std::vector<Point> &points) {
-    auto result = pit_Surface_add_points(&handle_, {points.data(), points.size()});
-    if (result.kind == pit_NothingOrRefusal_failed) throw Refused(result.failed);
+    throw_if_refused(pit_Surface_add_points(&handle_, {points.data(), points.size()}));
+  }
+
+  void remove_points(const std::vector<Position> &positions) {
+    throw_if_refused(pit_Surface_remove_points(&handle_, {positions.data(), positions.size()}));
   }
 
   std::optional<double> height_at(Position position) const {
@@ -79,6 +82,10 @@ class Surface {
   }
 
  private:
+  static void throw_if_refused(const pit_NothingOrRefusal &result) {
+    if (result.kind == pit_NothingOrRefusal_failed) throw Refused(result.failed);
+  }
+
   pit_Surface handle_;
 };
 

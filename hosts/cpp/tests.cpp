@@ -50,10 +50,19 @@ static void heights_are_interpolated() {
   CHECK(!surface.height_at({5000, -1}));
 }
 
+static void a_point_is_removed_once() {
+  pit::Surface surface = pyramid();
+  surface.remove_points({{5000, 5000}});
+  CHECK(surface.triangles().size() == 2 && surface.height_at({5000, 5000}) == 0.0);
+  auto refused = refusal_of([&] { surface.remove_points({{5000, 5000}}); });
+  CHECK(refused.reason.kind == pit_Refusal_no_such_point);
+}
+
 int main() {
   points_become_triangles();
   a_surface_can_be_moved();
   a_bad_number_is_an_exception();
   heights_are_interpolated();
+  a_point_is_removed_once();
   std::puts("The C++ tests passed.");
 }

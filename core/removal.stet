@@ -1,0 +1,46 @@
+// Takes points out of the mesh.
+
+part of mesh
+
+// Removes the point at this spot, which has to be one of the mesh's.
+pub fn Mesh.remove(edit self, spot: Spot) {
+  vertex = @vertex_at(spot) else panic("only a point of the mesh is removed")
+  var suspects = List<Edge>()
+  @flip_down_to_three(vertex, edit suspects)
+  @merge_around(vertex, edit suspects)
+
+  // The last vertex takes over this one's number, as its entry does in `heights`.
+  last = u32(@spokes.size - 1)
+  if vertex != last {
+    for spoke in @spokes_of(last) { @halves[spoke].origin = vertex }
+  }
+
+  @spokes.swap_remove(vertex)
+  @heights.swap_remove(spot)
+  @settle(suspects)
+}
+
+// Flips edges away from the vertex until it has three. Each flip cuts an ear off the polygon of its
+// neighbors. A polygon has two ears, so there's always one that doesn't have the vertex inside it.
+// The vertex may be on the cut, and the flat triangle that this leaves goes when the vertex does.
+fn Mesh.flip_down_to_three(edit self, vertex: Vertex, edit suspects: List<Edge>) {
+  var spokes = Deque.of(@spokes_of(vertex))
+  while spokes.size > 3 and spokes.pop_front() is some(spoke) {
+    (before, after) = (@site(@apex(twin(spoke))), @site(@apex(spoke)))
+    if side(before, @site(@target(spoke)), after) > 0 and side(@site(vertex), before, after) >= 0 {
+      @flip(spoke, edit suspects)
+    } else {
+      spokes.push_back(spoke)
+    }
+  }
+}
+
+// Makes one triangle of the three around the vertex.
+fn Mesh.merge_around(edit self, vertex: Vertex, edit suspects: List<Edge>) {
+  spokes = @spokes_of(vertex)
+  sides = spokes.map(spoke => @next(spoke))
+  @link(sides[0], sides[1], sides[2])
+  for edge in sides { @spokes[@origin(edge)] = edge }
+  for spoke in spokes { @free_edge(spoke) }
+  suspects.extend(sides)
+}
