@@ -105,3 +105,45 @@ pub fn plane_height(triangle: Triangle, x: F64, y: F64) -> F64 {
   north_slope = F64((c.z - a.z) * (b.x - a.x) - (b.z - a.z) * (c.x - a.x)) / area
   F64(a.z) + east_slope * (x - F64(a.x)) + north_slope * (y - F64(a.y))
 }
+
+fn segments(line: [Xy]) -> List<(Xy, Xy)> {
+  List.filled_by(max(line.size - 1, 0), i => (line[i], line[i + 1]))
+}
+
+// Whether the segments meet at a single position that's at an end of neither.
+fn segments_cross(first: (Xy, Xy), second: (Xy, Xy)) -> Bool {
+  ((a, b), (c, d)) = (first, second)
+  turn(a, b, c) * turn(a, b, d) < 0 and turn(c, d, a) * turn(c, d, b) < 0
+}
+
+// Each position with whole coordinates that a line goes through, with the bearings by which it
+// comes and goes.
+fn visits(line: [Xy]) -> List<(Xy, F64, F64)> {
+  var stops: List<Xy> = [line[0]]
+  for (a, b) in segments(line) {
+    count = (b.0 - a.0).abs().gcd((b.1 - a.1).abs())
+    for k in 1..=count {
+      stops.push((a.0 + (b.0 - a.0) / count * k, a.1 + (b.1 - a.1) / count * k))
+    }
+  }
+
+  if stops.size > 1 and stops.last() == stops[0] { stops.push(stops[1]) }
+  List.filled_by(max(stops.size - 2, 0), i => {
+    (stops[i + 1], bearing(stops[i + 1], stops[i]), bearing(stops[i + 1], stops[i + 2]))
+  })
+}
+
+fn bearing(from: Xy, to: Xy) -> F64 { F64(to.1 - from.1).atan2(F64(to.0 - from.0)) }
+
+pub fn lines_cross(first: [Xy], second: [Xy]) -> Bool {
+  if segments(first).any(a => segments(second).any(b => segments_cross(a, b))) { return true }
+
+  others = visits(second)
+  visits(first).any(((place, a, b)) => {
+    (low, high) = (min(a, b), max(a, b))
+    others.any(((other_place, c, d)) => {
+      (near, far) = (min(c, d), max(c, d))
+      place == other_place and (low < near < high < far or near < low < far < high)
+    })
+  })
+}

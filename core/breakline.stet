@@ -1,0 +1,115 @@
+// The path of a breakline on the map, and the rule for when two of them cross.
+
+import ./geometry { Spot, double_area }
+
+// Leg i runs from spot i to the next. A path that ends where it starts is a closed ring.
+pub type Path { pub readonly spots: List<Spot> } where spots.size >= 2
+
+// Leaves out a spot that repeats the one before it. Returns none if that leaves no leg.
+pub fn Path.through(take spots: List<Spot>) -> Path? {
+  spots.dedup()
+  if spots.size < 2 { none } else { Path { spots } }
+}
+
+pub fn Path.leg_count(self) -> Size { @spots.size - 1 }
+pub fn Path.leg(self, index: Size) -> (Spot, Spot) { (@spots[index], @spots[index + 1]) }
+
+// Whether one path goes from one side of the other to its other side, at a single position that's
+// on both of these legs. Paths that only touch, or that share a stretch, don't cross there.
+pub fn legs_cross(first: Path, first_leg: Size, second: Path, second_leg: Size) -> Bool {
+  (a, b) = first.leg(first_leg)
+  (c, d) = second.leg(second_leg)
+  if separates(a, b, c, d) and separates(c, d, a, b) { return true }
+
+  [a, b, c, d].any(spot => {
+    first.passage(first_leg, spot) is some(one)
+      and second.passage(second_leg, spot) is some(other)
+      and passages_cross(spot, one, other)
+  })
+}
+
+// Whether c and d are on opposite sides of the line through a and b, and neither is on it.
+fn separates(a: Spot, b: Spot, c: Spot, d: Spot) -> Bool {
+  (first, second) = (double_area(a, b, c), double_area(a, b, d))
+  (first < 0 and second > 0) or (first > 0 and second < 0)
+}
+
+// Where a path comes from as it goes through a spot, and where it goes next.
+type Passage { from: Spot, to: Spot }
+
+// Returns none if the spot isn't on the leg, or the path ends there.
+fn Path.passage(self, index: Size, spot: Spot) -> Passage? {
+  (from, to) = @leg(index)
+  is_ring = @spots[0] == @spots[@leg_count()]
+  if spot == from {
+    if index > 0 { return Passage { from: @spots[index - 1], to } }
+    return if is_ring { Passage { from: @spots[@leg_count() - 1], to } } else { none }
+  }
+
+  if spot == to {
+    if index + 1 < @leg_count() { return Passage { from, to: @spots[index + 2] } }
+    return if is_ring { Passage { from, to: @spots[1] } } else { none }
+  }
+
+  is_inside = double_area(from, to, spot) == 0 and (from < spot) == (spot < to)
+  if is_inside { Passage { from, to } } else { none }
+}
+
+// They cross if their four directions take turns around the center.
+fn passages_cross(center: Spot, one: Passage, other: Passage) -> Bool {
+  [(other.from, other.to), (other.to, other.from)].any(((left, right)) => {
+    is_in_sweep(center, one.to, left, one.from) and is_in_sweep(center, one.from, right, one.to)
+  })
+}
+
+// Whether a ray that turns counterclockwise from `start` passes `spot` before it gets to `end`.
+fn is_in_sweep(center: Spot, start: Spot, spot: Spot, end: Spot) -> Bool {
+  [(start, spot), (spot, end), (end, start)].count(((a, b)) => double_area(center, a, b) > 0) >= 2
+}
+
+type Bounds { low: Spot, high: Spot }
+
+fn Bounds.joined(self, other: Bounds) -> Bounds {
+  Bounds {
+    low: Spot { x: min(@low.x, other.low.x), y: min(@low.y, other.low.y) },
+    high: Spot { x: max(@high.x, other.high.x), y: max(@high.y, other.high.y) },
+  }
+}
+
+fn Bounds.meets(self, other: Bounds) -> Bool {
+  @low.x <= other.high.x
+    and other.low.x <= @high.x
+    and @low.y <= other.high.y
+    and other.low.y <= @high.y
+}
+
+// Returns the bounds of each leg, then those of each two legs, of each four, and so on up to all.
+fn Path.bounds_by_level(self) -> List<List<Bounds>> {
+  ends = @spots.map(spot => Bounds { low: spot, high: spot })
+  var levels: List<List<Bounds>> = [List.filled_by(@leg_count(), i => ends[i].joined(ends[i + 1]))]
+  while levels.last() is some(top) and top.size > 1 {
+    above = top.chunks(2).map(pair => pair[0].joined(pair[pair.size - 1]))
+    levels.push(above)
+  }
+
+  levels
+}
+
+// It only looks into runs of legs whose bounds meet, so a long path isn't quadratic.
+pub fn Path.crosses_itself(self) -> Bool {
+  levels = @bounds_by_level()
+  var pending: List<(Size, Size, Size)> = [(levels.size - 1, 0, 0)]
+  while pending.pop() is some((level, i, j)) {
+    runs = levels[level]
+    if i > j or j >= runs.size or not runs[i].meets(runs[j]) { continue }
+    if level > 0 {
+      for half in 0..4 {
+        pending.push((level - 1, 2 * i + half / 2, 2 * j + half % 2))
+      }
+    } else if i != j and legs_cross(self, i, self, j) {
+      return true
+    }
+  }
+
+  false
+}
