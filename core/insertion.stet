@@ -26,9 +26,15 @@ fn Mesh.split_face(edit self, edge: Edge) -> List<Edge> {
   sides
 }
 
-// Splitting the triangle on the edge's left leaves one with no area, which a flip removes.
+// Splitting the triangle on the edge's left leaves one with no area, which a flip removes. The
+// other two sides of that triangle are the pieces of the edge, and are fixed if it was.
 fn Mesh.split_edge(edit self, edge: Edge) {
   var suspects = @split_face(edge)
+  if @fixed.swap_remove(even_half(edge)) is some(legs) {
+    @fixed[even_half(@next(edge))] = legs
+    @fixed[even_half(@previous(edge))] = legs
+  }
+
   @flip(edge, edit suspects)
   @settle(suspects)
 }

@@ -6,7 +6,7 @@
 // left. A triangle is just three halves that follow each other. An edge keeps its number when it's
 // flipped, so a list of edges to visit stays good while the mesh changes.
 
-part walk, insertion, removal
+part walk, insertion, removal, fixing
 
 import ./geometry { Millimeters, Site, Spot, is_in_circle, side }
 
@@ -28,6 +28,7 @@ pub type Mesh {
   halves: List<HalfEdge>,
   spokes: List<Edge>,  // For each vertex, one of the edges that leave it.
   free_edges: List<Edge> = [],
+  fixed: Map<Edge, List<Leg>> = Map(),  // The edges that are on breaklines.
 }
 
 // Returns a mesh that's just the frame.
@@ -139,9 +140,11 @@ fn Mesh.should_flip(self, edge: Edge) -> Bool {
   (origin, target) = (@origin(edge), @target(edge))
   if not is_surveyed(origin) and not is_surveyed(target) { return false }
   is_in_circle(@site(origin), @site(target), @site(@apex(edge)), @site(@apex(twin(edge))))
+    and not @is_fixed(edge)
 }
 
-// Flips edges until all are Delaunay. Any edge that isn't has to be among the suspects.
+// Flips edges until each is Delaunay or fixed. Any edge that's neither has to be among the
+// suspects.
 fn Mesh.settle(edit self, take suspects: List<Edge>) {
   while suspects.pop() is some(edge) {
     if @should_flip(edge) { @flip(edge, edit suspects) }

@@ -77,3 +77,33 @@ test "a walk ends at its goal, and passes each point on the way" (
     expect passed.sorted() == on_the_way.sorted()
   }
 }
+
+fn Mesh.fixed_ends(self) -> List<List<Spot>> {
+  @fixed.map((edge, _) => [@spot(@origin(edge)), @spot(@target(edge))].sorted()).sorted()
+}
+
+test "a leg is split by points on it, and joined again as they go" (
+  cells: List<(Cell, Cell)>,
+  ends: [Cell; 2],
+) {
+  (from, to) = (Spot { x: -1, y: ends[0] }, Spot { x: 7, y: ends[1] })
+  leg = Leg { breakline: 1, index: 0 }
+  var mesh = mesh_of(cells[..cells.size / 2])
+  for spot in [from, to] { mesh.put(spot, 0) }
+  mesh.fix(from, to, [leg])
+  mesh.expect_sound()
+
+  for cell in cells { mesh.put(spot_of(cell), 0) }
+  on_leg = mesh.heights.keys().filter(spot => double_area(from, to, spot) == 0).sorted()
+  expect mesh.fixed_ends() == List.filled_by(on_leg.size - 1, i => copy on_leg[i..i + 2])
+  mesh.expect_sound()
+
+  for spot in on_leg[1..on_leg.size - 1] { mesh.remove(spot) }
+  expect mesh.fixed_ends() == [[from, to]]
+  expect mesh.legs_meeting(Spot { x: 3, y: -1 }, Spot { x: 3, y: 7 }) == [leg]
+  mesh.expect_sound()
+
+  mesh.release(from, to, leg)
+  expect mesh.fixed.is_empty()
+  mesh.expect_sound()
+}

@@ -2,9 +2,24 @@
 
 part of mesh
 
-// Removes the point at this spot, which has to be one of the mesh's.
+// Removes the point at this spot, which has to be one of the mesh's. Legs may go straight through
+// it, and are kept, but none may end there.
 pub fn Mesh.remove(edit self, spot: Spot) {
   vertex = @vertex_at(spot) else panic("only a point of the mesh is removed")
+  match @spokes_of(vertex).filter(spoke => @is_fixed(spoke)) {
+    [] => @remove_vertex(vertex, spot)
+    [back, ahead] => {
+      (from, to, legs) = (@spot(@target(back)), @spot(@target(ahead)), @legs_on(back))
+      @fixed.swap_remove(even_half(back))
+      @fixed.swap_remove(even_half(ahead))
+      @remove_vertex(vertex, spot)
+      @fix(from, to, legs)
+    }
+    else => panic("legs that don't end at a point are in one line there, or they would cross")
+  }
+}
+
+fn Mesh.remove_vertex(edit self, vertex: Vertex, spot: Spot) {
   var suspects = List<Edge>()
   @flip_down_to_three(vertex, edit suspects)
   @merge_around(vertex, edit suspects)

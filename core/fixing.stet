@@ -1,0 +1,97 @@
+// Fixes edges along the legs of breaklines, so that they're never flipped. A leg is made of several
+// edges if there are points on it, and an edge has several legs if breaklines share it.
+
+part of mesh
+
+// One straight part of a breakline.
+pub data Leg { breakline: Int, index: Size }
+
+// Both halves of an edge have the same entry in `fixed`.
+fn even_half(edge: Edge) -> Edge { edge - edge % 2 }
+
+fn Mesh.is_fixed(self, edge: Edge) -> Bool { @fixed.has(even_half(edge)) }
+
+fn Mesh.legs_on(self, edge: Edge) -> List<Leg> {
+  if @fixed.get(even_half(edge)) is some(legs) { legs } else { [] }
+}
+
+// Makes edges from one point of the mesh to another, and fixes them. No fixed edge may be in the
+// way.
+pub fn Mesh.fix(edit self, from: Spot, to: Spot, legs: [Leg]) {
+  line = Line { from, to }
+  var vertex = @vertex_at(from) else panic("a leg starts at a point of the mesh")
+  while @spot(vertex) != to {
+    var suspects = List<Edge>()
+    @clear_the_way(vertex, line, edit suspects)
+    edge = @edge_along(vertex, line)
+    @fixed.get_or_insert(even_half(edge), []).extend(legs)
+    @settle(suspects)
+    vertex = @target(edge)
+  }
+}
+
+fn Mesh.edge_along(self, vertex: Vertex, line: Line) -> Edge {
+  :edge(edge) = @step_from_vertex(vertex, line).through else panic("an edge runs along the line")
+  edge
+}
+
+// Flips the edges that cross the line between the vertex and the next one on the line. Some have to
+// wait until their two triangles make a convex shape, but there's always one that doesn't (Sloan,
+// "A fast algorithm for generating constrained Delaunay triangulations", 1993).
+fn Mesh.clear_the_way(edit self, vertex: Vertex, line: Line, edit suspects: List<Edge>) {
+  var crossing = Deque<Edge>(), step = @step_from_vertex(vertex, line)
+  while step.reaches is :edge(edge) {
+    if @is_fixed(edge) {
+      panic("a breakline that crosses another is refused before it's fixed")
+    }
+
+    crossing.push_back(edge)
+    step = @step_from_edge(edge, line)
+  }
+
+  suspects.extend(crossing.map(edge => edge))
+  while crossing.pop_front() is some(edge) {
+    if @can_flip(edge) { @flip(edge, edit suspects) }
+    if @side_of(line, @origin(edge)) * @side_of(line, @target(edge)) < 0 {
+      crossing.push_back(edge)
+    }
+  }
+}
+
+fn Mesh.can_flip(self, edge: Edge) -> Bool {
+  (left, right) = (@site(@apex(edge)), @site(@apex(twin(edge))))
+  side(left, right, @site(@target(edge))) > 0 and side(right, left, @site(@origin(edge))) > 0
+}
+
+// Takes a leg off the edges that `fix` made for it.
+pub fn Mesh.release(edit self, from: Spot, to: Spot, leg: Leg) {
+  var vertex = @vertex_at(from) else panic("a leg starts at a point of the mesh")
+  var released = List<Edge>()
+  while @spot(vertex) != to {
+    edge = @edge_along(vertex, Line { from, to })
+    edit legs = @fixed[even_half(edge)]
+    legs.retain(other => other != leg)
+    if legs.is_empty() { @fixed.swap_remove(even_half(edge)) }
+    released.push(edge)
+    vertex = @target(edge)
+  }
+
+  @settle(released)
+}
+
+// Returns the legs that go through a place or end there. One that goes through may be there twice.
+pub fn Mesh.legs_at(self, place: Place) -> List<Leg> {
+  match place {
+    :vertex(vertex) => @spokes_of(vertex).flat_map(spoke => @legs_on(spoke))
+    :edge(edge) => @legs_on(edge)
+    :face(_) => []
+  }
+}
+
+// Returns the legs that have a position in common with the line between two spots.
+pub fn Mesh.legs_meeting(self, from: Spot, to: Spot) -> List<Leg> {
+  start = @locate(from)
+  var legs = @legs_at(start)
+  end = @walk(start, from, to, place => legs.append(@legs_at(place)))
+  legs + @legs_at(end)
+}
