@@ -1,8 +1,9 @@
 // An editable ground surface, made of survey points and breaklines. Every length is in millimeters.
 
+import ./core/breakline { Path, legs_cross }
 import ./core/geometry { Millimeters, Spot }
 import ./core/height { height_in }
-import ./core/mesh { Mesh, Vertex }
+import ./core/mesh { Leg, Mesh, Vertex }
 
 // No coordinate, height or level may be further from zero than this, which is 100,000 km.
 export const max_millimeters = geometry.max_millimeters
@@ -16,6 +17,9 @@ pub data Point { x: Int, y: Int, z: Int }
 // Its corners are counterclockwise, when x is east and y is north.
 pub data Triangle { a: Point, b: Point, c: Point }
 
+// The point at position `index` is one that this breakline was given.
+pub data HeldPoint { index: Size, breakline: Int }
+
 // Why a call was refused. A refused call changes nothing.
 pub type Refusal =
   // The item at this index has a number beyond `max_millimeters`.
@@ -24,6 +28,15 @@ pub type Refusal =
   | two_heights(Size)
   // The surface has no point at the position with this index.
   | no_such_point(Size)
+  // A breakline's own point can't be removed until the breakline has been.
+  | held_by_breakline(HeldPoint)
+  // A breakline needs two different points.
+  | too_short
+  // It would cross the breakline with this id.
+  | crosses_breakline(Int)
+  | crosses_itself
+  // The surface has no breakline with this id.
+  | no_such_breakline(Int)
 
 Refusal is Shown {
   fn text(self) -> Text {
@@ -31,6 +44,11 @@ Refusal is Shown {
       :out_of_range(index) => "item {index} has a number beyond {max_millimeters} mm"
       :two_heights(index) => "point {index} is straight above or below an earlier one"
       :no_such_point(index) => "there is no point at position {index}"
+      :held_by_breakline(held) => "point {held.index} belongs to breakline {held.breakline}"
+      :too_short => "a breakline needs two different points"
+      :crosses_breakline(id) => "the breakline would cross breakline {id}"
+      :crosses_itself => "the breakline would cross itself"
+      :no_such_breakline(id) => "there is no breakline {id}"
     }
   }
 }
@@ -39,7 +57,7 @@ Refusal is Shown {
 export fn explain(refusal: Refusal) -> Text { refusal.text() }
 
 // A triangulated surface, whose outline is the convex hull of its points.
-pub type Surface { mesh: Mesh }
+pub type Surface { mesh: Mesh, breaklines: Map<Int, Path> = Map(), last_id: Int = 0 }
 
 export fn Surface.new() -> Surface { Surface { mesh: Mesh.new() } }
 
@@ -53,11 +71,46 @@ export fn Surface.remove_points(edit self, positions: [Position]) fails Refusal 
   var spots = Set<Spot>()
   for index, position in positions {
     spot = spot_at(position.x, position.y) else fail :out_of_range(index)
-    if not @mesh.heights.has(spot) { fail :no_such_point(index) }
+    vertex = @mesh.vertex_at(spot) else fail :no_such_point(index)
+    if @holder_of(vertex) is some(id) {
+      fail :held_by_breakline(HeldPoint { index, breakline: id })
+    }
+
     spots.add(spot)
   }
 
   for spot in spots { @mesh.remove(spot) }
+}
+
+// Adds a breakline through these points, and returns its id, which is never used again. The points
+// are added as by `add_points`. To make a ring, repeat the first one at the end.
+//
+// It's refused if it would cross another breakline or itself, even at a surveyed point. It may end
+// on another, touch it, or run along it.
+export fn Surface.add_breakline(edit self, points: [Point]) -> Int fails Refusal {
+  heights = heights_of(points)
+  path = Path.through(points.map(point => Spot { x: point.x, y: point.y })) else fail :too_short
+  if path.crosses_itself() { fail :crosses_itself }
+  if @breakline_crossed_by(path) is some(id) { fail :crosses_breakline(id) }
+
+  @last_id += 1
+  for spot, given in heights { @mesh.put(spot, given) }
+  for index in 0..path.leg_count() {
+    (from, to) = path.leg(index)
+    @mesh.fix(from, to, [Leg { breakline: @last_id, index }])
+  }
+
+  @breaklines[@last_id] = path
+  @last_id
+}
+
+// Removes a breakline. Its points stay, as ordinary survey points.
+export fn Surface.remove_breakline(edit self, id: Int) fails Refusal {
+  path = @breaklines.swap_remove(id) else fail :no_such_breakline(id)
+  for index in 0..path.leg_count() {
+    (from, to) = path.leg(index)
+    @mesh.release(from, to, Leg { breakline: id, index })
+  }
 }
 
 // Returns the height of the ground, or none outside the outline.
@@ -81,6 +134,28 @@ export fn Surface.triangles(self) -> List<Triangle> {
   })
 
   triangles
+}
+
+// Returns a breakline that was given this point, and doesn't just pass through it.
+fn Surface.holder_of(self, vertex: Vertex) -> Int? {
+  spot = @mesh.spot(vertex)
+  for leg in @mesh.legs_at(:vertex(vertex)) {
+    (from, to) = @breaklines[leg.breakline].leg(leg.index)
+    if spot == from or spot == to { return leg.breakline }
+  }
+
+  none
+}
+
+fn Surface.breakline_crossed_by(self, path: Path) -> Int? {
+  for index in 0..path.leg_count() {
+    (from, to) = path.leg(index)
+    for leg in @mesh.legs_meeting(from, to) {
+      if legs_cross(path, index, @breaklines[leg.breakline], leg.index) { return leg.breakline }
+    }
+  }
+
+  none
 }
 
 fn Surface.point(self, vertex: Vertex) -> Point {

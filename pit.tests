@@ -66,3 +66,56 @@ test "nothing is removed if one of the points isn't there" {
   expect surface.remove_points([at(0, 0), at(far + 1, 0)]) fails :out_of_range(1)
   expect surface.points() == [point(0, 0)]
 }
+
+// Without the breakline from west to east, the short diagonal would be used.
+fn ridge() -> Surface {
+  var surface = surface_of([point(10, -2), point(10, 2)])
+  _ = surface.add_breakline([point(0, 0, 8), point(20, 0, 8)])
+  surface
+}
+
+test "a breakline keeps a ridge sharp until it's removed" {
+  var surface = ridge()
+  expect surface.height_at(at(10, 0)) == 8.0
+  surface.remove_breakline(1)
+  expect surface.height_at(at(10, 0)) == 0.0 and surface.points().size == 4
+  expect surface.remove_breakline(1) fails :no_such_breakline(1)
+  expect surface.add_breakline([point(0, 0, 8), point(20, 0, 8)]) == 2
+}
+
+test "a refused breakline adds no point and changes no height, though its first leg is clear" {
+  var surface = ridge()
+  line = [point(10, 2, 99), point(5, 9), point(5, -9)]
+  expect surface.add_breakline(line) fails :crosses_breakline(1)
+  expect surface.triangles() == ridge().triangles() and surface.points() == ridge().points()
+}
+
+test "a breakline needs two points, each with one height" {
+  var surface = Surface.new()
+  expect surface.add_breakline([]) fails :too_short
+  expect surface.add_breakline([point(1, 1), point(1, 1)]) fails :too_short
+  expect surface.add_breakline([point(1, 1, 0), point(1, 1, 5)]) fails :two_heights(1)
+  expect surface.add_breakline([point(1, 1), point(far + 1, 1)]) fails :out_of_range(1)
+}
+
+test "a point on a breakline has its own height, and can be removed, unlike the breakline's ends" {
+  var surface = ridge()
+  surface.add_points([point(4, 0, 0)])
+  expect surface.height_at(at(4, 0)) == 0.0 and surface.height_at(at(12, 0)) == 4.0
+  expect surface.remove_points([at(4, 0), at(20, 0)]) fails :held_by_breakline(HeldPoint {
+    index: 1,
+    breakline: 1,
+  })
+
+  surface.remove_points([at(4, 0)])
+  expect plan(surface) == plan(ridge())
+}
+
+test "a shared stretch stays sharp until both breaklines are gone" {
+  var surface = ridge()
+  second = surface.add_breakline([point(20, 0, 8), point(0, 0, 8)])
+  surface.remove_breakline(1)
+  expect surface.height_at(at(10, 0)) == 8.0
+  surface.remove_breakline(second)
+  expect surface.height_at(at(10, 0)) == 0.0
+}

@@ -1,9 +1,9 @@
 // Makes random edits to a surface and to the model, and compares them after each one.
 
 import random
-import ../pit { Point, Surface }
-import ./helpers { at, in_order, plan, point, surface_of }
-import ./model { Model }
+import ../pit { Point, Surface, max_millimeters }
+import ./helpers { at, in_order, plan, point }
+import ./model { Model, lines_cross, xy }
 
 // A small grid has many points on one line or one circle, and a larger one has few.
 pub type Width = Int where 2 <= it <= 14
@@ -26,20 +26,76 @@ fn Trial.add_points(edit self) {
 }
 
 fn Trial.remove_point(edit self) {
-  (x, y) = @rng.choice(@model.heights.keys()) else return
-  @surface.remove_points([at(x, y)])
-  @model.heights.swap_remove((x, y))
+  place = @rng.choice(@model.heights.keys()) else return
+  if @model.breaklines.any((_, line) => line.has(place)) {
+    expect @surface.remove_points([at(place.0, place.1)]) fails :held_by_breakline(_)
+  } else {
+    @surface.remove_points([at(place.0, place.1)])
+    @model.heights.swap_remove(place)
+  }
+}
+
+fn Trial.add_breakline(edit self) {
+  var points = @some_points(@rng.between(2, 4))
+  if @rng.chance(0.2) { points.push(points[0]) }
+  line = points.map(point => xy(point))
+  if line.all(place => place == line[0]) {
+    expect @surface.add_breakline(points) fails :too_short
+  } else if lines_cross(line, line) {
+    expect @surface.add_breakline(points) fails :crosses_itself
+  } else if @model.breaklines.any((_, other) => lines_cross(line, other)) {
+    @expect_crossing(points)
+  } else {
+    @model.breaklines[@surface.add_breakline(points)] = line
+    @model.add_points(points)
+  }
+}
+
+fn Trial.expect_crossing(edit self, points: [Point]) {
+  before = @surface.triangles()
+  _ = @surface.add_breakline(points) catch :crosses_breakline(id) {
+    expect lines_cross(points.map(point => xy(point)), @model.breaklines[id])
+    expect @surface.triangles() == before
+    return
+  }
+
+  panic("a breakline that crosses another was accepted")
+}
+
+fn Trial.remove_breakline(edit self) {
+  id = @rng.choice(@model.breaklines.keys()) else return
+  @surface.remove_breakline(id)
+  @model.breaklines.swap_remove(id)
 }
 
 fn Trial.edit_once(edit self) {
-  if @rng.chance(0.5) { @add_points() } else { @remove_point() }
+  match @rng.below(10) {
+    0..=2 => @add_points()
+    3..=5 => @remove_point()
+    6..=8 => @add_breakline()
+    else => @remove_breakline()
+  }
 }
 
 fn Trial.expect_agreement(self) {
   triangles = @surface.triangles()
   expect in_order(@surface.points()) == in_order(@model.points())
   @model.expect_covered_by(triangles)
+  @model.expect_breaklines_kept(triangles)
   @model.expect_delaunay(triangles)
+}
+
+// Makes a surface from what the model now has, in a random order, with each point moved by `moved`.
+pub fn Trial.rebuilt(edit self, moved: fn(Point) -> Point) -> Surface {
+  var surface = Surface.new(), lines = @model.breaklines.values(), points = @model.points()
+  @rng.shuffle(edit lines)
+  @rng.shuffle(edit points)
+  for line in lines {
+    _ = surface.add_breakline(line.map(((x, y)) => moved(point(x, y, @model.heights[(x, y)]))))
+  }
+
+  for each_point in points { surface.add_points([moved(each_point)]) }
+  surface
 }
 
 // Returns a trial that has had a random number of edits.
@@ -67,7 +123,14 @@ test "the order of the edits leaves no trace" (seed: Int, width: Width) {
   var trial = new_trial(seed, width)
   for _ in 0..30 { trial.edit_once() }
 
-  var points = trial.model.points()
-  trial.rng.shuffle(edit points)
-  expect plan(surface_of(points)) == plan(trial.surface)
+  expect plan(trial.rebuilt(p => p)) == plan(trial.surface)
+}
+
+test "a survey has the same triangles at any size, anywhere on the map" (seed: Int, width: Width) {
+  set_time_limit(120s)
+  var trial = edited_trial(seed, width)
+  (scale, origin) = each((1, 4_800_000_000), (300_000_000, 0), (15_000_000_000, -max_millimeters))
+  large = trial.rebuilt(p => point(origin + p.x * scale, origin + p.y * scale, p.z))
+  expect plan(large)
+    == plan(trial.surface).map(t => t.map(((x, y)) => (origin + x * scale, origin + y * scale)))
 }

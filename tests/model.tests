@@ -5,7 +5,7 @@ import ../pit { Point, Triangle }
 
 pub type Xy = (Int, Int)
 
-pub data Model { heights: Map<Xy, Int> = Map() }
+pub data Model { heights: Map<Xy, Int> = Map(), breaklines: Map<Int, List<Xy>> = Map() }
 
 pub fn xy(point: Point) -> Xy { (point.x, point.y) }
 
@@ -69,10 +69,30 @@ pub fn Model.expect_covered_by(self, triangles: [Triangle]) {
   }
 }
 
-// No triangle has a point inside its circle.
+fn Model.breakline_segments(self) -> List<(Xy, Xy)> {
+  @breaklines.values().flat_map(line => segments(line)).filter(((a, b)) => a != b)
+}
+
+// A segment misses the inside of a triangle if its own line, or one of the sides, keeps them apart.
+pub fn Model.expect_breaklines_kept(self, triangles: [Triangle]) {
+  for (a, b) in @breakline_segments() {
+    for triangle in triangles {
+      expect corners(triangle).all(p => turn(a, b, p) >= 0)
+        or corners(triangle).all(p => turn(a, b, p) <= 0)
+        or sides(triangle).any(((p, q)) => turn(p, q, a) <= 0 and turn(p, q, b) <= 0)
+    }
+  }
+}
+
+// No triangle has a corner of its neighbor inside its circle, unless a breakline is between them.
 pub fn Model.expect_delaunay(self, triangles: [Triangle]) {
+  fixed = @breakline_segments()
   for triangle in triangles {
-    expect @heights.all((place, _) => not is_in_circumcircle(triangle, place))
+    for (p, q) in sides(triangle) {
+      if fixed.any(((a, b)) => is_on_segment(a, b, p) and is_on_segment(a, b, q)) { continue }
+      neighbor = triangles.first_where(other => sides(other).has((q, p))) else continue
+      expect corners(neighbor).all(corner => not is_in_circumcircle(triangle, corner))
+    }
   }
 }
 

@@ -68,6 +68,15 @@ class Surface {
     throw_if_refused(pit_Surface_remove_points(&handle_, {positions.data(), positions.size()}));
   }
 
+  // Returns the new breakline's id.
+  int64_t add_breakline(const std::vector<Point> &points) {
+    auto result = pit_Surface_add_breakline(&handle_, {points.data(), points.size()});
+    if (result.kind == pit_IntOrRefusal_failed) throw Refused(result.failed);
+    return result.ok;
+  }
+
+  void remove_breakline(int64_t id) { throw_if_refused(pit_Surface_remove_breakline(&handle_, id)); }
+
   std::optional<double> height_at(Position position) const {
     auto height = pit_Surface_height_at(&handle_, &position);
     return height.is_some ? std::optional(height.value) : std::nullopt;

@@ -58,11 +58,26 @@ static void a_point_is_removed_once() {
   CHECK(refused.reason.kind == pit_Refusal_no_such_point);
 }
 
+static void a_crossing_breakline_is_refused() {
+  pit::Surface surface = pyramid();
+  int64_t lip = surface.add_breakline({{0, 4000, 100}, {10000, 4000, 100}});
+  CHECK(surface.height_at({5000, 4000}) == 100.0);
+
+  std::vector<pit::Point> ramp = {{3000, 0, 0}, {3000, 10000, 0}};
+  auto refused = refusal_of([&] { surface.add_breakline(ramp); });
+  CHECK(refused.reason.kind == pit_Refusal_crosses_breakline);
+  CHECK(refused.reason.crosses_breakline == lip && surface.points().size() == 7);
+
+  surface.remove_breakline(lip);
+  CHECK(surface.add_breakline(ramp) != lip);
+}
+
 int main() {
   points_become_triangles();
   a_surface_can_be_moved();
   a_bad_number_is_an_exception();
   heights_are_interpolated();
   a_point_is_removed_once();
+  a_crossing_breakline_is_refused();
   std::puts("The C++ tests passed.");
 }
