@@ -4,6 +4,7 @@ import ./core/breakline { Path, legs_cross }
 import ./core/geometry { Millimeters, Spot }
 import ./core/height { height_in }
 import ./core/mesh { Leg, Mesh, Vertex }
+import ./core/section { Station }
 
 // No coordinate, height or level may be further from zero than this, which is 100,000 km.
 export const max_millimeters = geometry.max_millimeters
@@ -118,6 +119,15 @@ export fn Surface.height_at(self, position: Position) -> F64? {
   spot = try spot_at(position.x, position.y)
   if @mesh.heights.get(spot) is some(given) { return F64(given) }
   height_in(@mesh, @mesh.locate(spot), spot)
+}
+
+// Returns the profile of the ground along a line, in order. It has a station wherever the line
+// crosses an edge or passes a point, and at its ends, and the ground is straight between them.
+// What's outside the outline is left out.
+export fn Surface.cross_section(self, from: Position, to: Position) -> List<Station> fails Refusal {
+  start = spot_at(from.x, from.y) else fail :out_of_range(0)
+  end = spot_at(to.x, to.y) else fail :out_of_range(1)
+  section.stations(@mesh, start, end)
 }
 
 // Returns every point, including those of breaklines, in no particular order.

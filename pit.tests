@@ -119,3 +119,22 @@ test "a shared stretch stays sharp until both breaklines are gone" {
   surface.remove_breakline(second)
   expect surface.height_at(at(10, 0)) == 0.0
 }
+
+fn profile(surface: Surface, from: Position, to: Position) -> List<(F64, F64)> {
+  surface.cross_section(from, to).map(station => (station.distance, station.z))
+}
+
+test "a cross section is cut to the outline, and measured from the start of its line" {
+  expect profile(ridge(), at(5, -10), at(5, 10)) == [(9.0, 4.0), (10.0, 8.0), (11.0, 4.0)]
+  expect profile(ridge(), at(-far, 0), at(far, 0)) == [(F64(far), 8.0), (F64(far + 20), 8.0)]
+  expect profile(ridge(), at(10, 1), at(10, 1)) == [(0.0, 4.0)]
+  expect profile(ridge(), at(0, 5), at(20, 5)).is_empty()
+  expect profile(Surface.new(), at(0, 0), at(-5, -5)).is_empty()
+  expect ridge().cross_section(at(0, 0), at(0, far + 1)) fails :out_of_range(1)
+}
+
+test "a single row of points has a cross section along it, and one station across it" {
+  row = surface_of([point(0, 0, 0), point(4, 0, 8), point(8, 0, 0)])
+  expect profile(row, at(1, 0), at(9, 0)) == [(0.0, 2.0), (3.0, 8.0), (7.0, 0.0)]
+  expect profile(row, at(2, -3), at(2, 3)) == [(3.0, 4.0)]
+}

@@ -167,3 +167,13 @@ pub fn lines_cross(first: [Xy], second: [Xy]) -> Bool {
     })
   })
 }
+
+// The height at a position that's been rounded, and so may be a hair outside its triangle.
+pub fn height_near(triangles: [Triangle], x: F64, y: F64) -> F64? {
+  triangle = try triangles.first_where(t => {
+    sides(t)
+      .all(((a, b)) => F64(b.0 - a.0) * (y - F64(a.1)) - F64(b.1 - a.1) * (x - F64(a.0)) > -1e-12)
+  })
+
+  plane_height(triangle, x, y)
+}

@@ -1,7 +1,13 @@
 // Compares each query with the model, on surfaces that have had random edits.
 
+import ../core/section { Station }
 import ./edits { Width, edited_trial }
 import ./helpers { at, is_close }
+import ./model { distance, height_near }
+
+fn are_close(first: F64?, second: F64?) -> Bool {
+  if first is some(a) and second is some(b) { is_close(a, b) } else { first == second }
+}
 
 test "heights lie on the triangles, and there are none outside them" (seed: Int, width: Width) {
   set_time_limit(120s)
@@ -11,10 +17,44 @@ test "heights lie on the triangles, and there are none outside them" (seed: Int,
     for y in -1..=width {
       found = trial.surface.height_at(at(x, y))
       expected = trial.model.height_at(triangles, (x, y))
-      expect (found is none) == (expected is none)
-      if found is some(a) and expected is some(b) { expect is_close(a, b) }
+      expect are_close(found, expected)
     }
   }
 
   for (x, y), z in trial.model.heights { expect trial.surface.height_at(at(x, y)) == F64(z) }
+}
+
+test "a cross section follows the ground wherever the line is over it" (seed: Int, width: Width) {
+  set_time_limit(120s)
+  var trial = edited_trial(seed, width)
+  triangles = trial.surface.triangles()
+  if triangles.is_empty() { return }
+
+  for _ in 0..10 {
+    (x, y) = (trial.rng.between(-1, width), trial.rng.between(-1, width))
+    (end_x, end_y) = (trial.rng.between(-1, width), trial.rng.between(-1, width))
+    if (x, y) == (end_x, end_y) { continue }
+    length = distance((x, y), (end_x, end_y))
+    (east, north) = (F64(end_x - x) / length, F64(end_y - y) / length)
+    stations = trial.surface.cross_section(at(x, y), at(end_x, end_y))
+    for i, station in stations {
+      expect i == 0 or stations[i - 1].distance < station.distance
+      expect is_close(station.x, F64(x) + east * station.distance)
+      expect is_close(station.y, F64(y) + north * station.distance)
+      expect height_near(triangles, station.x, station.y) is some(z) and is_close(z, station.z)
+    }
+
+    for step in 0..=40 {
+      along = length * F64(step) / 40.0
+      expected = height_near(triangles, F64(x) + east * along, F64(y) + north * along)
+      expect are_close(profile_height(stations, along), expected)
+    }
+  }
+}
+
+fn profile_height(stations: [Station], along: F64) -> F64? {
+  if stations.first_where(s => is_close(s.distance, along)) is some(station) { return station.z }
+  i = try stations.find_where(s => s.distance > along)
+  (a, b) = (try stations.get(i - 1), stations[i])
+  a.z + (b.z - a.z) * (along - a.distance) / (b.distance - a.distance)
 }

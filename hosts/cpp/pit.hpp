@@ -19,6 +19,7 @@ namespace pit {
 using Position = pit_Position;
 using Point = pit_Point;
 using Triangle = pit_Triangle;
+using Station = pit_Station;
 
 namespace detail {
 
@@ -80,6 +81,12 @@ class Surface {
   std::optional<double> height_at(Position position) const {
     auto height = pit_Surface_height_at(&handle_, &position);
     return height.is_some ? std::optional(height.value) : std::nullopt;
+  }
+
+  std::vector<Station> cross_section(Position from, Position to) const {
+    auto result = pit_Surface_cross_section(&handle_, &from, &to);
+    if (result.kind == pit_StationListOrRefusal_failed) throw Refused(result.failed);
+    return detail::to_vector(result.ok, pit_drop_StationList);
   }
 
   std::vector<Point> points() const {

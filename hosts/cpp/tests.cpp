@@ -72,6 +72,14 @@ static void a_crossing_breakline_is_refused() {
   CHECK(surface.add_breakline(ramp) != lip);
 }
 
+static void a_cross_section_goes_over_the_peak() {
+  auto stations = pyramid().cross_section({-1000, 5000}, {7500, 5000});
+  CHECK(stations.size() == 3);
+  CHECK(stations[0].distance == 1000.0 && stations[0].z == 0.0);
+  CHECK(stations[1].x == 5000.0 && stations[1].y == 5000.0 && stations[1].z == 6000.0);
+  CHECK(stations[2].distance == 8500.0 && stations[2].z == 3000.0);
+}
+
 int main() {
   points_become_triangles();
   a_surface_can_be_moved();
@@ -79,5 +87,6 @@ int main() {
   heights_are_interpolated();
   a_point_is_removed_once();
   a_crossing_breakline_is_refused();
+  a_cross_section_goes_over_the_peak();
   std::puts("The C++ tests passed.");
 }
