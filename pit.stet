@@ -1,6 +1,7 @@
 // An editable ground surface, made of survey points and breaklines. Every length is in millimeters.
 
 import ./core/breakline { Path, legs_cross }
+import ./core/contours { Contour, trace_levels }
 import ./core/geometry { Millimeters, Spot }
 import ./core/height { height_in }
 import ./core/mesh { Leg, Mesh, Vertex }
@@ -128,6 +129,14 @@ export fn Surface.cross_section(self, from: Position, to: Position) -> List<Stat
   start = spot_at(from.x, from.y) else fail :out_of_range(0)
   end = spot_at(to.x, to.y) else fail :out_of_range(1)
   section.stations(@mesh, start, end)
+}
+
+// Returns the contours at these levels, lowest first. Ground that's exactly at a level counts as
+// above it, so a terrace at that level has its contour along its lip.
+export fn Surface.contours(self, levels: [Int]) -> List<Contour> fails Refusal {
+  checked =
+    List.filled_by(levels.size, i => Millimeters.of(levels[i]) else fail Refusal.out_of_range(i))
+  trace_levels(@mesh, checked)
 }
 
 // Returns every point, including those of breaklines, in no particular order.

@@ -138,3 +138,27 @@ test "a single row of points has a cross section along it, and one station acros
   expect profile(row, at(1, 0), at(9, 0)) == [(0.0, 2.0), (3.0, 8.0), (7.0, 0.0)]
   expect profile(row, at(2, -3), at(2, 3)) == [(3.0, 4.0)]
 }
+
+fn pyramid(peak: Int) -> Surface {
+  surface_of([point(0, 0), point(8, 0), point(8, 8), point(0, 8), point(4, 4, peak)])
+}
+
+fn lines(surface: Surface, level: Int) -> List<List<(F64, F64)>> {
+  surface.contours([level]).map(contour => contour.points.map(p => (p.x, p.y)))
+}
+
+test "a contour goes counterclockwise around a hill, and clockwise around a pit" {
+  expect lines(pyramid(6), 3) == [[(2.0, 2.0), (6.0, 2.0), (6.0, 6.0), (2.0, 6.0), (2.0, 2.0)]]
+  expect lines(pyramid(-6), -3) == [[(2.0, 2.0), (2.0, 6.0), (6.0, 6.0), (6.0, 2.0), (2.0, 2.0)]]
+}
+
+test "a level that only touches a peak has no contour, and one at a pit's rim follows the rim" {
+  expect lines(pyramid(6), 6).is_empty() and lines(pyramid(0), 0).is_empty()
+  expect lines(pyramid(-6), 0) == [[(0.0, 0.0), (0.0, 8.0), (8.0, 8.0), (8.0, 0.0), (0.0, 0.0)]]
+}
+
+test "levels may come in any order, and more than once" {
+  expect pyramid(6).contours([5, 1, 5, far]).map(contour => contour.level) == [1, 5]
+  expect pyramid(6).contours([]).is_empty()
+  expect pyramid(6).contours([1, far + 1]) fails :out_of_range(1)
+}

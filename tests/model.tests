@@ -177,3 +177,38 @@ pub fn height_near(triangles: [Triangle], x: F64, y: F64) -> F64? {
 
   plane_height(triangle, x, y)
 }
+
+pub data Mark { x: F64, y: F64, z: F64 }
+
+// Cuts away the part of a triangle that's below a level, and returns the corners of what's left.
+pub fn part_above(triangle: Triangle, level: Int) -> List<Mark> {
+  Triangle { a, b, c } = triangle
+  var marks = List<Mark>()
+  for (p, q) in [(a, b), (b, c), (c, a)] {
+    if p.z >= level { marks.push(Mark { x: F64(p.x), y: F64(p.y), z: F64(p.z) }) }
+    if (p.z >= level) != (q.z >= level) {
+      share = F64(level - p.z) / F64(q.z - p.z)
+      (x, y) = (F64(p.x) + share * F64(q.x - p.x), F64(p.y) + share * F64(q.y - p.y))
+      marks.push(Mark { x, y, z: F64(level) })
+    }
+  }
+
+  marks
+}
+
+// The pieces of the line between the ground that's below a level and the rest, with the rest on
+// their left.
+pub fn contour_pieces(triangles: [Triangle], level: Int) -> List<(Mark, Mark)> {
+  triangles.filter(t => min(t.a.z, min(t.b.z, t.c.z)) < level).flat_map(triangle => {
+    marks = part_above(triangle, level)
+    around = List.filled_by(marks.size, i => (marks[i], marks[(i + 1) % marks.size]))
+    pieces = around.filter(((p, q)) => p.z == F64(level) and q.z == F64(level) and p != q)
+
+    // A side that's at the level is cut down to a line that goes there and back.
+    if marks.all(mark => mark.z == F64(level)) {
+      pieces.filter(((p, q)) => plane_height(triangle, p.x - q.y + p.y, p.y + q.x - p.x) > p.z)
+    } else {
+      pieces
+    }
+  })
+}

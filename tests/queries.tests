@@ -1,9 +1,10 @@
 // Compares each query with the model, on surfaces that have had random edits.
 
+import ../core/contours { ContourPoint }
 import ../core/section { Station }
 import ./edits { Width, edited_trial }
 import ./helpers { at, is_close }
-import ./model { distance, height_near }
+import ./model { Mark, Xy, contour_pieces, distance, height_near }
 
 fn are_close(first: F64?, second: F64?) -> Bool {
   if first is some(a) and second is some(b) { is_close(a, b) } else { first == second }
@@ -57,4 +58,39 @@ fn profile_height(stations: [Station], along: F64) -> F64? {
   i = try stations.find_where(s => s.distance > along)
   (a, b) = (try stations.get(i - 1), stations[i])
   a.z + (b.z - a.z) * (along - a.distance) / (b.distance - a.distance)
+}
+
+test "contours are the whole edge of the lower ground, joined up" (seed: Int, width: Width) {
+  set_time_limit(120s)
+  var trial = edited_trial(seed, width)
+  levels = List.filled_by(9, i => i - 1)
+  contours = trial.surface.contours(levels)
+  expect trial.rebuilt(p => p).contours(levels) == contours
+
+  (triangles, outline) = (trial.surface.triangles(), trial.model.outline())
+  for level in levels {
+    var pieces = contour_pieces(triangles, level)
+    for contour in contours.filter(contour => contour.level == level) {
+      points = contour.points
+      for i in 1..points.size {
+        found = pieces.find_where(((p, q)) => is_at(points[i - 1], p) and is_at(points[i], q))
+        pieces.remove(found else panic("a contour has a piece that the model doesn't"))
+      }
+
+      (first, last) = (points[0], points[points.size - 1])
+      expect first == last or (is_on_outline(outline, first) and is_on_outline(outline, last))
+    }
+
+    expect pieces.is_empty()
+  }
+}
+
+fn is_at(point: ContourPoint, mark: Mark) -> Bool {
+  is_close(point.x, mark.x) and is_close(point.y, mark.y)
+}
+
+fn is_on_outline(outline: [(Xy, Xy)], point: ContourPoint) -> Bool {
+  outline.any(((a, b)) => {
+    is_close(F64(b.0 - a.0) * (point.y - F64(a.1)), F64(b.1 - a.1) * (point.x - F64(a.0)))
+  })
 }

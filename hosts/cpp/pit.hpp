@@ -20,6 +20,13 @@ using Position = pit_Position;
 using Point = pit_Point;
 using Triangle = pit_Triangle;
 using Station = pit_Station;
+using ContourPoint = pit_ContourPoint;
+
+// The higher ground is on its left. A ring's last point repeats its first.
+struct Contour {
+  int64_t level;
+  std::vector<ContourPoint> points;
+};
 
 namespace detail {
 
@@ -87,6 +94,18 @@ class Surface {
     auto result = pit_Surface_cross_section(&handle_, &from, &to);
     if (result.kind == pit_StationListOrRefusal_failed) throw Refused(result.failed);
     return detail::to_vector(result.ok, pit_drop_StationList);
+  }
+
+  std::vector<Contour> contours(const std::vector<int64_t> &levels) const {
+    auto result = pit_Surface_contours(&handle_, {levels.data(), levels.size()});
+    if (result.kind == pit_ContourListOrRefusal_failed) throw Refused(result.failed);
+    detail::Owned<pit_ContourList> owned{result.ok, pit_drop_ContourList};
+    std::vector<Contour> copies;
+    for (size_t i = 0; i < owned.value.size; i++) {
+      const pit_Contour &line = owned.value.data[i];
+      copies.push_back({line.level, {line.points.data, line.points.data + line.points.size}});
+    }
+    return copies;
   }
 
   std::vector<Point> points() const {

@@ -80,6 +80,13 @@ static void a_cross_section_goes_over_the_peak() {
   CHECK(stations[2].distance == 8500.0 && stations[2].z == 3000.0);
 }
 
+static void contours_ring_the_peak() {
+  auto contours = pyramid().contours({3000, 9000, 1500});
+  CHECK(contours.size() == 2 && contours[0].level == 1500 && contours[1].level == 3000);
+  const auto &ring = contours[1].points;
+  CHECK(ring.size() == 5 && ring[0].x == 2500.0 && ring[1].x == 7500.0 && ring[4].y == 2500.0);
+}
+
 int main() {
   points_become_triangles();
   a_surface_can_be_moved();
@@ -88,5 +95,6 @@ int main() {
   a_point_is_removed_once();
   a_crossing_breakline_is_refused();
   a_cross_section_goes_over_the_peak();
+  contours_ring_the_peak();
   std::puts("The C++ tests passed.");
 }
