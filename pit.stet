@@ -6,6 +6,7 @@ import ./core/geometry { Millimeters, Spot }
 import ./core/height { height_in }
 import ./core/mesh { Leg, Mesh, Vertex }
 import ./core/section { Station }
+import ./core/volume
 
 // No coordinate, height or level may be further from zero than this, which is 100,000 km.
 export const max_millimeters = geometry.max_millimeters
@@ -137,6 +138,12 @@ export fn Surface.contours(self, levels: [Int]) -> List<Contour> fails Refusal {
   checked =
     List.filled_by(levels.size, i => Millimeters.of(levels[i]) else fail Refusal.out_of_range(i))
   trace_levels(@mesh, checked)
+}
+
+// Returns the volume of the ground that's above a level, in cubic millimeters. Ground below the
+// level takes nothing away.
+export fn Surface.volume_above(self, level: Int) -> F64 fails Refusal {
+  volume.total_above(@mesh, Millimeters.of(level) else fail :out_of_range(0))
 }
 
 // Returns every point, including those of breaklines, in no particular order.

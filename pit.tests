@@ -162,3 +162,27 @@ test "levels may come in any order, and more than once" {
   expect pyramid(6).contours([]).is_empty()
   expect pyramid(6).contours([1, far + 1]) fails :out_of_range(1)
 }
+
+test "the volume of a pyramid, of its top, and of what's left around a pit" {
+  expect pyramid(6).volume_above(0) == 128.0 and pyramid(6).volume_above(-1) == 192.0
+  expect pyramid(6).volume_above(3) == 16.0 and pyramid(6).volume_above(6) == 0.0
+  expect pyramid(-6).volume_above(-3) == 80.0
+  expect Surface.new().volume_above(0) == 0.0
+  expect pyramid(6).volume_above(-far - 1) fails :out_of_range(0)
+}
+
+test "the largest surface that can be given has a volume, contours and a section" {
+  west = each(far, -far)
+  surface = surface_of([
+    point(-far, -far, west),
+    point(far, -far, far),
+    point(far, far, far),
+    point(-far, far, west),
+  ])
+
+  expect surface.volume_above(-far).is_near(if west > 0 { 8e33 } else { 4e33 }, 1e19)
+  expect surface.volume_above(0).is_near(if west > 0 { 4e33 } else { 1e33 }, 1e19)
+  expect lines(surface, 0) == if west > 0 { [] } else { [[(0.0, 1e11), (0.0, 0.0), (0.0, -1e11)]] }
+  expect profile(surface, at(0, -far), at(0, far)).map(((_, z)) => z)
+    == List.filled(3, F64(west + far) / 2.0)
+}

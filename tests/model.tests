@@ -212,3 +212,18 @@ pub fn contour_pieces(triangles: [Triangle], level: Int) -> List<(Mark, Mark)> {
     }
   })
 }
+
+// Splits each part that's above the level into triangles, and adds their areas times mean heights.
+pub fn volume_above(triangles: [Triangle], level: Int) -> F64 {
+  var total = 0.0
+  for triangle in triangles {
+    marks = part_above(triangle, level)
+    for i in 2..marks.size {
+      (a, b, c) = (marks[0], marks[i - 1], marks[i])
+      area = ((b.x - a.x) * (c.y - a.y) - (b.y - a.y) * (c.x - a.x)) / 2.0
+      total += area * ((a.z + b.z + c.z) / 3.0 - F64(level))
+    }
+  }
+
+  total
+}

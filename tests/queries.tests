@@ -94,3 +94,14 @@ fn is_on_outline(outline: [(Xy, Xy)], point: ContourPoint) -> Bool {
     is_close(F64(b.0 - a.0) * (point.y - F64(a.1)), F64(b.1 - a.1) * (point.x - F64(a.0)))
   })
 }
+
+test "a volume is that of the triangles, to a thousandth for each" (seed: Int, width: Width) {
+  set_time_limit(120s)
+  var trial = edited_trial(seed, width)
+  (triangles, rebuilt) = (trial.surface.triangles(), trial.rebuilt(p => p))
+  for level in -1..=7 {
+    found = trial.surface.volume_above(level)
+    expect (found - model.volume_above(triangles, level)).abs() <= 0.001 * F64(triangles.size)
+    expect rebuilt.volume_above(level) == found
+  }
+}

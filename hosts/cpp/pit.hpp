@@ -108,6 +108,13 @@ class Surface {
     return copies;
   }
 
+  // In cubic millimeters.
+  double volume_above(int64_t level) const {
+    auto result = pit_Surface_volume_above(&handle_, level);
+    if (result.kind == pit_F64OrRefusal_failed) throw Refused(result.failed);
+    return result.ok;
+  }
+
   std::vector<Point> points() const {
     return detail::to_vector(pit_Surface_points(&handle_), pit_drop_PointList);
   }

@@ -87,6 +87,12 @@ static void contours_ring_the_peak() {
   CHECK(ring.size() == 5 && ring[0].x == 2500.0 && ring[1].x == 7500.0 && ring[4].y == 2500.0);
 }
 
+static void a_volume_is_in_cubic_millimeters() {
+  CHECK(pyramid().volume_above(0) == 200e9);
+  CHECK(pyramid().volume_above(3000) == 25e9);
+  CHECK(refusal_of([] { pyramid().volume_above(INT64_MAX); }).reason.kind == pit_Refusal_out_of_range);
+}
+
 int main() {
   points_become_triangles();
   a_surface_can_be_moved();
@@ -96,5 +102,6 @@ int main() {
   a_crossing_breakline_is_refused();
   a_cross_section_goes_over_the_peak();
   contours_ring_the_peak();
+  a_volume_is_in_cubic_millimeters();
   std::puts("The C++ tests passed.");
 }
