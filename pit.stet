@@ -66,7 +66,7 @@ export fn Surface.new() -> Surface { Surface { mesh: Mesh.new() } }
 
 // Adds points. One that has the x and y of a point in the surface gives that point a new height.
 export fn Surface.add_points(edit self, points: [Point]) fails Refusal {
-  for spot, given in heights_of(points) { @mesh.put(spot, given) }
+  @mesh.put_all(heights_of(points))
 }
 
 // Removes the points at these positions. The outline shrinks if they were on it.
@@ -82,7 +82,7 @@ export fn Surface.remove_points(edit self, positions: [Position]) fails Refusal 
     spots.add(spot)
   }
 
-  for spot in spots { @mesh.remove(spot) }
+  @mesh.remove_all(spots)
 }
 
 // Adds a breakline through these points, and returns its id, which is never used again. The points
@@ -97,7 +97,7 @@ export fn Surface.add_breakline(edit self, points: [Point]) -> Int fails Refusal
   if @breakline_crossed_by(path) is some(id) { fail :crosses_breakline(id) }
 
   @last_id += 1
-  for spot, given in heights { @mesh.put(spot, given) }
+  @mesh.put_all(heights)
   for index in 0..path.leg_count() {
     (from, to) = path.leg(index)
     @mesh.fix(from, to, [Leg { breakline: @last_id, index }])

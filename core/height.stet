@@ -1,7 +1,7 @@
 // Reads heights off the mesh. Each is worked out as an exact fraction and rounded only at the end,
 // so level ground is exactly level.
 
-import ./geometry { Spot, double_area }
+import ./geometry { Spot, double_area, grid_distance }
 import ./mesh { Edge, Mesh, Place }
 
 // Returns the height at a spot, which is at `place`, or none if it's outside the outline.
@@ -15,12 +15,9 @@ pub fn height_in(mesh: Mesh, place: Place, spot: Spot) -> F64? {
 
 fn height_on_edge(mesh: Mesh, edge: Edge, spot: Spot) -> F64 {
   (a, b) = (mesh.origin(edge), mesh.target(edge))
-  (to_a, to_b) = (grid_distance(spot, mesh.spot(a)), grid_distance(spot, mesh.spot(b)))
+  (to_a, to_b) = (i128(grid_distance(spot, mesh.spot(a))), i128(grid_distance(spot, mesh.spot(b))))
   quotient(to_b * mesh.height(a) + to_a * mesh.height(b), to_a + to_b)
 }
-
-// Along one line, this is in proportion to the true distance.
-fn grid_distance(a: Spot, b: Spot) -> i128 { (a.x - b.x).abs() + (a.y - b.y).abs() }
 
 fn height_in_face(mesh: Mesh, edge: Edge, spot: Spot) -> F64 {
   [a, b, c] = mesh.triangle(edge)

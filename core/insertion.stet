@@ -4,8 +4,14 @@ part of mesh
 
 import arrays
 
+pub fn Mesh.put_all(edit self, heights: Map<Spot, Millimeters>) {
+  var points = heights.entry_list()
+  points.sort_by_int(point => insertion_key(point.key))
+  for point in points { @put(point.key, point.value) }
+}
+
 // Adds a point, or changes the height of the one that's already at that spot.
-pub fn Mesh.put(edit self, spot: Spot, height: Millimeters) {
+fn Mesh.put(edit self, spot: Spot, height: Millimeters) {
   place = @locate(spot)
   @heights[spot] = height
   match place {
@@ -23,6 +29,7 @@ fn Mesh.split_face(edit self, edge: Edge) -> List<Edge> {
   spokes = arrays.map(sides, each_side => @new_edge(vertex, @origin(each_side)))
   for i in 0..3 { @link(spokes[i], sides[i], twin(spokes[(i + 1) % 3])) }
   @spokes.push(spokes[0])
+  @offer_landmark(vertex)
   sides
 }
 

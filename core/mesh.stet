@@ -6,9 +6,11 @@
 // left. A triangle is just three halves that follow each other. An edge keeps its number when it's
 // flipped, so a list of edges to visit stays good while the mesh changes.
 
-part walk, insertion, removal, fixing
+part walk, landmarks, insertion, removal, fixing
 
-import ./geometry { Millimeters, Site, Spot, is_in_circle, side }
+import sorted { SortedMap }
+import ./curve { curve_key, insertion_key, rank }
+import ./geometry { Millimeters, Site, Spot, grid_distance, is_in_circle, side }
 
 // The frame's corners come first, and then the surveyed points in the order of `heights`.
 pub type Vertex = u32
@@ -29,6 +31,7 @@ pub type Mesh {
   spokes: List<Edge>,  // For each vertex, one of the edges that leave it.
   free_edges: List<Edge> = [],
   fixed: Map<Edge, List<Leg>> = Map(),  // The edges that are on breaklines.
+  landmarks: SortedMap<Int, Vertex> = SortedMap.new(),
 }
 
 // Returns a mesh that's just the frame.

@@ -1,3 +1,4 @@
+import random
 import ./geometry { double_area }
 
 // On so small a grid, most sets of points have three on a line and four on a circle.
@@ -15,6 +16,7 @@ fn Mesh.expect_sound(self) {
   expect @spokes.size == @heights.size + corner_count
   expect @halves.size - 2 * @free_edges.size == 6 * @heights.size + 6
   for vertex, spoke in @spokes { expect @origin(spoke) == vertex }
+  for (key, vertex) in @landmarks.pairs() { expect curve_key(@spot(vertex)) == key }
   for index in 2 * corner_count..@halves.size {
     edge = u32(index)
     if @free_edges.has(edge) or @free_edges.has(twin(edge)) { continue }
@@ -54,6 +56,17 @@ test "a mesh stays sound as its points are removed, and reuses their edges" (
   for cell in cells { mesh.put(spot_of(cell), 0) }
   mesh.expect_sound()
   expect mesh.halves.size == most_halves
+}
+
+test "landmarks follow their points as others are removed" (seed: Int) {
+  var rng = random.new(seed), mesh = Mesh.new()
+  for _ in 0..100 { mesh.put(Spot { x: rng.below(3000), y: rng.below(3000) }, 0) }
+  var spots = mesh.heights.keys()
+  rng.shuffle(edit spots)
+  for spot in spots[..70] { mesh.remove(spot) }
+  mesh.expect_sound()
+  for spot in spots[70..] { mesh.remove(spot) }
+  expect mesh.landmarks.is_empty()
 }
 
 test "a walk ends at its goal, and passes each point on the way" (

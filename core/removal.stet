@@ -2,9 +2,15 @@
 
 part of mesh
 
-// Removes the point at this spot, which has to be one of the mesh's. Legs may go straight through
-// it, and are kept, but none may end there.
-pub fn Mesh.remove(edit self, spot: Spot) {
+// Each spot has to be a point of the mesh. Legs may go straight through one, and are kept, but none
+// may end there.
+pub fn Mesh.remove_all(edit self, spots: Set<Spot>) {
+  var ordered = spots.keys()
+  ordered.sort_by_int(spot => -insertion_key(spot))
+  for spot in ordered { @remove(spot) }
+}
+
+fn Mesh.remove(edit self, spot: Spot) {
   vertex = @vertex_at(spot) else panic("only a point of the mesh is removed")
   match @spokes_of(vertex).filter(spoke => @is_fixed(spoke)) {
     [] => @remove_vertex(vertex, spot)
@@ -23,11 +29,13 @@ fn Mesh.remove_vertex(edit self, vertex: Vertex, spot: Spot) {
   var suspects = List<Edge>()
   @flip_down_to_three(vertex, edit suspects)
   @merge_around(vertex, edit suspects)
+  _ = @drop_landmark(vertex)
 
   // The last vertex takes over this one's number, as its entry does in `heights`.
   last = u32(@spokes.size - 1)
   if vertex != last {
     for spoke in @spokes_of(last) { @halves[spoke].origin = vertex }
+    if @drop_landmark(last) { _ = @landmarks.put(curve_key(@spot(last)), vertex) }
   }
 
   @spokes.swap_remove(vertex)

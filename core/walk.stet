@@ -14,10 +14,7 @@ type Step { through: Place, reaches: Place }
 
 pub fn Mesh.locate(self, spot: Spot) -> Place {
   if @heights.is_empty() { return :face(0) }
-  @locate_from(u32(@spokes.size - 1), spot)
-}
-
-fn Mesh.locate_from(self, start: Vertex, spot: Spot) -> Place {
+  start = @vertex_near(spot)
   @walk(:vertex(start), @spot(start), spot, _ => {})
 }
 

@@ -13,3 +13,6 @@ build() {
 
 build tests
 dist/tests
+
+build scale
+dist/scale
