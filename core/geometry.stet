@@ -37,7 +37,24 @@ pub type Site = at(Spot) | corner(Corner)
 // Returns 1 if c is to the left of the line from a to b, -1 if it's to the right, and 0 if on it.
 pub inline fn side(a: Site, b: Site, c: Site) -> Int {
   if a is :at(p) and b is :at(q) and c is :at(r) { return Int(double_area(p, q, r).sign()) }
-  wide_side(a, b, c)
+  frame_side(a, b, c)
+}
+
+// Tests with one corner are common along the outline, so they don't go through wide integers.
+fn frame_side(a: Site, b: Site, c: Site) -> Int {
+  match (a, b, c) {
+    (:at(p), :at(q), :corner(corner)) => corner_side(p, q, corner)
+    (:at(q), :corner(corner), :at(p)) => corner_side(p, q, corner)
+    (:corner(corner), :at(p), :at(q)) => corner_side(p, q, corner)
+    else => wide_side(a, b, c)
+  }
+}
+
+// A corner is so far away that its direction decides, unless the line is parallel to that.
+fn corner_side(a: Spot, b: Spot, corner: Corner) -> Int {
+  (x, y) = corner_directions[corner]
+  turn = (b.x - a.x) * y - (b.y - a.y) * x
+  if turn != 0 { turn.sign() } else { Int(double_area(a, b, Spot { x: 0, y: 0 }).sign()) }
 }
 
 // Returns whether d is inside the circle through a, b and c, which are counterclockwise.
@@ -50,7 +67,27 @@ pub fn is_in_circle(a: Site, b: Site, c: Site, d: Site) -> Bool {
     return if sign == 0 { is_inside_on_tie(p, q, r, s) } else { sign > 0 }
   }
 
-  wide_circle_side(a, b, c, d) > 0
+  frame_circle_side(a, b, c, d) > 0
+}
+
+// Swapping two sites changes the sign.
+fn frame_circle_side(a: Site, b: Site, c: Site, d: Site) -> Int {
+  match (a, b, c, d) {
+    (:at(p), :at(q), :corner(corner), :at(r)) => corner_circle_side(p, q, corner, r)
+    (:at(q), :corner(corner), :at(p), :at(r)) => corner_circle_side(p, q, corner, r)
+    (:corner(corner), :at(p), :at(q), :at(r)) => corner_circle_side(p, q, corner, r)
+    (:at(p), :at(q), :at(r), :corner(corner)) => -corner_circle_side(p, q, corner, r)
+    else => wide_circle_side(a, b, c, d)
+  }
+}
+
+// Near the spots, a circle through a, b and a corner holds one side of the line through a and b,
+// and the part of that line which is between them.
+fn corner_circle_side(a: Spot, b: Spot, corner: Corner, d: Spot) -> Int {
+  area = double_area(a, b, d)
+  if area != 0 { return Int(area.sign()) }
+  betweenness = i128(d.x - a.x) * i128(b.x - d.x) + i128(d.y - a.y) * i128(b.y - d.y)
+  Int(betweenness.sign()) * corner_side(a, b, corner)
 }
 
 fn is_inside_on_tie(a: Spot, b: Spot, c: Spot, d: Spot) -> Bool {
@@ -81,7 +118,7 @@ inline fn is_near(a: Spot, b: Spot) -> Bool {
   (a.x - b.x).abs() <= max_narrow_offset and (a.y - b.y).abs() <= max_narrow_offset
 }
 
-// The same tests in integers of any size, for the frame's corners and for spots that are far apart.
+// The same tests in integers of any size, for two or more corners and for spots that are far apart.
 type Wide { x: big.Integer, y: big.Integer }
 
 fn widen(site: Site) -> Wide {

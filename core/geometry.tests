@@ -38,3 +38,28 @@ test "the narrow circle test agrees with the wide one" (xs: [Narrow; 4], ys: [Na
   expect circle_side(spots[0], spots[1], spots[2], spots[3])
     == wide_circle_side(:at(spots[0]), :at(spots[1]), :at(spots[2]), :at(spots[3]))
 }
+
+fn expect_shortcuts_agree(spots: [Spot; 3]) {
+  for corner in 0..3 {
+    for position in 0..4 {
+      var sites = spots.map(spot => Site.at(spot))
+      sites.insert(position, :corner(corner))
+      (a, b, c, d) = (sites[0], sites[1], sites[2], sites[3])
+      expect frame_side(a, b, c) == wide_side(a, b, c)
+      expect frame_circle_side(a, b, c, d) == wide_circle_side(a, b, c, d)
+    }
+  }
+}
+
+test "the shortcuts for one corner agree with wide integers" (spots: [Spot; 3]) {
+  expect_shortcuts_agree(spots)
+}
+
+test "the shortcuts agree for every three spots of a small grid, in or out of line" {
+  set_time_limit(120s)
+  (origin, scale) = each((-1, 1), (far - 2, 1), (-far, far))
+  grid = List.filled_by(9, i => Spot { x: origin + i % 3 * scale, y: -origin - i / 3 * scale })
+  for n in 0..9 * 9 * 9 {
+    expect_shortcuts_agree([grid[n % 9], grid[n / 9 % 9], grid[n / 81]])
+  }
+}

@@ -47,15 +47,22 @@ fn Mesh.remove_vertex(edit self, vertex: Vertex, spot: Spot) {
 // neighbors. A polygon has two ears, so there's always one that doesn't have the vertex inside it.
 // The vertex may be on the cut, and the flat triangle that this leaves goes when the vertex does.
 fn Mesh.flip_down_to_three(edit self, vertex: Vertex, edit suspects: List<Edge>) {
-  var spokes = Deque.of(@spokes_of(vertex))
-  while spokes.size > 3 and spokes.pop_front() is some(spoke) {
-    (before, after) = (@site(@apex(twin(spoke))), @site(@apex(spoke)))
-    if side(before, @site(@target(spoke)), after) > 0 and side(@site(vertex), before, after) >= 0 {
-      @flip(spoke, edit suspects)
-    } else {
-      spokes.push_back(spoke)
-    }
+  var candidates = Deque.of(@spokes_of(vertex)), degree = candidates.size
+  while degree > 3 {
+    spoke = candidates.pop_front() else panic("a polygon has an ear without the vertex in it")
+    if @origin(spoke) != vertex or not @is_ear(spoke) { continue }
+
+    // Only its two neighbors can become ears by this flip.
+    candidates.push_back(@next(twin(spoke)))
+    candidates.push_back(@next_spoke(spoke))
+    @flip(spoke, edit suspects)
+    degree -= 1
   }
+}
+
+fn Mesh.is_ear(self, spoke: Edge) -> Bool {
+  (before, after) = (@site(@apex(twin(spoke))), @site(@apex(spoke)))
+  side(before, @site(@target(spoke)), after) > 0 and side(@site(@origin(spoke)), before, after) >= 0
 }
 
 // Makes one triangle of the three around the vertex.
