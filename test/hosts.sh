@@ -14,5 +14,9 @@ build() {
 build tests
 dist/tests
 
+build demo
+dist/demo > dist/demo.txt
+diff hosts/cpp/demo.txt dist/demo.txt
+
 build scale
 dist/scale
