@@ -66,11 +66,27 @@ export fn Surface.new() -> Surface { Surface { mesh: Mesh.new() } }
 
 // Adds points. One that has the x and y of a point in the surface gives that point a new height.
 export fn Surface.add_points(edit self, points: [Point]) fails Refusal {
+  claim succeeds == are_acceptable(points)
+  claim if fails { identical(self, old self) }
+  claim if succeeds { @has_gained(points, old self) }
+
   @mesh.put_all(heights_of(points))
 }
 
 // Removes the points at these positions. The outline shrinks if they were on it.
 export fn Surface.remove_points(edit self, positions: [Position]) fails Refusal {
+  claim if fails { identical(self, old self) }
+  claim if succeeds {
+    every spot: Spot {
+      @mesh.heights.get(spot)
+        == if any p in positions { p.x == spot.x and p.y == spot.y } {
+          none
+        } else {
+          (old self).mesh.heights.get(spot)
+        }
+    }
+  }
+
   var spots = Set<Spot>()
   for index, position in positions {
     spot = spot_at(position.x, position.y) else fail :out_of_range(index)
@@ -91,6 +107,9 @@ export fn Surface.remove_points(edit self, positions: [Position]) fails Refusal 
 // It's refused if it would cross another breakline or itself, even at a surveyed point. It may end
 // on another, touch it, or run along it.
 export fn Surface.add_breakline(edit self, points: [Point]) -> Int fails Refusal {
+  claim if fails { identical(self, old self) }
+  claim if succeeds { @has_gained(points, old self) }
+
   heights = heights_of(points)
   path = Path.through(points.map(point => Spot { x: point.x, y: point.y })) else fail :too_short
   if path.crosses_itself() { fail :crosses_itself }
@@ -109,6 +128,10 @@ export fn Surface.add_breakline(edit self, points: [Point]) -> Int fails Refusal
 
 // Removes a breakline. Its points stay, as ordinary survey points.
 export fn Surface.remove_breakline(edit self, id: Int) fails Refusal {
+  claim succeeds == (old @breaklines).has(id)
+  claim if fails { identical(self, old self) }
+  claim identical(@mesh.heights, old @mesh.heights)
+
   path = @breaklines.swap_remove(id) else fail :no_such_breakline(id)
   for index in 0..path.leg_count() {
     (from, to) = path.leg(index)
@@ -118,6 +141,8 @@ export fn Surface.remove_breakline(edit self, id: Int) fails Refusal {
 
 // Returns the height of the ground, or none outside the outline.
 export fn Surface.height_at(self, position: Position) -> F64? {
+  claim if @given_height(position.x, position.y) is some(z) { identical(result, some(F64(z))) }
+
   spot = try spot_at(position.x, position.y)
   if @mesh.heights.get(spot) is some(given) { return F64(given) }
   height_in(@mesh, @mesh.locate(spot), spot)
@@ -193,12 +218,59 @@ fn spot_at(x: Int, y: Int) -> Spot? { Spot { x: try Millimeters.of(x), y: try Mi
 
 // Checks the points of one call.
 fn heights_of(points: [Point]) -> Map<Spot, Millimeters> fails Refusal {
+  claim succeeds == are_acceptable(points)
+  claim if succeeds {
+    every point in points {
+      spot_at(point.x, point.y) is some(spot) and result.get(spot) is some(z) and z == point.z
+    }
+  }
+
+  claim if succeeds {
+    every spot, _ in result {
+      any p in points { p.x == spot.x and p.y == spot.y }
+    }
+  }
+
   var heights = Map<Spot, Millimeters>()
   for index, point in points {
+    invariant are_acceptable(points[..index])
+    invariant every p in points[..index] {
+      spot_at(p.x, p.y) is some(s) and heights.get(s) is some(z) and z == p.z
+    }
+
+    invariant every s, z in heights {
+      any p in points[..index] { p.x == s.x and p.y == s.y and p.z == z }
+    }
+
     spot = spot_at(point.x, point.y) else fail :out_of_range(index)
     height = Millimeters.of(point.z) else fail :out_of_range(index)
     if heights.put(spot, height) is some(earlier) and earlier != height { fail :two_heights(index) }
   }
 
   heights
+}
+
+// Every number is in range, and no two points are straight above each other.
+spec fn are_acceptable(points: [Point]) -> Bool {
+  every p in points {
+    p.x.abs() <= max_millimeters
+      and p.y.abs() <= max_millimeters
+      and p.z.abs() <= max_millimeters
+      and every q in points {
+        if p.x == q.x and p.y == q.y { p.z == q.z }
+      }
+  }
+}
+
+// The height that was last given at a position, if it has a point.
+spec fn Surface.given_height(self, x: Int, y: Int) -> Millimeters? {
+  @mesh.heights.get(try spot_at(x, y))
+}
+
+// It has these points at their heights, and is otherwise made of the points that it had before.
+spec fn Surface.has_gained(self, points: [Point], before: Surface) -> Bool {
+  (every p in points { @given_height(p.x, p.y) is some(z) and z == p.z }) and every spot: Spot {
+    @mesh.heights.get(spot) == before.mesh.heights.get(spot)
+      or any p in points { p.x == spot.x and p.y == spot.y }
+  }
 }

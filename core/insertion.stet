@@ -5,13 +5,29 @@ part of mesh
 import arrays
 
 pub fn Mesh.put_all(edit self, heights: Map<Spot, Millimeters>) {
+  claim every spot: Spot {
+    @heights.get(spot) == (heights.get(spot) else (old @heights).get(spot))
+  }
+
   var points = heights.entry_list()
   points.sort_by_int(point => insertion_key(point.key))
-  for point in points { @put(point.key, point.value) }
+  for done, point in points {
+    invariant every p in points[..done] { @heights.get(p.key) == heights.get(p.key) }
+    invariant every spot: Spot {
+      heights.has(spot) or @heights.get(spot) == (old @heights).get(spot)
+    }
+
+    @put(point.key, point.value)
+  }
 }
 
 // Adds a point, or changes the height of the one that's already at that spot.
 fn Mesh.put(edit self, spot: Spot, height: Millimeters) {
+  claim @heights.get(spot) == height
+  claim every other: Spot {
+    other == spot or @heights.get(other) == (old @heights).get(other)
+  }
+
   place = @locate(spot)
   @heights[spot] = height
   match place {

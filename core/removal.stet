@@ -5,12 +5,28 @@ part of mesh
 // Each spot has to be a point of the mesh. Legs may go straight through one, and are kept, but none
 // may end there.
 pub fn Mesh.remove_all(edit self, spots: Set<Spot>) {
+  claim every spot: Spot {
+    @heights.get(spot) == if spots.has(spot) { none } else { (old @heights).get(spot) }
+  }
+
   var ordered = spots.keys()
   ordered.sort_by_int(spot => -insertion_key(spot))
-  for spot in ordered { @remove(spot) }
+  for done, spot in ordered {
+    invariant every gone in ordered[..done] { not @heights.has(gone) }
+    invariant every other: Spot {
+      spots.has(other) or @heights.get(other) == (old @heights).get(other)
+    }
+
+    @remove(spot)
+  }
 }
 
 fn Mesh.remove(edit self, spot: Spot) {
+  claim not @heights.has(spot)
+  claim every other: Spot {
+    other == spot or @heights.get(other) == (old @heights).get(other)
+  }
+
   vertex = @vertex_at(spot) else panic("only a point of the mesh is removed")
   match @spokes_of(vertex).filter(spoke => @is_fixed(spoke)) {
     [] => @remove_vertex(vertex, spot)
