@@ -1,6 +1,8 @@
 // Exact tests on positions in the plane. Nothing here rounds, so the tests never contradict each
 // other, however thin a triangle is.
 
+part geometry_laws
+
 import big
 
 // 100,000 km, which holds any map grid, even with a zone number in front of the easting. It keeps
@@ -36,12 +38,16 @@ pub type Site = at(Spot) | corner(Corner)
 
 // Returns 1 if c is to the left of the line from a to b, -1 if it's to the right, and 0 if on it.
 pub inline fn side(a: Site, b: Site, c: Site) -> Int {
+  claim result == sign_of(exact_area(a, b, c))
+
   if a is :at(p) and b is :at(q) and c is :at(r) { return Int(double_area(p, q, r).sign()) }
   frame_side(a, b, c)
 }
 
 // Tests with one corner are common along the outline, so they don't go through wide integers.
 fn frame_side(a: Site, b: Site, c: Site) -> Int {
+  claim result == sign_of(exact_area(a, b, c))
+
   match (a, b, c) {
     (:at(p), :at(q), :corner(corner)) => corner_side(p, q, corner)
     (:at(q), :corner(corner), :at(p)) => corner_side(p, q, corner)
@@ -52,6 +58,8 @@ fn frame_side(a: Site, b: Site, c: Site) -> Int {
 
 // A corner is so far away that its direction decides, unless the line is parallel to that.
 fn corner_side(a: Spot, b: Spot, corner: Corner) -> Int {
+  claim result == sign_of(exact_area(:at(a), :at(b), :corner(corner)))
+
   (x, y) = corner_directions[corner]
   turn = (b.x - a.x) * y - (b.y - a.y) * x
   if turn != 0 { turn.sign() } else { Int(double_area(a, b, Spot { x: 0, y: 0 }).sign()) }
@@ -62,6 +70,8 @@ fn corner_side(a: Spot, b: Spot, corner: Corner) -> Int {
 // Four points of a grid often lie on one circle. Such a tie is settled as if the greatest of the
 // spots were moved very slightly outward, so that the same points always give the same triangles.
 pub fn is_in_circle(a: Site, b: Site, c: Site, d: Site) -> Bool {
+  claim if exact_depth(a, b, c, d) != 0 { result == (exact_depth(a, b, c, d) > 0) }
+
   if a is :at(p) and b is :at(q) and c is :at(r) and d is :at(s) {
     sign = circle_side(p, q, r, s)
     return if sign == 0 { is_inside_on_tie(p, q, r, s) } else { sign > 0 }
@@ -72,6 +82,8 @@ pub fn is_in_circle(a: Site, b: Site, c: Site, d: Site) -> Bool {
 
 // Swapping two sites changes the sign.
 fn frame_circle_side(a: Site, b: Site, c: Site, d: Site) -> Int {
+  claim result == sign_of(exact_depth(a, b, c, d))
+
   match (a, b, c, d) {
     (:at(p), :at(q), :corner(corner), :at(r)) => corner_circle_side(p, q, corner, r)
     (:at(q), :corner(corner), :at(p), :at(r)) => corner_circle_side(p, q, corner, r)
@@ -84,6 +96,9 @@ fn frame_circle_side(a: Site, b: Site, c: Site, d: Site) -> Int {
 // Near the spots, a circle through a, b and a corner holds one side of the line through a and b,
 // and the part of that line which is between them.
 fn corner_circle_side(a: Spot, b: Spot, corner: Corner, d: Spot) -> Int {
+  claim result == sign_of(exact_depth(:at(a), :at(b), :corner(corner), :at(d)))
+
+  proof depth_with_corner(a, b, corner, d)
   area = double_area(a, b, d)
   if area != 0 { return Int(area.sign()) }
   betweenness = i128(d.x - a.x) * i128(b.x - d.x) + i128(d.y - a.y) * i128(b.y - d.y)
@@ -101,6 +116,8 @@ const max_narrow_offset = 1 << 30
 
 // Returns 1 if d is inside the circle through a, b and c, -1 if it's outside, and 0 if on it.
 fn circle_side(a: Spot, b: Spot, c: Spot, d: Spot) -> Int {
+  claim result == sign_of(exact_depth(:at(a), :at(b), :at(c), :at(d)))
+
   if not (is_near(a, d) and is_near(b, d) and is_near(c, d)) {
     return wide_circle_side(:at(a), :at(b), :at(c), :at(d))
   }
@@ -122,6 +139,8 @@ inline fn is_near(a: Spot, b: Spot) -> Bool {
 type Wide { x: big.Integer, y: big.Integer }
 
 fn widen(site: Site) -> Wide {
+  claim result.x.value() == x_of(site) and result.y.value() == y_of(site)
+
   match site {
     :at(spot) => Wide { x: big.Integer.from_int(spot.x), y: big.Integer.from_int(spot.y) }
     :corner(corner) => {
@@ -134,20 +153,45 @@ fn widen(site: Site) -> Wide {
   }
 }
 
-fn Wide.minus(self, other: Wide) -> Wide { Wide { x: @x.sub(other.x), y: @y.sub(other.y) } }
-fn Wide.cross(self, other: Wide) -> big.Integer { @x.mul(other.y).sub(@y.mul(other.x)) }
-fn Wide.squared(self) -> big.Integer { @x.mul(@x).add(@y.mul(@y)) }
+fn Wide.minus(self, other: Wide) -> Wide {
+  claim result.x.value() == @x.value() - other.x.value()
+  claim result.y.value() == @y.value() - other.y.value()
+
+  Wide { x: @x.sub(other.x), y: @y.sub(other.y) }
+}
+
+fn Wide.cross(self, other: Wide) -> big.Integer {
+  claim result.value() == @x.value() * other.y.value() - @y.value() * other.x.value()
+
+  @x.mul(other.y).sub(@y.mul(other.x))
+}
+
+fn Wide.squared(self) -> big.Integer {
+  claim result.value() == @x.value() * @x.value() + @y.value() * @y.value()
+
+  @x.mul(@x).add(@y.mul(@y))
+}
 
 fn wide_side(a: Site, b: Site, c: Site) -> Int {
+  claim result == sign_of(exact_area(a, b, c))
+
   origin = widen(a)
   widen(b).minus(origin).cross(widen(c).minus(origin)).sign()
 }
 
 fn wide_circle_side(a: Site, b: Site, c: Site, d: Site) -> Int {
+  claim result == sign_of(exact_depth(a, b, c, d))
+
   origin = widen(d)
-  (p, q, r) = (widen(a).minus(origin), widen(b).minus(origin), widen(c).minus(origin))
+  wide_depth(widen(a).minus(origin), widen(b).minus(origin), widen(c).minus(origin)).sign()
+}
+
+fn wide_depth(p: Wide, q: Wide, r: Wide) -> big.Integer {
+  claim result.value()
+    == depth_of_origin(p.x.value(), p.y.value(), q.x.value(), q.y.value(), r.x.value(), r.y.value())
+
   first = p.squared().mul(q.cross(r))
   second = q.squared().mul(r.cross(p))
   third = r.squared().mul(p.cross(q))
-  first.add(second).add(third).sign()
+  first.add(second).add(third)
 }

@@ -31,6 +31,9 @@ pub fn total_above(mesh: Mesh, level: Millimeters) -> F64 {
 fn parts_above(area: i128, a: Int, b: Int, c: Int) -> i128 {
   require area > 0
 
+  // It's never less than nothing, nor more than a block as tall as the highest corner.
+  claim 0 <= result <= area * fineness * 3 * max(0, max(a, max(b, c)))
+
   base = area * fineness
   (high, low) = (max(a, max(b, c)), min(a, min(b, c)))
   middle = a + b + c - high - low
@@ -48,6 +51,8 @@ fn parts_above(area: i128, a: Int, b: Int, c: Int) -> i128 {
 // Divides an amount in the ratio of `kept` to `rest`, and returns the first part.
 fn share(amount: i128, kept: Int, rest: Int) -> i128 {
   require amount >= 0, kept > 0, rest >= 0
+
+  claim 0 <= result <= amount
 
   amount.mul_div(kept, kept + rest, :half_even) else never
 }

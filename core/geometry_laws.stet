@@ -1,0 +1,76 @@
+// What the tests in geometry.stet mean, in arithmetic that has no limits. None of this is built.
+
+part of geometry
+
+spec fn sign_of(n: Int) -> Int {
+  if n > 0 { 1 } else if n < 0 { -1 } else { 0 }
+}
+
+// How far away the frame is, which is 2^120.
+spec fn reach() -> Int { (1 << 60) * (1 << 60) }
+
+spec fn x_of(site: Site) -> Int {
+  match site {
+    :at(spot) => spot.x
+    :corner(corner) => if corner == 0 { -reach() } else if corner == 1 { reach() } else { 0 }
+  }
+}
+
+spec fn y_of(site: Site) -> Int {
+  match site {
+    :at(spot) => spot.y
+    :corner(corner) => if corner == 2 { reach() } else { -reach() }
+  }
+}
+
+spec fn exact_area(a: Site, b: Site, c: Site) -> Int {
+  (x_of(b) - x_of(a)) * (y_of(c) - y_of(a)) - (y_of(b) - y_of(a)) * (x_of(c) - x_of(a))
+}
+
+// Positive if d is inside the circle through a, b and c.
+spec fn exact_depth(a: Site, b: Site, c: Site, d: Site) -> Int {
+  (x, y) = (x_of(d), y_of(d))
+  depth_of_origin(x_of(a) - x, y_of(a) - y, x_of(b) - x, y_of(b) - y, x_of(c) - x, y_of(c) - y)
+}
+
+spec fn depth_of_origin(ax: Int, ay: Int, bx: Int, by: Int, cx: Int, cy: Int) -> Int {
+  (ax * ax + ay * ay) * (bx * cy - by * cx)
+    + (bx * bx + by * by) * (cx * ay - cy * ax)
+    + (cx * cx + cy * cy) * (ax * by - ay * bx)
+}
+
+// Positive if the angle from a to b, seen from c, is less than a right angle.
+spec fn exact_dot(a: Site, b: Site, c: Site) -> Int {
+  (x_of(a) - x_of(c)) * (x_of(b) - x_of(c)) + (y_of(a) - y_of(c)) * (y_of(b) - y_of(c))
+}
+
+proof fn depth_in_two_terms(a: Site, b: Site, c: Site, d: Site) {
+  claim exact_depth(a, b, c, d)
+    == exact_area(a, b, d) * exact_dot(a, b, c) - exact_dot(a, b, d) * exact_area(a, b, c)
+}
+
+// With a corner, the first of those terms outweighs the second, unless it's zero.
+proof fn depth_with_corner(a: Spot, b: Spot, corner: Corner, d: Spot) {
+  spec depth = exact_depth(:at(a), :at(b), :corner(corner), :at(d))
+  spec area = exact_area(:at(a), :at(b), :at(d))
+  spec dot = exact_dot(:at(a), :at(b), :at(d))
+  spec far_area = exact_area(:at(a), :at(b), :corner(corner))
+  spec far_dot = exact_dot(:at(a), :at(b), :corner(corner))
+
+  claim sign_of(depth) == if area != 0 { sign_of(area) } else { -sign_of(dot) * sign_of(far_area) }
+
+  depth_in_two_terms(:at(a), :at(b), :corner(corner), :at(d))
+  prove far_dot >= reach() * reach() / 2 by { cases corner }
+  prove -reach() * (1 << 40) <= far_area <= reach() * (1 << 40) by { cases corner }
+  prove -reach() / (1 << 43) <= dot <= reach() / (1 << 43)
+  larger_term_decides(area, far_dot, dot, far_area)
+}
+
+proof fn larger_term_decides(area: Int, far_dot: Int, dot: Int, far_area: Int) {
+  require far_dot >= reach() * reach() / 2
+  require -reach() * (1 << 40) <= far_area <= reach() * (1 << 40)
+  require -reach() / (1 << 43) <= dot <= reach() / (1 << 43)
+
+  claim sign_of(area * far_dot - dot * far_area)
+    == if area != 0 { sign_of(area) } else { -sign_of(dot) * sign_of(far_area) }
+}
