@@ -233,7 +233,6 @@ fn heights_of(points: [Point]) -> Map<Spot, Millimeters> fails Refusal {
 
   var heights = Map<Spot, Millimeters>()
   for index, point in points {
-    invariant are_acceptable(points[..index])
     invariant every p in points[..index] {
       spot_at(p.x, p.y) is some(s) and heights.get(s) is some(z) and z == p.z
     }

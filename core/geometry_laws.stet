@@ -44,12 +44,7 @@ spec fn exact_dot(a: Site, b: Site, c: Site) -> Int {
   (x_of(a) - x_of(c)) * (x_of(b) - x_of(c)) + (y_of(a) - y_of(c)) * (y_of(b) - y_of(c))
 }
 
-proof fn depth_in_two_terms(a: Site, b: Site, c: Site, d: Site) {
-  claim exact_depth(a, b, c, d)
-    == exact_area(a, b, d) * exact_dot(a, b, c) - exact_dot(a, b, d) * exact_area(a, b, c)
-}
-
-// With a corner, the first of those terms outweighs the second, unless it's zero.
+// Why the shortcut for one corner is right.
 proof fn depth_with_corner(a: Spot, b: Spot, corner: Corner, d: Spot) {
   spec depth = exact_depth(:at(a), :at(b), :corner(corner), :at(d))
   spec area = exact_area(:at(a), :at(b), :at(d))
@@ -59,10 +54,10 @@ proof fn depth_with_corner(a: Spot, b: Spot, corner: Corner, d: Spot) {
 
   claim sign_of(depth) == if area != 0 { sign_of(area) } else { -sign_of(dot) * sign_of(far_area) }
 
-  depth_in_two_terms(:at(a), :at(b), :corner(corner), :at(d))
-  prove far_dot >= reach() * reach() / 2 by { cases corner }
-  prove -reach() * (1 << 40) <= far_area <= reach() * (1 << 40) by { cases corner }
-  prove -reach() / (1 << 43) <= dot <= reach() / (1 << 43)
+  // The depth has two terms, and the first outweighs the second unless it's zero.
+  prove depth == area * far_dot - dot * far_area
+  prove far_dot >= reach() * reach() / 2
+  prove -reach() * (1 << 40) <= far_area <= reach() * (1 << 40)
   larger_term_decides(area, far_dot, dot, far_area)
 }
 
