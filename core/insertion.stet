@@ -2,8 +2,6 @@
 
 part of mesh
 
-import arrays
-
 pub fn Mesh.put_all(edit self, heights: Map<Spot, Millimeters>) {
   claim every spot: Spot {
     @heights.get(spot) == (heights.get(spot) else (old @heights).get(spot))
@@ -42,7 +40,8 @@ fn Mesh.put(edit self, spot: Spot, height: Millimeters) {
 fn Mesh.split_face(edit self, edge: Edge) -> List<Edge> {
   vertex = u32(@spokes.size)
   sides = [edge, @next(edge), @previous(edge)]
-  spokes = arrays.map(sides, each_side => @new_edge(vertex, @origin(each_side)))
+  var spokes = [Edge(0); 3]
+  for i in 0..3 { spokes[i] = @new_edge(vertex, @origin(sides[i])) }
   for i in 0..3 { @link(spokes[i], sides[i], twin(spokes[(i + 1) % 3])) }
   @spokes.push(spokes[0])
   @offer_landmark(vertex)
