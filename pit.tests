@@ -130,6 +130,7 @@ test "a cross section is cut to the outline, and measured from the start of its 
   expect profile(ridge(), at(10, 1), at(10, 1)) == [(0.0, 4.0)]
   expect profile(ridge(), at(0, 5), at(20, 5)).is_empty()
   expect profile(Surface.new(), at(0, 0), at(-5, -5)).is_empty()
+  expect ridge().cross_section(at(-far - 1, 0), at(0, 0)) fails :out_of_range(0)
   expect ridge().cross_section(at(0, 0), at(0, far + 1)) fails :out_of_range(1)
 }
 
@@ -185,4 +186,12 @@ test "the largest surface that can be given has a volume, contours and a section
   expect lines(surface, 0) == if west > 0 { [] } else { [[(0.0, 1e11), (0.0, 0.0), (0.0, -1e11)]] }
   expect profile(surface, at(0, -far), at(0, far)).map(((_, z)) => z)
     == List.filled(3, F64(west + far) / 2.0)
+}
+
+test explain {
+  :two_heights(3)       => "point 3 is straight above or below an earlier one"
+  :no_such_point(0)     => "there is no point at position 0"
+  :held_by_breakline(HeldPoint { index: 2, breakline: 7 }) => "point 2 belongs to breakline 7"
+  :crosses_breakline(7) => "the breakline would cross breakline 7"
+  :no_such_breakline(9) => "there is no breakline 9"
 }

@@ -8,7 +8,7 @@ import ./model { Model, lines_cross, xy }
 // A small grid has many points on one line or one circle, and a larger one has few.
 pub type Width = Int where 2 <= it <= 14
 
-pub data Trial { rng: random.Rng, width: Width, surface: Surface, model: Model = Model {} }
+pub data Trial { rng: random.Rng, width: Size, surface: Surface, model: Model = Model {} }
 
 // The same spot always gets the same height within one call.
 fn Trial.some_points(edit self, count: Size) -> List<Point> {
@@ -105,7 +105,7 @@ pub fn edited_trial(seed: Int, width: Width) -> Trial {
   trial
 }
 
-fn new_trial(seed: Int, width: Width) -> Trial {
+fn new_trial(seed: Int, width: Size) -> Trial {
   Trial { rng: random.new(seed), width, surface: Surface.new() }
 }
 
@@ -116,6 +116,15 @@ test "the surface agrees with the model after every edit" (seed: Int, width: Wid
     trial.edit_once()
     trial.expect_agreement()
   }
+}
+
+// Here a breakline has many edges in its way, and many of them can't be flipped at first.
+test "a crowded surface agrees with the model" (seed: Int) {
+  set_time_limit(120s)
+  var trial = new_trial(seed, each(16, 600))
+  for _ in 0..50 { trial.add_points() }
+  for _ in 0..60 { trial.edit_once() }
+  trial.expect_agreement()
 }
 
 test "the order of the edits leaves no trace" (seed: Int, width: Width) {

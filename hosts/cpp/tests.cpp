@@ -1,4 +1,6 @@
 // Tests each call as a C++ program sees it.
+#include <thread>
+
 #include "check.hpp"
 #include "pit.hpp"
 
@@ -93,6 +95,26 @@ static void a_volume_is_in_cubic_millimeters() {
   CHECK(refusal_of([] { pyramid().volume_above(INT64_MAX); }).reason.kind == pit_Refusal_out_of_range);
 }
 
+static void several_threads_read_at_once() {
+  std::vector<pit::Point> points;
+  for (int64_t i = 0; i < 2500; i++) points.push_back({i % 50 * 1000, i / 50 * 1000, i % 50 * 1000});
+  pit::Surface surface;
+  surface.add_points(points);
+
+  std::vector<std::thread> readers;
+  for (int64_t y = 0; y < 4; y++) {
+    readers.emplace_back([&surface = std::as_const(surface), y] {
+      for (int64_t x = 0; x < 49000; x += 490) {
+        CHECK(surface.height_at({x, y * 999}) == double(x));
+        CHECK(surface.cross_section({-9, y}, {x, 40000}).back().z == x);
+        CHECK(surface.contours({x + 1}).size() == 1);
+        CHECK(surface.volume_above(x) == (49000 - x) * (49000 - x) * 24500.0);
+      }
+    });
+  }
+  for (auto &reader : readers) reader.join();
+}
+
 int main() {
   points_become_triangles();
   a_surface_can_be_moved();
@@ -103,5 +125,6 @@ int main() {
   a_cross_section_goes_over_the_peak();
   contours_ring_the_peak();
   a_volume_is_in_cubic_millimeters();
+  several_threads_read_at_once();
   std::puts("The C++ tests passed.");
 }
