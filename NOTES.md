@@ -5,8 +5,10 @@
   taken to be the convex hull of the points. A bay in the edge of the survey is bridged by
   triangles, and counts toward the volume.
 - **May two breaklines cross at a point that both of them list?** SPEC.md makes no exception, so
-  that is refused too. They may end on each other, touch, and share a stretch. To make a four-way
-  junction, send one of the lines as two halves that end there.
+  that is refused too. To make a four-way junction, send one of the lines as two halves that end
+  there.
+- **Does a shared stretch count as crossing?** It doesn't here. Breaklines may end on each other,
+  touch and run along each other, even if one joins the other from the left and leaves to the right.
 
 ## Rules that always hold
 1. Triangles cover the surveyed outline, with no holes and no overlaps.
@@ -17,3 +19,20 @@
 6. The surface depends only on the points and breaklines that it has now, and not on the order of
    the edits, so last week's volume comes out the same when it is loaded again.
 7. Heights, cross sections, contours and volumes all describe the same triangles.
+
+## Other rules
+- A breakline that crosses itself is refused. One whose last point repeats its first is a ring.
+- One call that gives two heights at the same x and y is refused, since the surface can't hold a
+  vertical wall. A point or a position that's simply repeated counts once.
+- A point that lies exactly on a breakline keeps its own height, and the breakline goes through it,
+  whichever came first. Unless a breakline lists it, it can be removed again.
+- New points don't displace old ones nearby. The caller removes the points and breaklines of ground
+  that was dug away.
+- Breakline ids count up from 1 and aren't reused.
+- Points that are all on one line make no triangles, contours or volume, but have heights and cross
+  sections along that line.
+- A cross section leaves out what's outside the outline, and measures distance from the start of the
+  line that was asked for.
+- For contours, ground that's exactly at the level counts as above it. So a terrace at that level has
+  a contour along its lip, and a pit's floor or a lone peak at that level has none.
+- Ground below the level takes nothing away from a volume.

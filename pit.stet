@@ -25,7 +25,8 @@ pub data HeldPoint { index: Size, breakline: Int }
 
 // Why a call was refused. A refused call changes nothing.
 pub type Refusal =
-  // The item at this index has a number beyond `max_millimeters`.
+  // The item at this index has a number beyond `max_millimeters`. If the call takes no list, the
+  // index counts its arguments.
   | out_of_range(Size)
   // The point at this index is straight above or below an earlier one in the same call.
   | two_heights(Size)
