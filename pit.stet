@@ -215,7 +215,12 @@ fn Surface.point(self, vertex: Vertex) -> Point {
   Point { x: spot.x, y: spot.y, z: @mesh.height(vertex) }
 }
 
-fn spot_at(x: Int, y: Int) -> Spot? { Spot { x: try Millimeters.of(x), y: try Millimeters.of(y) } }
+fn spot_at(x: Int, y: Int) -> Spot? {
+  claim (result is not none) == (x.abs() <= max_millimeters and y.abs() <= max_millimeters)
+  claim if result is some(spot) { spot.x == x and spot.y == y }
+
+  Spot { x: try Millimeters.of(x), y: try Millimeters.of(y) }
+}
 
 // Checks the points of one call.
 fn heights_of(points: [Point]) -> Map<Spot, Millimeters> fails Refusal {
