@@ -190,6 +190,9 @@ test "the largest surface that can be given has a volume, contours and a section
 
 test explain {
   :two_heights(3)       => "point 3 is straight above or below an earlier one"
+  :out_of_range(1)      => "item 1 has a number beyond 100000000000 mm"
+  :too_short            => "a breakline needs two different points"
+  :crosses_itself       => "the breakline would cross itself"
   :no_such_point(0)     => "there is no point at position 0"
   :held_by_breakline(HeldPoint { index: 2, breakline: 7 }) => "point 2 belongs to breakline 7"
   :crosses_breakline(7) => "the breakline would cross breakline 7"

@@ -1,7 +1,7 @@
 // Makes random edits to a surface and to the model, and compares them after each one.
 
 import random
-import ../pit { Point, Surface, max_millimeters }
+import ../pit { Point, Position, Surface, max_millimeters }
 import ./helpers { at, in_order, plan, point }
 import ./model { Model, lines_cross, xy }
 
@@ -25,14 +25,41 @@ fn Trial.add_points(edit self) {
   @model.add_points(points)
 }
 
-fn Trial.remove_point(edit self) {
-  place = @rng.choice(@model.heights.keys()) else return
-  if @model.breaklines.any((_, line) => line.has(place)) {
-    expect @surface.remove_points([at(place.0, place.1)]) fails :held_by_breakline(_)
-  } else {
-    @surface.remove_points([at(place.0, place.1)])
-    @model.heights.swap_remove(place)
+// Removes a few points in one call, or now and then all that may go. A position may come twice, and
+// one call in four also has a position that may be refused.
+fn Trial.remove_points(edit self) {
+  free = @model.heights.keys().filter(place => not @model.is_listed(place))
+  count = if @rng.chance(0.1) { free.size } else { min(@rng.between(1, 4), free.size) }
+  var places = @rng.sample(free, count)
+  if @rng.chance(0.2) and @rng.choice(places) is some(again) { places.push(again) }
+  if @rng.chance(0.25) {
+    listed = @rng.choice(@model.breaklines.values().flat_map(line => line))
+    risky = if @rng.chance(0.5) and listed is some(place) { place } else { xy(@some_points(1)[0]) }
+    places.insert(@rng.below(places.size + 1), risky)
   }
+
+  positions = places.map(((x, y)) => at(x, y))
+  if places.find_where(p => @model.is_listed(p) or not @model.heights.has(p)) is some(index) {
+    @expect_refused_at(positions, index)
+  } else {
+    @surface.remove_points(positions)
+    for place in places { @model.heights.swap_remove(place) }
+  }
+}
+
+fn Trial.expect_refused_at(edit self, positions: [Position], index: Size) {
+  place = (positions[index].x, positions[index].y)
+  @surface.remove_points(positions) catch refusal {
+    if refusal is :held_by_breakline(held) {
+      expect held.index == index and @model.breaklines[held.breakline].has(place)
+    } else {
+      expect refusal == :no_such_point(index) and not @model.heights.has(place)
+    }
+
+    return
+  }
+
+  panic("a point was removed that's missing, or that a breakline lists")
 }
 
 fn Trial.add_breakline(edit self) {
@@ -46,7 +73,9 @@ fn Trial.add_breakline(edit self) {
   } else if @model.breaklines.any((_, other) => lines_cross(line, other)) {
     @expect_crossing(points)
   } else {
-    @model.breaklines[@surface.add_breakline(points)] = line
+    @model.accepted_count += 1
+    expect @surface.add_breakline(points) == @model.accepted_count
+    @model.breaklines[@model.accepted_count] = line
     @model.add_points(points)
   }
 }
@@ -66,12 +95,13 @@ fn Trial.remove_breakline(edit self) {
   id = @rng.choice(@model.breaklines.keys()) else return
   @surface.remove_breakline(id)
   @model.breaklines.swap_remove(id)
+  expect @surface.remove_breakline(id) fails :no_such_breakline(id)
 }
 
 fn Trial.edit_once(edit self) {
   match @rng.below(10) {
     0..=2 => @add_points()
-    3..=5 => @remove_point()
+    3..=5 => @remove_points()
     6..=8 => @add_breakline()
     else => @remove_breakline()
   }

@@ -5,7 +5,11 @@ import ../pit { Point, Triangle }
 
 pub type Xy = (Int, Int)
 
-pub data Model { heights: Map<Xy, Int> = Map(), breaklines: Map<Int, List<Xy>> = Map() }
+pub data Model {
+  heights: Map<Xy, Int> = Map(),
+  breaklines: Map<Int, List<Xy>> = Map(),
+  accepted_count: Int = 0,
+}
 
 pub fn xy(point: Point) -> Xy { (point.x, point.y) }
 
@@ -51,6 +55,8 @@ pub fn Model.outline(self) -> List<(Xy, Xy)> {
 }
 
 pub fn Model.points(self) -> List<Point> { @heights.map(((x, y), z) => Point { x, y, z }) }
+
+pub fn Model.is_listed(self, place: Xy) -> Bool { @breaklines.any((_, line) => line.has(place)) }
 
 pub fn Model.add_points(edit self, points: [Point]) {
   for point in points { @heights[xy(point)] = point.z }
