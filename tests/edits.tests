@@ -4,18 +4,26 @@ import random
 import ../pit { Point, Position, Surface, max_millimeters }
 import ./helpers { at, in_order, plan, point }
 import ./model { Model, lines_cross, xy }
+import ./terrain { Kind, Terrain }
 
 // A small grid has many points on one line or one circle, and a larger one has few.
 pub type Width = Int where 2 <= it <= 14
 
-pub data Trial { rng: random.Rng, width: Size, surface: Surface, model: Model = Model {} }
+pub data Trial {
+  rng: random.Rng,
+  width: Size,
+  terrain: Terrain,
+  surface: Surface,
+  model: Model = Model {},
+}
 
 // The same spot always gets the same height within one call.
 fn Trial.some_points(edit self, count: Size) -> List<Point> {
   salt = @rng.below(1000)
   List.filled_by(count, _ => {
-    (x, y) = (@rng.below(@width), @rng.below(@width))
-    point(x, y, (x * x * 31 + y * 17 + x * y * salt + salt) % 7)
+    (x, y) = @terrain.place(@rng.below(@width), @rng.below(@width))
+    (i, j) = (x.floor_mod(997), y.floor_mod(997))
+    point(x, y, @terrain.heights[(i * i * 31 + j * 17 + i * j * salt + salt) % 7])
   })
 }
 
@@ -129,14 +137,16 @@ pub fn Trial.rebuilt(edit self, moved: fn(Point) -> Point) -> Surface {
 }
 
 // Returns a trial that has had a random number of edits.
-pub fn edited_trial(seed: Int, width: Width) -> Trial {
-  var trial = new_trial(seed, width)
+pub fn edited_trial(seed: Int, width: Width, kind: Kind = :tiny) -> Trial {
+  var trial = new_trial(seed, width, kind)
   for _ in 0..trial.rng.below(30) { trial.edit_once() }
   trial
 }
 
-fn new_trial(seed: Int, width: Size) -> Trial {
-  Trial { rng: random.new(seed), width, surface: Surface.new() }
+fn new_trial(seed: Int, width: Size, kind: Kind = :tiny) -> Trial {
+  var rng = random.new(seed)
+  terrain = Terrain.new(kind, width, edit rng)
+  Trial { rng, width, terrain, surface: Surface.new() }
 }
 
 test "the surface agrees with the model after every edit" (seed: Int, width: Width) {
@@ -146,6 +156,17 @@ test "the surface agrees with the model after every edit" (seed: Int, width: Wid
     trial.edit_once()
     trial.expect_agreement()
   }
+}
+
+test "a surface at map coordinates agrees with the model" (seed: Int, width: Width) {
+  set_time_limit(120s)
+  var trial = new_trial(seed, width, each(Kind.grid, :near_grid, :scattered, :sliver, :vast))
+  for _ in 0..4 {
+    for _ in 0..10 { trial.edit_once() }
+    trial.expect_agreement()
+  }
+
+  expect plan(trial.rebuilt(p => p)) == plan(trial.surface)
 }
 
 // Here a breakline has many edges in its way, and many of them can't be flipped at first.

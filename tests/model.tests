@@ -1,6 +1,8 @@
 // A slow and obvious account of what a surface has to be, written from SPEC.md. It calls nothing in
-// the library, and is only for small coordinates.
+// the library. What it says of triangles and crossings is exact at any coordinates, but its queries
+// are in floats, and are only for small ones.
 
+import big
 import ../pit { Point, Triangle }
 
 pub type Xy = (Int, Int)
@@ -14,10 +16,12 @@ pub data Model {
 pub fn xy(point: Point) -> Xy { (point.x, point.y) }
 
 // Twice the triangle's area, which is positive if it's counterclockwise.
-pub fn turn(a: Xy, b: Xy, c: Xy) -> Int { (b.0 - a.0) * (c.1 - a.1) - (b.1 - a.1) * (c.0 - a.0) }
+pub fn turn(a: Xy, b: Xy, c: Xy) -> i128 {
+  i128(b.0 - a.0) * (c.1 - a.1) - i128(b.1 - a.1) * (c.0 - a.0)
+}
 
 pub fn is_on_segment(a: Xy, b: Xy, p: Xy) -> Bool {
-  turn(a, b, p) == 0 and (a.0 - p.0) * (b.0 - p.0) + (a.1 - p.1) * (b.1 - p.1) <= 0
+  turn(a, b, p) == 0 and i128(a.0 - p.0) * (b.0 - p.0) + i128(a.1 - p.1) * (b.1 - p.1) <= 0
 }
 
 pub fn corners(triangle: Triangle) -> [Xy; 3] { [xy(triangle.a), xy(triangle.b), xy(triangle.c)] }
@@ -38,11 +42,13 @@ fn shuts_out(first: Triangle, second: Triangle) -> Bool {
 
 fn is_in_circumcircle(triangle: Triangle, p: Xy) -> Bool {
   [a, b, c] = corners(triangle)
-  lift(p) * turn(a, b, c)
-    < lift(a) * turn(p, b, c) + lift(b) * turn(a, p, c) + lift(c) * turn(a, b, p)
+  plane = lift(a, turn(p, b, c)).add(lift(b, turn(a, p, c))).add(lift(c, turn(a, b, p)))
+  lift(p, turn(a, b, c)).compare(plane) < 0
 }
 
-fn lift(p: Xy) -> Int { p.0 * p.0 + p.1 * p.1 }
+fn lift(p: Xy, weight: i128) -> big.Integer {
+  big.Integer.from_i128(i128(p.0) * p.0 + i128(p.1) * p.1).mul(big.Integer.from_i128(weight))
+}
 
 // A side of the outline has no point on its right, and none in line with it beyond its ends.
 pub fn Model.outline(self) -> List<(Xy, Xy)> {
@@ -139,37 +145,39 @@ fn segments(line: [Xy]) -> List<(Xy, Xy)> {
 // Whether the segments meet at a single position that's at an end of neither.
 fn segments_cross(first: (Xy, Xy), second: (Xy, Xy)) -> Bool {
   ((a, b), (c, d)) = (first, second)
-  turn(a, b, c) * turn(a, b, d) < 0 and turn(c, d, a) * turn(c, d, b) < 0
+  turn(a, b, c).sign() * turn(a, b, d).sign() < 0
+    and turn(c, d, a).sign() * turn(c, d, b).sign() < 0
 }
 
-// Each position with whole coordinates that a line goes through, with the bearings by which it
-// comes and goes.
-fn visits(line: [Xy]) -> List<(Xy, F64, F64)> {
+// Each time that a line goes through one of these places, with the stops before and after it.
+fn visits(line: [Xy], places: [Xy]) -> List<(Xy, Xy, Xy)> {
   var stops: List<Xy> = [line[0]]
   for (a, b) in segments(line) {
-    count = (b.0 - a.0).abs().gcd((b.1 - a.1).abs())
-    for k in 1..=count {
-      stops.push((a.0 + (b.0 - a.0) / count * k, a.1 + (b.1 - a.1) / count * k))
-    }
+    passed = places.filter(p => p != a and is_on_segment(a, b, p))
+    stops.append(passed.sorted_by(p => (p.0 - a.0).abs() + (p.1 - a.1).abs()))
   }
 
   if stops.size > 1 and stops.last() == stops[0] { stops.push(stops[1]) }
-  List.filled_by(max(stops.size - 2, 0), i => {
-    (stops[i + 1], bearing(stops[i + 1], stops[i]), bearing(stops[i + 1], stops[i + 2]))
-  })
+  List.filled_by(max(stops.size - 2, 0), i => (stops[i + 1], stops[i], stops[i + 2]))
 }
 
-fn bearing(from: Xy, to: Xy) -> F64 { F64(to.1 - from.1).atan2(F64(to.0 - from.0)) }
+// Whether p comes before q, going counterclockwise around the center from just past due south.
+fn has_lower_bearing(center: Xy, p: Xy, q: Xy) -> Bool {
+  if (p > center) == (q > center) { turn(center, p, q) > 0 } else { p > center }
+}
 
 pub fn lines_cross(first: [Xy], second: [Xy]) -> Bool {
   if segments(first).any(a => segments(second).any(b => segments_cross(a, b))) { return true }
 
-  others = visits(second)
-  visits(first).any(((place, a, b)) => {
-    (low, high) = (min(a, b), max(a, b))
-    others.any(((other_place, c, d)) => {
-      (near, far) = (min(c, d), max(c, d))
-      place == other_place and (low < near < high < far or near < low < far < high)
+  places = Set.of(first + second).keys()
+  others = visits(second, places)
+  visits(first, places).any(((place, p, q)) => {
+    others.filter(other => other.0 == place).any(((_, r, s)) => {
+      ends = [p, q, r, s]
+      bearings = ends.map(end => ends.count(other => has_lower_bearing(place, other, end)))
+      (low, high) = (min(bearings[0], bearings[1]), max(bearings[0], bearings[1]))
+      (near, far) = (min(bearings[2], bearings[3]), max(bearings[2], bearings[3]))
+      low < near < high < far or near < low < far < high
     })
   })
 }
