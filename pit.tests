@@ -140,6 +140,21 @@ test "a single row of points has a cross section along it, and one station acros
   expect profile(row, at(2, -3), at(2, 3)) == [(3.0, 4.0)]
 }
 
+test "distances never go backward, even where two stations are closer than a float can tell" {
+  var surface = surface_of([
+    point(-4, 79_999_999_992),
+    point(-40_000_000_002, 99_999_999_991),
+    point(-80_000_000_001, 19_999_999_995),
+    point(-60_000_000_002, 59_999_999_992),
+    point(-40_000_000_002, -40_000_000_003),
+  ])
+
+  stations =
+    profile(surface, at(-40_000_000_003, 99_999_999_990), at(99_999_999_990, 79_999_999_992))
+  expect stations[1].0 - stations[0].0 < 1e-15
+  expect every i in 1..stations.size { stations[i - 1].0 <= stations[i].0 }
+}
+
 fn pyramid(peak: Int) -> Surface {
   surface_of([point(0, 0), point(8, 0), point(8, 8), point(0, 8), point(4, 4, peak)])
 }

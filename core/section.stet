@@ -18,6 +18,12 @@ pub fn stations(mesh: Mesh, from: Spot, to: Spot) -> List<Station> {
   })
 
   if station_at(mesh, end, to, from) is some(station) { found.push(station) }
+
+  // Rounding can swap the distances of two stations that are all but in one place.
+  for i in 1..found.size {
+    found[i].distance = max(found[i].distance, found[i - 1].distance)
+  }
+
   found
 }
 
