@@ -143,7 +143,7 @@ fn segments(line: [Xy]) -> List<(Xy, Xy)> {
 }
 
 // Whether the segments meet at a single position that's at an end of neither.
-fn segments_cross(first: (Xy, Xy), second: (Xy, Xy)) -> Bool {
+pub fn segments_cross(first: (Xy, Xy), second: (Xy, Xy)) -> Bool {
   ((a, b), (c, d)) = (first, second)
   turn(a, b, c).sign() * turn(a, b, d).sign() < 0
     and turn(c, d, a).sign() * turn(c, d, b).sign() < 0
