@@ -20,3 +20,6 @@ diff hosts/cpp/demo.txt dist/demo.txt
 
 build scale
 dist/scale
+
+build local
+dist/local
