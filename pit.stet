@@ -62,14 +62,22 @@ export fn explain(refusal: Refusal) -> Text { refusal.text() }
 
 // A triangulated surface, whose outline is the convex hull of its points.
 pub type Surface { mesh: Mesh, breaklines: Map<Int, Path> = Map(), last_id: Int = 0 }
+  // An id that's been given out is never above `last_id`, which only grows, so none is used twice.
+  claim @last_id >= 0 and every id, _ in @breaklines { 1 <= id <= @last_id }
+  claim every method { @last_id >= old @last_id }
 
-export fn Surface.new() -> Surface { Surface { mesh: Mesh.new() } }
+export fn Surface.new() -> Surface {
+  claim result.mesh.heights.is_empty() and result.breaklines.is_empty()
+
+  Surface { mesh: Mesh.new() }
+}
 
 // Adds points. One that has the x and y of a point in the surface gives that point a new height.
 export fn Surface.add_points(edit self, points: [Point]) fails Refusal {
   claim succeeds == are_acceptable(points)
   claim if fails { identical(self, old self) }
   claim if succeeds { @has_gained(points, old self) }
+  claim identical(@breaklines, old @breaklines)
 
   @mesh.put_all(heights_of(points))
 }
@@ -87,6 +95,8 @@ export fn Surface.remove_points(edit self, positions: [Position]) fails Refusal 
         }
     }
   }
+
+  claim identical(@breaklines, old @breaklines)
 
   var spots = Set<Spot>()
   for index, position in positions {
@@ -110,9 +120,17 @@ export fn Surface.remove_points(edit self, positions: [Position]) fails Refusal 
 export fn Surface.add_breakline(edit self, points: [Point]) -> Int fails Refusal {
   claim if fails { identical(self, old self) }
   claim if succeeds { @has_gained(points, old self) }
+  claim if succeeds { result == old @last_id + 1 and @last_id == result }
+  claim if succeeds {
+    @breaklines.get(result) is some(path) and path.spots == spots_of(points).deduped()
+  }
+
+  claim if succeeds {
+    not (old @breaklines).has(result) and @has_other_breaklines_of(old self, result)
+  }
 
   heights = heights_of(points)
-  path = Path.through(points.map(point => Spot { x: point.x, y: point.y })) else fail :too_short
+  path = Path.through(spots_of(points)) else fail :too_short
   if path.crosses_itself() { fail :crosses_itself }
   if @breakline_crossed_by(path) is some(id) { fail :crosses_breakline(id) }
 
@@ -132,6 +150,7 @@ export fn Surface.remove_breakline(edit self, id: Int) fails Refusal {
   claim succeeds == (old @breaklines).has(id)
   claim if fails { identical(self, old self) }
   claim identical(@mesh.heights, old @mesh.heights)
+  claim not @breaklines.has(id) and @has_other_breaklines_of(old self, id)
 
   path = @breaklines.swap_remove(id) else fail :no_such_breakline(id)
   for index in 0..path.leg_count() {
@@ -174,11 +193,17 @@ export fn Surface.volume_above(self, level: Int) -> F64 fails Refusal {
 
 // Returns every point, including those of breaklines, in no particular order.
 export fn Surface.points(self) -> List<Point> {
+  claim result.size == @mesh.heights.size
+  claim every point in result { @has_point(point) }
+  claim every spot, z in @mesh.heights { result.has(Point { x: spot.x, y: spot.y, z }) }
+
   @mesh.heights.map((spot, height) => Point { x: spot.x, y: spot.y, z: height })
 }
 
 // Returns every triangle, in no particular order. There are none while the points are on one line.
 export fn Surface.triangles(self) -> List<Triangle> {
+  claim every t in result { @has_point(t.a) and @has_point(t.b) and @has_point(t.c) }
+
   var triangles = List<Triangle>()
   @mesh.each_triangle(edge => {
     [a, b, c] = @mesh.triangle(edge)
@@ -220,6 +245,13 @@ fn spot_at(x: Int, y: Int) -> Spot? {
   claim if result is some(spot) { spot.x == x and spot.y == y }
 
   Spot { x: try Millimeters.of(x), y: try Millimeters.of(y) }
+}
+
+fn spots_of(points: [Point]) -> List<Spot> {
+  claim result.size == points.size
+  claim every i, point in points { result[i].x == point.x and result[i].y == point.y }
+
+  points.map(point => Spot { x: point.x, y: point.y })
 }
 
 // Checks the points of one call.
@@ -272,10 +304,21 @@ spec fn Surface.given_height(self, x: Int, y: Int) -> Millimeters? {
   @mesh.heights.get(try spot_at(x, y))
 }
 
+spec fn Surface.has_point(self, point: Point) -> Bool {
+  @given_height(point.x, point.y) is some(z) and z == point.z
+}
+
 // It has these points at their heights, and is otherwise made of the points that it had before.
 spec fn Surface.has_gained(self, points: [Point], before: Surface) -> Bool {
-  (every p in points { @given_height(p.x, p.y) is some(z) and z == p.z }) and every spot: Spot {
+  (every p in points { @has_point(p) }) and every spot: Spot {
     @mesh.heights.get(spot) == before.mesh.heights.get(spot)
       or any p in points { p.x == spot.x and p.y == spot.y }
+  }
+}
+
+// Apart from the one with this id, it has just the breaklines that it had before.
+spec fn Surface.has_other_breaklines_of(self, before: Surface, id: Int) -> Bool {
+  every other: Int {
+    other == id or @breaklines.get(other) == before.breaklines.get(other)
   }
 }

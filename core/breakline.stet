@@ -7,6 +7,9 @@ pub type Path { pub readonly spots: List<Spot> } where spots.size >= 2
 
 // Leaves out a spot that repeats the one before it. Returns none if that leaves no leg.
 pub fn Path.through(take spots: List<Spot>) -> Path? {
+  claim (result is none) == every spot in spots { spot == spots[0] }
+  claim if result is some(path) { path.spots == spots.deduped() }
+
   spots.dedup()
   if spots.size < 2 { none } else { Path { spots } }
 }
