@@ -2,33 +2,33 @@
 
 part of geometry
 
-spec fn sign_of(n: Int) -> Int {
+pub spec fn sign_of(n: Int) -> Int {
   if n > 0 { 1 } else if n < 0 { -1 } else { 0 }
 }
 
 // How far away the frame is, which is 2^120.
 spec fn reach() -> Int { (1 << 60) * (1 << 60) }
 
-spec fn x_of(site: Site) -> Int {
+pub spec fn x_of(site: Site) -> Int {
   match site {
     :at(spot) => spot.x
     :corner(corner) => if corner == 0 { -reach() } else if corner == 1 { reach() } else { 0 }
   }
 }
 
-spec fn y_of(site: Site) -> Int {
+pub spec fn y_of(site: Site) -> Int {
   match site {
     :at(spot) => spot.y
     :corner(corner) => if corner == 2 { reach() } else { -reach() }
   }
 }
 
-spec fn exact_area(a: Site, b: Site, c: Site) -> Int {
+pub spec fn exact_area(a: Site, b: Site, c: Site) -> Int {
   (x_of(b) - x_of(a)) * (y_of(c) - y_of(a)) - (y_of(b) - y_of(a)) * (x_of(c) - x_of(a))
 }
 
 // Positive if d is inside the circle through a, b and c.
-spec fn exact_depth(a: Site, b: Site, c: Site, d: Site) -> Int {
+pub spec fn exact_depth(a: Site, b: Site, c: Site, d: Site) -> Int {
   (x, y) = (x_of(d), y_of(d))
   depth_of_origin(x_of(a) - x, y_of(a) - y, x_of(b) - x, y_of(b) - y, x_of(c) - x, y_of(c) - y)
 }

@@ -1,0 +1,158 @@
+// The facts of plane geometry that the mesh's proofs use. They're stated in signs, so that those
+// proofs need no algebra. None of this is built.
+
+import ../geometry { Site, Spot, exact_area, max_millimeters, sign_of, x_of, y_of }
+
+// Any position whose coordinates are fractions, such as one where two lines cross.
+pub spec data Probe { x: Int, y: Int, divisor: Int } where divisor > 0
+
+pub spec fn probe_at(site: Site) -> Probe { Probe { x: x_of(site), y: y_of(site), divisor: 1 } }
+
+// 1 if c is to the left of the line from a to b, -1 if it's to the right, and 0 if it's on it.
+pub spec fn turn(a: Site, b: Site, c: Site) -> Int {
+  opaque
+
+  claim -1 <= result <= 1
+
+  sign_of(exact_area(a, b, c))
+}
+
+// The same, for a probe.
+pub spec fn lean(a: Site, b: Site, q: Probe) -> Int {
+  opaque
+
+  claim -1 <= result <= 1
+
+  sign_of(area_to(a, b, q))
+}
+
+// 1 if the site comes after the probe, in order of x and then of y, -1 if before, and 0 if it's
+// there.
+pub spec fn order(a: Site, q: Probe) -> Int {
+  opaque
+
+  claim -1 <= result <= 1
+
+  first_sign(east_of(a, q), north_of(a, q))
+}
+
+// The same, for two sites.
+pub spec fn compare(a: Site, b: Site) -> Int {
+  opaque
+
+  claim -1 <= result <= 1
+
+  first_sign(x_of(a) - x_of(b), y_of(a) - y_of(b))
+}
+
+pub spec fn is_inside(a: Site, b: Site, c: Site, q: Probe) -> Bool {
+  lean(a, b, q) > 0 and lean(b, c, q) > 0 and lean(c, a, q) > 0
+}
+
+// Between a and b, or at one of them.
+pub spec fn is_on(a: Site, b: Site, q: Probe) -> Bool {
+  lean(a, b, q) == 0 and (order(a, q) != order(b, q) or order(a, q) == 0)
+}
+
+spec fn first_sign(x: Int, y: Int) -> Int {
+  if x != 0 { sign_of(x) } else { sign_of(y) }
+}
+
+spec fn east_of(a: Site, q: Probe) -> Int { x_of(a) * q.divisor - q.x }
+spec fn north_of(a: Site, q: Probe) -> Int { y_of(a) * q.divisor - q.y }
+
+spec fn area_to(a: Site, b: Site, q: Probe) -> Int {
+  (y_of(b) - y_of(a)) * east_of(a, q) - (x_of(b) - x_of(a)) * north_of(a, q)
+}
+
+// The sign of a product, given the signs of its factors.
+pub spec fn times(s: Int, t: Int) -> Int {
+  if s == 0 { 0 } else if s > 0 { t } else { -t }
+}
+
+// Whether numbers with the first three signs can add up to one with the last.
+pub spec fn can_add(r: Int, s: Int, t: Int, total: Int) -> Bool {
+  has_plus = r > 0 or s > 0 or t > 0 or total < 0
+  has_minus = r < 0 or s < 0 or t < 0 or total > 0
+  has_plus == has_minus
+}
+
+proof fn sign_of_product(m: Int, n: Int) { claim sign_of(m * n) == times(sign_of(m), sign_of(n)) }
+
+pub proof fn turn_symmetries(a: Site, b: Site, c: Site) {
+  claim turn(b, c, a) == turn(a, b, c) and turn(c, a, b) == turn(a, b, c)
+  claim turn(b, a, c) == -turn(a, b, c) and turn(a, c, b) == -turn(a, b, c)
+  claim turn(c, b, a) == -turn(a, b, c)
+  claim if a == b or b == c or c == a { turn(a, b, c) == 0 }
+}
+
+pub proof fn pair_symmetries(a: Site, b: Site, q: Probe) {
+  claim lean(b, a, q) == -lean(a, b, q) and compare(b, a) == -compare(a, b)
+  claim (compare(a, b) == 0) == (a == b)
+  claim if order(a, q) == 0 or order(b, q) == 0 { lean(a, b, q) == 0 }
+  claim can_add(order(a, q), -order(b, q), 0, compare(a, b))
+
+  sign_of_product(x_of(a) - x_of(b), q.divisor)
+  sign_of_product(y_of(a) - y_of(b), q.divisor)
+}
+
+pub proof fn probe_is_at(site: Site) { claim order(site, probe_at(site)) == 0 }
+
+// A probe that's at a site is on the same side of everything.
+pub proof fn same_position(a: Site, b: Site, site: Site, q: Probe) {
+  require order(site, q) == 0
+  claim lean(a, b, q) == turn(a, b, site)
+  claim order(a, q) == compare(a, site) and order(b, q) == compare(b, site)
+
+  pair_symmetries(a, site, q)
+  pair_symmetries(b, site, q)
+  prove q.x == x_of(site) * q.divisor and q.y == y_of(site) * q.divisor
+  prove area_to(a, b, q) == exact_area(a, b, site) * q.divisor
+  sign_of_product(exact_area(a, b, site), q.divisor)
+}
+
+// The three areas that a probe makes with a triangle's sides add up to the triangle's. As weights
+// on the opposite corners, they average to the probe.
+pub proof fn weights(a: Site, b: Site, c: Site, q: Probe) {
+  claim can_add(lean(b, c, q), lean(c, a, q), lean(a, b, q), turn(a, b, c))
+  claim can_add(
+    times(lean(b, c, q), order(a, q)),
+    times(lean(c, a, q), order(b, q)),
+    times(lean(a, b, q), order(c, q)),
+    0,
+  )
+
+  (u, v, w) = (area_to(b, c, q), area_to(c, a, q), area_to(a, b, q))
+  prove u + v + w == exact_area(a, b, c) * q.divisor
+  sign_of_product(exact_area(a, b, c), q.divisor)
+  prove u * east_of(a, q) + v * east_of(b, q) + w * east_of(c, q) == 0
+  prove u * north_of(a, q) + v * north_of(b, q) + w * north_of(c, q) == 0
+  first_sign_of_product(u, east_of(a, q), north_of(a, q))
+  first_sign_of_product(v, east_of(b, q), north_of(b, q))
+  first_sign_of_product(w, east_of(c, q), north_of(c, q))
+}
+
+proof fn first_sign_of_product(n: Int, x: Int, y: Int) {
+  claim first_sign(n * x, n * y) == times(sign_of(n), first_sign(x, y))
+
+  sign_of_product(n, x)
+  sign_of_product(n, y)
+}
+
+// So they also average the corners' distances from any line.
+pub proof fn weights_across(a: Site, b: Site, c: Site, from: Site, to: Site, q: Probe) {
+  claim can_add(
+    times(lean(b, c, q), turn(from, to, a)),
+    times(lean(c, a, q), turn(from, to, b)),
+    times(lean(a, b, q), turn(from, to, c)),
+    times(turn(a, b, c), lean(from, to, q)),
+  )
+
+  (u, v, w) = (area_to(b, c, q), area_to(c, a, q), area_to(a, b, q))
+  prove u * exact_area(from, to, a) + v * exact_area(from, to, b) + w * exact_area(from, to, c)
+    == exact_area(a, b, c) * area_to(from, to, q)
+  sign_of_product(u, exact_area(from, to, a))
+  sign_of_product(v, exact_area(from, to, b))
+  sign_of_product(w, exact_area(from, to, c))
+  sign_of_product(exact_area(a, b, c), area_to(from, to, q))
+}
