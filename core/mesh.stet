@@ -7,10 +7,12 @@
 // flipped, so a list of edges to visit stays good while the mesh changes.
 
 part walk, landmarks, insertion, removal, fixing
+part proofs/layout, proofs/cover
 
 import sorted { SortedMap }
 import ./curve { curve_key, insertion_key, rank }
 import ./geometry { Millimeters, Site, Spot, grid_distance, is_in_circle, side }
+import ./proofs/plane { Probe, encloses, is_on_map, turn, winding }
 
 // The frame's corners come first, and then the surveyed points in the order of `heights`.
 pub type Vertex = u32
@@ -20,7 +22,7 @@ pub type Edge = u32
 
 const corner_count = 3
 
-type HalfEdge { origin: Vertex, next: Edge }
+pub type HalfEdge { origin: Vertex, next: Edge }
 
 // A free edge has a corner of the frame at both ends, so it's never ground and is never flipped.
 const unused_half = HalfEdge { origin: 0, next: 0 }

@@ -156,3 +156,70 @@ pub proof fn weights_across(a: Site, b: Site, c: Site, from: Site, to: Site, q: 
   sign_of_product(w, exact_area(from, to, c))
   sign_of_product(exact_area(a, b, c), area_to(from, to, q))
 }
+
+// Any position that could be surveyed, or that's between such positions.
+pub spec fn is_on_map(q: Probe) -> Bool {
+  opaque
+  limit = max_millimeters * q.divisor
+  -limit <= q.x <= limit and -limit <= q.y <= limit
+}
+
+pub proof fn map_is_in_frame(q: Probe) {
+  require is_on_map(q)
+  claim is_inside(:corner(0), :corner(1), :corner(2), q)
+}
+
+pub proof fn spot_is_on_map(spot: Spot) { claim is_on_map(probe_at(:at(spot))) }
+
+// A probe on a line counts as a hair to one side of it, the same way for every line. So a probe on
+// an edge or a vertex belongs to just one of the triangles there.
+pub spec fn is_left(a: Site, b: Site, q: Probe) -> Bool {
+  lean(a, b, q) > 0 or (lean(a, b, q) == 0 and compare(a, b) < 0)
+}
+
+pub spec fn encloses(a: Site, b: Site, c: Site, q: Probe) -> Bool {
+  is_left(a, b, q) and is_left(b, c, q) and is_left(c, a, q)
+}
+
+// 1 if the edge passes north of the probe going west, -1 if going east, and otherwise 0.
+pub spec fn winding(a: Site, b: Site, q: Probe) -> Int {
+  opaque
+  if order(a, q) >= 0 and order(b, q) < 0 and lean(a, b, q) > 0 { return 1 }
+  if order(a, q) < 0 and order(b, q) >= 0 and lean(a, b, q) < 0 { -1 } else { 0 }
+}
+
+pub proof fn winding_reverses(a: Site, b: Site, q: Probe) {
+  claim winding(b, a, q) == -winding(a, b, q)
+
+  pair_symmetries(a, b, q)
+}
+
+// A counterclockwise triangle winds once around what it encloses, and not around anything else.
+pub proof fn triangle_winds(a: Site, b: Site, c: Site, q: Probe) {
+  require turn(a, b, c) > 0
+  claim winding(a, b, q) + winding(b, c, q) + winding(c, a, q)
+    == if encloses(a, b, c, q) { 1 } else { 0 }
+
+  weights(a, b, c, q)
+  turn_symmetries(a, b, c)
+  pair_symmetries(a, b, q)
+  pair_symmetries(b, c, q)
+  pair_symmetries(c, a, q)
+  unfold winding(a, b, q)
+  unfold winding(b, c, q)
+  unfold winding(c, a, q)
+}
+
+pub proof fn frame_winds(q: Probe) {
+  require is_on_map(q)
+  claim winding(:corner(1), :corner(0), q)
+      + winding(:corner(2), :corner(1), q)
+      + winding(:corner(0), :corner(2), q)
+    == -1
+
+  map_is_in_frame(q)
+  triangle_winds(:corner(0), :corner(1), :corner(2), q)
+  winding_reverses(:corner(0), :corner(1), q)
+  winding_reverses(:corner(1), :corner(2), q)
+  winding_reverses(:corner(2), :corner(0), q)
+}
