@@ -7,12 +7,15 @@
 // flipped, so a list of edges to visit stays good while the mesh changes.
 
 part walk, landmarks, insertion, removal, fixing
-part proofs/layout, proofs/cover
+part proofs/layout, proofs/cover, proofs/places
 
 import sorted { SortedMap }
 import ./curve { curve_key, insertion_key, rank }
 import ./geometry { Millimeters, Site, Spot, grid_distance, is_in_circle, side }
-import ./proofs/plane { Probe, encloses, is_on_map, turn, winding }
+import ./proofs/plane {
+  Probe, compare, encloses, is_between, is_inside, is_on, is_on_map, lean, order, probe_at, turn,
+  winding,
+}
 
 // The frame's corners come first, and then the surveyed points in the order of `heights`.
 pub type Vertex = u32

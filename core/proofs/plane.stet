@@ -223,3 +223,40 @@ pub proof fn frame_winds(q: Probe) {
   winding_reverses(:corner(1), :corner(2), q)
   winding_reverses(:corner(2), :corner(0), q)
 }
+
+// Between a and b, and at neither.
+pub spec fn is_between(a: Site, b: Site, q: Probe) -> Bool {
+  lean(a, b, q) == 0 and order(a, q) != 0 and order(b, q) == -order(a, q)
+}
+
+// Where a probe is on the line of a triangle's side, the other two sides say where along it.
+pub proof fn along_side(a: Site, b: Site, c: Site, q: Probe) {
+  require turn(a, b, c) > 0
+  claim compare(a, b) != 0 and compare(b, a) == -compare(a, b) and lean(b, a, q) == -lean(a, b, q)
+  claim is_between(a, b, q) == (lean(a, b, q) == 0 and lean(b, c, q) > 0 and lean(c, a, q) > 0)
+  claim (order(a, q) == 0) == (lean(a, b, q) == 0 and lean(c, a, q) == 0)
+  claim (order(b, q) == 0) == (lean(a, b, q) == 0 and lean(b, c, q) == 0)
+
+  weights(a, b, c, q)
+  turn_symmetries(a, b, c)
+  pair_symmetries(a, b, q)
+  pair_symmetries(b, c, q)
+  pair_symmetries(c, a, q)
+}
+
+// Within half a turn around the center, counterclockwise is an order.
+pub proof fn turns_chain(center: Site, a: Site, b: Site, c: Site) {
+  require compare(a, center) != 0, compare(b, center) == compare(a, center)
+  require compare(c, center) == compare(a, center)
+  claim if turn(center, a, b) >= 0 and turn(center, b, c) >= 0 { turn(center, a, c) >= 0 }
+
+  q = probe_at(center)
+  probe_is_at(center)
+  weights(a, b, c, q)
+  same_position(a, b, center, q)
+  same_position(b, c, center, q)
+  same_position(c, a, center, q)
+  turn_symmetries(center, a, b)
+  turn_symmetries(center, b, c)
+  turn_symmetries(center, a, c)
+}
