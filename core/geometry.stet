@@ -38,7 +38,7 @@ pub type Site = at(Spot) | corner(Corner)
 
 // Returns 1 if c is to the left of the line from a to b, -1 if it's to the right, and 0 if on it.
 pub inline fn side(a: Site, b: Site, c: Site) -> Int {
-  claim result == sign_of(exact_area(a, b, c))
+  claim result == turn(a, b, c)
 
   if a is :at(p) and b is :at(q) and c is :at(r) { return Int(double_area(p, q, r).sign()) }
   frame_side(a, b, c)

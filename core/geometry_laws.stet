@@ -27,6 +27,15 @@ pub spec fn exact_area(a: Site, b: Site, c: Site) -> Int {
   (x_of(b) - x_of(a)) * (y_of(c) - y_of(a)) - (y_of(b) - y_of(a)) * (x_of(c) - x_of(a))
 }
 
+// 1 if c is to the left of the line from a to b, -1 if it's to the right, and 0 if it's on it.
+pub spec fn turn(a: Site, b: Site, c: Site) -> Int {
+  opaque
+
+  claim -1 <= result <= 1
+
+  sign_of(exact_area(a, b, c))
+}
+
 // Positive if d is inside the circle through a, b and c.
 pub spec fn exact_depth(a: Site, b: Site, c: Site, d: Site) -> Int {
   (x, y) = (x_of(d), y_of(d))

@@ -7,13 +7,13 @@
 // flipped, so a list of edges to visit stays good while the mesh changes.
 
 part walk, landmarks, insertion, removal, fixing
-part proofs/layout, proofs/cover, proofs/places
+part proofs/layout, proofs/cover, proofs/places, proofs/steps
 
 import sorted { SortedMap }
 import ./curve { curve_key, insertion_key, rank }
-import ./geometry { Millimeters, Site, Spot, grid_distance, is_in_circle, side }
+import ./geometry { Corner, Millimeters, Site, Spot, grid_distance, is_in_circle, side, turn }
 import ./proofs/plane {
-  Probe, compare, encloses, is_between, is_inside, is_on, is_on_map, lean, order, probe_at, turn,
+  Probe, compare, encloses, is_between, is_inside, is_on, is_on_map, lean, order, probe_at, times,
   winding,
 }
 
@@ -48,7 +48,12 @@ pub fn Mesh.new() -> Mesh {
   mesh
 }
 
-pub fn twin(edge: Edge) -> Edge { edge ^ 1 }
+pub fn twin(edge: Edge) -> Edge {
+  claim result == other_half(edge)
+
+  edge ^ 1
+}
+
 pub fn Mesh.next(self, edge: Edge) -> Edge { @halves[edge].next }
 pub fn Mesh.previous(self, edge: Edge) -> Edge { @next(@next(edge)) }
 pub fn Mesh.origin(self, edge: Edge) -> Vertex { @halves[edge].origin }
@@ -71,7 +76,14 @@ fn Mesh.spokes_of(self, vertex: Vertex) -> List<Edge> {
 }
 
 pub fn is_surveyed(vertex: Vertex) -> Bool { vertex >= corner_count }
-pub fn Mesh.spot(self, vertex: Vertex) -> Spot { @heights.key_at(vertex - corner_count) }
+
+pub fn Mesh.spot(self, vertex: Vertex) -> Spot {
+  claim corner_count <= vertex < @heights.size + corner_count
+    and @layout().site(vertex) == :at(result)
+
+  @heights.key_at(vertex - corner_count)
+}
+
 pub fn Mesh.height(self, vertex: Vertex) -> Millimeters { @heights.value_at(vertex - corner_count) }
 
 pub fn Mesh.vertex_at(self, spot: Spot) -> Vertex? {
@@ -79,6 +91,8 @@ pub fn Mesh.vertex_at(self, spot: Spot) -> Vertex? {
 }
 
 inline fn Mesh.site(self, vertex: Vertex) -> Site {
+  claim result == @layout().site(vertex)
+
   if is_surveyed(vertex) { :at(@spot(vertex)) } else { :corner(vertex) }
 }
 

@@ -13,20 +13,40 @@ type Line { from: Spot, to: Spot }
 type Step { through: Place, reaches: Place }
 
 pub fn Mesh.locate(self, spot: Spot) -> Place {
+  claim if @is_sound() { @layout().is_in(result, probe_at(:at(spot))) }
+
+  proof if @is_sound() { frame_holds(@layout(), spot) }
   if @heights.is_empty() { return :face(0) }
   start = @vertex_near(spot)
+  proof plane.probe_is_at(@layout().site(start))
   @walk(:vertex(start), @spot(start), spot, _ => {})
 }
 
 // Goes from `from`, which is at `start`, and returns the place of `to`. It calls `visit` with each
 // vertex that it passes and each edge that it crosses, strictly between the two.
 pub fn Mesh.walk(self, start: Place, from: Spot, to: Spot, visit: fn(Place)) -> Place {
+  spec layout = @layout()
+  spec starts_well = @is_sound() and layout.is_in(start, probe_at(:at(from)))
+  claim if starts_well { layout.is_in(result, probe_at(:at(to))) }
+
   if from == to { return start }
 
   line = Line { from, to }
+  proof plane.ends_are_on_line(:at(from), :at(to))
+  proof plane.spot_is_on_map(to)
+  proof if starts_well { walk_starts(layout, start, line, line.end()) }
   var place = start
   loop {
+    invariant if starts_well {
+      layout.can_leave(place, line) and layout.is_past(place, line, line.end())
+    }
+
     step = @step(place, line)
+    proof if starts_well {
+      step_reaches(layout, place, line, step)
+      step_lands(layout, place, line, step, line.end())
+    }
+
     overshoot = @overshoot(step.reaches, line)
     if overshoot > 0 { return step.through }
     if overshoot == 0 { return step.reaches }
@@ -38,6 +58,13 @@ pub fn Mesh.walk(self, start: Place, from: Spot, to: Spot, visit: fn(Place)) -> 
 // Returns 1 if the place that a step reached is past the line's end, 0 if it's at the end, and -1
 // if it's short of it.
 inline fn Mesh.overshoot(self, reached: Place, line: Line) -> Int {
+  claim if reached is :vertex(vertex) and vertex < corner_count {
+    result == 1
+  } else {
+    line.from == line.to or result == -@layout().progress(reached, line, line.end())
+  }
+
+  proof end_is_plain(@layout(), reached, line)
   match reached {
     :vertex(vertex) => {
       if not is_surveyed(vertex) { return 1 }
@@ -55,6 +82,10 @@ inline fn Mesh.side_of(self, line: Line, vertex: Vertex) -> Int {
 }
 
 fn Mesh.step(self, place: Place, line: Line) -> Step {
+  claim if @is_sound() and @layout().can_leave(place, line) {
+    @layout().is_step(place, line, result)
+  }
+
   match place {
     :vertex(vertex) => @step_from_vertex(vertex, line)
     :edge(edge) => @step_from_edge(edge, line)
@@ -63,8 +94,16 @@ fn Mesh.step(self, place: Place, line: Line) -> Step {
 }
 
 fn Mesh.step_from_vertex(self, vertex: Vertex, line: Line) -> Step {
+  spec layout = @layout()
+  spec starts_well = @is_sound() and layout.can_leave(:vertex(vertex), line)
+  claim if starts_well { layout.is_step(:vertex(vertex), line, result) }
+
   var spoke = @spokes[vertex], spoke_side = @side_of(line, @target(spoke))
   loop {
+    invariant if starts_well { layout.origin(spoke) == vertex }
+    invariant spoke_side == line.side_of(layout.second(spoke))
+
+    proof if starts_well { spoke_meets_line(layout, spoke, line) }
     following = @next_spoke(spoke)
     following_side = @side_of(line, @target(following))
     if spoke_side <= 0 and following_side > 0 { break }
@@ -79,6 +118,14 @@ fn Mesh.step_from_vertex(self, vertex: Vertex, line: Line) -> Step {
 }
 
 fn Mesh.step_from_edge(self, edge: Edge, line: Line) -> Step {
+  spec starts_well = @layout().can_leave(:edge(edge), line)
+  claim if starts_well { @layout().is_step(:edge(edge), line, result) }
+
+  proof if starts_well {
+    edge_meets_line(@layout(), edge, line)
+    edge_meets_line(@layout(), other_half(edge), line)
+  }
+
   origin_side = @side_of(line, @origin(edge))
   if origin_side == 0 {
     ahead = if @side_of(line, @apex(edge)) > 0 { @target(edge) } else { @origin(edge) }
@@ -96,8 +143,14 @@ fn Mesh.step_from_edge(self, edge: Edge, line: Line) -> Step {
 }
 
 fn Mesh.step_from_face(self, edge: Edge, line: Line) -> Step {
+  spec starts_well = @layout().can_leave(:face(edge), line)
+  claim if starts_well { @layout().is_step(:face(edge), line, result) }
+
+  proof if starts_well { sound_at(@layout(), edge) }
   var exit = edge
   while @side_of(line, @origin(exit)) > 0 or @side_of(line, @target(exit)) <= 0 {
+    invariant if starts_well { @layout().shares_triangle(edge, exit) }
+
     exit = @next(exit)
   }
 

@@ -129,3 +129,13 @@ proof fn sound_at(layout: Layout, edge: Int) {
   unfold layout.is_upright(edge)
   wired_at(layout, edge)
 }
+
+spec fn Mesh.layout(self) -> Layout { Layout { halves: @halves, spots: @heights.keys() } }
+
+// Each surveyed vertex knows one of its edges.
+spec fn Layout.has_spokes(self, spokes: [Edge]) -> Bool {
+  spokes.size == @spots.size + corner_count
+    and every vertex in corner_count..spokes.size { @origin(spokes[vertex]) == vertex }
+}
+
+pub spec fn Mesh.is_sound(self) -> Bool { @layout().is_sound() and @layout().has_spokes(@spokes) }

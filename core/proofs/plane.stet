@@ -1,23 +1,14 @@
 // The facts of plane geometry that the mesh's proofs use. They're stated in signs, so that those
 // proofs need no algebra. None of this is built.
 
-import ../geometry { Site, Spot, exact_area, max_millimeters, sign_of, x_of, y_of }
+import ../geometry { Corner, Site, Spot, exact_area, max_millimeters, sign_of, turn, x_of, y_of }
 
 // Any position whose coordinates are fractions, such as one where two lines cross.
 pub spec data Probe { x: Int, y: Int, divisor: Int } where divisor > 0
 
 pub spec fn probe_at(site: Site) -> Probe { Probe { x: x_of(site), y: y_of(site), divisor: 1 } }
 
-// 1 if c is to the left of the line from a to b, -1 if it's to the right, and 0 if it's on it.
-pub spec fn turn(a: Site, b: Site, c: Site) -> Int {
-  opaque
-
-  claim -1 <= result <= 1
-
-  sign_of(exact_area(a, b, c))
-}
-
-// The same, for a probe.
+// 1 if the probe is to the left of the line from a to b, -1 if it's to the right, and 0 if on it.
 pub spec fn lean(a: Site, b: Site, q: Probe) -> Int {
   opaque
 
@@ -259,4 +250,89 @@ pub proof fn turns_chain(center: Site, a: Site, b: Site, c: Site) {
   turn_symmetries(center, a, b)
   turn_symmetries(center, b, c)
   turn_symmetries(center, a, c)
+}
+
+// For a site and a probe on the line, 1 if the probe is further along it, and -1 if it's less far.
+pub spec fn past(from: Site, to: Site, site: Site, q: Probe) -> Int {
+  times(order(site, q), compare(from, to))
+}
+
+// Going along a line, one gets to the left of an edge that goes from the line's left to its right.
+// An edge that's on the line is in line with every position on it.
+pub proof fn along_line(from: Site, to: Site, a: Site, b: Site, site: Site, q: Probe) {
+  require from != to, turn(from, to, site) == 0, lean(from, to, q) == 0
+  claim if turn(from, to, a) > turn(from, to, b) {
+    can_add(turn(a, b, site), past(from, to, site, q), 0, lean(a, b, q))
+  }
+
+  claim if turn(from, to, a) == 0 and turn(from, to, b) == 0 { lean(a, b, q) == turn(a, b, site) }
+
+  (dx, dy) = (x_of(from) - x_of(to), y_of(from) - y_of(to))
+  (ex, ey) = (x_of(b) - x_of(a), y_of(b) - y_of(a))
+  (rx, ry) = (east_of(site, q), north_of(site, q))
+  prove dx * ry - dy * rx == area_to(from, to, q) - exact_area(from, to, site) * q.divisor
+  prove ey * rx - ex * ry == area_to(a, b, q) - exact_area(a, b, site) * q.divisor
+  prove ey * dx - ex * dy == exact_area(from, to, a) - exact_area(from, to, b)
+  pair_symmetries(from, to, q)
+  parallel_signs(dx, dy, rx, ry, ex, ey)
+  sign_of_product(exact_area(a, b, site), q.divisor)
+}
+
+// r is a multiple of d, so its cross product with e is that multiple of d's.
+proof fn parallel_signs(dx: Int, dy: Int, rx: Int, ry: Int, ex: Int, ey: Int) {
+  require dx != 0 or dy != 0, dx * ry == dy * rx
+  claim sign_of(ey * rx - ex * ry)
+    == times(times(first_sign(rx, ry), first_sign(dx, dy)), sign_of(ey * dx - ex * dy))
+
+  (of_r, of_d) = (ey * rx - ex * ry, ey * dx - ex * dy)
+  prove of_r * dx - of_d * rx == ex * (dy * rx - dx * ry)
+  prove of_r * dy - of_d * ry == ey * (dy * rx - dx * ry)
+  prove first_sign(of_r * dx, of_r * dy) == first_sign(of_d * rx, of_d * ry)
+  first_sign_of_product(of_r, dx, dy)
+  first_sign_of_product(of_d, rx, ry)
+}
+
+// Two sites on a line have the same left as it does, or the opposite if they're the other way
+// round.
+pub proof fn in_line(from: Site, to: Site, a: Site, b: Site, c: Site) {
+  require from != to, turn(from, to, a) == 0, turn(from, to, b) == 0
+  claim turn(a, b, c) == times(times(compare(a, b), compare(from, to)), turn(from, to, c))
+
+  q = probe_at(b)
+  probe_is_at(b)
+  same_position(from, to, b, q)
+  same_position(a, c, b, q)
+  same_position(c, a, b, q)
+  along_line(from, to, a, c, a, q)
+  along_line(from, to, c, a, a, q)
+  turn_symmetries(a, b, c)
+  turn_symmetries(a, c, a)
+}
+
+pub proof fn ends_are_on_line(from: Site, to: Site) {
+  claim turn(from, to, from) == 0 and turn(from, to, to) == 0
+  claim lean(from, to, probe_at(from)) == 0 and lean(from, to, probe_at(to)) == 0
+  claim order(from, probe_at(from)) == 0 and order(to, probe_at(to)) == 0
+  claim if from != to { past(from, to, from, probe_at(to)) == 1 }
+}
+
+pub proof fn between_spots_is_on_map(a: Spot, b: Spot, q: Probe) {
+  require is_on(:at(a), :at(b), q)
+  claim is_on_map(q)
+
+  (from, to) = (Site.at(a), Site.at(b))
+  pair_symmetries(from, to, q)
+  prove east_of(from, q) * north_of(to, q) - north_of(from, q) * east_of(to, q)
+    == area_to(from, to, q)
+  sign_of_product(east_of(from, q), north_of(to, q))
+  sign_of_product(north_of(from, q), east_of(to, q))
+  prove min(east_of(from, q), east_of(to, q)) <= 0 <= max(east_of(from, q), east_of(to, q))
+  prove min(north_of(from, q), north_of(to, q)) <= 0 <= max(north_of(from, q), north_of(to, q))
+}
+
+// Nothing is outside the frame.
+pub proof fn site_is_in_frame(corner: Corner, site: Site) {
+  claim turn(:corner(corner), :corner((corner + 1) % 3), site) >= 0
+
+  cases corner
 }
