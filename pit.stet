@@ -62,6 +62,8 @@ export fn explain(refusal: Refusal) -> Text { refusal.text() }
 
 // A triangulated surface, whose outline is the convex hull of its points.
 pub type Surface { mesh: Mesh, breaklines: Map<Int, Path> = Map(), last_id: Int = 0 }
+  claim @mesh.is_sound()
+
   // An id that's been given out is never above `last_id`, which only grows, so none is used twice.
   claim @last_id >= 0 and every id, _ in @breaklines { 1 <= id <= @last_id }
   claim every method { @last_id >= old @last_id }
@@ -137,6 +139,8 @@ export fn Surface.add_breakline(edit self, points: [Point]) -> Int fails Refusal
   @last_id += 1
   @mesh.put_all(heights)
   for index in 0..path.leg_count() {
+    invariant @mesh.is_sound()
+
     (from, to) = path.leg(index)
     @mesh.fix(from, to, [Leg { breakline: @last_id, index }])
   }
@@ -154,6 +158,8 @@ export fn Surface.remove_breakline(edit self, id: Int) fails Refusal {
 
   path = @breaklines.swap_remove(id) else fail :no_such_breakline(id)
   for index in 0..path.leg_count() {
+    invariant @mesh.is_sound()
+
     (from, to) = path.leg(index)
     @mesh.release(from, to, Leg { breakline: id, index })
   }

@@ -18,9 +18,14 @@ fn Mesh.legs_on(self, edge: Edge) -> List<Leg> {
 // Makes edges from one point of the mesh to another, and fixes them. No fixed edge may be in the
 // way.
 pub fn Mesh.fix(edit self, from: Spot, to: Spot, legs: [Leg]) {
+  proved require @is_sound()
+  claim @is_sound()
+
   line = Line { from, to }
   var vertex = @vertex_at(from) else panic("a leg starts at a point of the mesh")
   while @spot(vertex) != to {
+    invariant @is_sound()
+
     var suspects = List<Edge>()
     @clear_the_way(vertex, line, edit suspects)
     edge = @edge_along(vertex, line)
@@ -39,6 +44,9 @@ fn Mesh.edge_along(self, vertex: Vertex, line: Line) -> Edge {
 // wait until their two triangles make a convex shape, but there's always one that doesn't (Sloan,
 // "A fast algorithm for generating constrained Delaunay triangulations", 1993).
 fn Mesh.clear_the_way(edit self, vertex: Vertex, line: Line, edit suspects: List<Edge>) {
+  proved require @is_sound()
+  claim @is_sound()
+
   var crossing = Deque<Edge>(), step = @step_from_vertex(vertex, line)
   while step.reaches is :edge(edge) {
     if @is_fixed(edge) {
@@ -51,7 +59,9 @@ fn Mesh.clear_the_way(edit self, vertex: Vertex, line: Line, edit suspects: List
 
   suspects.extend(crossing.map(edge => edge))
   while crossing.pop_front() is some(edge) {
-    if @can_flip(edge) { @flip(edge, edit suspects) }
+    invariant @is_sound()
+
+    if @can_flip(edge) { @flip_convex(edge, edit suspects) }
     if @side_of(line, @origin(edge)) * @side_of(line, @target(edge)) < 0 {
       crossing.push_back(edge)
     }
@@ -59,12 +69,17 @@ fn Mesh.clear_the_way(edit self, vertex: Vertex, line: Line, edit suspects: List
 }
 
 fn Mesh.can_flip(self, edge: Edge) -> Bool {
+  claim if result { edge < @halves.size and @layout().is_convex(edge) }
+
   (left, right) = (@site(@apex(edge)), @site(@apex(twin(edge))))
   side(left, right, @site(@target(edge))) > 0 and side(right, left, @site(@origin(edge))) > 0
 }
 
 // Takes a leg off the edges that `fix` made for it.
 pub fn Mesh.release(edit self, from: Spot, to: Spot, leg: Leg) {
+  proved require @is_sound()
+  claim @is_sound()
+
   var vertex = @vertex_at(from) else panic("a leg starts at a point of the mesh")
   var released = List<Edge>()
   while @spot(vertex) != to {

@@ -70,7 +70,7 @@ fn corner_side(a: Spot, b: Spot, corner: Corner) -> Int {
 // Four points of a grid often lie on one circle. Such a tie is settled as if the greatest of the
 // spots were moved very slightly outward, so that the same points always give the same triangles.
 pub fn is_in_circle(a: Site, b: Site, c: Site, d: Site) -> Bool {
-  claim if exact_depth(a, b, c, d) != 0 { result == (exact_depth(a, b, c, d) > 0) }
+  claim if depth(a, b, c, d) != 0 { result == (depth(a, b, c, d) > 0) }
 
   if a is :at(p) and b is :at(q) and c is :at(r) and d is :at(s) {
     sign = circle_side(p, q, r, s)

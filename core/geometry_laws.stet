@@ -42,6 +42,12 @@ pub spec fn exact_depth(a: Site, b: Site, c: Site, d: Site) -> Int {
   depth_of_origin(x_of(a) - x, y_of(a) - y, x_of(b) - x, y_of(b) - y, x_of(c) - x, y_of(c) - y)
 }
 
+// 1 if d is inside the circle through a, b and c, -1 if it's outside, and 0 if it's on it.
+pub spec fn depth(a: Site, b: Site, c: Site, d: Site) -> Int {
+  opaque
+  sign_of(exact_depth(a, b, c, d))
+}
+
 spec fn depth_of_origin(ax: Int, ay: Int, bx: Int, by: Int, cx: Int, cy: Int) -> Int {
   (ax * ax + ay * ay) * (bx * cy - by * cx)
     + (bx * bx + by * by) * (cx * ay - cy * ax)
@@ -55,16 +61,16 @@ spec fn exact_dot(a: Site, b: Site, c: Site) -> Int {
 
 // Why the shortcut for one corner is right.
 proof fn depth_with_corner(a: Spot, b: Spot, corner: Corner, d: Spot) {
-  spec depth = exact_depth(:at(a), :at(b), :corner(corner), :at(d))
+  spec whole = exact_depth(:at(a), :at(b), :corner(corner), :at(d))
   spec area = exact_area(:at(a), :at(b), :at(d))
   spec dot = exact_dot(:at(a), :at(b), :at(d))
   spec far_area = exact_area(:at(a), :at(b), :corner(corner))
   spec far_dot = exact_dot(:at(a), :at(b), :corner(corner))
 
-  claim sign_of(depth) == if area != 0 { sign_of(area) } else { -sign_of(dot) * sign_of(far_area) }
+  claim sign_of(whole) == if area != 0 { sign_of(area) } else { -sign_of(dot) * sign_of(far_area) }
 
   // The depth has two terms, and the first outweighs the second unless it's zero.
-  prove depth == area * far_dot - dot * far_area
+  prove whole == area * far_dot - dot * far_area
   prove far_dot >= reach() * reach() / 2
   prove -reach() * (1 << 40) <= far_area <= reach() * (1 << 40)
   larger_term_decides(area, far_dot, dot, far_area)

@@ -3,6 +3,8 @@
 part of mesh
 
 pub fn Mesh.put_all(edit self, heights: Map<Spot, Millimeters>) {
+  proved require @is_sound()
+  claim @is_sound()
   claim every spot: Spot {
     @heights.get(spot) == (heights.get(spot) else (old @heights).get(spot))
   }
@@ -10,6 +12,7 @@ pub fn Mesh.put_all(edit self, heights: Map<Spot, Millimeters>) {
   var points = heights.entry_list()
   points.sort_by_int(point => insertion_key(point.key))
   for done, point in points {
+    invariant @is_sound()
     invariant every p in points[..done] { @heights.get(p.key) == heights.get(p.key) }
     invariant every spot: Spot {
       heights.has(spot) or @heights.get(spot) == (old @heights).get(spot)
@@ -21,13 +24,19 @@ pub fn Mesh.put_all(edit self, heights: Map<Spot, Millimeters>) {
 
 // Adds a point, or changes the height of the one that's already at that spot.
 fn Mesh.put(edit self, spot: Spot, height: Millimeters) {
+  spec before = (old self).layout()
+  proved require @is_sound()
+  claim @is_sound()
   claim @heights.get(spot) == height
   claim every other: Spot {
     other == spot or @heights.get(other) == (old @heights).get(other)
   }
 
   place = @locate(spot)
+  proof place_is_vacant(before, @spokes, place, spot)
+  proof place_can_split(before, place, spot)
   @heights[spot] = height
+  proof if place is not :vertex(_) { spot_added(before, @layout(), spot) }
   match place {
     :vertex(_) => {}
     :edge(edge) => @split_edge(edge)
@@ -38,25 +47,56 @@ fn Mesh.put(edit self, spot: Spot, height: Millimeters) {
 // Joins the newest point to the vertices of the triangle on the edge's left, and returns that
 // triangle's sides.
 fn Mesh.split_face(edit self, edge: Edge) -> List<Edge> {
+  spec before = (old self).layout()
+  spec newest = old @spokes.size
+  proved require @can_split(edge)
+  claim @is_wired() and @layout().has_split(before, edge, newest)
+
   vertex = u32(@spokes.size)
   sides = [edge, @next(edge), @previous(edge)]
-  var spokes = [Edge(0); 3]
-  for i in 0..3 { spokes[i] = @new_edge(vertex, @origin(sides[i])) }
-  for i in 0..3 { @link(spokes[i], sides[i], twin(spokes[(i + 1) % 3])) }
-  @spokes.push(spokes[0])
+  proof can_split_apart(before, edge, vertex)
+  [a, b, c] = @new_spokes(vertex, @triangle(edge))
+  spec spoked = @layout()
+  @link(a, sides[0], twin(b))
+  @link(b, sides[1], twin(c))
+  @link(c, sides[2], twin(a))
+  proof links_split(before, spoked, @layout(), edge, vertex, [a, b, c])
+  proof after_split(before, @layout(), edge, vertex, [a, b, c])
+  @spokes.push(a)
   @offer_landmark(vertex)
   sides
+}
+
+// Returns an edge from the vertex to each of these.
+inline fn Mesh.new_spokes(edit self, vertex: Vertex, ends: [Vertex; 3]) -> [Edge; 3] {
+  spec before = (old self).layout()
+  proved require vertex != 0, @halves.size % 2 == 0, before.has_free(@free_edges)
+  claim @halves.size % 2 == 0 and @layout().has_free(@free_edges)
+  claim @layout().has_new_spokes(before, vertex, ends, result)
+
+  [@new_edge(vertex, ends[0]), @new_edge(vertex, ends[1]), @new_edge(vertex, ends[2])]
 }
 
 // Splitting the triangle on the edge's left leaves one with no area, which a flip removes. The
 // other two sides of that triangle are the pieces of the edge, and are fixed if it was.
 fn Mesh.split_edge(edit self, edge: Edge) {
+  spec before = (old self).layout()
+  spec newest = old @spokes.size
+  proved require edge >= 6,
+    @can_split(edge),
+    before.can_split(other_half(edge), before.site(newest))
+  claim @is_sound()
+
   var suspects = @split_face(edge)
+  spec split = @layout()
+  proof sound_at(before, edge)
+  proof flat_split_can_flip(before, split, edge, newest)
   if @fixed.swap_remove(even_half(edge)) is some(legs) {
     @fixed[even_half(@next(edge))] = legs
     @fixed[even_half(@previous(edge))] = legs
   }
 
   @flip(edge, edit suspects)
+  proof convex_flip(split, @layout(), edge)
   @settle(suspects)
 }

@@ -7,11 +7,19 @@
 // flipped, so a list of edges to visit stays good while the mesh changes.
 
 part walk, landmarks, insertion, removal, fixing
-part proofs/layout, proofs/cover, proofs/places, proofs/steps
+part proofs/layout
+part proofs/cover
+part proofs/places
+part proofs/steps
+part proofs/edits
+part proofs/points
+part proofs/removals
 
 import sorted { SortedMap }
 import ./curve { curve_key, insertion_key, rank }
-import ./geometry { Corner, Millimeters, Site, Spot, grid_distance, is_in_circle, side, turn }
+import ./geometry {
+  Corner, Millimeters, Site, Spot, depth, grid_distance, is_in_circle, side, turn,
+}
 import ./proofs/plane {
   Probe, compare, encloses, is_between, is_inside, is_on, is_on_map, lean, order, probe_at, times,
   winding,
@@ -41,10 +49,13 @@ pub type Mesh {
 
 // Returns a mesh that's just the frame.
 pub fn Mesh.new() -> Mesh {
+  claim result.is_sound() and result.heights.is_empty()
+
   var mesh = Mesh { halves: [], spokes: [0, 2, 4] }
-  (a, b, c) = (mesh.new_edge(0, 1), mesh.new_edge(1, 2), mesh.new_edge(2, 0))
-  mesh.link(a, b, c)
-  mesh.link(twin(c), twin(b), twin(a))
+  for origin in [Vertex(0), 1, 1, 2, 2, 0] { mesh.halves.push(HalfEdge { origin, next: 0 }) }
+  mesh.link(0, 2, 4)
+  mesh.link(5, 3, 1)
+  proof frame_is_sound(mesh.layout())
   mesh
 }
 
@@ -67,8 +78,26 @@ fn Mesh.next_spoke(self, edge: Edge) -> Edge { twin(@previous(edge)) }
 
 // The edges that leave a surveyed vertex, counterclockwise.
 fn Mesh.spokes_of(self, vertex: Vertex) -> List<Edge> {
+  spec layout = @layout()
+  spec starts_well = corner_count <= vertex < @spokes.size
+    and layout.is_wired()
+    and layout.origin(@spokes[vertex]) == vertex
+  claim if starts_well { layout.is_ring(vertex, result) }
+
   var spokes = List<Edge>(), spoke = @spokes[vertex]
   loop {
+    invariant if starts_well {
+      layout.origin(spoke) == vertex and every e in spokes { layout.origin(e) == vertex }
+    }
+
+    invariant every i in 1..spokes.size { spokes[i] == layout.next_spoke(spokes[i - 1]) }
+    invariant if spokes.last() is some(last) {
+      spoke == layout.next_spoke(last) and spokes[0] == @spokes[vertex]
+    } else {
+      spoke == @spokes[vertex]
+    }
+
+    proof if starts_well { spoke_facts(layout, spoke) }
     spokes.push(spoke)
     spoke = @next_spoke(spoke)
     if spoke == @spokes[vertex] { return spokes }
@@ -87,6 +116,13 @@ pub fn Mesh.spot(self, vertex: Vertex) -> Spot {
 pub fn Mesh.height(self, vertex: Vertex) -> Millimeters { @heights.value_at(vertex - corner_count) }
 
 pub fn Mesh.vertex_at(self, spot: Spot) -> Vertex? {
+  claim (result is not none) == @heights.has(spot)
+  claim if result is some(vertex) {
+    corner_count <= vertex < @heights.size + corner_count
+      and @layout().spots[vertex - corner_count] == spot
+      and @layout().site(vertex) == :at(spot)
+  }
+
   u32((try @heights.position(spot)) + corner_count)
 }
 
@@ -119,6 +155,19 @@ pub fn Mesh.each_triangle(self, visit: fn(Edge)) {
 
 // Returns an edge that isn't in any triangle yet.
 fn Mesh.new_edge(edit self, origin: Vertex, target: Vertex) -> Edge {
+  spec before = (old self).layout()
+  proved require @halves.size % 2 == 0, before.has_free(@free_edges)
+  claim @halves.size % 2 == 0 and @halves.size >= before.halves.size and result < @halves.size
+  claim @layout().has_free(@free_edges)
+  claim before.origin(result) == 0 and before.target(result) == 0
+  claim @layout().origin(result) == origin and @layout().target(result) == target
+  claim every e: Int {
+    e == result or e == other_half(result) or @layout().origin(e) == before.origin(e)
+  }
+
+  claim every e: Int { @layout().next(e) == before.next(e) }
+
+  proof unfold before.has_free(@free_edges)
   if @free_edges.is_empty() {
     @free_edges.push(u32(@halves.size))
     @halves.grow_by(2, unused_half)
@@ -131,12 +180,30 @@ fn Mesh.new_edge(edit self, origin: Vertex, target: Vertex) -> Edge {
 }
 
 fn Mesh.free_edge(edit self, edge: Edge) {
+  spec before = (old self).layout()
+  proved require before.is_live(edge), before.has_free(@free_edges)
+  claim @layout().has_free(@free_edges) and @halves.size == before.halves.size
+  claim every e: Int {
+    if e == edge or e == other_half(edge) {
+      @layout().origin(e) == 0
+    } else {
+      @layout().origin(e) == before.origin(e) and @layout().next(e) == before.next(e)
+    }
+  }
+
+  proof unfold before.has_free(@free_edges)
   @halves[edge] = unused_half
   @halves[twin(edge)] = unused_half
   @free_edges.push(edge)
 }
 
 fn Mesh.link(edit self, a: Edge, b: Edge, c: Edge) {
+  spec before = (old self).layout()
+  claim @halves.size == before.halves.size and max(a, max(b, c)) < @halves.size
+  claim every e: Int { @layout().origin(e) == before.origin(e) }
+  claim every e: Int { @layout().next(e) == linked(e, a, b, c, before.next(e)) }
+  claim if before.has_free(@free_edges) { @layout().has_free(@free_edges) }
+
   @halves[a].next = b
   @halves[b].next = c
   @halves[c].next = a
@@ -145,7 +212,13 @@ fn Mesh.link(edit self, a: Edge, b: Edge, c: Edge) {
 // Makes the edge the other diagonal of its two triangles, and adds the four edges around them to
 // `suspects`, since those may no longer be Delaunay.
 fn Mesh.flip(edit self, edge: Edge, edit suspects: List<Edge>) {
+  spec before = (old self).layout()
+  proved require @is_wired(), before.has_two_apexes(edge)
+  claim @is_wired() and @layout().is_flip_of(before, edge)
+
   back = twin(edge)
+  proof wired_at(before, edge)
+  proof wired_at(before, back)
   (left_next, left_previous) = (@next(edge), @previous(edge))
   (right_next, right_previous) = (@next(back), @previous(back))
 
@@ -155,10 +228,27 @@ fn Mesh.flip(edit self, edge: Edge, edit suspects: List<Edge>) {
   @halves[back].origin = @origin(left_previous)
   @link(edge, left_previous, right_next)
   @link(back, right_previous, left_next)
+  proof after_flip(before, @layout(), edge)
   suspects.extend([left_next, left_previous, right_next, right_previous])
 }
 
+// The usual kind of flip, which leaves every triangle counterclockwise.
+inline fn Mesh.flip_convex(edit self, edge: Edge, edit suspects: List<Edge>) {
+  spec before = (old self).layout()
+  proved require @is_sound(), edge < @halves.size, before.is_convex(edge)
+  claim @is_sound()
+
+  proof convex_is_flippable(before, edge)
+  @flip(edge, edit suspects)
+  proof convex_flip(before, @layout(), edge)
+}
+
 fn Mesh.should_flip(self, edge: Edge) -> Bool {
+  claim if result {
+    max(@layout().origin(edge), @layout().target(edge)) >= corner_count
+      and @layout().depth(edge) >= 0
+  }
+
   (origin, target) = (@origin(edge), @target(edge))
   if not is_surveyed(origin) and not is_surveyed(target) { return false }
   is_in_circle(@site(origin), @site(target), @site(@apex(edge)), @site(@apex(twin(edge))))
@@ -168,7 +258,15 @@ fn Mesh.should_flip(self, edge: Edge) -> Bool {
 // Flips edges until each is Delaunay or fixed. Any edge that's neither has to be among the
 // suspects.
 fn Mesh.settle(edit self, take suspects: List<Edge>) {
+  proved require @is_sound()
+  claim @is_sound()
+
   while suspects.pop() is some(edge) {
-    if @should_flip(edge) { @flip(edge, edit suspects) }
+    invariant @is_sound()
+
+    if @should_flip(edge) {
+      proof illegal_is_convex(@layout(), edge)
+      @flip_convex(edge, edit suspects)
+    }
   }
 }

@@ -5,6 +5,8 @@ part of mesh
 // Each spot has to be a point of the mesh. Legs may go straight through one, and are kept, but none
 // may end there.
 pub fn Mesh.remove_all(edit self, spots: Set<Spot>) {
+  proved require @is_sound()
+  claim @is_sound()
   claim every spot: Spot {
     @heights.get(spot) == if spots.has(spot) { none } else { (old @heights).get(spot) }
   }
@@ -12,6 +14,7 @@ pub fn Mesh.remove_all(edit self, spots: Set<Spot>) {
   var ordered = spots.keys()
   ordered.sort_by_int(spot => -insertion_key(spot))
   for done, spot in ordered {
+    invariant @is_sound()
     invariant every gone in ordered[..done] { not @heights.has(gone) }
     invariant every other: Spot {
       spots.has(other) or @heights.get(other) == (old @heights).get(other)
@@ -22,6 +25,8 @@ pub fn Mesh.remove_all(edit self, spots: Set<Spot>) {
 }
 
 fn Mesh.remove(edit self, spot: Spot) {
+  proved require @is_sound()
+  claim @is_sound()
   claim not @heights.has(spot)
   claim every other: Spot {
     other == spot or @heights.get(other) == (old @heights).get(other)
@@ -42,51 +47,128 @@ fn Mesh.remove(edit self, spot: Spot) {
 }
 
 fn Mesh.remove_vertex(edit self, vertex: Vertex, spot: Spot) {
+  proved require @is_sound(), corner_count <= vertex < @spokes.size
+  proved require @layout().spots[vertex - corner_count] == spot
+  claim @is_sound()
+  claim every other: Spot {
+    @heights.get(other) == if other == spot { none } else { (old @heights).get(other) }
+  }
+
   var suspects = List<Edge>()
   @flip_down_to_three(vertex, edit suspects)
   @merge_around(vertex, edit suspects)
-  _ = @drop_landmark(vertex)
+  @drop_vertex(vertex, spot)
+  @settle(suspects)
+}
 
-  // The last vertex takes over this one's number, as its entry does in `heights`.
+// The last vertex takes over this one's number, as its entry does in `heights`.
+fn Mesh.drop_vertex(edit self, vertex: Vertex, spot: Spot) {
+  spec before = (old self).layout()
+  proved require @is_sound_without(vertex), corner_count <= vertex < @spokes.size
+  proved require before.spots[vertex - corner_count] == spot
+  claim @is_sound()
+  claim every other: Spot {
+    @heights.get(other) == if other == spot { none } else { (old @heights).get(other) }
+  }
+
+  _ = @drop_landmark(vertex)
   last = u32(@spokes.size - 1)
   if vertex != last {
-    for spoke in @spokes_of(last) { @halves[spoke].origin = vertex }
+    @renumber(last, vertex)
     if @drop_landmark(last) { _ = @landmarks.put(curve_key(@spot(last)), vertex) }
   }
 
   @spokes.swap_remove(vertex)
   @heights.swap_remove(spot)
-  @settle(suspects)
+  proof last_takes_over(before, @layout(), vertex)
+  proof unfold before.has_free(@free_edges)
+}
+
+fn Mesh.renumber(edit self, vertex: Vertex, renumbered: Vertex) {
+  spec before = (old self).layout()
+  proved require before.is_sound(), before.is_wired(), corner_count <= vertex < @spokes.size
+  proved require before.origin(@spokes[vertex]) == vertex
+  claim @halves.size == before.halves.size
+  claim every e in 0..@halves.size {
+    @layout().next(e) == before.next(e)
+      and @layout().origin(e)
+        == if before.origin(e) == vertex { renumbered } else { before.origin(e) }
+  }
+
+  spokes = @spokes_of(vertex)
+  proof ring_has_all(before, vertex, spokes)
+  for done, spoke in spokes {
+    invariant @halves.size == before.halves.size
+    invariant every e in 0..@halves.size {
+      @layout().next(e) == before.next(e)
+        and @layout().origin(e)
+          == if any s in spokes[..done] { s == e } { renumbered } else { before.origin(e) }
+    }
+
+    @halves[spoke].origin = renumbered
+  }
 }
 
 // Flips edges away from the vertex until it has three. Each flip cuts an ear off the polygon of its
 // neighbors. A polygon has two ears, so there's always one that doesn't have the vertex inside it.
 // The vertex may be on the cut, and the flat triangle that this leaves goes when the vertex does.
 fn Mesh.flip_down_to_three(edit self, vertex: Vertex, edit suspects: List<Edge>) {
-  var candidates = Deque.of(@spokes_of(vertex)), degree = candidates.size
+  proved require @is_sound(), corner_count <= vertex < @spokes.size
+  claim @is_wired()
+    and @layout().is_sound_beyond(vertex)
+    and @layout().degree(vertex, @halves.size) <= 3
+
+  spokes = @spokes_of(vertex)
+  proof ring_has_all(@layout(), vertex, spokes)
+  proof degree_at_most(@layout(), vertex, spokes, @halves.size)
+  var degree = spokes.size, candidates = Deque.of(spokes)
   while degree > 3 {
+    invariant @is_wired() and @layout().is_sound_beyond(vertex)
+    invariant @layout().degree(vertex, @halves.size) <= degree
+
     spoke = candidates.pop_front() else panic("a polygon has an ear without the vertex in it")
     if @origin(spoke) != vertex or not @is_ear(spoke) { continue }
 
     // Only its two neighbors can become ears by this flip.
     candidates.push_back(@next(twin(spoke)))
     candidates.push_back(@next_spoke(spoke))
+    spec before = @layout()
+    proof ear_is_flippable(before, spoke)
     @flip(spoke, edit suspects)
+    proof after_ear(before, @layout(), vertex, spoke)
     degree -= 1
   }
 }
 
 fn Mesh.is_ear(self, spoke: Edge) -> Bool {
+  claim if result { @layout().is_ear(spoke) }
+
   (before, after) = (@site(@apex(twin(spoke))), @site(@apex(spoke)))
   side(before, @site(@target(spoke)), after) > 0 and side(@site(@origin(spoke)), before, after) >= 0
 }
 
 // Makes one triangle of the three around the vertex.
 fn Mesh.merge_around(edit self, vertex: Vertex, edit suspects: List<Edge>) {
+  spec before = (old self).layout()
+  proved require @is_wired(), corner_count <= vertex < @spokes.size
+  proved require before.is_sound_beyond(vertex), before.degree(vertex, @halves.size) <= 3
+  claim @is_sound_without(vertex)
+
   spokes = @spokes_of(vertex)
-  sides = spokes.map(spoke => @next(spoke))
+  [a, b, c] = spokes else panic("a vertex with no ear to cut has three edges")
+  if side(@site(@target(a)), @site(@target(b)), @site(@target(c))) <= 0 {
+    panic("a vertex's last three neighbors are counterclockwise")
+  }
+
+  proof ring_is_tripod(before, vertex, spokes)
+  sides = [@next(a), @next(b), @next(c)]
+  @spokes[@target(a)] = sides[0]
+  @spokes[@target(b)] = sides[1]
+  @spokes[@target(c)] = sides[2]
+  @free_edge(a)
+  @free_edge(b)
+  @free_edge(c)
   @link(sides[0], sides[1], sides[2])
-  for edge in sides { @spokes[@origin(edge)] = edge }
-  for spoke in spokes { @free_edge(spoke) }
+  proof after_merge(before, @layout(), vertex, [a, b, c])
   suspects.extend(sides)
 }

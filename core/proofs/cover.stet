@@ -31,15 +31,8 @@ pub proof fn no_overlaps(layout: Layout, edge: Int, other: Int, q: Probe) {
   sound_at(layout, edge)
   prove layout.holds(layout.next(edge), q) and layout.holds(layout.previous(edge), q)
   if not layout.shares_triangle(edge, other) {
-    four_are_counted(
-      layout,
-      q,
-      edge,
-      layout.next(edge),
-      layout.previous(edge),
-      other,
-      layout.halves.size,
-    )
+    (next, previous) = (layout.next(edge), layout.previous(edge))
+    four_are_counted(e => layout.holds(e, q), edge, next, previous, other, layout.halves.size)
   }
 }
 
@@ -51,13 +44,13 @@ spec fn one_if(condition: Bool) -> Int {
   if condition { 1 } else { 0 }
 }
 
-proof fn four_are_counted(layout: Layout, q: Probe, a: Int, b: Int, c: Int, d: Int, size: Int) {
+proof fn four_are_counted(f: fn(Int) -> Bool, a: Int, b: Int, c: Int, d: Int, size: Int) {
   require a != b, a != c, a != d, b != c, b != d, c != d, min(min(a, b), min(c, d)) >= 0
-  require layout.holds(a, q), layout.holds(b, q), layout.holds(c, q), layout.holds(d, q)
-  claim layout.count_holding(q, size)
+  require f(a), f(b), f(c), f(d)
+  claim range_list(0, size).sum(e => one_if(f(e)))
     >= one_if(a < size) + one_if(b < size) + one_if(c < size) + one_if(d < size)
 
-  if size > 0 { four_are_counted(layout, q, a, b, c, d, size - 1) }
+  if size > 0 { four_are_counted(f, a, b, c, d, size - 1) }
 }
 
 spec fn Layout.winding(self, edge: Int, q: Probe) -> Int {

@@ -55,7 +55,7 @@ spec fn Layout.is_linked(self, edge: Int) -> Bool {
 }
 
 spec fn Layout.has_frame(self) -> Bool {
-  @halves.size >= 6
+  6 <= @halves.size <= 1 << 56
     and @halves.size % 2 == 0
     and @origin(0) == 0
     and @origin(2) == 1
@@ -134,8 +134,37 @@ spec fn Mesh.layout(self) -> Layout { Layout { halves: @halves, spots: @heights.
 
 // Each surveyed vertex knows one of its edges.
 spec fn Layout.has_spokes(self, spokes: [Edge]) -> Bool {
-  spokes.size == @spots.size + corner_count
-    and every vertex in corner_count..spokes.size { @origin(spokes[vertex]) == vertex }
+  every vertex in corner_count..spokes.size { @origin(spokes[vertex]) == vertex }
 }
 
-pub spec fn Mesh.is_sound(self) -> Bool { @layout().is_sound() and @layout().has_spokes(@spokes) }
+// These edges are free, and none is listed twice.
+spec fn Layout.has_free(self, edges: [Edge]) -> Bool {
+  opaque
+  (every e in edges { e < @halves.size and @origin(e) == 0 and @target(e) == 0 })
+    and every j in 0..edges.size {
+      every i in 0..j { edges[i] / 2 != edges[j] / 2 }
+    }
+}
+
+// Its lists agree, though some of its triangles may be flat for now.
+spec fn Mesh.is_wired(self) -> Bool {
+  @layout().is_wired()
+    and @layout().has_free(@free_edges)
+    and @layout().has_spokes(@spokes)
+    and @spokes.size == @heights.size + corner_count
+}
+
+pub spec fn Mesh.is_sound(self) -> Bool { @is_wired() and @layout().is_sound() }
+
+proof fn frame_is_sound(layout: Layout) {
+  require layout.has_frame(), layout.halves.size == 6, layout.is_cycle(0, 2, 4)
+  claim layout.is_sound()
+
+  prove layout.site(0) == :corner(0)
+    and layout.site(1) == :corner(1)
+    and layout.site(2) == :corner(2)
+
+  triangle_is_linked(layout, 0, 2, 4)
+  triangle_is_linked(layout, 1, 5, 3)
+  prove layout.is_wired()
+}

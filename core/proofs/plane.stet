@@ -1,7 +1,9 @@
 // The facts of plane geometry that the mesh's proofs use. They're stated in signs, so that those
 // proofs need no algebra. None of this is built.
 
-import ../geometry { Corner, Site, Spot, exact_area, max_millimeters, sign_of, turn, x_of, y_of }
+import ../geometry {
+  Corner, Site, Spot, depth, exact_area, exact_depth, max_millimeters, sign_of, turn, x_of, y_of,
+}
 
 // Any position whose coordinates are fractions, such as one where two lines cross.
 pub spec data Probe { x: Int, y: Int, divisor: Int } where divisor > 0
@@ -335,4 +337,56 @@ pub proof fn site_is_in_frame(corner: Corner, site: Site) {
   claim turn(:corner(corner), :corner((corner + 1) % 3), site) >= 0
 
   cases corner
+}
+
+// If d is inside or on the circle of the triangle across an edge from it, the two make a convex
+// shape.
+pub proof fn flip_is_convex(a: Site, b: Site, c: Site, d: Site) {
+  require turn(a, b, c) > 0, turn(b, a, d) > 0, depth(a, b, c, d) >= 0
+  claim turn(d, c, a) > 0 and turn(c, d, b) > 0
+
+  depth_symmetries(a, b, c, d)
+  convex_at(a, b, c, d)
+  convex_at(b, a, d, c)
+}
+
+proof fn convex_at(a: Site, b: Site, c: Site, d: Site) {
+  require turn(a, b, c) > 0, turn(b, a, d) > 0, depth(a, b, c, d) >= 0
+  claim turn(d, c, a) > 0
+
+  prove exact_depth(a, b, c, d)
+    == squared_distance(a, b) * exact_area(d, c, a)
+      - squared_distance(a, c) * exact_area(b, a, d)
+      - squared_distance(a, d) * exact_area(a, b, c)
+
+  turn_symmetries(a, b, c)
+  turn_symmetries(b, a, d)
+  distance_is_positive(a, b)
+  distance_is_positive(a, c)
+  distance_is_positive(a, d)
+  sign_of_product(squared_distance(a, b), exact_area(d, c, a))
+  sign_of_product(squared_distance(a, c), exact_area(b, a, d))
+  sign_of_product(squared_distance(a, d), exact_area(a, b, c))
+}
+
+spec fn squared_distance(a: Site, b: Site) -> Int {
+  (x_of(a) - x_of(b)) * (x_of(a) - x_of(b)) + (y_of(a) - y_of(b)) * (y_of(a) - y_of(b))
+}
+
+proof fn distance_is_positive(a: Site, b: Site) {
+  require a != b
+  claim squared_distance(a, b) > 0
+
+  pair_symmetries(a, b, probe_at(a))
+  sign_of_product(x_of(a) - x_of(b), x_of(a) - x_of(b))
+  sign_of_product(y_of(a) - y_of(b), y_of(a) - y_of(b))
+}
+
+pub proof fn depth_symmetries(a: Site, b: Site, c: Site, d: Site) {
+  claim depth(b, a, d, c) == depth(a, b, c, d) and depth(b, c, a, d) == depth(a, b, c, d)
+  claim depth(d, c, a, b) == -depth(a, b, c, d)
+
+  prove exact_depth(b, a, d, c) == exact_depth(a, b, c, d)
+  prove exact_depth(b, c, a, d) == exact_depth(a, b, c, d)
+  prove exact_depth(d, c, a, b) == -exact_depth(a, b, c, d)
 }
