@@ -64,6 +64,9 @@ export fn explain(refusal: Refusal) -> Text { refusal.text() }
 pub type Surface { mesh: Mesh, breaklines: Map<Int, Path> = Map(), last_id: Int = 0 }
   claim @mesh.is_sound()
 
+  // Edges of the mesh run along each breakline, from end to end.
+  claim every id, path in @breaklines { has_legs(@mesh, id, path, path.spots.size - 1) }
+
   // An id that's been given out is never above `last_id`, which only grows, so none is used twice.
   claim @last_id >= 0 and every id, _ in @breaklines { 1 <= id <= @last_id }
   claim every method { @last_id >= old @last_id }
@@ -140,6 +143,8 @@ export fn Surface.add_breakline(edit self, points: [Point]) -> Int fails Refusal
   @mesh.put_all(heights)
   for index in 0..path.leg_count() {
     invariant @mesh.is_sound()
+      and @mesh.keeps_legs(old @mesh)
+      and has_legs(@mesh, @last_id, path, index)
 
     (from, to) = path.leg(index)
     @mesh.fix(from, to, [Leg { breakline: @last_id, index }])
@@ -159,6 +164,7 @@ export fn Surface.remove_breakline(edit self, id: Int) fails Refusal {
   path = @breaklines.swap_remove(id) else fail :no_such_breakline(id)
   for index in 0..path.leg_count() {
     invariant @mesh.is_sound()
+    invariant every leg: Leg { leg.breakline == id or @mesh.keeps_leg(old @mesh, leg) }
 
     (from, to) = path.leg(index)
     @mesh.release(from, to, Leg { breakline: id, index })
@@ -326,5 +332,12 @@ spec fn Surface.has_gained(self, points: [Point], before: Surface) -> Bool {
 spec fn Surface.has_other_breaklines_of(self, before: Surface, id: Int) -> Bool {
   every other: Int {
     other == id or @breaklines.get(other) == before.breaklines.get(other)
+  }
+}
+
+// The mesh has edges along the first few legs of the breakline.
+spec fn has_legs(mesh: Mesh, id: Int, path: Path, count: Int) -> Bool {
+  every index in 0..min(count, path.spots.size - 1) {
+    mesh.has_leg(Leg { breakline: id, index }, path.spots[index], path.spots[index + 1])
   }
 }

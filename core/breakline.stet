@@ -4,6 +4,7 @@ import ./geometry { Spot, double_area }
 
 // Leg i runs from spot i to the next. A path that ends where it starts is a closed ring.
 pub type Path { pub readonly spots: List<Spot> } where spots.size >= 2
+  claim every i in 1..@spots.size { @spots[i] != @spots[i - 1] }
 
 // Leaves out a spot that repeats the one before it. Returns none if that leaves no leg.
 pub fn Path.through(take spots: List<Spot>) -> Path? {

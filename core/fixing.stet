@@ -18,24 +18,39 @@ fn Mesh.legs_on(self, edge: Edge) -> List<Leg> {
 // Makes edges from one point of the mesh to another, and fixes them. No fixed edge may be in the
 // way.
 pub fn Mesh.fix(edit self, from: Spot, to: Spot, legs: [Leg]) {
-  proved require @is_sound()
-  claim @is_sound()
+  proved require @is_sound(), from != to
+  claim @is_sound() and @keeps_legs(old self)
+  claim every leg in legs { @has_leg(leg, from, to) }
 
   line = Line { from, to }
   var vertex = @vertex_at(from) else panic("a leg starts at a point of the mesh")
+  proof plane.ends_are_on_line(:at(from), :at(to))
   while @spot(vertex) != to {
-    invariant @is_sound()
+    invariant @is_sound() and @keeps_legs(old self)
+    invariant line.side_of(@layout().site(vertex)) == 0
+      and @covers_up_to(@layout().site(vertex), line, legs)
 
+    spec start = self
     var suspects = List<Edge>()
     @clear_the_way(vertex, line, edit suspects)
     edge = @edge_along(vertex, line)
+    spec cleared = self
     @fixed.get_or_insert(even_half(edge), []).extend(legs)
-    @settle(suspects)
+    proof legs_stay(cleared, self)
+    proof one_edge_further(start, self, edge, line, legs)
     vertex = @target(edge)
+    @settle(suspects)
   }
 }
 
 fn Mesh.edge_along(self, vertex: Vertex, line: Line) -> Edge {
+  spec layout = @layout()
+  claim if @is_sound() and layout.can_leave(:vertex(vertex), line) {
+    layout.is_live(result)
+      and layout.origin(result) == vertex
+      and line.side_of(layout.second(result)) == 0
+  }
+
   :edge(edge) = @step_from_vertex(vertex, line).through else panic("an edge runs along the line")
   edge
 }
@@ -45,10 +60,12 @@ fn Mesh.edge_along(self, vertex: Vertex, line: Line) -> Edge {
 // "A fast algorithm for generating constrained Delaunay triangulations", 1993).
 fn Mesh.clear_the_way(edit self, vertex: Vertex, line: Line, edit suspects: List<Edge>) {
   proved require @is_sound()
-  claim @is_sound()
+  claim @is_sound() and @keeps_legs(old self)
 
   var crossing = Deque<Edge>(), step = @step_from_vertex(vertex, line)
   while step.reaches is :edge(edge) {
+    invariant every e in crossing { not @is_held(e) }
+
     if @is_fixed(edge) {
       panic("a breakline that crosses another is refused before it's fixed")
     }
@@ -59,7 +76,8 @@ fn Mesh.clear_the_way(edit self, vertex: Vertex, line: Line, edit suspects: List
 
   suspects.extend(crossing.map(edge => edge))
   while crossing.pop_front() is some(edge) {
-    invariant @is_sound()
+    invariant @is_sound() and @keeps_legs(old self)
+    invariant every e in crossing { not @is_held(e) }
 
     if @can_flip(edge) { @flip_convex(edge, edit suspects) }
     if @side_of(line, @origin(edge)) * @side_of(line, @target(edge)) < 0 {
@@ -79,14 +97,22 @@ fn Mesh.can_flip(self, edge: Edge) -> Bool {
 pub fn Mesh.release(edit self, from: Spot, to: Spot, leg: Leg) {
   proved require @is_sound()
   claim @is_sound()
+  claim every other: Leg { other == leg or @keeps_leg(old self, other) }
 
   var vertex = @vertex_at(from) else panic("a leg starts at a point of the mesh")
   var released = List<Edge>()
   while @spot(vertex) != to {
+    invariant every other: Leg { other == leg or @keeps_leg(old self, other) }
+
+    spec start = self
     edge = @edge_along(vertex, Line { from, to })
     edit legs = @fixed[even_half(edge)]
     legs.retain(other => other != leg)
     if legs.is_empty() { @fixed.swap_remove(even_half(edge)) }
+    prove every other: Leg { other == leg or @keeps_leg(start, other) } by {
+      leg_stays(start, self, other)
+    }
+
     released.push(edge)
     vertex = @target(edge)
   }

@@ -4,7 +4,7 @@ part of mesh
 
 pub fn Mesh.put_all(edit self, heights: Map<Spot, Millimeters>) {
   proved require @is_sound()
-  claim @is_sound()
+  claim @is_sound() and @keeps_legs(old self)
   claim every spot: Spot {
     @heights.get(spot) == (heights.get(spot) else (old @heights).get(spot))
   }
@@ -12,7 +12,7 @@ pub fn Mesh.put_all(edit self, heights: Map<Spot, Millimeters>) {
   var points = heights.entry_list()
   points.sort_by_int(point => insertion_key(point.key))
   for done, point in points {
-    invariant @is_sound()
+    invariant @is_sound() and @keeps_legs(old self)
     invariant every p in points[..done] { @heights.get(p.key) == heights.get(p.key) }
     invariant every spot: Spot {
       heights.has(spot) or @heights.get(spot) == (old @heights).get(spot)
@@ -26,7 +26,7 @@ pub fn Mesh.put_all(edit self, heights: Map<Spot, Millimeters>) {
 fn Mesh.put(edit self, spot: Spot, height: Millimeters) {
   spec before = (old self).layout()
   proved require @is_sound()
-  claim @is_sound()
+  claim @is_sound() and @keeps_legs(old self)
   claim @heights.get(spot) == height
   claim every other: Spot {
     other == spot or @heights.get(other) == (old @heights).get(other)
@@ -37,6 +37,7 @@ fn Mesh.put(edit self, spot: Spot, height: Millimeters) {
   proof place_can_split(before, place, spot)
   @heights[spot] = height
   proof if place is not :vertex(_) { spot_added(before, @layout(), spot) }
+  proof legs_stay(old self, self)
   match place {
     :vertex(_) => {}
     :edge(edge) => @split_edge(edge)
@@ -50,7 +51,7 @@ fn Mesh.split_face(edit self, edge: Edge) -> List<Edge> {
   spec before = (old self).layout()
   spec newest = old @spokes.size
   proved require @can_split(edge)
-  claim @is_wired() and @layout().has_split(before, edge, newest)
+  claim @is_wired() and @layout().has_split(before, edge, newest) and @keeps_legs(old self)
 
   vertex = u32(@spokes.size)
   sides = [edge, @next(edge), @previous(edge)]
@@ -64,6 +65,8 @@ fn Mesh.split_face(edit self, edge: Edge) -> List<Edge> {
   proof after_split(before, @layout(), edge, vertex, [a, b, c])
   @spokes.push(a)
   @offer_landmark(vertex)
+  proof split_keeps_edges(before, @layout(), edge, vertex)
+  proof legs_stay(old self, self)
   sides
 }
 
@@ -85,7 +88,7 @@ fn Mesh.split_edge(edit self, edge: Edge) {
   proved require edge >= 6,
     @can_split(edge),
     before.can_split(other_half(edge), before.site(newest))
-  claim @is_sound()
+  claim @is_sound() and @keeps_legs(old self)
 
   var suspects = @split_face(edge)
   spec split = @layout()
@@ -96,6 +99,7 @@ fn Mesh.split_edge(edit self, edge: Edge) {
     @fixed[even_half(@previous(edge))] = legs
   }
 
+  proof pieces_keep_legs(old self, self, edge)
   @flip(edge, edit suspects)
   proof convex_flip(split, @layout(), edge)
   @settle(suspects)

@@ -13,7 +13,7 @@ part proofs/places
 part proofs/steps
 part proofs/edits
 part proofs/points
-part proofs/removals
+part proofs/removals, proofs/legs
 
 import sorted { SortedMap }
 import ./curve { curve_key, insertion_key, rank }
@@ -213,8 +213,8 @@ fn Mesh.link(edit self, a: Edge, b: Edge, c: Edge) {
 // `suspects`, since those may no longer be Delaunay.
 fn Mesh.flip(edit self, edge: Edge, edit suspects: List<Edge>) {
   spec before = (old self).layout()
-  proved require @is_wired(), before.has_two_apexes(edge)
-  claim @is_wired() and @layout().is_flip_of(before, edge)
+  proved require @is_wired(), before.has_two_apexes(edge), not @is_held(edge)
+  claim @is_wired() and @layout().is_flip_of(before, edge) and @keeps_legs(old self)
 
   back = twin(edge)
   proof wired_at(before, edge)
@@ -229,14 +229,15 @@ fn Mesh.flip(edit self, edge: Edge, edit suspects: List<Edge>) {
   @link(edge, left_previous, right_next)
   @link(back, right_previous, left_next)
   proof after_flip(before, @layout(), edge)
+  proof flip_keeps_legs(old self, self, edge)
   suspects.extend([left_next, left_previous, right_next, right_previous])
 }
 
 // The usual kind of flip, which leaves every triangle counterclockwise.
 inline fn Mesh.flip_convex(edit self, edge: Edge, edit suspects: List<Edge>) {
   spec before = (old self).layout()
-  proved require @is_sound(), edge < @halves.size, before.is_convex(edge)
-  claim @is_sound()
+  proved require @is_sound(), edge < @halves.size, before.is_convex(edge), not @is_held(edge)
+  claim @is_sound() and @keeps_legs(old self)
 
   proof convex_is_flippable(before, edge)
   @flip(edge, edit suspects)
@@ -247,6 +248,7 @@ fn Mesh.should_flip(self, edge: Edge) -> Bool {
   claim if result {
     max(@layout().origin(edge), @layout().target(edge)) >= corner_count
       and @layout().depth(edge) >= 0
+      and not @is_held(edge)
   }
 
   (origin, target) = (@origin(edge), @target(edge))
@@ -259,10 +261,10 @@ fn Mesh.should_flip(self, edge: Edge) -> Bool {
 // suspects.
 fn Mesh.settle(edit self, take suspects: List<Edge>) {
   proved require @is_sound()
-  claim @is_sound()
+  claim @is_sound() and @keeps_legs(old self)
 
   while suspects.pop() is some(edge) {
-    invariant @is_sound()
+    invariant @is_sound() and @keeps_legs(old self)
 
     if @should_flip(edge) {
       proof illegal_is_convex(@layout(), edge)

@@ -6,7 +6,7 @@ part of mesh
 // may end there.
 pub fn Mesh.remove_all(edit self, spots: Set<Spot>) {
   proved require @is_sound()
-  claim @is_sound()
+  claim @is_sound() and @keeps_legs(old self)
   claim every spot: Spot {
     @heights.get(spot) == if spots.has(spot) { none } else { (old @heights).get(spot) }
   }
@@ -14,7 +14,7 @@ pub fn Mesh.remove_all(edit self, spots: Set<Spot>) {
   var ordered = spots.keys()
   ordered.sort_by_int(spot => -insertion_key(spot))
   for done, spot in ordered {
-    invariant @is_sound()
+    invariant @is_sound() and @keeps_legs(old self)
     invariant every gone in ordered[..done] { not @heights.has(gone) }
     invariant every other: Spot {
       spots.has(other) or @heights.get(other) == (old @heights).get(other)
@@ -26,30 +26,44 @@ pub fn Mesh.remove_all(edit self, spots: Set<Spot>) {
 
 fn Mesh.remove(edit self, spot: Spot) {
   proved require @is_sound()
-  claim @is_sound()
+  claim @is_sound() and @keeps_legs(old self)
   claim not @heights.has(spot)
   claim every other: Spot {
     other == spot or @heights.get(other) == (old @heights).get(other)
   }
 
   vertex = @vertex_at(spot) else panic("only a point of the mesh is removed")
-  match @spokes_of(vertex).filter(spoke => @is_fixed(spoke)) {
+  spokes = @spokes_of(vertex)
+  proof ring_has_all(@layout(), vertex, spokes)
+  match spokes.filter(spoke => @is_fixed(spoke)) {
     [] => @remove_vertex(vertex, spot)
-    [back, ahead] => {
+    [back, ahead] if @are_one_stretch(back, ahead) => {
       (from, to, legs) = (@spot(@target(back)), @spot(@target(ahead)), @legs_on(back))
       @fixed.swap_remove(even_half(back))
       @fixed.swap_remove(even_half(ahead))
+      spec loosened = self
       @remove_vertex(vertex, spot)
       @fix(from, to, legs)
+      proof join_keeps_legs(old self, loosened, self, back, ahead, from, to)
     }
     else => panic("legs that don't end at a point are in one line there, or they would cross")
   }
 }
 
+// Whether two edges from one vertex go opposite ways, and are on the same legs.
+fn Mesh.are_one_stretch(self, back: Edge, ahead: Edge) -> Bool {
+  claim if result { @is_one_stretch(back, ahead) }
+
+  (from, middle, to) = (@spot(@target(back)), @spot(@origin(back)), @spot(@target(ahead)))
+  side(:at(from), :at(to), :at(middle)) == 0
+    and (from < middle < to or to < middle < from)
+    and @legs_on(back) == @legs_on(ahead)
+}
+
 fn Mesh.remove_vertex(edit self, vertex: Vertex, spot: Spot) {
   proved require @is_sound(), corner_count <= vertex < @spokes.size
-  proved require @layout().spots[vertex - corner_count] == spot
-  claim @is_sound()
+  proved require @layout().spots[vertex - corner_count] == spot, @is_loose(vertex)
+  claim @is_sound() and @keeps_legs(old self)
   claim every other: Spot {
     @heights.get(other) == if other == spot { none } else { (old @heights).get(other) }
   }
@@ -66,7 +80,7 @@ fn Mesh.drop_vertex(edit self, vertex: Vertex, spot: Spot) {
   spec before = (old self).layout()
   proved require @is_sound_without(vertex), corner_count <= vertex < @spokes.size
   proved require before.spots[vertex - corner_count] == spot
-  claim @is_sound()
+  claim @is_sound() and @keeps_legs(old self)
   claim every other: Spot {
     @heights.get(other) == if other == spot { none } else { (old @heights).get(other) }
   }
@@ -82,6 +96,7 @@ fn Mesh.drop_vertex(edit self, vertex: Vertex, spot: Spot) {
   @heights.swap_remove(spot)
   proof last_takes_over(before, @layout(), vertex)
   proof unfold before.has_free(@free_edges)
+  proof renaming_keeps_legs(old self, self, last, vertex)
 }
 
 fn Mesh.renumber(edit self, vertex: Vertex, renumbered: Vertex) {
@@ -113,7 +128,8 @@ fn Mesh.renumber(edit self, vertex: Vertex, renumbered: Vertex) {
 // neighbors. A polygon has two ears, so there's always one that doesn't have the vertex inside it.
 // The vertex may be on the cut, and the flat triangle that this leaves goes when the vertex does.
 fn Mesh.flip_down_to_three(edit self, vertex: Vertex, edit suspects: List<Edge>) {
-  proved require @is_sound(), corner_count <= vertex < @spokes.size
+  proved require @is_sound(), corner_count <= vertex < @spokes.size, @is_loose(vertex)
+  claim @is_loose(vertex) and @keeps_legs(old self)
   claim @is_wired()
     and @layout().is_sound_beyond(vertex)
     and @layout().degree(vertex, @halves.size) <= 3
@@ -125,6 +141,7 @@ fn Mesh.flip_down_to_three(edit self, vertex: Vertex, edit suspects: List<Edge>)
   while degree > 3 {
     invariant @is_wired() and @layout().is_sound_beyond(vertex)
     invariant @layout().degree(vertex, @halves.size) <= degree
+    invariant @is_loose(vertex) and @keeps_legs(old self)
 
     spoke = candidates.pop_front() else panic("a polygon has an ear without the vertex in it")
     if @origin(spoke) != vertex or not @is_ear(spoke) { continue }
@@ -150,9 +167,9 @@ fn Mesh.is_ear(self, spoke: Edge) -> Bool {
 // Makes one triangle of the three around the vertex.
 fn Mesh.merge_around(edit self, vertex: Vertex, edit suspects: List<Edge>) {
   spec before = (old self).layout()
-  proved require @is_wired(), corner_count <= vertex < @spokes.size
+  proved require @is_wired(), corner_count <= vertex < @spokes.size, @is_loose(vertex)
   proved require before.is_sound_beyond(vertex), before.degree(vertex, @halves.size) <= 3
-  claim @is_sound_without(vertex)
+  claim @is_sound_without(vertex) and @keeps_legs(old self)
 
   spokes = @spokes_of(vertex)
   [a, b, c] = spokes else panic("a vertex with no ear to cut has three edges")
@@ -170,5 +187,6 @@ fn Mesh.merge_around(edit self, vertex: Vertex, edit suspects: List<Edge>) {
   @free_edge(c)
   @link(sides[0], sides[1], sides[2])
   proof after_merge(before, @layout(), vertex, [a, b, c])
+  proof merge_keeps_legs(old self, self, vertex)
   suspects.extend(sides)
 }

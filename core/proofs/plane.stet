@@ -390,3 +390,34 @@ pub proof fn depth_symmetries(a: Site, b: Site, c: Site, d: Site) {
   prove exact_depth(b, c, a, d) == exact_depth(a, b, c, d)
   prove exact_depth(d, c, a, b) == -exact_depth(a, b, c, d)
 }
+
+// For three sites in line, a position between the outer two is on the way to or from the middle
+// one.
+pub proof fn segment_splits(a: Site, b: Site, c: Site, q: Probe) {
+  require a != c, turn(a, c, b) == 0
+  claim if is_on(a, c, q) { is_on(a, b, q) or (b != c and is_on(b, c, q)) }
+
+  ends_are_on_line(a, c)
+  pair_symmetries(a, b, q)
+  turn_symmetries(a, b, c)
+  turn_symmetries(a, b, a)
+  turn_symmetries(b, c, b)
+  if lean(a, c, q) == 0 {
+    along_line(a, c, a, b, a, q)
+    along_line(a, c, b, c, b, q)
+  }
+}
+
+// If b is between a and c, so is whatever is between b and a.
+pub proof fn segment_extends(a: Site, b: Site, c: Site, q: Probe) {
+  require turn(a, c, b) == 0, compare(a, b) != 0, compare(a, b) == compare(b, c)
+  claim if is_on(b, a, q) { is_on(a, c, q) and is_on(c, a, q) }
+
+  ends_are_on_line(a, b)
+  pair_symmetries(a, b, q)
+  pair_symmetries(b, c, q)
+  pair_symmetries(a, c, q)
+  turn_symmetries(a, b, c)
+  turn_symmetries(a, c, a)
+  if lean(a, b, q) == 0 { along_line(a, b, a, c, a, q) }
+}

@@ -95,6 +95,7 @@ proof fn after_ear(before: Layout, after: Layout, vertex: Int, spoke: Int) {
   require before.is_wired(), vertex >= corner_count, before.origin(spoke) == vertex
   require before.is_ear(spoke), before.is_sound_beyond(vertex), after.is_flip_of(before, spoke)
   claim after.is_sound_beyond(vertex)
+  claim every e in 0..after.halves.size { after.origin(e) != vertex or before.origin(e) == vertex }
   claim after.degree(vertex, after.halves.size) < before.degree(vertex, before.halves.size)
 
   ear_is_flippable(before, spoke)
