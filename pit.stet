@@ -89,6 +89,7 @@ export fn Surface.add_points(edit self, points: [Point]) fails Refusal {
 
 // Removes the points at these positions. The outline shrinks if they were on it.
 export fn Surface.remove_points(edit self, positions: [Position]) fails Refusal {
+  claim succeeds == every p in positions { (old self).can_remove(p) }
   claim if fails { identical(self, old self) }
   claim if succeeds {
     every spot: Spot {
@@ -105,9 +106,11 @@ export fn Surface.remove_points(edit self, positions: [Position]) fails Refusal 
 
   var spots = Set<Spot>()
   for index, position in positions {
+    invariant every p in positions[..index] { @can_remove(p) }
+
     spot = spot_at(position.x, position.y) else fail :out_of_range(index)
     vertex = @mesh.vertex_at(spot) else fail :no_such_point(index)
-    if @holder_of(vertex) is some(id) {
+    if @holder_of(vertex, spot) is some(id) {
       fail :held_by_breakline(HeldPoint { index, breakline: id })
     }
 
@@ -123,6 +126,17 @@ export fn Surface.remove_points(edit self, positions: [Position]) fails Refusal 
 // It's refused if it would cross another breakline or itself, even at a surveyed point. It may end
 // on another, touch it, or run along it.
 export fn Surface.add_breakline(edit self, points: [Point]) -> Int fails Refusal {
+  claim if succeeds {
+    @breaklines.get(result) is some(path)
+      and every _, other in old @breaklines { not path.crosses(other) }
+  }
+
+  claim if fails :crosses_breakline(id) {
+    Path.through(spots_of(points)) is some(path)
+      and @breaklines.get(id) is some(other)
+      and path.crosses(other)
+  }
+
   claim if fails { identical(self, old self) }
   claim if succeeds { @has_gained(points, old self) }
   claim if succeeds { result == old @last_id + 1 and @last_id == result }
@@ -226,9 +240,31 @@ export fn Surface.triangles(self) -> List<Triangle> {
 }
 
 // Returns a breakline that was given this point, and doesn't just pass through it.
-fn Surface.holder_of(self, vertex: Vertex) -> Int? {
-  spot = @mesh.spot(vertex)
-  for leg in @mesh.legs_at(:vertex(vertex)) {
+fn Surface.holder_of(self, vertex: Vertex, spot: Spot) -> Int? {
+  proved require @mesh.has_vertex(vertex, spot)
+  claim if result is some(id) { @breaklines.get(id) is some(path) and path.spots.has(spot) }
+  claim if result is none { not @lists(spot) }
+
+  legs = @mesh.legs_at(:vertex(vertex))
+  prove every id, path in @breaklines {
+    every i in 0..path.spots.size - 1 {
+      if spot == path.spots[i] or spot == path.spots[i + 1] {
+        legs.has(Leg { breakline: id, index: i })
+      }
+    }
+  } by {
+    mesh.vertex_has_leg(
+      @mesh,
+      vertex,
+      spot,
+      legs,
+      Leg { breakline: id, index: i },
+      path.spots[i],
+      path.spots[i + 1],
+    )
+  }
+
+  for leg in legs {
     (from, to) = @breaklines[leg.breakline].leg(leg.index)
     if spot == from or spot == to { return leg.breakline }
   }
@@ -237,9 +273,27 @@ fn Surface.holder_of(self, vertex: Vertex) -> Int? {
 }
 
 fn Surface.breakline_crossed_by(self, path: Path) -> Int? {
+  claim if result is some(id) { @breaklines.get(id) is some(other) and path.crosses(other) }
+  claim if result is none {
+    every _, other in @breaklines { not path.crosses(other) }
+  }
+
   for index in 0..path.leg_count() {
+    invariant every _, other in @breaklines {
+      every i in 0..index {
+        every j in 0..other.spots.size - 1 { not breakline.cross_at(path, i, other, j) }
+      }
+    }
+
     (from, to) = path.leg(index)
-    for leg in @mesh.legs_meeting(from, to) {
+    legs = @mesh.legs_meeting(from, to)
+    prove every id, other in @breaklines {
+      every j in 0..other.spots.size - 1 {
+        if breakline.cross_at(path, index, other, j) { legs.has(Leg { breakline: id, index: j }) }
+      }
+    }
+
+    for leg in legs {
       if legs_cross(path, index, @breaklines[leg.breakline], leg.index) { return leg.breakline }
     }
   }
@@ -340,4 +394,13 @@ spec fn has_legs(mesh: Mesh, id: Int, path: Path, count: Int) -> Bool {
   every index in 0..min(count, path.spots.size - 1) {
     mesh.has_leg(Leg { breakline: id, index }, path.spots[index], path.spots[index + 1])
   }
+}
+
+// Some breakline was given this spot.
+spec fn Surface.lists(self, spot: Spot) -> Bool {
+  any _, path in @breaklines { path.spots.has(spot) }
+}
+
+spec fn Surface.can_remove(self, position: Position) -> Bool {
+  spot_at(position.x, position.y) is some(spot) and @mesh.heights.has(spot) and not @lists(spot)
 }

@@ -1,6 +1,7 @@
 // The path of a breakline on the map, and the rule for when two of them cross.
 
-import ./geometry { Spot, double_area }
+import ./geometry { Site, Spot, double_area, turn }
+import ./proofs/plane { Probe, is_on, probe_at, times }
 
 // Leg i runs from spot i to the next. A path that ends where it starts is a closed ring.
 pub type Path { pub readonly spots: List<Spot> } where spots.size >= 2
@@ -21,9 +22,24 @@ pub fn Path.leg(self, index: Size) -> (Spot, Spot) { (@spots[index], @spots[inde
 // Whether one path goes from one side of the other to its other side, at a single position that's
 // on both of these legs. Paths that only touch, or that share a stretch, don't cross there.
 pub fn legs_cross(first: Path, first_leg: Size, second: Path, second_leg: Size) -> Bool {
+  require first_leg < first.leg_count(), second_leg < second.leg_count()
+
+  // Legs that cut through each other do cross, and legs that don't meet don't.
+  claim if cuts(first, first_leg, second, second_leg)
+      and cuts(second, second_leg, first, first_leg) {
+    result
+  }
+
+  claim if result {
+    any q: Probe { first.holds(first_leg, q) and second.holds(second_leg, q) }
+  }
+
   (a, b) = first.leg(first_leg)
   (c, d) = second.leg(second_leg)
-  if separates(a, b, c, d) and separates(c, d, a, b) { return true }
+  if separates(a, b, c, d) and separates(c, d, a, b) {
+    proof cuts_meet(first, first_leg, second, second_leg)
+    return true
+  }
 
   [a, b, c, d].any(spot => {
     first.passage(first_leg, spot) is some(one)
@@ -32,8 +48,38 @@ pub fn legs_cross(first: Path, first_leg: Size, second: Path, second_leg: Size) 
   })
 }
 
+// The probe is on this leg.
+pub spec fn Path.holds(self, index: Int, q: Probe) -> Bool {
+  0 <= index < @spots.size - 1 and is_on(:at(@spots[index]), :at(@spots[index + 1]), q)
+}
+
+// The line of the first leg has the ends of the second on opposite sides.
+spec fn cuts(first: Path, i: Int, second: Path, j: Int) -> Bool {
+  require 0 <= i < first.spots.size - 1, 0 <= j < second.spots.size - 1
+
+  (a, b) = (Site.at(first.spots[i]), Site.at(first.spots[i + 1]))
+  times(turn(a, b, :at(second.spots[j])), turn(a, b, :at(second.spots[j + 1]))) < 0
+}
+
+proof fn cuts_meet(first: Path, i: Int, second: Path, j: Int) {
+  require 0 <= i < first.spots.size - 1, 0 <= j < second.spots.size - 1
+  require cuts(first, i, second, j), cuts(second, j, first, i)
+  claim any q: Probe { first.holds(i, q) and second.holds(j, q) }
+
+  (a, b, c, d) = (first.spots[i], first.spots[i + 1], second.spots[j], second.spots[j + 1])
+  (left, right) = if turn(:at(c), :at(d), :at(a)) > 0 { (a, b) } else { (b, a) }
+  plane.turn_symmetries(:at(a), :at(b), :at(c))
+  plane.turn_symmetries(:at(a), :at(b), :at(d))
+  plane.segments_meet(left, right, c, d)
+  q = plane.crossing_of(left, right, c, d)
+  plane.pair_symmetries(:at(a), :at(b), q)
+  prove first.holds(i, q) and second.holds(j, q)
+}
+
 // Whether c and d are on opposite sides of the line through a and b, and neither is on it.
 fn separates(a: Spot, b: Spot, c: Spot, d: Spot) -> Bool {
+  claim result == (times(turn(:at(a), :at(b), :at(c)), turn(:at(a), :at(b), :at(d))) < 0)
+
   (first, second) = (double_area(a, b, c), double_area(a, b, d))
   (first < 0 and second > 0) or (first > 0 and second < 0)
 }
@@ -43,6 +89,8 @@ type Passage { from: Spot, to: Spot }
 
 // Returns none if the spot isn't on the leg, or the path ends there.
 fn Path.passage(self, index: Size, spot: Spot) -> Passage? {
+  claim if result is not none { @holds(index, probe_at(:at(spot))) }
+
   (from, to) = @leg(index)
   is_ring = @spots[0] == @spots[@leg_count()]
   if spot == from {
@@ -116,4 +164,20 @@ pub fn Path.crosses_itself(self) -> Bool {
   }
 
   false
+}
+
+pub spec fn cross_at(first: Path, i: Int, second: Path, j: Int) -> Bool {
+  claim if result {
+    any q: Probe { first.holds(i, q) and second.holds(j, q) }
+  }
+
+  0 <= i < first.spots.size - 1
+    and 0 <= j < second.spots.size - 1
+    and legs_cross(first, i, second, j)
+}
+
+pub spec fn Path.crosses(self, other: Path) -> Bool {
+  any i in 0..@spots.size - 1 {
+    any j in 0..other.spots.size - 1 { cross_at(self, i, other, j) }
+  }
 }

@@ -122,17 +122,54 @@ pub fn Mesh.release(edit self, from: Spot, to: Spot, leg: Leg) {
 
 // Returns the legs that go through a place or end there. One that goes through may be there twice.
 pub fn Mesh.legs_at(self, place: Place) -> List<Leg> {
-  match place {
-    :vertex(vertex) => @spokes_of(vertex).flat_map(spoke => @legs_on(spoke))
+  claim if @is_sound() { @lists_legs_at(result, place) }
+
+  legs = match place {
+    :vertex(vertex) => @legs_around(vertex)
     :edge(edge) => @legs_on(edge)
     :face(_) => []
   }
+
+  proof if @is_sound() { place_lists_legs(self, place, legs) }
+  legs
+}
+
+fn Mesh.legs_around(self, vertex: Vertex) -> List<Leg> {
+  claim if @is_sound() {
+    every leg: Leg {
+      if @is_leg_at(:vertex(vertex), leg) { result.has(leg) }
+    }
+  }
+
+  spokes = @spokes_of(vertex)
+  proof if @is_sound() and corner_count <= vertex < @spokes.size {
+    ring_has_all(@layout(), vertex, spokes)
+  }
+
+  spokes.flat_map(spoke => @legs_on(spoke))
 }
 
 // Returns the legs that have a position in common with the line between two spots.
 pub fn Mesh.legs_meeting(self, from: Spot, to: Spot) -> List<Leg> {
-  start = @locate(from)
-  var legs = @legs_at(start)
-  end = @walk(start, from, to, place => legs.append(@legs_at(place)))
-  legs + @legs_at(end)
+  proved require @is_sound(), from != to
+  claim every q: Probe {
+    if is_on(:at(from), :at(to), q) { @lists_legs(result, q) }
+  }
+
+  line = Line { from, to }
+  var place = @locate(from), legs = @legs_at(place)
+  proof search_starts(self, place, line, legs)
+  loop {
+    invariant @layout().can_leave(place, line) and @lists_legs_to(legs, place, line)
+
+    spec earlier = legs
+    step = @step(place, line)
+    proof step_reaches(@layout(), place, line, step)
+    overshoot = @overshoot(step.reaches, line)
+    legs.append(@legs_at(step.through))
+    if overshoot <= 0 { legs.append(@legs_at(step.reaches)) }
+    proof search_goes_on(self, place, line, step, earlier, legs)
+    if overshoot >= 0 { return legs }
+    place = step.reaches
+  }
 }

@@ -13,7 +13,7 @@ part proofs/places
 part proofs/steps
 part proofs/edits
 part proofs/points
-part proofs/removals, proofs/legs
+part proofs/removals, proofs/legs, proofs/lookups
 
 import sorted { SortedMap }
 import ./curve { curve_key, insertion_key, rank }

@@ -421,3 +421,44 @@ pub proof fn segment_extends(a: Site, b: Site, c: Site, q: Probe) {
   turn_symmetries(a, c, a)
   if lean(a, b, q) == 0 { along_line(a, b, a, c, a, q) }
 }
+
+// Where the segment from a to b crosses the line from c to d.
+pub spec fn crossing_of(a: Spot, b: Spot, c: Spot, d: Spot) -> Probe {
+  opaque
+
+  require turn(:at(c), :at(d), :at(a)) > 0, turn(:at(c), :at(d), :at(b)) < 0
+
+  (near, far) = (exact_area(:at(c), :at(d), :at(a)), -exact_area(:at(c), :at(d), :at(b)))
+  Probe { x: far * a.x + near * b.x, y: far * a.y + near * b.y, divisor: near + far }
+}
+
+// Segments that each have the other's ends on opposite sides have a position in common.
+pub proof fn segments_meet(a: Spot, b: Spot, c: Spot, d: Spot) {
+  require turn(:at(c), :at(d), :at(a)) > 0, turn(:at(c), :at(d), :at(b)) < 0
+  require times(turn(:at(a), :at(b), :at(c)), turn(:at(a), :at(b), :at(d))) < 0
+  claim is_on(:at(a), :at(b), crossing_of(a, b, c, d))
+    and is_on(:at(c), :at(d), crossing_of(a, b, c, d))
+
+  q = crossing_of(a, b, c, d)
+  unfold crossing_of(a, b, c, d)
+  prove area_to(:at(a), :at(b), q) == 0
+  prove area_to(:at(c), :at(d), q) == 0
+  lines_meet_on(:at(a), :at(b), :at(c), :at(d), q)
+  lines_meet_on(:at(c), :at(d), :at(a), :at(b), q)
+}
+
+proof fn lines_meet_on(a: Site, b: Site, c: Site, d: Site, q: Probe) {
+  require lean(a, b, q) == 0, lean(c, d, q) == 0
+  require times(turn(a, b, c), turn(a, b, d)) < 0, times(turn(c, d, a), turn(c, d, b)) < 0
+  claim is_on(a, b, q)
+
+  ends_are_on_line(a, b)
+  turn_symmetries(a, b, c)
+  turn_symmetries(c, d, a)
+  turn_symmetries(c, d, b)
+  pair_symmetries(c, d, q)
+  along_line(a, b, c, d, a, q)
+  along_line(a, b, c, d, b, q)
+  along_line(a, b, d, c, a, q)
+  along_line(a, b, d, c, b, q)
+}
