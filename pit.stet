@@ -67,6 +67,14 @@ pub type Surface { mesh: Mesh, breaklines: Map<Int, Path> = Map(), last_id: Int 
   // Edges of the mesh run along each breakline, from end to end.
   claim every id, path in @breaklines { has_legs(@mesh, id, path, path.spots.size - 1) }
 
+  // No breakline crosses an earlier one, or has lost one of its points.
+  claim every id, path in @breaklines {
+    every earlier, other in @breaklines { earlier >= id or not path.crosses(other) }
+  }
+  claim every _, path in @breaklines {
+    every spot in path.spots { @mesh.heights.has(spot) }
+  }
+
   // An id that's been given out is never above `last_id`, which only grows, so none is used twice.
   claim @last_id >= 0 and every id, _ in @breaklines { 1 <= id <= @last_id }
   claim every method { @last_id >= old @last_id }
@@ -126,11 +134,10 @@ export fn Surface.remove_points(edit self, positions: [Position]) fails Refusal 
 // It's refused if it would cross another breakline or itself, even at a surveyed point. It may end
 // on another, touch it, or run along it.
 export fn Surface.add_breakline(edit self, points: [Point]) -> Int fails Refusal {
-  claim if succeeds {
-    @breaklines.get(result) is some(path)
-      and every _, other in old @breaklines { not path.crosses(other) }
-  }
-
+  claim succeeds
+    == (are_acceptable(points)
+      and Path.through(spots_of(points)) is some(path)
+      and (old self).has_room_for(path))
   claim if fails :crosses_breakline(id) {
     Path.through(spots_of(points)) is some(path)
       and @breaklines.get(id) is some(other)
@@ -403,4 +410,9 @@ spec fn Surface.lists(self, spot: Spot) -> Bool {
 
 spec fn Surface.can_remove(self, position: Position) -> Bool {
   spot_at(position.x, position.y) is some(spot) and @mesh.heights.has(spot) and not @lists(spot)
+}
+
+// The path crosses neither itself nor any breakline.
+spec fn Surface.has_room_for(self, path: Path) -> Bool {
+  not path.has_crossing() and every _, other in @breaklines { not path.crosses(other) }
 }

@@ -1,5 +1,7 @@
 // The path of a breakline on the map, and the rule for when two of them cross.
 
+part proofs/bounds
+
 import ./geometry { Site, Spot, double_area, turn }
 import ./proofs/plane { Probe, is_on, probe_at, times }
 
@@ -137,10 +139,20 @@ fn Bounds.meets(self, other: Bounds) -> Bool {
 
 // Returns the bounds of each leg, then those of each two legs, of each four, and so on up to all.
 fn Path.bounds_by_level(self) -> List<List<Bounds>> {
+  claim result.last() is some(top) and top.size <= 1
+  claim every level, runs in result { @is_bounded_by(runs, level) }
+
   ends = @spots.map(spot => Bounds { low: spot, high: spot })
   var levels: List<List<Bounds>> = [List.filled_by(@leg_count(), i => ends[i].joined(ends[i + 1]))]
   while levels.last() is some(top) and top.size > 1 {
-    above = top.chunks(2).map(pair => pair[0].joined(pair[pair.size - 1]))
+    invariant levels.size > 0 and every level, runs in levels { @is_bounded_by(runs, level) }
+
+    above = List.filled_by(
+      top.size.ceil_div(2),
+      i => top[2 * i].joined(top[min(2 * i + 1, top.size - 1)]),
+    )
+    prove @is_bounded_by(top, levels.size - 1)
+    prove @is_bounded_by(above, levels.size)
     levels.push(above)
   }
 
@@ -149,15 +161,36 @@ fn Path.bounds_by_level(self) -> List<List<Bounds>> {
 
 // It only looks into runs of legs whose bounds meet, so a long path isn't quadratic.
 pub fn Path.crosses_itself(self) -> Bool {
+  claim result == @has_crossing()
+
   levels = @bounds_by_level()
   var pending: List<(Size, Size, Size)> = [(levels.size - 1, 0, 0)]
   while pending.pop() is some((level, i, j)) {
+    invariant every second in 0..@spots.size - 1 {
+      every first in 0..second {
+        if cross_at(self, first, self, second) { is_pending(pending, first, second) }
+      }
+    }
+
     runs = levels[level]
+    prove every second in 0..@spots.size - 1 {
+      every first in 0..second {
+        if cross_at(self, first, self, second)
+            and i == run_of(first, level)
+            and j == run_of(second, level) {
+          i <= j < runs.size and runs[i].meets(runs[j])
+        }
+      }
+    } by {
+      crossing_runs_meet(self, runs, level, first, second)
+    }
+
     if i > j or j >= runs.size or not runs[i].meets(runs[j]) { continue }
     if level > 0 {
-      for half in 0..4 {
-        pending.push((level - 1, 2 * i + half / 2, 2 * j + half % 2))
-      }
+      pending.push((level - 1, 2 * i, 2 * j))
+      pending.push((level - 1, 2 * i, 2 * j + 1))
+      pending.push((level - 1, 2 * i + 1, 2 * j))
+      pending.push((level - 1, 2 * i + 1, 2 * j + 1))
     } else if i != j and legs_cross(self, i, self, j) {
       return true
     }
@@ -179,5 +212,12 @@ pub spec fn cross_at(first: Path, i: Int, second: Path, j: Int) -> Bool {
 pub spec fn Path.crosses(self, other: Path) -> Bool {
   any i in 0..@spots.size - 1 {
     any j in 0..other.spots.size - 1 { cross_at(self, i, other, j) }
+  }
+}
+
+// One of its legs crosses a later one.
+pub spec fn Path.has_crossing(self) -> Bool {
+  any second in 0..@spots.size - 1 {
+    any first in 0..second { cross_at(self, first, self, second) }
   }
 }

@@ -321,6 +321,8 @@ pub proof fn ends_are_on_line(from: Site, to: Site) {
 pub proof fn between_spots_is_on_map(a: Spot, b: Spot, q: Probe) {
   require is_on(:at(a), :at(b), q)
   claim is_on_map(q)
+  claim min(a.x, b.x) * q.divisor <= q.x <= max(a.x, b.x) * q.divisor
+  claim min(a.y, b.y) * q.divisor <= q.y <= max(a.y, b.y) * q.divisor
 
   (from, to) = (Site.at(a), Site.at(b))
   pair_symmetries(from, to, q)
@@ -461,4 +463,19 @@ proof fn lines_meet_on(a: Site, b: Site, c: Site, d: Site, q: Probe) {
   along_line(a, b, c, d, b, q)
   along_line(a, b, d, c, a, q)
   along_line(a, b, d, c, b, q)
+}
+
+pub spec fn boxes_meet(a: Spot, b: Spot, c: Spot, d: Spot) -> Bool {
+  min(a.x, b.x) <= max(c.x, d.x)
+    and min(c.x, d.x) <= max(a.x, b.x)
+    and min(a.y, b.y) <= max(c.y, d.y)
+    and min(c.y, d.y) <= max(a.y, b.y)
+}
+
+pub proof fn meeting_boxes(a: Spot, b: Spot, c: Spot, d: Spot, q: Probe) {
+  require is_on(:at(a), :at(b), q), is_on(:at(c), :at(d), q)
+  claim boxes_meet(a, b, c, d)
+
+  between_spots_is_on_map(a, b, q)
+  between_spots_is_on_map(c, d, q)
 }
