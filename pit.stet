@@ -62,7 +62,7 @@ export fn explain(refusal: Refusal) -> Text { refusal.text() }
 
 // A triangulated surface, whose outline is the convex hull of its points.
 pub type Surface { mesh: Mesh, breaklines: Map<Int, Path> = Map(), last_id: Int = 0 }
-  claim @mesh.is_sound()
+  claim @mesh.is_sound() and @mesh.is_settled()
 
   // Edges of the mesh run along each breakline, from end to end.
   claim every id, path in @breaklines { has_legs(@mesh, id, path, path.spots.size - 1) }
@@ -164,6 +164,7 @@ export fn Surface.add_breakline(edit self, points: [Point]) -> Int fails Refusal
   @mesh.put_all(heights)
   for index in 0..path.leg_count() {
     invariant @mesh.is_sound()
+      and @mesh.is_settled()
       and @mesh.keeps_legs(old @mesh)
       and has_legs(@mesh, @last_id, path, index)
 
@@ -184,7 +185,7 @@ export fn Surface.remove_breakline(edit self, id: Int) fails Refusal {
 
   path = @breaklines.swap_remove(id) else fail :no_such_breakline(id)
   for index in 0..path.leg_count() {
-    invariant @mesh.is_sound()
+    invariant @mesh.is_sound() and @mesh.is_settled()
     invariant every leg: Leg { leg.breakline == id or @mesh.keeps_leg(old @mesh, leg) }
 
     (from, to) = path.leg(index)

@@ -18,17 +18,18 @@ fn Mesh.legs_on(self, edge: Edge) -> List<Leg> {
 // Makes edges from one point of the mesh to another, and fixes them. No fixed edge may be in the
 // way.
 pub fn Mesh.fix(edit self, from: Spot, to: Spot, legs: [Leg]) {
-  proved require @is_sound(), from != to
-  claim @is_sound() and @keeps_legs(old self)
+  proved require @is_sound(), @is_settled(), from != to
+  claim @is_sound() and @is_settled() and @keeps_legs(old self)
   claim every leg in legs { @has_leg(leg, from, to) }
 
   line = Line { from, to }
   var vertex = @vertex_at(from) else panic("a leg starts at a point of the mesh")
+  var reached = from
   proof plane.ends_are_on_line(:at(from), :at(to))
-  while @spot(vertex) != to {
-    invariant @is_sound() and @keeps_legs(old self)
-    invariant line.side_of(@layout().site(vertex)) == 0
-      and @covers_up_to(@layout().site(vertex), line, legs)
+  while reached != to {
+    invariant @is_sound() and @is_settled() and @keeps_legs(old self)
+    invariant @has_vertex(vertex, reached) and line.side_of(:at(reached)) == 0
+    invariant @covers_up_to(:at(reached), line, legs)
 
     spec start = self
     var suspects = List<Edge>()
@@ -39,6 +40,8 @@ pub fn Mesh.fix(edit self, from: Spot, to: Spot, legs: [Leg]) {
     proof legs_stay(cleared, self)
     proof one_edge_further(start, self, edge, line, legs)
     vertex = @target(edge)
+    reached = @spot(vertex)
+    proof holds_changed(cleared, self, -1, suspects, suspects)
     @settle(suspects)
   }
 }
@@ -59,8 +62,8 @@ fn Mesh.edge_along(self, vertex: Vertex, line: Line) -> Edge {
 // wait until their two triangles make a convex shape, but there's always one that doesn't (Sloan,
 // "A fast algorithm for generating constrained Delaunay triangulations", 1993).
 fn Mesh.clear_the_way(edit self, vertex: Vertex, line: Line, edit suspects: List<Edge>) {
-  proved require @is_sound()
-  claim @is_sound() and @keeps_legs(old self)
+  proved require @is_sound(), @is_settled(), suspects.is_empty()
+  claim @is_sound() and @is_settled_except(suspects) and @keeps_legs(old self)
 
   var crossing = Deque<Edge>(), step = @step_from_vertex(vertex, line)
   while step.reaches is :edge(edge) {
@@ -75,11 +78,17 @@ fn Mesh.clear_the_way(edit self, vertex: Vertex, line: Line, edit suspects: List
   }
 
   suspects.extend(crossing.map(edge => edge))
+  proof holds_changed(self, self, -1, [], suspects)
   while crossing.pop_front() is some(edge) {
-    invariant @is_sound() and @keeps_legs(old self)
-    invariant every e in crossing { not @is_held(e) }
+    invariant @is_sound() and @is_settled_except(suspects) and @keeps_legs(old self)
+    invariant every e in crossing { not @is_held(e) and suspects.has(e) }
 
-    if @can_flip(edge) { @flip_convex(edge, edit suspects) }
+    if @can_flip(edge) {
+      spec (before, waiting) = (self, suspects)
+      @flip_convex(edge, edit suspects)
+      proof flip_settles(before, self, edge, -1, waiting, suspects)
+    }
+
     if @side_of(line, @origin(edge)) * @side_of(line, @target(edge)) < 0 {
       crossing.push_back(edge)
     }
@@ -95,16 +104,17 @@ fn Mesh.can_flip(self, edge: Edge) -> Bool {
 
 // Takes a leg off the edges that `fix` made for it.
 pub fn Mesh.release(edit self, from: Spot, to: Spot, leg: Leg) {
-  proved require @is_sound()
-  claim @is_sound()
+  proved require @is_sound(), @is_settled()
+  claim @is_sound() and @is_settled()
   claim every other: Leg { other == leg or @keeps_leg(old self, other) }
 
   var vertex = @vertex_at(from) else panic("a leg starts at a point of the mesh")
   var released = List<Edge>()
   while @spot(vertex) != to {
+    invariant @is_settled_except(released)
     invariant every other: Leg { other == leg or @keeps_leg(old self, other) }
 
-    spec start = self
+    spec (start, waiting) = (self, released)
     edge = @edge_along(vertex, Line { from, to })
     edit legs = @fixed[even_half(edge)]
     legs.retain(other => other != leg)
@@ -114,6 +124,7 @@ pub fn Mesh.release(edit self, from: Spot, to: Spot, leg: Leg) {
     }
 
     released.push(edge)
+    proof holds_changed(start, self, -1, waiting, released)
     vertex = @target(edge)
   }
 

@@ -3,8 +3,8 @@
 part of mesh
 
 pub fn Mesh.put_all(edit self, heights: Map<Spot, Millimeters>) {
-  proved require @is_sound()
-  claim @is_sound() and @keeps_legs(old self)
+  proved require @is_sound(), @is_settled()
+  claim @is_sound() and @is_settled() and @keeps_legs(old self)
   claim every spot: Spot {
     @heights.get(spot) == (heights.get(spot) else (old @heights).get(spot))
   }
@@ -12,7 +12,7 @@ pub fn Mesh.put_all(edit self, heights: Map<Spot, Millimeters>) {
   var points = heights.entry_list()
   points.sort_by_int(point => insertion_key(point.key))
   for done, point in points {
-    invariant @is_sound() and @keeps_legs(old self)
+    invariant @is_sound() and @is_settled() and @keeps_legs(old self)
     invariant every p in points[..done] { @heights.get(p.key) == heights.get(p.key) }
     invariant every spot: Spot {
       heights.has(spot) or @heights.get(spot) == (old @heights).get(spot)
@@ -25,8 +25,8 @@ pub fn Mesh.put_all(edit self, heights: Map<Spot, Millimeters>) {
 // Adds a point, or changes the height of the one that's already at that spot.
 fn Mesh.put(edit self, spot: Spot, height: Millimeters) {
   spec before = (old self).layout()
-  proved require @is_sound()
-  claim @is_sound() and @keeps_legs(old self)
+  proved require @is_sound(), @is_settled()
+  claim @is_sound() and @is_settled() and @keeps_legs(old self)
   claim @heights.get(spot) == height
   claim every other: Spot {
     other == spot or @heights.get(other) == (old @heights).get(other)
@@ -36,8 +36,7 @@ fn Mesh.put(edit self, spot: Spot, height: Millimeters) {
   proof place_is_vacant(before, @spokes, place, spot)
   proof place_can_split(before, place, spot)
   @heights[spot] = height
-  proof if place is not :vertex(_) { spot_added(before, @layout(), spot) }
-  proof legs_stay(old self, self)
+  proof height_is_set(old self, self, spot)
   match place {
     :vertex(_) => {}
     :edge(edge) => @split_edge(edge)
@@ -50,7 +49,10 @@ fn Mesh.put(edit self, spot: Spot, height: Millimeters) {
 fn Mesh.split_face(edit self, edge: Edge) -> List<Edge> {
   spec before = (old self).layout()
   spec newest = old @spokes.size
-  proved require @can_split(edge)
+  spec is_flat = turn(before.first(edge), before.second(edge), before.site(newest)) == 0
+  proved require @can_split(edge), @is_settled()
+  claim result.has(edge)
+    and @is_settled_except(if is_flat { result + @layout().pieces(edge) } else { result })
   claim @is_wired() and @layout().has_split(before, edge, newest) and @keeps_legs(old self)
 
   vertex = u32(@spokes.size)
@@ -67,6 +69,7 @@ fn Mesh.split_face(edit self, edge: Edge) -> List<Edge> {
   @offer_landmark(vertex)
   proof split_keeps_edges(before, @layout(), edge, vertex)
   proof legs_stay(old self, self)
+  proof split_settles(old self, self, edge, vertex, [a, b, c], sides)
   sides
 }
 
@@ -87,20 +90,24 @@ fn Mesh.split_edge(edit self, edge: Edge) {
   spec newest = old @spokes.size
   proved require edge >= 6,
     @can_split(edge),
+    @is_settled(),
     before.can_split(other_half(edge), before.site(newest))
-  claim @is_sound() and @keeps_legs(old self)
+  claim @is_sound() and @is_settled() and @keeps_legs(old self)
 
   var suspects = @split_face(edge)
-  spec split = @layout()
+  spec (split, waiting) = (self, suspects + @layout().pieces(edge))
   proof sound_at(before, edge)
-  proof flat_split_can_flip(before, split, edge, newest)
+  proof flat_split_can_flip(before, @layout(), edge, newest)
   if @fixed.swap_remove(even_half(edge)) is some(legs) {
     @fixed[even_half(@next(edge))] = legs
     @fixed[even_half(@previous(edge))] = legs
   }
 
   proof pieces_keep_legs(old self, self, edge)
+  proof pieces_settle(split, self, edge, suspects)
+  spec moved = self
   @flip(edge, edit suspects)
-  proof convex_flip(split, @layout(), edge)
+  proof convex_flip(split.layout(), @layout(), edge)
+  proof flip_settles(moved, self, edge, -1, waiting, suspects)
   @settle(suspects)
 }

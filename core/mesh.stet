@@ -13,7 +13,7 @@ part proofs/places
 part proofs/steps
 part proofs/edits
 part proofs/points
-part proofs/removals, proofs/legs, proofs/lookups
+part proofs/removals, proofs/legs, proofs/lookups, proofs/settling
 
 import sorted { SortedMap }
 import ./curve { curve_key, insertion_key, rank }
@@ -49,7 +49,7 @@ pub type Mesh {
 
 // Returns a mesh that's just the frame.
 pub fn Mesh.new() -> Mesh {
-  claim result.is_sound() and result.heights.is_empty()
+  claim result.is_sound() and result.is_settled() and result.heights.is_empty()
 
   var mesh = Mesh { halves: [], spokes: [0, 2, 4] }
   for origin in [Vertex(0), 1, 1, 2, 2, 0] { mesh.halves.push(HalfEdge { origin, next: 0 }) }
@@ -215,6 +215,7 @@ fn Mesh.flip(edit self, edge: Edge, edit suspects: List<Edge>) {
   spec before = (old self).layout()
   proved require @is_wired(), before.has_two_apexes(edge), not @is_held(edge)
   claim @is_wired() and @layout().is_flip_of(before, edge) and @keeps_legs(old self)
+  claim suspects == old suspects + before.sides_around(edge)
 
   back = twin(edge)
   proof wired_at(before, edge)
@@ -238,6 +239,8 @@ inline fn Mesh.flip_convex(edit self, edge: Edge, edit suspects: List<Edge>) {
   spec before = (old self).layout()
   proved require @is_sound(), edge < @halves.size, before.is_convex(edge), not @is_held(edge)
   claim @is_sound() and @keeps_legs(old self)
+  claim before.has_two_apexes(edge) and @layout().is_flip_of(before, edge)
+  claim suspects == old suspects + before.sides_around(edge)
 
   proof convex_is_flippable(before, edge)
   @flip(edge, edit suspects)
@@ -251,6 +254,8 @@ fn Mesh.should_flip(self, edge: Edge) -> Bool {
       and not @is_held(edge)
   }
 
+  claim result or @is_legal(edge)
+
   (origin, target) = (@origin(edge), @target(edge))
   if not is_surveyed(origin) and not is_surveyed(target) { return false }
   is_in_circle(@site(origin), @site(target), @site(@apex(edge)), @site(@apex(twin(edge))))
@@ -260,15 +265,19 @@ fn Mesh.should_flip(self, edge: Edge) -> Bool {
 // Flips edges until each is Delaunay or fixed. Any edge that's neither has to be among the
 // suspects.
 fn Mesh.settle(edit self, take suspects: List<Edge>) {
-  proved require @is_sound()
-  claim @is_sound() and @keeps_legs(old self)
+  proved require @is_sound(), @is_settled_except(suspects)
+  claim @is_sound() and @is_settled() and @keeps_legs(old self)
 
   while suspects.pop() is some(edge) {
-    invariant @is_sound() and @keeps_legs(old self)
+    invariant @is_sound() and @is_settled_except(suspects) and @keeps_legs(old self)
 
+    spec (before, waiting) = (self, suspects + [edge])
     if @should_flip(edge) {
       proof illegal_is_convex(@layout(), edge)
       @flip_convex(edge, edit suspects)
+      proof flip_settles(before, self, edge, -1, waiting, suspects)
+    } else {
+      proof suspect_cleared(self, suspects, edge)
     }
   }
 }

@@ -5,8 +5,8 @@ part of mesh
 // Each spot has to be a point of the mesh. Legs may go straight through one, and are kept, but none
 // may end there.
 pub fn Mesh.remove_all(edit self, spots: Set<Spot>) {
-  proved require @is_sound()
-  claim @is_sound() and @keeps_legs(old self)
+  proved require @is_sound(), @is_settled()
+  claim @is_sound() and @is_settled() and @keeps_legs(old self)
   claim every spot: Spot {
     @heights.get(spot) == if spots.has(spot) { none } else { (old @heights).get(spot) }
   }
@@ -14,7 +14,7 @@ pub fn Mesh.remove_all(edit self, spots: Set<Spot>) {
   var ordered = spots.keys()
   ordered.sort_by_int(spot => -insertion_key(spot))
   for done, spot in ordered {
-    invariant @is_sound() and @keeps_legs(old self)
+    invariant @is_sound() and @is_settled() and @keeps_legs(old self)
     invariant every gone in ordered[..done] { not @heights.has(gone) }
     invariant every other: Spot {
       spots.has(other) or @heights.get(other) == (old @heights).get(other)
@@ -25,8 +25,8 @@ pub fn Mesh.remove_all(edit self, spots: Set<Spot>) {
 }
 
 fn Mesh.remove(edit self, spot: Spot) {
-  proved require @is_sound()
-  claim @is_sound() and @keeps_legs(old self)
+  proved require @is_sound(), @is_settled()
+  claim @is_sound() and @is_settled() and @keeps_legs(old self)
   claim not @heights.has(spot)
   claim every other: Spot {
     other == spot or @heights.get(other) == (old @heights).get(other)
@@ -36,12 +36,16 @@ fn Mesh.remove(edit self, spot: Spot) {
   spokes = @spokes_of(vertex)
   proof ring_has_all(@layout(), vertex, spokes)
   match spokes.filter(spoke => @is_fixed(spoke)) {
-    [] => @remove_vertex(vertex, spot)
+    [] => {
+      proof holds_changed(self, self, vertex, [], [])
+      @remove_vertex(vertex, spot)
+    }
     [back, ahead] if @are_one_stretch(back, ahead) => {
       (from, to, legs) = (@spot(@target(back)), @spot(@target(ahead)), @legs_on(back))
       @fixed.swap_remove(even_half(back))
       @fixed.swap_remove(even_half(ahead))
       spec loosened = self
+      proof holds_changed(old self, self, vertex, [], [])
       @remove_vertex(vertex, spot)
       @fix(from, to, legs)
       proof join_keeps_legs(old self, loosened, self, back, ahead, from, to)
@@ -61,9 +65,9 @@ fn Mesh.are_one_stretch(self, back: Edge, ahead: Edge) -> Bool {
 }
 
 fn Mesh.remove_vertex(edit self, vertex: Vertex, spot: Spot) {
-  proved require @is_sound(), corner_count <= vertex < @spokes.size
+  proved require @is_sound(), @is_settled_beyond(vertex, []), corner_count <= vertex < @spokes.size
   proved require @layout().spots[vertex - corner_count] == spot, @is_loose(vertex)
-  claim @is_sound() and @keeps_legs(old self)
+  claim @is_sound() and @is_settled() and @keeps_legs(old self)
   claim every other: Spot {
     @heights.get(other) == if other == spot { none } else { (old @heights).get(other) }
   }
@@ -71,7 +75,9 @@ fn Mesh.remove_vertex(edit self, vertex: Vertex, spot: Spot) {
   var suspects = List<Edge>()
   @flip_down_to_three(vertex, edit suspects)
   @merge_around(vertex, edit suspects)
+  spec merged = self
   @drop_vertex(vertex, spot)
+  proof renaming_settles(merged, self, @spokes.size, vertex, suspects)
   @settle(suspects)
 }
 
@@ -81,6 +87,7 @@ fn Mesh.drop_vertex(edit self, vertex: Vertex, spot: Spot) {
   proved require @is_sound_without(vertex), corner_count <= vertex < @spokes.size
   proved require before.spots[vertex - corner_count] == spot
   claim @is_sound() and @keeps_legs(old self)
+  claim @layout().is_renaming_of(before, @spokes.size, vertex)
   claim every other: Spot {
     @heights.get(other) == if other == spot { none } else { (old @heights).get(other) }
   }
@@ -129,6 +136,8 @@ fn Mesh.renumber(edit self, vertex: Vertex, renumbered: Vertex) {
 // The vertex may be on the cut, and the flat triangle that this leaves goes when the vertex does.
 fn Mesh.flip_down_to_three(edit self, vertex: Vertex, edit suspects: List<Edge>) {
   proved require @is_sound(), corner_count <= vertex < @spokes.size, @is_loose(vertex)
+  proved require @is_settled_beyond(vertex, suspects)
+  claim @is_settled_beyond(vertex, suspects)
   claim @is_loose(vertex) and @keeps_legs(old self)
   claim @is_wired()
     and @layout().is_sound_beyond(vertex)
@@ -141,7 +150,7 @@ fn Mesh.flip_down_to_three(edit self, vertex: Vertex, edit suspects: List<Edge>)
   while degree > 3 {
     invariant @is_wired() and @layout().is_sound_beyond(vertex)
     invariant @layout().degree(vertex, @halves.size) <= degree
-    invariant @is_loose(vertex) and @keeps_legs(old self)
+    invariant @is_loose(vertex) and @is_settled_beyond(vertex, suspects) and @keeps_legs(old self)
 
     spoke = candidates.pop_front() else panic("a polygon has an ear without the vertex in it")
     if @origin(spoke) != vertex or not @is_ear(spoke) { continue }
@@ -149,10 +158,11 @@ fn Mesh.flip_down_to_three(edit self, vertex: Vertex, edit suspects: List<Edge>)
     // Only its two neighbors can become ears by this flip.
     candidates.push_back(@next(twin(spoke)))
     candidates.push_back(@next_spoke(spoke))
-    spec before = @layout()
-    proof ear_is_flippable(before, spoke)
+    spec (before, waiting) = (self, suspects)
+    proof ear_is_flippable(@layout(), spoke)
     @flip(spoke, edit suspects)
-    proof after_ear(before, @layout(), vertex, spoke)
+    proof after_ear(before.layout(), @layout(), vertex, spoke)
+    proof flip_settles(before, self, spoke, vertex, waiting, suspects)
     degree -= 1
   }
 }
@@ -169,7 +179,8 @@ fn Mesh.merge_around(edit self, vertex: Vertex, edit suspects: List<Edge>) {
   spec before = (old self).layout()
   proved require @is_wired(), corner_count <= vertex < @spokes.size, @is_loose(vertex)
   proved require before.is_sound_beyond(vertex), before.degree(vertex, @halves.size) <= 3
-  claim @is_sound_without(vertex) and @keeps_legs(old self)
+  proved require @is_settled_beyond(vertex, suspects)
+  claim @is_sound_without(vertex) and @is_settled_except(suspects) and @keeps_legs(old self)
 
   spokes = @spokes_of(vertex)
   [a, b, c] = spokes else panic("a vertex with no ear to cut has three edges")
@@ -189,4 +200,5 @@ fn Mesh.merge_around(edit self, vertex: Vertex, edit suspects: List<Edge>) {
   proof after_merge(before, @layout(), vertex, [a, b, c])
   proof merge_keeps_legs(old self, self, vertex)
   suspects.extend(sides)
+  proof merge_settles(old self, self, vertex, [a, b, c], old suspects, suspects)
 }

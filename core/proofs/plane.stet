@@ -479,3 +479,17 @@ pub proof fn meeting_boxes(a: Spot, b: Spot, c: Spot, d: Spot, q: Probe) {
   between_spots_is_on_map(a, b, q)
   between_spots_is_on_map(c, d, q)
 }
+
+// The edge from a site in a triangle to a corner can't be flipped, so it's Delaunay.
+pub proof fn spoke_is_legal(a: Site, b: Site, c: Site, site: Site) {
+  claim if turn(a, b, site) > 0 and turn(c, a, site) > 0 and turn(b, c, site) >= 0 {
+    depth(site, a, b, c) < 0
+  }
+
+  turn_symmetries(a, b, site)
+  turn_symmetries(b, c, site)
+  turn_symmetries(c, a, site)
+  if turn(a, b, site) > 0 and turn(c, a, site) > 0 and depth(site, a, b, c) >= 0 {
+    flip_is_convex(site, a, b, c)
+  }
+}

@@ -77,6 +77,7 @@ proof fn spot_added(before: Layout, after: Layout, spot: Spot) {
   require before.is_sound(), after.halves == before.halves, after.spots == before.spots + [spot]
   claim after.is_sound() and after.site(before.spots.size + corner_count) == :at(spot)
   claim every e: Int { after.first(e) == before.first(e) }
+  claim after.is_renaming_of(before, corner_count, corner_count)
 
   prove before.is_wired()
   prove every e: Int {
@@ -224,6 +225,9 @@ proof fn after_split(before: Layout, after: Layout, edge: Int, vertex: Int, spok
   require before.is_sound(), before.can_split(edge, before.site(vertex))
   require after.is_split_of(before, edge, vertex, spokes)
   claim after.is_wired() and after.has_split(before, edge, vertex)
+  claim every e in 0..after.halves.size {
+    is_half_of(e, spokes) or before.shares_triangle(edge, e) or after.keeps_triangle(before, e)
+  }
 
   unfold after.is_split_of(before, edge, vertex, spokes)
   sound_at(before, edge)
@@ -293,6 +297,7 @@ proof fn flat_split_can_flip(before: Layout, after: Layout, edge: Int, vertex: I
   require edge >= 6, after.has_split(before, edge, vertex), before.has_frame()
   require before.can_split(other_half(edge), before.site(vertex))
   claim after.has_two_apexes(edge)
+    and after.apex(edge) == vertex
     and after.is_convex(edge)
     and after.is_sound_except(after.quad(edge))
 

@@ -161,7 +161,16 @@ proof fn after_merge(before: Layout, after: Layout, vertex: Int, spokes: [Edge; 
   require turn(before.second(a), before.second(b), before.second(c)) > 0
   require vertex >= corner_count, after.is_merge_of(before, spokes)
 
-  claim after.is_sound() and after.is_wired()
+  claim after.is_sound()
+    and after.is_wired()
+    and after.spots == before.spots
+    and after.halves.size == before.halves.size
+  claim every e in 0..after.halves.size {
+    is_half_of(e, spokes)
+      or [before.next(a), before.next(b), before.next(c)].has(e)
+      or after.keeps_triangle(before, e)
+  }
+
   claim every e: Int {
     after.origin(e)
       == if before.origin(e) == vertex or before.target(e) == vertex { 0 } else { before.origin(e) }
