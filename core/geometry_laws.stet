@@ -7,7 +7,7 @@ pub spec fn sign_of(n: Int) -> Int {
 }
 
 // How far away the frame is, which is 2^120.
-spec fn reach() -> Int { (1 << 60) * (1 << 60) }
+pub spec fn reach() -> Int { (1 << 60) * (1 << 60) }
 
 pub spec fn x_of(site: Site) -> Int {
   match site {
@@ -60,7 +60,7 @@ spec fn exact_dot(a: Site, b: Site, c: Site) -> Int {
 }
 
 // Why the shortcut for one corner is right.
-proof fn depth_with_corner(a: Spot, b: Spot, corner: Corner, d: Spot) {
+pub proof fn depth_with_corner(a: Spot, b: Spot, corner: Corner, d: Spot) {
   spec whole = exact_depth(:at(a), :at(b), :corner(corner), :at(d))
   spec area = exact_area(:at(a), :at(b), :at(d))
   spec dot = exact_dot(:at(a), :at(b), :at(d))

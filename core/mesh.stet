@@ -13,7 +13,7 @@ part proofs/places
 part proofs/steps
 part proofs/edits
 part proofs/points
-part proofs/removals, proofs/legs, proofs/lookups, proofs/settling
+part proofs/removals, proofs/legs, proofs/lookups, proofs/settling, proofs/outline
 
 import sorted { SortedMap }
 import ./curve { curve_key, insertion_key, rank }

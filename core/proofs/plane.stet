@@ -1,8 +1,11 @@
 // The facts of plane geometry that the mesh's proofs use. They're stated in signs, so that those
 // proofs need no algebra. None of this is built.
 
+part circles
+
 import ../geometry {
-  Corner, Site, Spot, depth, exact_area, exact_depth, max_millimeters, sign_of, turn, x_of, y_of,
+  Corner, Site, Spot, depth, exact_area, exact_depth, max_millimeters, reach, sign_of, turn, x_of,
+  y_of,
 }
 
 // Any position whose coordinates are fractions, such as one where two lines cross.
@@ -356,19 +359,23 @@ proof fn convex_at(a: Site, b: Site, c: Site, d: Site) {
   require turn(a, b, c) > 0, turn(b, a, d) > 0, depth(a, b, c, d) >= 0
   claim turn(d, c, a) > 0
 
-  prove exact_depth(a, b, c, d)
-    == squared_distance(a, b) * exact_area(d, c, a)
-      - squared_distance(a, c) * exact_area(b, a, d)
-      - squared_distance(a, d) * exact_area(a, b, c)
-
+  depth_from_first(a, b, c, d)
+  prove exact_area(a, b, d) == -exact_area(b, a, d) and exact_area(a, c, d) == -exact_area(d, c, a)
   turn_symmetries(a, b, c)
   turn_symmetries(b, a, d)
   distance_is_positive(a, b)
   distance_is_positive(a, c)
   distance_is_positive(a, d)
-  sign_of_product(squared_distance(a, b), exact_area(d, c, a))
-  sign_of_product(squared_distance(a, c), exact_area(b, a, d))
+  sign_of_product(squared_distance(a, b), exact_area(a, c, d))
+  sign_of_product(squared_distance(a, c), exact_area(a, b, d))
   sign_of_product(squared_distance(a, d), exact_area(a, b, c))
+}
+
+proof fn depth_from_first(a: Site, b: Site, c: Site, d: Site) {
+  claim exact_depth(a, b, c, d)
+    == squared_distance(a, c) * exact_area(a, b, d)
+      - squared_distance(a, b) * exact_area(a, c, d)
+      - squared_distance(a, d) * exact_area(a, b, c)
 }
 
 spec fn squared_distance(a: Site, b: Site) -> Int {
