@@ -2,9 +2,10 @@
 
 import ./core/breakline { Path, legs_cross }
 import ./core/contours { Contour, trace_levels }
-import ./core/geometry { Millimeters, Spot }
+import ./core/geometry { Millimeters, Site, Spot }
 import ./core/height { height_in }
-import ./core/mesh { Leg, Mesh, Vertex }
+import ./core/mesh { Edge, Leg, Mesh, Vertex }
+import ./core/proofs/plane { Probe, Shape }
 import ./core/section { Station }
 import ./core/volume
 
@@ -238,13 +239,36 @@ export fn Surface.points(self) -> List<Point> {
 export fn Surface.triangles(self) -> List<Triangle> {
   claim every t in result { @has_point(t.a) and @has_point(t.b) and @has_point(t.c) }
 
-  var triangles = List<Triangle>()
-  @mesh.each_triangle(edge => {
-    [a, b, c] = @mesh.triangle(edge)
-    triangles.push(Triangle { a: @point(a), b: @point(b), c: @point(c) })
-  })
+  claim every t in result { t.shape().is_counterclockwise() }
 
+  // They cover the outline with no holes or overlaps, and no breakline goes through the inside of
+  // one.
+  claim every q: Probe {
+    if @mesh.outlines(q) {
+      any t in result { t.shape().encloses(q) }
+    }
+  }
+
+  claim every j in 0..result.size {
+    every i in 0..j { are_apart(result[i].shape(), result[j].shape()) }
+  }
+
+  claim every t in result {
+    every _, path in @breaklines { path.misses(t.shape()) }
+  }
+
+  edges = @mesh.triangle_edges()
+  triangles = edges.map(edge => @triangle(edge))
+  proof triangles_are_right(self, edges, triangles)
   triangles
+}
+
+fn Surface.triangle(self, edge: Edge) -> Triangle {
+  claim @has_point(result.a) and @has_point(result.b) and @has_point(result.c)
+  claim result.shape() == @mesh.shape(edge)
+
+  [a, b, c] = @mesh.triangle(edge)
+  Triangle { a: @point(a), b: @point(b), c: @point(c) }
 }
 
 // Returns a breakline that was given this point, and doesn't just pass through it.
@@ -416,4 +440,50 @@ spec fn Surface.can_remove(self, position: Position) -> Bool {
 // The path crosses neither itself nor any breakline.
 spec fn Surface.has_room_for(self, path: Path) -> Bool {
   not path.has_crossing() and every _, other in @breaklines { not path.crosses(other) }
+}
+
+spec fn site_of(point: Point) -> Site { :at(spot_at(point.x, point.y) else Spot { x: 0, y: 0 }) }
+
+spec fn Triangle.shape(self) -> Shape { Shape { a: site_of(@a), b: site_of(@b), c: site_of(@c) } }
+
+spec fn are_apart(one: Shape, other: Shape) -> Bool {
+  every q: Probe { not one.encloses(q) or not other.encloses(q) }
+}
+
+proof fn triangles_are_right(surface: Surface, edges: [Edge], triangles: [Triangle]) {
+  require surface.mesh.lists_triangles(edges), triangles.size == edges.size
+  require every i in 0..edges.size { triangles[i].shape() == surface.mesh.shape(edges[i]) }
+  claim every i in 0..edges.size { triangles[i].shape().is_counterclockwise() } by {
+    mesh.triangle_is_upright(surface.mesh, edges[i])
+  }
+
+  claim every q: Probe {
+    if surface.mesh.outlines(q) {
+      any t in triangles { t.shape().encloses(q) }
+    }
+  } by {
+    mesh.triangles_cover(surface.mesh, edges, q)
+  }
+
+  claim every j in 0..edges.size {
+    every i in 0..j { are_apart(triangles[i].shape(), triangles[j].shape()) }
+  } by {
+    prove every q: Probe {
+      not triangles[i].shape().encloses(q) or not triangles[j].shape().encloses(q)
+    } by {
+      mesh.triangles_are_apart(surface.mesh, edges[j], edges[i], q)
+    }
+  }
+
+  claim every i in 0..edges.size {
+    every id, path in surface.breaklines { path.misses(triangles[i].shape()) }
+  } by {
+    prove every index in 0..path.spots.size - 1 {
+      every q: Probe {
+        if path.holds(index, q) { not triangles[i].shape().has_inside(q) }
+      }
+    } by {
+      mesh.leg_misses_triangle(surface.mesh, edges[i], Leg { breakline: id, index }, q)
+    }
+  }
 }

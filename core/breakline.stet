@@ -3,7 +3,7 @@
 part proofs/bounds
 
 import ./geometry { Site, Spot, double_area, turn }
-import ./proofs/plane { Probe, is_on, probe_at, times }
+import ./proofs/plane { Probe, Shape, is_on, probe_at, times }
 
 // Leg i runs from spot i to the next. A path that ends where it starts is a closed ring.
 pub type Path { pub readonly spots: List<Spot> } where spots.size >= 2
@@ -219,5 +219,14 @@ pub spec fn Path.crosses(self, other: Path) -> Bool {
 pub spec fn Path.has_crossing(self) -> Bool {
   any second in 0..@spots.size - 1 {
     any first in 0..second { cross_at(self, first, self, second) }
+  }
+}
+
+// No position on the path is strictly inside the triangle.
+pub spec fn Path.misses(self, shape: Shape) -> Bool {
+  every index in 0..@spots.size - 1 {
+    every q: Probe {
+      if @holds(index, q) { not shape.has_inside(q) }
+    }
   }
 }

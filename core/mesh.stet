@@ -13,7 +13,7 @@ part proofs/places
 part proofs/steps
 part proofs/edits
 part proofs/points
-part proofs/removals, proofs/legs, proofs/lookups, proofs/settling, proofs/outline
+part proofs/removals, proofs/legs, proofs/lookups, proofs/settling, proofs/outline, proofs/listing
 
 import sorted { SortedMap }
 import ./curve { curve_key, insertion_key, rank }
@@ -21,8 +21,8 @@ import ./geometry {
   Corner, Millimeters, Site, Spot, depth, grid_distance, is_in_circle, side, turn,
 }
 import ./proofs/plane {
-  Probe, compare, encloses, is_between, is_inside, is_on, is_on_map, lean, order, probe_at, times,
-  winding,
+  Probe, Shape, compare, encloses, is_between, is_inside, is_on, is_on_map, lean, order, probe_at,
+  times, winding,
 }
 
 // The frame's corners come first, and then the surveyed points in the order of `heights`.
@@ -143,7 +143,11 @@ pub fn Mesh.joins_points(self, edge: Edge) -> Bool {
 }
 
 // Whether the triangle on the edge's left is inside the outline.
-pub fn Mesh.is_ground(self, edge: Edge) -> Bool { @triangle(edge).all(v => is_surveyed(v)) }
+pub fn Mesh.is_ground(self, edge: Edge) -> Bool {
+  claim result == @layout().is_ground(edge)
+
+  @triangle(edge).all(v => is_surveyed(v))
+}
 
 // Calls `visit` with one edge of each triangle of the ground.
 pub fn Mesh.each_triangle(self, visit: fn(Edge)) {
@@ -151,6 +155,15 @@ pub fn Mesh.each_triangle(self, visit: fn(Edge)) {
     edge = u32(index)
     if edge < half.next and edge < @next(half.next) and @is_ground(edge) { visit(edge) }
   }
+}
+
+// Returns the edges that `each_triangle` visits.
+pub fn Mesh.triangle_edges(self) -> List<Edge> {
+  claim @lists_triangles(result)
+
+  var edges = List<Edge>()
+  @each_triangle(edge => edges.push(edge))
+  edges
 }
 
 // Returns an edge that isn't in any triangle yet.

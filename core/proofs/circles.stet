@@ -339,3 +339,13 @@ proof fn frame_circle(corner: Corner, spot: Spot) {
     cases corner
   }
 }
+
+pub proof fn enclosed_is_on_map(a: Site, b: Site, c: Site, q: Probe) {
+  require a is :at(_), b is :at(_), c is :at(_), turn(a, b, c) > 0, encloses(a, b, c, q)
+  claim is_on_map(q)
+
+  stays_on_side(Slope { east: 1, north: 0, level: -max_millimeters }, a, b, c, q)
+  stays_on_side(Slope { east: -1, north: 0, level: -max_millimeters }, a, b, c, q)
+  stays_on_side(Slope { east: 0, north: 1, level: -max_millimeters }, a, b, c, q)
+  stays_on_side(Slope { east: 0, north: -1, level: -max_millimeters }, a, b, c, q)
+}

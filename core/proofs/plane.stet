@@ -177,6 +177,16 @@ pub spec fn encloses(a: Site, b: Site, c: Site, q: Probe) -> Bool {
   is_left(a, b, q) and is_left(b, c, q) and is_left(c, a, q)
 }
 
+// A triangle, seen from above.
+pub spec data Shape { a: Site, b: Site, c: Site }
+
+pub spec fn Shape.is_counterclockwise(self) -> Bool { turn(@a, @b, @c) > 0 }
+pub spec fn Shape.has_inside(self, q: Probe) -> Bool { is_inside(@a, @b, @c, q) }
+
+pub spec fn Shape.encloses(self, q: Probe) -> Bool {
+  @is_counterclockwise() and encloses(@a, @b, @c, q)
+}
+
 // 1 if the edge passes north of the probe going west, -1 if going east, and otherwise 0.
 pub spec fn winding(a: Site, b: Site, q: Probe) -> Int {
   opaque
