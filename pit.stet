@@ -1,5 +1,7 @@
 // An editable ground surface, made of survey points and breaklines. Every length is in millimeters.
 
+part core/proofs/surface
+
 import ./core/breakline { Path, legs_cross }
 import ./core/contours { Contour, trace_levels }
 import ./core/geometry { Millimeters, Site, Spot }
@@ -63,6 +65,7 @@ export fn explain(refusal: Refusal) -> Text { refusal.text() }
 
 // A triangulated surface, whose outline is the convex hull of its points.
 pub type Surface { mesh: Mesh, breaklines: Map<Int, Path> = Map(), last_id: Int = 0 }
+  // Its triangles fit together, and each edge is Delaunay or fixed.
   claim @mesh.is_sound() and @mesh.is_settled()
 
   // Edges of the mesh run along each breakline, from end to end.
@@ -238,11 +241,9 @@ export fn Surface.points(self) -> List<Point> {
 // Returns every triangle, in no particular order. There are none while the points are on one line.
 export fn Surface.triangles(self) -> List<Triangle> {
   claim every t in result { @has_point(t.a) and @has_point(t.b) and @has_point(t.c) }
-
   claim every t in result { t.shape().is_counterclockwise() }
 
-  // They cover the outline with no holes or overlaps, and no breakline goes through the inside of
-  // one.
+  // They cover the outline with no holes or overlaps, and none has a breakline going through it.
   claim every q: Probe {
     if @mesh.outlines(q) {
       any t in result { t.shape().encloses(q) }
@@ -278,24 +279,7 @@ fn Surface.holder_of(self, vertex: Vertex, spot: Spot) -> Int? {
   claim if result is none { not @lists(spot) }
 
   legs = @mesh.legs_at(:vertex(vertex))
-  prove every id, path in @breaklines {
-    every i in 0..path.spots.size - 1 {
-      if spot == path.spots[i] or spot == path.spots[i + 1] {
-        legs.has(Leg { breakline: id, index: i })
-      }
-    }
-  } by {
-    mesh.vertex_has_leg(
-      @mesh,
-      vertex,
-      spot,
-      legs,
-      Leg { breakline: id, index: i },
-      path.spots[i],
-      path.spots[i + 1],
-    )
-  }
-
+  proof listed_legs_are_found(self, vertex, spot, legs)
   for leg in legs {
     (from, to) = @breaklines[leg.breakline].leg(leg.index)
     if spot == from or spot == to { return leg.breakline }
@@ -448,42 +432,4 @@ spec fn Triangle.shape(self) -> Shape { Shape { a: site_of(@a), b: site_of(@b), 
 
 spec fn are_apart(one: Shape, other: Shape) -> Bool {
   every q: Probe { not one.encloses(q) or not other.encloses(q) }
-}
-
-proof fn triangles_are_right(surface: Surface, edges: [Edge], triangles: [Triangle]) {
-  require surface.mesh.lists_triangles(edges), triangles.size == edges.size
-  require every i in 0..edges.size { triangles[i].shape() == surface.mesh.shape(edges[i]) }
-  claim every i in 0..edges.size { triangles[i].shape().is_counterclockwise() } by {
-    mesh.triangle_is_upright(surface.mesh, edges[i])
-  }
-
-  claim every q: Probe {
-    if surface.mesh.outlines(q) {
-      any t in triangles { t.shape().encloses(q) }
-    }
-  } by {
-    mesh.triangles_cover(surface.mesh, edges, q)
-  }
-
-  claim every j in 0..edges.size {
-    every i in 0..j { are_apart(triangles[i].shape(), triangles[j].shape()) }
-  } by {
-    prove every q: Probe {
-      not triangles[i].shape().encloses(q) or not triangles[j].shape().encloses(q)
-    } by {
-      mesh.triangles_are_apart(surface.mesh, edges[j], edges[i], q)
-    }
-  }
-
-  claim every i in 0..edges.size {
-    every id, path in surface.breaklines { path.misses(triangles[i].shape()) }
-  } by {
-    prove every index in 0..path.spots.size - 1 {
-      every q: Probe {
-        if path.holds(index, q) { not triangles[i].shape().has_inside(q) }
-      }
-    } by {
-      mesh.leg_misses_triangle(surface.mesh, edges[i], Leg { breakline: id, index }, q)
-    }
-  }
 }

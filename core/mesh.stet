@@ -7,12 +7,7 @@
 // flipped, so a list of edges to visit stays good while the mesh changes.
 
 part walk, landmarks, insertion, removal, fixing
-part proofs/layout
-part proofs/cover
-part proofs/places
-part proofs/steps
-part proofs/edits
-part proofs/points
+part proofs/layout, proofs/cover, proofs/places, proofs/steps, proofs/edits, proofs/points
 part proofs/removals, proofs/legs, proofs/lookups, proofs/settling, proofs/outline, proofs/listing
 
 import sorted { SortedMap }
@@ -33,7 +28,7 @@ pub type Edge = u32
 
 const corner_count = 3
 
-pub type HalfEdge { origin: Vertex, next: Edge }
+type HalfEdge { origin: Vertex, next: Edge }
 
 // A free edge has a corner of the frame at both ends, so it's never ground and is never flipped.
 const unused_half = HalfEdge { origin: 0, next: 0 }

@@ -14,14 +14,14 @@ spec fn Layout.shares_triangle(self, edge: Int, other: Int) -> Bool {
   other == edge or other == @next(edge) or other == @previous(edge)
 }
 
-pub proof fn no_holes(layout: Layout, q: Probe) {
+proof fn no_holes(layout: Layout, q: Probe) {
   require layout.is_sound(), is_on_map(q)
   claim any edge in 0..layout.halves.size { layout.holds(edge, q) }
 
   three_sides_hold(layout, q)
 }
 
-pub proof fn no_overlaps(layout: Layout, edge: Int, other: Int, q: Probe) {
+proof fn no_overlaps(layout: Layout, edge: Int, other: Int, q: Probe) {
   require layout.is_sound(), is_on_map(q), layout.holds(edge, q), layout.holds(other, q)
   claim layout.shares_triangle(edge, other)
 

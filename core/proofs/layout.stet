@@ -4,7 +4,7 @@ part of mesh
 
 // All that decides a mesh's triangles. Its methods are the mesh's own, with an answer for any
 // number.
-pub spec data Layout { halves: [HalfEdge], spots: [Spot] }
+spec data Layout { halves: [HalfEdge], spots: [Spot] }
 
 spec fn other_half(edge: Int) -> Int {
   if edge % 2 == 0 { edge + 1 } else { edge - 1 }

@@ -24,7 +24,7 @@ pub spec fn Mesh.shape(self, edge: Int) -> Shape {
   Shape { a: @layout().first(edge), b: @layout().second(edge), c: @layout().third(edge) }
 }
 
-// Some three of the points enclose the probe, which is to say that it's in their convex hull.
+// Some three of the points enclose the probe, as they do any that's inside the convex hull.
 pub spec fn Mesh.outlines(self, q: Probe) -> Bool {
   any a: Spot, b: Spot, c: Spot {
     @heights.has(a)

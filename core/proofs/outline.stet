@@ -293,7 +293,7 @@ proof fn rim_circle_is_empty(mesh: Mesh, face: Int, spot: Spot) {
 }
 
 // A triangle that holds a position inside the convex hull is ground.
-pub proof fn hull_is_ground(mesh: Mesh, face: Int, spots: [Spot; 3], q: Probe) {
+proof fn hull_is_ground(mesh: Mesh, face: Int, spots: [Spot; 3], q: Probe) {
   spec (a, b, c) = (Site.at(spots[0]), Site.at(spots[1]), Site.at(spots[2]))
 
   require mesh.is_sound(), mesh.is_settled(), every spot in spots { mesh.heights.has(spot) }

@@ -116,7 +116,7 @@ spec fn Layout.all_spokes(self, vertex: Int) -> [Int] {
 }
 
 // A second ring of edges around the vertex would have a second triangle that holds it.
-pub proof fn ring_is_whole(layout: Layout, vertex: Int, ring: [Int]) {
+proof fn ring_is_whole(layout: Layout, vertex: Int, ring: [Int]) {
   require layout.is_sound(), vertex >= corner_count, layout.go_around(vertex, ring)
   require every spoke in ring { ring.has(layout.next(other_half(spoke))) }
   claim every e in 0..layout.halves.size {
@@ -219,7 +219,7 @@ proof fn frame_is_clear(layout: Layout, q: Probe) {
 }
 
 // No edge passes through the inside of a triangle.
-pub proof fn face_is_clear(layout: Layout, face: Int, edge: Int, q: Probe) {
+proof fn face_is_clear(layout: Layout, face: Int, edge: Int, q: Probe) {
   require layout.is_sound(), is_on_map(q), layout.is_inner(face)
   require is_inside(layout.first(face), layout.second(face), layout.third(face), q)
   claim not layout.runs_through(edge, q)
@@ -234,7 +234,7 @@ pub proof fn face_is_clear(layout: Layout, face: Int, edge: Int, q: Probe) {
 }
 
 // Two edges meet only at a vertex that they share.
-pub proof fn edges_meet_at_ends(layout: Layout, edge: Int, other: Int, q: Probe) {
+proof fn edges_meet_at_ends(layout: Layout, edge: Int, other: Int, q: Probe) {
   require layout.is_sound(),
     is_on_map(q),
     layout.runs_through(edge, q),

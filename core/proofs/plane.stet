@@ -177,7 +177,7 @@ pub spec fn encloses(a: Site, b: Site, c: Site, q: Probe) -> Bool {
   is_left(a, b, q) and is_left(b, c, q) and is_left(c, a, q)
 }
 
-// A triangle, seen from above.
+// A triangle, seen from above. It encloses what's inside it, and its share of what's on its sides.
 pub spec data Shape { a: Site, b: Site, c: Site }
 
 pub spec fn Shape.is_counterclockwise(self) -> Bool { turn(@a, @b, @c) > 0 }

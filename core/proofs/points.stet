@@ -25,7 +25,7 @@ proof fn place_is_vacant(layout: Layout, spokes: [Edge], place: Place, spot: Spo
   }
 }
 
-// The edges are as they were, but with `renamed` for the number of the vertex that was `vertex`.
+// The edges are as they were, but the vertex has a new number.
 spec fn Layout.is_renaming_of(self, before: Layout, vertex: Int, renamed: Int) -> Bool {
   opaque
   @halves.size == before.halves.size and every e in 0..@halves.size {
