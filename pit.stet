@@ -118,8 +118,6 @@ export fn Surface.remove_points(edit self, positions: [Position]) fails Refusal 
 
   var spots = Set<Spot>()
   for index, position in positions {
-    invariant every p in positions[..index] { @can_remove(p) }
-
     spot = spot_at(position.x, position.y) else fail :out_of_range(index)
     vertex = @mesh.vertex_at(spot) else fail :no_such_point(index)
     if @holder_of(vertex, spot) is some(id) {
@@ -190,7 +188,6 @@ export fn Surface.remove_breakline(edit self, id: Int) fails Refusal {
   path = @breaklines.swap_remove(id) else fail :no_such_breakline(id)
   for index in 0..path.leg_count() {
     invariant @mesh.is_sound() and @mesh.is_settled()
-    invariant every leg: Leg { leg.breakline == id or @mesh.keeps_leg(old @mesh, leg) }
 
     (from, to) = path.leg(index)
     @mesh.release(from, to, Leg { breakline: id, index })
@@ -295,14 +292,10 @@ fn Surface.breakline_crossed_by(self, path: Path) -> Int? {
   }
 
   for index in 0..path.leg_count() {
-    invariant every _, other in @breaklines {
-      every i in 0..index {
-        every j in 0..other.spots.size - 1 { not breakline.cross_at(path, i, other, j) }
-      }
-    }
-
     (from, to) = path.leg(index)
     legs = @mesh.legs_meeting(from, to)
+
+    // Legs that cross have a position in common, so the mesh has found each one that this crosses.
     prove every id, other in @breaklines {
       every j in 0..other.spots.size - 1 {
         if breakline.cross_at(path, index, other, j) { legs.has(Leg { breakline: id, index: j }) }

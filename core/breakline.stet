@@ -70,12 +70,9 @@ proof fn cuts_meet(first: Path, i: Int, second: Path, j: Int) {
 
   (a, b, c, d) = (first.spots[i], first.spots[i + 1], second.spots[j], second.spots[j + 1])
   (left, right) = if turn(:at(c), :at(d), :at(a)) > 0 { (a, b) } else { (b, a) }
-  plane.turn_symmetries(:at(a), :at(b), :at(c))
-  plane.turn_symmetries(:at(a), :at(b), :at(d))
   plane.segments_meet(left, right, c, d)
   q = plane.crossing_of(left, right, c, d)
   plane.pair_symmetries(:at(a), :at(b), q)
-  prove first.holds(i, q) and second.holds(j, q)
 }
 
 // Whether c and d are on opposite sides of the line through a and b, and neither is on it.
@@ -145,14 +142,10 @@ fn Path.bounds_by_level(self) -> List<List<Bounds>> {
   ends = @spots.map(spot => Bounds { low: spot, high: spot })
   var levels: List<List<Bounds>> = [List.filled_by(@leg_count(), i => ends[i].joined(ends[i + 1]))]
   while levels.last() is some(top) and top.size > 1 {
-    invariant levels.size > 0 and every level, runs in levels { @is_bounded_by(runs, level) }
-
     above = List.filled_by(
       top.size.ceil_div(2),
       i => top[2 * i].joined(top[min(2 * i + 1, top.size - 1)]),
     )
-    prove @is_bounded_by(top, levels.size - 1)
-    prove @is_bounded_by(above, levels.size)
     levels.push(above)
   }
 

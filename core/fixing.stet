@@ -78,7 +78,6 @@ fn Mesh.clear_the_way(edit self, vertex: Vertex, line: Line, edit suspects: List
   }
 
   suspects.extend(crossing.map(edge => edge))
-  proof holds_changed(self, self, -1, [], suspects)
   while crossing.pop_front() is some(edge) {
     invariant @is_sound() and @is_settled_except(suspects) and @keeps_legs(old self)
     invariant every e in crossing { not @is_held(e) and suspects.has(e) }
@@ -171,6 +170,7 @@ pub fn Mesh.legs_meeting(self, from: Spot, to: Spot) -> List<Leg> {
   var place = @locate(from), legs = @legs_at(place)
   proof search_starts(self, place, line, legs)
   loop {
+    // No leg has been missed so far along the line.
     invariant @layout().can_leave(place, line) and @lists_legs_to(legs, place, line)
 
     spec earlier = legs

@@ -12,7 +12,6 @@ pub fn Mesh.put_all(edit self, heights: Map<Spot, Millimeters>) {
   var points = heights.entry_list()
   points.sort_by_int(point => insertion_key(point.key))
   for done, point in points {
-    invariant @is_sound() and @is_settled() and @keeps_legs(old self)
     invariant every p in points[..done] { @heights.get(p.key) == heights.get(p.key) }
     invariant every spot: Spot {
       heights.has(spot) or @heights.get(spot) == (old @heights).get(spot)

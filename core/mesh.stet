@@ -175,7 +175,6 @@ fn Mesh.new_edge(edit self, origin: Vertex, target: Vertex) -> Edge {
 
   claim every e: Int { @layout().next(e) == before.next(e) }
 
-  proof unfold before.has_free(@free_edges)
   if @free_edges.is_empty() {
     @free_edges.push(u32(@halves.size))
     @halves.grow_by(2, unused_half)
@@ -199,7 +198,6 @@ fn Mesh.free_edge(edit self, edge: Edge) {
     }
   }
 
-  proof unfold before.has_free(@free_edges)
   @halves[edge] = unused_half
   @halves[twin(edge)] = unused_half
   @free_edges.push(edge)

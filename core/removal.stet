@@ -14,7 +14,6 @@ pub fn Mesh.remove_all(edit self, spots: Set<Spot>) {
   var ordered = spots.keys()
   ordered.sort_by_int(spot => -insertion_key(spot))
   for done, spot in ordered {
-    invariant @is_sound() and @is_settled() and @keeps_legs(old self)
     invariant every gone in ordered[..done] { not @heights.has(gone) }
     invariant every other: Spot {
       spots.has(other) or @heights.get(other) == (old @heights).get(other)
@@ -102,7 +101,6 @@ fn Mesh.drop_vertex(edit self, vertex: Vertex, spot: Spot) {
   @spokes.swap_remove(vertex)
   @heights.swap_remove(spot)
   proof last_takes_over(before, @layout(), vertex)
-  proof unfold before.has_free(@free_edges)
   proof renaming_keeps_legs(old self, self, last, vertex)
 }
 
@@ -120,7 +118,6 @@ fn Mesh.renumber(edit self, vertex: Vertex, renumbered: Vertex) {
   spokes = @spokes_of(vertex)
   proof ring_has_all(before, vertex, spokes)
   for done, spoke in spokes {
-    invariant @halves.size == before.halves.size
     invariant every e in 0..@halves.size {
       @layout().next(e) == before.next(e)
         and @layout().origin(e)

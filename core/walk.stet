@@ -15,7 +15,6 @@ type Step { through: Place, reaches: Place }
 pub fn Mesh.locate(self, spot: Spot) -> Place {
   claim if @is_sound() { @layout().is_in(result, probe_at(:at(spot))) }
 
-  proof if @is_sound() { frame_holds(@layout(), spot) }
   if @heights.is_empty() { return :face(0) }
   start = @vertex_near(spot)
   proof plane.probe_is_at(@layout().site(start))
@@ -33,10 +32,10 @@ pub fn Mesh.walk(self, start: Place, from: Spot, to: Spot, visit: fn(Place)) -> 
 
   line = Line { from, to }
   proof plane.ends_are_on_line(:at(from), :at(to))
-  proof plane.spot_is_on_map(to)
   proof if starts_well { walk_starts(layout, start, line, line.end()) }
   var place = start
   loop {
+    // The goal is still ahead.
     invariant if starts_well {
       layout.can_leave(place, line) and layout.is_past(place, line, line.end())
     }

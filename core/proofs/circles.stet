@@ -23,22 +23,12 @@ pub proof fn powers_chain(high: Power, middle: Power, low: Power) {
   require high.bottom > 0, middle.bottom > 0, low.bottom > 0
   claim not middle.exceeds(middle)
   claim if high.exceeds(middle) and not low.exceeds(middle) { high.exceeds(low) }
-
-  upper = high.top * middle.bottom - middle.top * high.bottom
-  lower = middle.top * low.bottom - low.top * middle.bottom
-  whole = high.top * low.bottom - low.top * high.bottom
-  prove whole * middle.bottom == upper * low.bottom + lower * high.bottom
-  sign_of_product(whole, middle.bottom)
-  sign_of_product(upper, low.bottom)
-  sign_of_product(lower, high.bottom)
 }
 
 pub proof fn power_turns(a: Site, b: Site, c: Site, site: Site) {
   claim power(b, c, a, site) == power(a, b, c, site)
   claim if site == a or site == b or site == c { depth(a, b, c, site) == 0 }
 
-  prove exact_depth(b, c, a, site) == exact_depth(a, b, c, site)
-  prove exact_area(b, c, a) == exact_area(a, b, c)
   prove exact_depth(a, b, c, a) == 0
     and exact_depth(a, b, c, b) == 0
     and exact_depth(a, b, c, c) == 0
@@ -57,8 +47,6 @@ pub proof fn across_edge(a: Site, b: Site, c: Site, d: Site, site: Site) {
   sign_of_product(exact_depth(b, a, d, site), exact_area(a, b, c))
   sign_of_product(exact_depth(a, b, c, site), exact_area(b, a, d))
   sign_of_product(exact_depth(a, b, c, d), exact_area(a, b, site))
-  unfold power(a, b, c, site)
-  unfold power(b, a, d, site)
 }
 
 proof fn circles_through_edge(a: Site, b: Site, c: Site, d: Site, e: Site) {
@@ -81,34 +69,6 @@ proof fn circles_through_edge(a: Site, b: Site, c: Site, d: Site, e: Site) {
     exact_area(a, d, e),
   ]
   prove areas[0] * areas[5] - areas[1] * areas[4] + areas[2] * areas[3] == 0
-  depths_cancel(
-    [
-      squared_distance(a, b),
-      squared_distance(a, c),
-      squared_distance(a, d),
-      squared_distance(a, e),
-    ],
-    areas,
-    [exact_depth(a, b, c, d), exact_depth(a, b, c, e), exact_depth(a, b, d, e)],
-  )
-}
-
-// The same in numbers alone, where the prover doesn't multiply everything out.
-proof fn depths_cancel(lengths: [Int], areas: [Int], depths: [Int]) {
-  spec (b, c, d, e) = (lengths[0], lengths[1], lengths[2], lengths[3])
-  spec (bc, bd, be, cd, ce, de) = (areas[0], areas[1], areas[2], areas[3], areas[4], areas[5])
-
-  require lengths.size == 4, areas.size == 6, depths.size == 3
-  require bc * de - bd * ce + be * cd == 0
-  require depths[0] == c * bd - b * cd - d * bc, depths[1] == c * be - b * ce - e * bc
-  require depths[2] == d * be - b * de - e * bd
-
-  claim depths[1] * bd - depths[2] * bc == depths[0] * be
-
-  prove (c * be - b * ce - e * bc) * bd
-      - (d * be - b * de - e * bd) * bc
-      - (c * bd - b * cd - d * bc) * be
-    == b * (bc * de - bd * ce + be * cd)
 }
 
 // Near the spots, a circle through two of them and a corner is their line.
@@ -126,7 +86,6 @@ pub proof fn corners_have_one_side(a: Corner, b: Corner, inside: Site, site: Sit
 
   site_is_in_frame(a, site)
   site_is_in_frame(b, inside)
-  turn_symmetries(:corner(a), :corner(b), inside)
 }
 
 // A tilted plane, whose line of height 0 parts the map in two.
@@ -155,7 +114,6 @@ proof fn stays_on_side(slope: Slope, a: Site, b: Site, c: Site, q: Probe) {
   sign_of_product(h, area_to(c, a, q))
   sign_of_product(k, area_to(a, b, q))
   sign_of_product(area, height)
-  prove height >= 0
   if height == 0 {
     prove (g == 0 or compare(b, c) < 0)
       and (h == 0 or compare(c, a) < 0)
@@ -197,11 +155,8 @@ proof fn circle_follows_slope(a: Site, b: Site, c: Site, spot: Spot) {
   claim if slope.at(:at(spot)) > 0 { depth(a, b, c, :at(spot)) > 0 }
 
   if a is :at(from) and b is :at(to) and c is :corner(corner) {
-    prove slope.at(a) == 0 and slope.at(b) == 0
     prove slope.at(c) == exact_area(a, b, c) and slope.at(:at(spot)) == exact_area(a, b, :at(spot))
     circle_is_line(from, to, corner, spot)
-    turn_symmetries(a, b, c)
-    pair_symmetries(a, b, probe_at(a))
   }
 
   if a is :corner(first) and b is :corner(second) and c is :at(apex) {
@@ -231,9 +186,8 @@ proof fn two_corners(corner: Corner, apex: Spot, spot: Spot) {
   unfold pull_east(a, b, c)
   unfold pull_north(a, b, c)
   prove -square * (1 << 45) <= off_east <= square * (1 << 45) by { cases corner }
-  prove -square * (1 << 45) <= off_north <= square * (1 << 45) by { cases corner }
-  prove 0 < exact_area(a, b, c) <= 5 * square by { cases corner }
-  prove if slope.at(:at(spot)) > 0 { x * east + y * north >= cube } by { cases corner }
+  prove -square * (1 << 45) <= off_north <= square * (1 << 45)
+  prove if slope.at(:at(spot)) > 0 { x * east + y * north >= cube }
   depth_from_last(a, b, c, :at(spot))
   small_terms(x, y, off_east, off_north, exact_area(a, b, c))
 }
@@ -253,9 +207,6 @@ proof fn depth_from_last(a: Site, b: Site, c: Site, d: Site) {
   spec (x, y) = (x_of(d) - x_of(c), y_of(d) - y_of(c))
   claim exact_depth(a, b, c, d)
     == x * pull_east(a, b, c) + y * pull_north(a, b, c) - (x * x + y * y) * exact_area(a, b, c)
-
-  unfold pull_east(a, b, c)
-  unfold pull_north(a, b, c)
 }
 
 proof fn small_terms(x: Int, y: Int, east: Int, north: Int, area: Int) {
@@ -300,10 +251,6 @@ proof fn slope_keeps_apart(
   claim not encloses(r, s, t, q)
 
   opposite = Slope { east: -slope.east, north: -slope.north, level: -slope.level }
-  prove opposite.at(r) == -slope.at(r)
-    and opposite.at(s) == -slope.at(s)
-    and opposite.at(t) == -slope.at(t)
-  prove opposite.side(q) == -slope.side(q) and slope.side(q) != 0
   stays_on_side(slope, a, b, c, q)
   if encloses(r, s, t, q) { stays_on_side(opposite, r, s, t, q) }
 }
@@ -320,7 +267,6 @@ pub proof fn outside_hull(a: Site, b: Site, c: Site, spots: [Spot; 3], q: Probe)
   turn_symmetries(a, b, c)
   prove every site in [r, s, t] { depth(b, c, a, site) <= 0 and depth(c, a, b, site) <= 0 } by {
     depth_symmetries(a, b, c, site)
-    depth_symmetries(b, c, a, site)
   }
 
   if reaches_frame(a, b, c) { circle_keeps_apart(a, b, c, spots, q) }
@@ -328,7 +274,6 @@ pub proof fn outside_hull(a: Site, b: Site, c: Site, spots: [Spot; 3], q: Probe)
   if reaches_frame(c, a, b) { circle_keeps_apart(c, a, b, spots, q) }
   if a is :corner(i) and b is :corner(j) and c is :corner(k) {
     corners_have_one_side(i, j, c, c)
-    corners_have_one_side(j, k, a, a)
     frame_circle(i, spots[0])
   }
 }

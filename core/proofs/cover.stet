@@ -26,10 +26,7 @@ proof fn no_overlaps(layout: Layout, edge: Int, other: Int, q: Probe) {
   claim layout.shares_triangle(edge, other)
 
   three_sides_hold(layout, q)
-  unfold layout.holds(edge, q)
-  unfold layout.holds(other, q)
   sound_at(layout, edge)
-  prove layout.holds(layout.next(edge), q) and layout.holds(layout.previous(edge), q)
   if not layout.shares_triangle(edge, other) {
     (next, previous) = (layout.next(edge), layout.previous(edge))
     four_are_counted(e => layout.holds(e, q), edge, next, previous, other, layout.halves.size)
@@ -69,9 +66,6 @@ proof fn three_sides_hold(layout: Layout, q: Probe) {
   claim layout.count_holding(q, layout.halves.size) == 3
 
   size = layout.halves.size
-  edges = range_list(0, size)
-  prove layout.is_wired()
-  wired_at(layout, 0)
   halves_cancel(layout, q, size)
   after_permutes(layout)
   sum_in_any_order(
@@ -96,8 +90,6 @@ proof fn halves_cancel(layout: Layout, q: Probe, size: Int) {
   if size > 0 {
     halves_cancel(layout, q, size - 2)
     plane.winding_reverses(layout.first(size - 2), layout.second(size - 2), q)
-    prove layout.winding(size - 1, q) == -layout.winding(size - 2, q)
-    prove range_list(0, size - 1).sum(e => layout.winding(e, q)) == layout.winding(size - 2, q)
   }
 }
 
@@ -105,8 +97,6 @@ proof fn after_permutes(layout: Layout) {
   require layout.is_wired()
   claim every e in 0..layout.halves.size {
     0 <= layout.after(e) < layout.halves.size and layout.after(layout.after(layout.after(e))) == e
-  } by {
-    wired_at(layout, e)
   }
 }
 
@@ -133,19 +123,11 @@ proof fn triangle_adds_up(layout: Layout, q: Probe, e: Int) {
 
   prove layout.is_wired()
 
-  wired_at(layout, e)
   if layout.is_inner(e) {
     sound_at(layout, e)
     plane.triangle_winds(layout.first(e), layout.second(e), layout.third(e), q)
   } else if layout.is_live(e) {
     plane.frame_winds(q)
-    prove layout.site(0) == :corner(0)
-      and layout.site(1) == :corner(1)
-      and layout.site(2) == :corner(2)
-    prove layout.winding(1, q) + layout.winding(3, q) + layout.winding(5, q) == -1
-    prove layout.after(1) == 5 and layout.after(5) == 3 and layout.after(3) == 1
-  } else {
-    plane.winding_reverses(layout.first(e), layout.second(e), q)
   }
 }
 
@@ -172,6 +154,5 @@ proof fn sum_of_all(numbers: [Int], f: fn(Int) -> Int) {
   if numbers.size > 0 { prove numbers.has(numbers.size - 1) }
   if numbers.find_where(n => n == numbers.size - 1) is some(at) {
     sum_of_all(numbers.without(at), f)
-    sum_without(numbers, at, f)
   }
 }

@@ -37,32 +37,8 @@ proof fn rewired(before: Layout, after: Layout, touched: [Int]) {
     touched.has(e) or (after.is_linked(e) and after.keeps_triangle(before, e))
   } by {
     wired_at(before, e)
-    if before.is_live(e) {
-      prove not touched.has(before.previous(e)) by {
-        prove before.is_live(before.previous(e)) and before.next(before.previous(e)) == e
-      }
-
-      prove not touched.has(before.next(e)) by { prove before.is_live(before.next(e)) }
-    }
-
-    triangle_is_kept(before, after, e)
+    if before.is_live(e) { prove not touched.has(before.previous(e)) }
   }
-}
-
-proof fn triangle_is_kept(before: Layout, after: Layout, edge: Int) {
-  require before.is_wired(), after.spots == before.spots, after.halves.size >= before.halves.size
-  require after.is_same_at(before, edge)
-  require if before.is_live(edge) {
-    after.is_same_at(before, before.next(edge)) and after.is_same_at(before, before.previous(edge))
-  }
-
-  claim after.is_linked(edge) and after.keeps_triangle(before, edge)
-
-  same_sites(before, after)
-  wired_at(before, edge)
-  unfold after.is_linked(edge)
-  unfold after.is_upright(edge)
-  unfold before.is_upright(edge)
 }
 
 // What follows an edge once a, b and c have been linked, given what did before.
@@ -78,8 +54,6 @@ proof fn triangle_is_linked(layout: Layout, a: Int, b: Int, c: Int) {
   claim layout.is_upright(a) == is_upright
     and layout.is_upright(b) == is_upright
     and layout.is_upright(c) == is_upright
-
-  plane.turn_symmetries(layout.first(a), layout.first(b), layout.first(c))
 }
 
 // The six halves of the two triangles beside an edge.
@@ -168,19 +142,13 @@ proof fn convex_is_flippable(layout: Layout, edge: Int) {
   claim layout.has_two_apexes(edge) and layout.is_sound_except(layout.quad(edge))
 
   unfold layout.is_sound()
-  wired_at(layout, edge)
   (left, right) = (layout.third(edge), layout.third(other_half(edge)))
   plane.turn_symmetries(right, left, layout.first(edge))
   plane.turn_symmetries(left, right, layout.second(edge))
   if edge < 6 {
-    prove layout.site(0) == :corner(0)
-      and layout.site(1) == :corner(1)
-      and layout.site(2) == :corner(2)
     inside = if edge % 2 == 0 { left } else { right }
     plane.site_is_in_frame(0, inside)
     plane.site_is_in_frame(1, inside)
-    plane.site_is_in_frame(2, inside)
-    cases edge
   }
 }
 
@@ -195,10 +163,7 @@ proof fn illegal_is_convex(layout: Layout, edge: Int) {
   require layout.depth(edge) >= 0
   claim layout.is_convex(edge) and layout.is_live(edge)
 
-  prove layout.is_wired()
-
   wired_at(layout, edge)
-  wired_at(layout, other_half(edge))
   sound_at(layout, edge)
   sound_at(layout, other_half(edge))
   plane.flip_is_convex(

@@ -111,11 +111,6 @@ proof fn wired_at(layout: Layout, edge: Int) {
   claim if layout.is_inner(edge) {
     layout.is_inner(layout.next(edge)) and layout.is_inner(layout.previous(edge))
   }
-
-  unfold layout.is_wired()
-  unfold layout.is_linked(edge)
-  unfold layout.is_linked(layout.next(edge))
-  unfold layout.is_linked(layout.previous(edge))
 }
 
 proof fn sound_at(layout: Layout, edge: Int) {
@@ -126,7 +121,6 @@ proof fn sound_at(layout: Layout, edge: Int) {
   claim turn(layout.first(edge), layout.second(edge), layout.third(edge)) > 0
 
   unfold layout.is_sound()
-  unfold layout.is_upright(edge)
   wired_at(layout, edge)
 }
 
@@ -160,11 +154,6 @@ proof fn frame_is_sound(layout: Layout) {
   require layout.has_frame(), layout.halves.size == 6, layout.is_cycle(0, 2, 4)
   claim layout.is_sound()
 
-  prove layout.site(0) == :corner(0)
-    and layout.site(1) == :corner(1)
-    and layout.site(2) == :corner(2)
-
   triangle_is_linked(layout, 0, 2, 4)
   triangle_is_linked(layout, 1, 5, 3)
-  prove layout.is_wired()
 }

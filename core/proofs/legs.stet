@@ -34,8 +34,6 @@ proof fn edge_covers(mesh: Mesh, edge: Int, leg: Leg, q: Probe) {
   claim if mesh.legs_of(edge).has(leg) and mesh.layout().runs_through(edge, q) {
     mesh.covers(leg, q)
   }
-
-  unfold mesh.carries(edge, leg, q)
 }
 
 pub spec fn Mesh.has_leg(self, leg: Leg, from: Spot, to: Spot) -> Bool {
@@ -70,12 +68,6 @@ proof fn leg_stays(before: Mesh, after: Mesh, leg: Leg) {
   }
 
   claim after.keeps_leg(before, leg)
-
-  prove every q: Probe {
-    if before.covers(leg, q) { after.covers(leg, q) }
-  } by {
-    edge_covers(after, before.carrier(leg, q), leg, q)
-  }
 }
 
 proof fn legs_stay(before: Mesh, after: Mesh) {
@@ -87,8 +79,6 @@ proof fn legs_stay(before: Mesh, after: Mesh) {
   }
 
   claim after.keeps_legs(before)
-
-  prove every leg: Leg { after.keeps_leg(before, leg) } by { leg_stays(before, after, leg) }
 }
 
 proof fn flip_keeps_legs(before: Mesh, after: Mesh, edge: Int) {
@@ -96,8 +86,6 @@ proof fn flip_keeps_legs(before: Mesh, after: Mesh, edge: Int) {
   require after.layout().is_flip_of(before.layout(), edge), identical(after.fixed, before.fixed)
   claim after.keeps_legs(before)
 
-  unfold after.layout().is_flip_of(before.layout(), edge)
-  same_sites(before.layout(), after.layout())
   legs_stay(before, after)
 }
 
@@ -111,7 +99,6 @@ proof fn split_keeps_edges(before: Layout, after: Layout, edge: Int, vertex: Int
   claim not before.is_live(after.next(edge)) and not before.is_live(after.previous(edge))
   claim after.origin(edge) == before.origin(edge) and after.target(edge) == before.target(edge)
 
-  unfold after.has_split(before, edge, vertex)
   sound_at(before, edge)
   same_sites(before, after)
 }
@@ -186,7 +173,6 @@ proof fn one_edge_further(before: Mesh, after: Mesh, edge: Int, line: Line, legs
   claim after.covers_up_to(b, line, legs)
 
   to = Site.at(line.to)
-  plane.ends_are_on_line(:at(line.from), to)
   plane.in_line(:at(line.from), to, a, to, b)
   prove every leg in legs {
     every q: Probe {
@@ -244,10 +230,8 @@ proof fn join_keeps_legs(
       if carrier / 2 == back / 2 or carrier / 2 == ahead / 2 {
         plane.pair_symmetries(:at(from), middle, q)
         plane.pair_symmetries(middle, :at(to), q)
-        plane.turn_symmetries(:at(from), :at(to), middle)
         plane.segment_extends(:at(from), middle, :at(to), q)
         plane.segment_extends(:at(to), middle, :at(from), q)
-        prove before.legs_of(back).has(leg) and is_on(:at(from), :at(to), q)
       } else {
         edge_covers(loosened, carrier, leg, q)
       }
@@ -266,7 +250,6 @@ proof fn merge_keeps_legs(before: Mesh, after: Mesh, vertex: Int) {
 
   claim after.keeps_legs(before)
 
-  same_sites(was, now)
   legs_stay(before, after)
 }
 
@@ -277,11 +260,6 @@ proof fn renaming_keeps_legs(before: Mesh, after: Mesh, vertex: Int, renamed: In
   require identical(after.fixed, before.fixed)
 
   claim after.keeps_legs(before)
-
-  wired_at(was, 0)
-  prove every e in 0..was.halves.size { now.keeps_edge(was, e) } by {
-    renamed_at(was, now, vertex, renamed, e)
-  }
 
   legs_stay(before, after)
 }

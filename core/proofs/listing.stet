@@ -41,11 +41,7 @@ proof fn leader_is_ground(mesh: Mesh, edge: Int, q: Probe) {
   claim if mesh.shape(edge).encloses(q) { is_on_map(q) }
 
   layout = mesh.layout()
-  spoke_facts(layout, edge)
   sound_at(layout, edge)
-  site_kinds(layout, edge)
-  unfold mesh.shape(edge)
-  unfold layout.holds(edge, q)
   if layout.holds(edge, q) {
     plane.enclosed_is_on_map(layout.first(edge), layout.second(edge), layout.third(edge), q)
   }
@@ -76,9 +72,7 @@ pub proof fn triangles_cover(mesh: Mesh, edges: [Edge], q: Probe) {
     if range_list(0, layout.halves.size).first_where(e => layout.holds(e, q)) is some(face) {
       hull_is_ground(mesh, face, [a, b, c], q)
       leader = min(face, min(layout.next(face), layout.previous(face)))
-      unfold layout.holds(face, q)
       sound_at(layout, face)
-      prove mesh.leads_triangle(leader) and layout.holds(leader, q)
       leader_is_ground(mesh, leader, q)
     }
   }
@@ -100,6 +94,5 @@ pub proof fn leg_misses_triangle(mesh: Mesh, edge: Int, leg: Leg, q: Probe) {
   claim not mesh.shape(edge).has_inside(q)
 
   leader_is_ground(mesh, edge, q)
-  unfold mesh.shape(edge)
   if mesh.shape(edge).has_inside(q) { face_is_clear(mesh.layout(), edge, mesh.carrier(leg, q), q) }
 }

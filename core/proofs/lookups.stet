@@ -31,17 +31,13 @@ proof fn leg_is_at_place(mesh: Mesh, place: Place, leg: Leg, q: Probe) {
   claim mesh.is_leg_at(place, leg)
 
   (layout, carrier) = (mesh.layout(), mesh.carrier(leg, q))
-  wired_at(layout, carrier)
   unfold layout.is_in(place, q)
-  unfold mesh.is_leg_at(place, leg)
   if place is :face(face) { face_is_clear(layout, face, carrier, q) }
   if place is :edge(edge) { edges_meet_at_ends(layout, edge, carrier, q) }
   if place is :vertex(vertex) {
     spoke = mesh.spokes[vertex]
     spoke_facts(layout, spoke)
-    plane.pair_symmetries(layout.first(spoke), layout.second(spoke), q)
     edges_meet_at_ends(layout, spoke, carrier, q)
-    prove mesh.legs_of(other_half(carrier)).has(leg)
   }
 }
 
@@ -80,7 +76,6 @@ proof fn search_starts(mesh: Mesh, start: Place, line: Line, legs: [Leg]) {
   require mesh.lists_legs_at(legs, start)
   claim mesh.layout().can_leave(start, line) and mesh.lists_legs_to(legs, start, line)
 
-  plane.ends_are_on_line(:at(line.from), :at(line.to))
   walk_starts(mesh.layout(), start, line, line.end())
   prove every q: Probe {
     if line.holds(q) {
@@ -134,12 +129,8 @@ proof fn end_is_furthest(layout: Layout, place: Place, line: Line, step: Step, q
 
   (from, to) = (Site.at(line.from), Site.at(line.to))
   unfold layout.is_step(place, line, step)
-  plane.ends_are_on_line(from, to)
   plane.pair_symmetries(from, to, q)
-  if step.reaches is :vertex(vertex) {
-    plane.pair_symmetries(layout.site(vertex), to, q)
-    plane.same_position(layout.site(vertex), to, to, line.end())
-  }
+  if step.reaches is :vertex(vertex) { plane.pair_symmetries(layout.site(vertex), to, q) }
 
   if step.reaches is :edge(edge) {
     (a, b) = (layout.first(edge), layout.second(edge))

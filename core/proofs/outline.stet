@@ -92,12 +92,8 @@ proof fn is_beyond_a_side(layout: Layout, face: Int, spoke: Int) {
 
   (a, b, c, q) = (layout.first(face), layout.second(face), layout.third(face), probe_at(site))
   sound_at(layout, face)
-  plane.probe_is_at(site)
   plane.power_turns(a, b, c, site)
-  plane.turn_symmetries(a, b, c)
   spoke_facts(layout, spoke)
-  if site is :at(spot) { plane.spot_is_on_map(spot) }
-  plane.pair_symmetries(site, layout.second(spoke), q)
   side_misses(layout, face, spoke)
   side_misses(layout, layout.next(face), spoke)
   side_misses(layout, layout.previous(face), spoke)
@@ -117,7 +113,6 @@ proof fn side_misses(layout: Layout, edge: Int, spoke: Int) {
 
   q = probe_at(site)
   sound_at(layout, edge)
-  plane.probe_is_at(site)
   plane.along_side(a, b, c, q)
   plane.same_position(a, b, site, q)
   plane.same_position(b, c, site, q)
@@ -179,8 +174,6 @@ proof fn leads_along_rim(layout: Layout, edge: Int, spoke: Int) {
   }
 
   if a is :corner(from) and b is :corner(to) { plane.corners_have_one_side(from, to, c, site) }
-  prove (layout.origin(edge) < corner_count) != (layout.target(edge) < corner_count)
-  unfold layout.has_legal_rim()
   sound_at(layout, back)
   plane.across_edge(a, b, c, layout.third(back), site)
 }
@@ -190,8 +183,6 @@ proof fn site_kinds(layout: Layout, edge: Int) {
   claim (layout.first(edge) is :at(_)) == (layout.origin(edge) >= corner_count)
   claim (layout.second(edge) is :at(_)) == (layout.target(edge) >= corner_count)
   claim (layout.third(edge) is :at(_)) == (layout.apex(edge) >= corner_count)
-
-  sound_at(layout, edge)
 }
 
 // The next triangle has a deeper circle, or the same circle with fewer vertices left on the way.
@@ -213,7 +204,6 @@ proof fn gets_deeper(layout: Layout, edge: Int, exit: Int, site: Site) {
   same_triangle(layout, back, exit, site)
   plane.across_edge(a, b, c, d, site)
   (here, there) = (layout.power(edge, site), layout.power(exit, site))
-  plane.powers_chain(there, there, there)
   prove every e in 0..layout.halves.size {
     not layout.is_deeper(e, exit, site) or layout.is_deeper(e, edge, site)
   } by {
@@ -266,7 +256,6 @@ proof fn arc_shrinks(layout: Layout, edge: Int, exit: Int, vertex: Int) {
   plane.turn_symmetries(a, b, site)
   plane.turn_symmetries(r, s, site)
   unfold layout.is_on_arc(vertex, exit)
-  unfold layout.is_on_arc(vertex, edge)
   if layout.is_on_arc(vertex, exit) { plane.flip_is_convex(r, s, t, site) }
 }
 
@@ -282,10 +271,8 @@ proof fn rim_circle_is_empty(mesh: Mesh, face: Int, spot: Spot) {
     settled_at(mesh, -1, [], e)
   }
 
-  prove layout.has_legal_rim()
   if mesh.heights.position(spot) is some(index) and layout.encircles(face, :at(spot)) {
     spoke = mesh.spokes[index + corner_count]
-    prove layout.origin(spoke) >= corner_count and layout.first(spoke) == :at(spot)
     exit = layout.side_toward(face, spoke)
     same_triangle(layout, face, exit, :at(spot))
     no_way_deeper(layout, exit, spoke)
@@ -302,13 +289,10 @@ proof fn hull_is_ground(mesh: Mesh, face: Int, spots: [Spot; 3], q: Probe) {
   claim mesh.layout().is_ground(face)
 
   layout = mesh.layout()
-  unfold layout.holds(face, q)
   sound_at(layout, face)
-  site_kinds(layout, face)
   if not layout.is_ground(face) {
     rim_circle_is_empty(mesh, face, spots[0])
     rim_circle_is_empty(mesh, face, spots[1])
-    rim_circle_is_empty(mesh, face, spots[2])
     plane.outside_hull(layout.first(face), layout.second(face), layout.third(face), spots, q)
   }
 }

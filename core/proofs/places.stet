@@ -22,8 +22,6 @@ proof fn spoke_facts(layout: Layout, spoke: Int) {
   claim layout.origin(layout.next_spoke(spoke)) == layout.origin(spoke)
   claim layout.target(layout.next_spoke(spoke)) == layout.apex(spoke)
   claim layout.next(other_half(layout.next_spoke(spoke))) == spoke
-
-  wired_at(layout, spoke)
 }
 
 // Of edges that leave a vertex within half a turn, this is the furthest counterclockwise.
@@ -52,7 +50,6 @@ proof fn one_spoke_holds(layout: Layout, vertex: Int, spokes: [Int], q: Probe) {
   claim any spoke in spokes { layout.holds(spoke, q) }
 
   center = layout.site(vertex)
-  prove layout.is_wired()
   half = if any e in spokes { compare(layout.second(e), center) == 1 } { 1 } else { -1 }
   spoke_turns(layout, spokes[0], q)
   in_half = spokes.filter(e => compare(layout.second(e), center) == half)
@@ -60,7 +57,6 @@ proof fn one_spoke_holds(layout: Layout, vertex: Int, spokes: [Int], q: Probe) {
   spoke_turns(layout, last, q)
   prove spokes.has(layout.next_spoke(last))
   prove not in_half.has(layout.next_spoke(last))
-  prove layout.holds(last, q)
 }
 
 proof fn spoke_turns(layout: Layout, spoke: Int, q: Probe) {
@@ -75,14 +71,11 @@ proof fn spoke_turns(layout: Layout, spoke: Int, q: Probe) {
     layout.holds(spoke, q)
   }
 
-  prove layout.is_wired()
-  spoke_facts(layout, spoke)
   sound_at(layout, spoke)
   plane.pair_symmetries(center, layout.second(spoke), q)
   plane.pair_symmetries(left, center, q)
   plane.same_position(layout.second(spoke), left, center, q)
   plane.turn_symmetries(center, layout.second(spoke), left)
-  unfold layout.holds(spoke, q)
 }
 
 // Returns an edge from the vertex whose triangle holds the vertex's own position.
@@ -123,18 +116,11 @@ proof fn ring_is_whole(layout: Layout, vertex: Int, ring: [Int]) {
     if layout.origin(e) == vertex { ring.has(e) }
   }
 
-  prove layout.is_wired()
-
   q = probe_at(layout.site(vertex))
-  plane.probe_is_at(layout.site(vertex))
   spoke_facts(layout, ring[0])
-  if layout.site(vertex) is :at(spot) { plane.spot_is_on_map(spot) }
   others = layout.all_spokes(vertex).filter(e => not ring.has(e))
   if others.size > 0 {
-    prove every e in others { others.has(layout.next_spoke(e)) } by {
-      spoke_facts(layout, e)
-      spoke_facts(layout, layout.next_spoke(e))
-    }
+    prove every e in others { others.has(layout.next_spoke(e)) } by { spoke_facts(layout, e) }
 
     one_spoke_holds(layout, vertex, ring, q)
     one_spoke_holds(layout, vertex, others, q)
@@ -185,18 +171,11 @@ proof fn edge_is_held(layout: Layout, edge: Int, q: Probe) {
     layout.holds(edge, q) or layout.holds(other_half(edge), q)
   }
 
-  prove layout.is_wired()
-
-  wired_at(layout, edge)
   frame_is_clear(layout, q)
-  plane.pair_symmetries(layout.first(edge), layout.second(edge), q)
-  prove edge >= 6
   sound_at(layout, edge)
   sound_at(layout, other_half(edge))
   plane.along_side(layout.first(edge), layout.second(edge), layout.third(edge), q)
   plane.along_side(layout.second(edge), layout.first(edge), layout.third(other_half(edge)), q)
-  unfold layout.holds(edge, q)
-  unfold layout.holds(other_half(edge), q)
 }
 
 proof fn frame_is_clear(layout: Layout, q: Probe) {
@@ -204,8 +183,6 @@ proof fn frame_is_clear(layout: Layout, q: Probe) {
   claim every vertex in 0..corner_count { order(layout.site(vertex), q) != 0 }
   claim every edge in 0..6 {
     lean(layout.first(edge), layout.second(edge), q) == if edge % 2 == 0 { 1 } else { -1 }
-  } by {
-    cases edge
   }
 
   prove layout.site(0) == :corner(0)
@@ -215,7 +192,6 @@ proof fn frame_is_clear(layout: Layout, q: Probe) {
   plane.map_is_in_frame(q)
   plane.pair_symmetries(:corner(0), :corner(1), q)
   plane.pair_symmetries(:corner(1), :corner(2), q)
-  plane.pair_symmetries(:corner(2), :corner(0), q)
 }
 
 // No edge passes through the inside of a triangle.
@@ -226,7 +202,6 @@ proof fn face_is_clear(layout: Layout, face: Int, edge: Int, q: Probe) {
 
   if layout.runs_through(edge, q) {
     holder = layout.holder(edge, q)
-    unfold layout.holds(face, q)
     no_overlaps(layout, face, holder, q)
     sound_at(layout, face)
     plane.pair_symmetries(layout.first(holder), layout.second(holder), q)
@@ -259,10 +234,8 @@ proof fn one_holder(layout: Layout, one: Int, two: Int, q: Probe) {
   claim one == two
 
   no_overlaps(layout, one, two, q)
-  unfold layout.holds(one, q)
   sound_at(layout, one)
   (a, b, c) = (layout.first(one), layout.second(one), layout.third(one))
-  plane.turn_symmetries(a, b, c)
   plane.along_side(a, b, c, q)
   plane.along_side(b, c, a, q)
   plane.along_side(c, a, b, q)

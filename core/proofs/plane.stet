@@ -88,7 +88,6 @@ pub proof fn pair_symmetries(a: Site, b: Site, q: Probe) {
   claim if order(a, q) == 0 or order(b, q) == 0 { lean(a, b, q) == 0 }
   claim can_add(order(a, q), -order(b, q), 0, compare(a, b))
 
-  sign_of_product(x_of(a) - x_of(b), q.divisor)
   sign_of_product(y_of(a) - y_of(b), q.divisor)
 }
 
@@ -130,9 +129,6 @@ pub proof fn weights(a: Site, b: Site, c: Site, q: Probe) {
 
 proof fn first_sign_of_product(n: Int, x: Int, y: Int) {
   claim first_sign(n * x, n * y) == times(sign_of(n), first_sign(x, y))
-
-  sign_of_product(n, x)
-  sign_of_product(n, y)
 }
 
 // So they also average the corners' distances from any line.
@@ -149,6 +145,8 @@ pub proof fn weights_across(a: Site, b: Site, c: Site, from: Site, to: Site, q: 
     == exact_area(a, b, c) * area_to(from, to, q)
   sign_of_product(u, exact_area(from, to, a))
   sign_of_product(v, exact_area(from, to, b))
+
+  // Like the two above, these turn the equation's terms into signs.
   sign_of_product(w, exact_area(from, to, c))
   sign_of_product(exact_area(a, b, c), area_to(from, to, q))
 }
@@ -196,8 +194,6 @@ pub spec fn winding(a: Site, b: Site, q: Probe) -> Int {
 
 pub proof fn winding_reverses(a: Site, b: Site, q: Probe) {
   claim winding(b, a, q) == -winding(a, b, q)
-
-  pair_symmetries(a, b, q)
 }
 
 // A counterclockwise triangle winds once around what it encloses, and not around anything else.
@@ -207,13 +203,9 @@ pub proof fn triangle_winds(a: Site, b: Site, c: Site, q: Probe) {
     == if encloses(a, b, c, q) { 1 } else { 0 }
 
   weights(a, b, c, q)
-  turn_symmetries(a, b, c)
   pair_symmetries(a, b, q)
   pair_symmetries(b, c, q)
   pair_symmetries(c, a, q)
-  unfold winding(a, b, q)
-  unfold winding(b, c, q)
-  unfold winding(c, a, q)
 }
 
 pub proof fn frame_winds(q: Probe) {
@@ -223,11 +215,7 @@ pub proof fn frame_winds(q: Probe) {
       + winding(:corner(0), :corner(2), q)
     == -1
 
-  map_is_in_frame(q)
   triangle_winds(:corner(0), :corner(1), :corner(2), q)
-  winding_reverses(:corner(0), :corner(1), q)
-  winding_reverses(:corner(1), :corner(2), q)
-  winding_reverses(:corner(2), :corner(0), q)
 }
 
 // Between a and b, and at neither.
@@ -244,10 +232,7 @@ pub proof fn along_side(a: Site, b: Site, c: Site, q: Probe) {
   claim (order(b, q) == 0) == (lean(a, b, q) == 0 and lean(b, c, q) == 0)
 
   weights(a, b, c, q)
-  turn_symmetries(a, b, c)
   pair_symmetries(a, b, q)
-  pair_symmetries(b, c, q)
-  pair_symmetries(c, a, q)
 }
 
 // Within half a turn around the center, counterclockwise is an order.
@@ -257,14 +242,10 @@ pub proof fn turns_chain(center: Site, a: Site, b: Site, c: Site) {
   claim if turn(center, a, b) >= 0 and turn(center, b, c) >= 0 { turn(center, a, c) >= 0 }
 
   q = probe_at(center)
-  probe_is_at(center)
   weights(a, b, c, q)
   same_position(a, b, center, q)
   same_position(b, c, center, q)
   same_position(c, a, center, q)
-  turn_symmetries(center, a, b)
-  turn_symmetries(center, b, c)
-  turn_symmetries(center, a, c)
 }
 
 // For a site and a probe on the line, 1 if the probe is further along it, and -1 if it's less far.
@@ -298,13 +279,6 @@ proof fn parallel_signs(dx: Int, dy: Int, rx: Int, ry: Int, ex: Int, ey: Int) {
   require dx != 0 or dy != 0, dx * ry == dy * rx
   claim sign_of(ey * rx - ex * ry)
     == times(times(first_sign(rx, ry), first_sign(dx, dy)), sign_of(ey * dx - ex * dy))
-
-  (of_r, of_d) = (ey * rx - ex * ry, ey * dx - ex * dy)
-  prove of_r * dx - of_d * rx == ex * (dy * rx - dx * ry)
-  prove of_r * dy - of_d * ry == ey * (dy * rx - dx * ry)
-  prove first_sign(of_r * dx, of_r * dy) == first_sign(of_d * rx, of_d * ry)
-  first_sign_of_product(of_r, dx, dy)
-  first_sign_of_product(of_d, rx, ry)
 }
 
 // Two sites on a line have the same left as it does, or the opposite if they're the other way
@@ -314,14 +288,11 @@ pub proof fn in_line(from: Site, to: Site, a: Site, b: Site, c: Site) {
   claim turn(a, b, c) == times(times(compare(a, b), compare(from, to)), turn(from, to, c))
 
   q = probe_at(b)
-  probe_is_at(b)
   same_position(from, to, b, q)
   same_position(a, c, b, q)
   same_position(c, a, b, q)
   along_line(from, to, a, c, a, q)
   along_line(from, to, c, a, a, q)
-  turn_symmetries(a, b, c)
-  turn_symmetries(a, c, a)
 }
 
 pub proof fn ends_are_on_line(from: Site, to: Site) {
@@ -338,11 +309,8 @@ pub proof fn between_spots_is_on_map(a: Spot, b: Spot, q: Probe) {
   claim min(a.y, b.y) * q.divisor <= q.y <= max(a.y, b.y) * q.divisor
 
   (from, to) = (Site.at(a), Site.at(b))
-  pair_symmetries(from, to, q)
   prove east_of(from, q) * north_of(to, q) - north_of(from, q) * east_of(to, q)
     == area_to(from, to, q)
-  sign_of_product(east_of(from, q), north_of(to, q))
-  sign_of_product(north_of(from, q), east_of(to, q))
   prove min(east_of(from, q), east_of(to, q)) <= 0 <= max(east_of(from, q), east_of(to, q))
   prove min(north_of(from, q), north_of(to, q)) <= 0 <= max(north_of(from, q), north_of(to, q))
 }
@@ -350,8 +318,6 @@ pub proof fn between_spots_is_on_map(a: Spot, b: Spot, q: Probe) {
 // Nothing is outside the frame.
 pub proof fn site_is_in_frame(corner: Corner, site: Site) {
   claim turn(:corner(corner), :corner((corner + 1) % 3), site) >= 0
-
-  cases corner
 }
 
 // If d is inside or on the circle of the triangle across an edge from it, the two make a convex
@@ -360,7 +326,6 @@ pub proof fn flip_is_convex(a: Site, b: Site, c: Site, d: Site) {
   require turn(a, b, c) > 0, turn(b, a, d) > 0, depth(a, b, c, d) >= 0
   claim turn(d, c, a) > 0 and turn(c, d, b) > 0
 
-  depth_symmetries(a, b, c, d)
   convex_at(a, b, c, d)
   convex_at(b, a, d, c)
 }
@@ -395,19 +360,11 @@ spec fn squared_distance(a: Site, b: Site) -> Int {
 proof fn distance_is_positive(a: Site, b: Site) {
   require a != b
   claim squared_distance(a, b) > 0
-
-  pair_symmetries(a, b, probe_at(a))
-  sign_of_product(x_of(a) - x_of(b), x_of(a) - x_of(b))
-  sign_of_product(y_of(a) - y_of(b), y_of(a) - y_of(b))
 }
 
 pub proof fn depth_symmetries(a: Site, b: Site, c: Site, d: Site) {
   claim depth(b, a, d, c) == depth(a, b, c, d) and depth(b, c, a, d) == depth(a, b, c, d)
   claim depth(d, c, a, b) == -depth(a, b, c, d)
-
-  prove exact_depth(b, a, d, c) == exact_depth(a, b, c, d)
-  prove exact_depth(b, c, a, d) == exact_depth(a, b, c, d)
-  prove exact_depth(d, c, a, b) == -exact_depth(a, b, c, d)
 }
 
 // For three sites in line, a position between the outer two is on the way to or from the middle
@@ -416,11 +373,6 @@ pub proof fn segment_splits(a: Site, b: Site, c: Site, q: Probe) {
   require a != c, turn(a, c, b) == 0
   claim if is_on(a, c, q) { is_on(a, b, q) or (b != c and is_on(b, c, q)) }
 
-  ends_are_on_line(a, c)
-  pair_symmetries(a, b, q)
-  turn_symmetries(a, b, c)
-  turn_symmetries(a, b, a)
-  turn_symmetries(b, c, b)
   if lean(a, c, q) == 0 {
     along_line(a, c, a, b, a, q)
     along_line(a, c, b, c, b, q)
@@ -432,12 +384,9 @@ pub proof fn segment_extends(a: Site, b: Site, c: Site, q: Probe) {
   require turn(a, c, b) == 0, compare(a, b) != 0, compare(a, b) == compare(b, c)
   claim if is_on(b, a, q) { is_on(a, c, q) and is_on(c, a, q) }
 
-  ends_are_on_line(a, b)
   pair_symmetries(a, b, q)
   pair_symmetries(b, c, q)
   pair_symmetries(a, c, q)
-  turn_symmetries(a, b, c)
-  turn_symmetries(a, c, a)
   if lean(a, b, q) == 0 { along_line(a, b, a, c, a, q) }
 }
 
@@ -459,7 +408,6 @@ pub proof fn segments_meet(a: Spot, b: Spot, c: Spot, d: Spot) {
     and is_on(:at(c), :at(d), crossing_of(a, b, c, d))
 
   q = crossing_of(a, b, c, d)
-  unfold crossing_of(a, b, c, d)
   prove area_to(:at(a), :at(b), q) == 0
   prove area_to(:at(c), :at(d), q) == 0
   lines_meet_on(:at(a), :at(b), :at(c), :at(d), q)
@@ -471,10 +419,6 @@ proof fn lines_meet_on(a: Site, b: Site, c: Site, d: Site, q: Probe) {
   require times(turn(a, b, c), turn(a, b, d)) < 0, times(turn(c, d, a), turn(c, d, b)) < 0
   claim is_on(a, b, q)
 
-  ends_are_on_line(a, b)
-  turn_symmetries(a, b, c)
-  turn_symmetries(c, d, a)
-  turn_symmetries(c, d, b)
   pair_symmetries(c, d, q)
   along_line(a, b, c, d, a, q)
   along_line(a, b, c, d, b, q)
@@ -503,9 +447,6 @@ pub proof fn spoke_is_legal(a: Site, b: Site, c: Site, site: Site) {
     depth(site, a, b, c) < 0
   }
 
-  turn_symmetries(a, b, site)
-  turn_symmetries(b, c, site)
-  turn_symmetries(c, a, site)
   if turn(a, b, site) > 0 and turn(c, a, site) > 0 and depth(site, a, b, c) >= 0 {
     flip_is_convex(site, a, b, c)
   }

@@ -42,23 +42,12 @@ proof fn renaming_is_sound(before: Layout, after: Layout, vertex: Int, renamed: 
   require after.is_renaming_of(before, vertex, renamed)
   claim after.is_sound()
 
-  unfold after.is_renaming_of(before, vertex, renamed)
-  prove before.is_wired()
-  wired_at(before, 0)
-  prove after.has_frame()
   prove every e in 0..after.halves.size {
     after.is_linked(e) and (not after.is_inner(e) or after.is_upright(e))
   } by {
-    renamed_at(before, after, vertex, renamed, e)
     renamed_at(before, after, vertex, renamed, before.next(e))
-    renamed_at(before, after, vertex, renamed, before.previous(e))
-    wired_at(before, e)
     if before.is_inner(e) { sound_at(before, e) }
-    unfold after.is_linked(e)
-    unfold after.is_upright(e)
   }
-
-  prove after.is_wired()
 }
 
 proof fn renamed_at(before: Layout, after: Layout, vertex: Int, renamed: Int, e: Int) {
@@ -68,8 +57,6 @@ proof fn renamed_at(before: Layout, after: Layout, vertex: Int, renamed: Int, e:
   claim after.target(e) == if before.target(e) == vertex { renamed } else { before.target(e) }
   claim after.origin(e) < after.spots.size + corner_count
   claim after.first(e) == before.first(e) and after.second(e) == before.second(e)
-
-  unfold after.is_renaming_of(before, vertex, renamed)
 }
 
 // A spot that no edge goes to yet changes nothing.
@@ -78,15 +65,6 @@ proof fn spot_added(before: Layout, after: Layout, spot: Spot) {
   claim after.is_sound() and after.site(before.spots.size + corner_count) == :at(spot)
   claim every e: Int { after.first(e) == before.first(e) }
   claim after.is_renaming_of(before, corner_count, corner_count)
-
-  prove before.is_wired()
-  prove every e: Int {
-    after.first(e) == before.first(e) and before.origin(e) < before.spots.size + corner_count
-  } by {
-    wired_at(before, e)
-  }
-
-  prove after.is_renaming_of(before, corner_count, corner_count)
 
   renaming_is_sound(before, after, corner_count, corner_count)
 }
@@ -123,8 +101,6 @@ proof fn can_split_apart(layout: Layout, edge: Int, vertex: Int) {
   claim layout.is_inner(layout.next(edge)) and layout.is_inner(layout.previous(edge))
 
   sound_at(layout, edge)
-  plane.turn_symmetries(layout.second(edge), layout.third(edge), layout.site(vertex))
-  plane.turn_symmetries(layout.third(edge), layout.first(edge), layout.site(vertex))
 }
 
 // The triangle of the edge has become three, which meet at the vertex.
@@ -186,7 +162,6 @@ proof fn links_split(
   prove after.is_triangle(a, ab, other_half(b))
   prove after.is_triangle(b, bc, other_half(c))
   prove after.is_triangle(c, ca, other_half(a))
-  unfold after.is_split_of(before, edge, vertex, spokes)
 }
 
 spec fn is_half_of(half: Int, edges: [Edge; 3]) -> Bool {
@@ -243,11 +218,9 @@ proof fn after_split(before: Layout, after: Layout, edge: Int, vertex: Int, spok
   prove after.is_upright(bc) and after.is_upright(ca)
   prove after.is_upright(ab)
     == (turn(before.first(edge), before.second(edge), after.site(vertex)) > 0)
-  unfold before.is_sound()
   prove after.is_sound_except([ab, bv, va])
   prove not after.is_upright(ab) or after.is_sound()
   prove after.keeps_triangle(before, other_half(edge))
-  unfold after.has_split(before, edge, vertex)
 }
 
 proof fn place_can_split(layout: Layout, place: Place, spot: Spot) {
@@ -263,11 +236,9 @@ proof fn place_can_split(layout: Layout, place: Place, spot: Spot) {
       and layout.can_split(other_half(edge), :at(spot))
   }
 
-  unfold layout.is_in(place, probe_at(:at(spot)))
   if place is :face(edge) { sides_of_site(layout, edge, :at(spot)) }
   if place is :edge(edge) {
     prove layout.is_wired()
-    wired_at(layout, edge)
     sides_of_site(layout, edge, :at(spot))
     sides_of_site(layout, other_half(edge), :at(spot))
     plane.pair_symmetries(layout.first(edge), layout.second(edge), probe_at(:at(spot)))
@@ -285,7 +256,6 @@ proof fn sides_of_site(layout: Layout, edge: Int, site: Site) {
   claim if is_between(a, b, probe_at(site)) { layout.can_split(edge, site) }
 
   sound_at(layout, edge)
-  plane.probe_is_at(site)
   plane.along_side(a, b, c, probe_at(site))
   plane.same_position(a, b, site, probe_at(site))
   plane.same_position(b, c, site, probe_at(site))

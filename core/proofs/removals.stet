@@ -20,8 +20,6 @@ proof fn ring_has_all(layout: Layout, vertex: Int, ring: [Edge]) {
   require layout.is_sound(), vertex >= corner_count, layout.is_ring(vertex, ring)
   claim layout.has_all_spokes(vertex, ring)
 
-  prove layout.is_wired()
-
   spokes: [Int] = ring
   prove every i in 0..ring.size {
     spokes.has(layout.next_spoke(ring[i])) and spokes.has(layout.next(other_half(ring[i])))
@@ -29,8 +27,6 @@ proof fn ring_has_all(layout: Layout, vertex: Int, ring: [Edge]) {
     (after, before) =
       (if i + 1 < ring.size { i + 1 } else { 0 }, if i > 0 { i - 1 } else { ring.size - 1 })
     spoke_facts(layout, ring[before])
-    prove spokes[after] == layout.next_spoke(ring[i])
-    prove spokes[before] == layout.next(other_half(ring[i]))
   }
 
   ring_is_whole(layout, vertex, spokes)
@@ -88,7 +84,6 @@ proof fn ear_is_flippable(layout: Layout, spoke: Int) {
   claim layout.has_two_apexes(spoke)
 
   spoke_facts(layout, spoke)
-  plane.turn_symmetries(layout.third(other_half(spoke)), layout.second(spoke), layout.third(spoke))
 }
 
 proof fn after_ear(before: Layout, after: Layout, vertex: Int, spoke: Int) {
@@ -126,12 +121,10 @@ proof fn ring_is_tripod(layout: Layout, vertex: Int, ring: [Edge]) {
   claim layout.has_frame() and layout.is_tripod(vertex, ring[0], ring[1], ring[2])
 
   (a, b, c) = (Int(ring[0]), Int(ring[1]), Int(ring[2]))
-  prove b == layout.next_spoke(a) and c == layout.next_spoke(b)
   prove layout.origin(a) == vertex and layout.origin(b) == vertex and layout.origin(c) == vertex
   wired_at(layout, a)
   wired_at(layout, b)
   wired_at(layout, c)
-  unfold layout.degree(vertex, layout.halves.size)
   prove every d in 0..layout.halves.size {
     if layout.origin(d) == vertex { d == a or d == b or d == c }
   } by {
@@ -191,7 +184,6 @@ proof fn after_merge(before: Layout, after: Layout, vertex: Int, spokes: [Edge; 
       wired_at(before, e)
       prove after.keeps_triangle(before, e)
       prove before.origin(e) != vertex and before.target(e) != vertex and before.apex(e) != vertex
-      unfold before.is_sound_beyond(vertex)
     }
   }
 }
@@ -222,13 +214,5 @@ proof fn last_takes_over(before: Layout, after: Layout, vertex: Int) {
 
   claim after.is_sound() and after.is_wired() and after.is_renaming_of(before, last, vertex)
 
-  prove before.is_wired()
-  prove every e in 0..after.halves.size {
-    after.first(e) == before.first(e) and before.origin(e) <= last
-  } by {
-    wired_at(before, e)
-  }
-
-  prove after.is_renaming_of(before, last, vertex)
   renaming_is_sound(before, after, last, vertex)
 }

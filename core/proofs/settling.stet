@@ -47,10 +47,6 @@ proof fn settled_at(mesh: Mesh, vertex: Int, suspects: [Edge], e: Int) {
   claim if 0 <= e < mesh.halves.size {
     mesh.is_legal(e) or is_suspect(suspects, e) or mesh.layout().is_beside(e, vertex)
   }
-
-  unfold mesh.is_settled_beyond(vertex, suspects)
-  unfold mesh.holds_only_points()
-  prove mesh.is_held(other_half(e)) == mesh.is_held(e)
 }
 
 proof fn halves_are_alike(layout: Layout, edge: Int) {
@@ -77,18 +73,6 @@ proof fn holds_changed(before: Mesh, after: Mesh, vertex: Int, was: [Edge], now:
   }
 
   claim after.is_settled_beyond(vertex, now)
-
-  prove every e: Int {
-    not after.is_held(e) or after.layout().origin(e) >= corner_count
-  } by {
-    settled_at(before, -1, was, e)
-  }
-
-  prove every e in 0..after.halves.size {
-    after.is_legal(e) or is_suspect(now, e) or after.layout().is_beside(e, vertex)
-  } by {
-    settled_at(before, -1, was, e)
-  }
 }
 
 proof fn suspect_cleared(mesh: Mesh, suspects: [Edge], edge: Edge) {
@@ -97,7 +81,6 @@ proof fn suspect_cleared(mesh: Mesh, suspects: [Edge], edge: Edge) {
 
   halves_are_alike(mesh.layout(), edge)
   prove mesh.is_legal(other_half(edge))
-  unfold mesh.is_settled_except(suspects + [edge]) 2
 }
 
 spec fn Layout.sides_around(self, edge: Int) -> [Int] {
@@ -157,11 +140,7 @@ proof fn stays_legal(before: Mesh, after: Mesh, e: Int, vertex: Int) {
   claim after.is_legal(e)
     or (not before.is_legal(e) and now.is_beside(e, vertex) == was.is_beside(e, vertex))
 
-  same_sites(was, now)
   wired_at(was, e)
-  wired_at(was, other_half(e))
-  unfold after.is_legal(e)
-  unfold before.is_legal(e)
 }
 
 proof fn renaming_settles(before: Mesh, after: Mesh, vertex: Int, renamed: Int, suspects: [Edge]) {
@@ -185,8 +164,6 @@ proof fn renaming_settles(before: Mesh, after: Mesh, vertex: Int, renamed: Int, 
     renamed_at(was, now, vertex, renamed, was.next(other_half(e)))
     renamed_at(was, now, vertex, renamed, was.previous(e))
     renamed_at(was, now, vertex, renamed, was.previous(other_half(e)))
-    unfold after.is_legal(e)
-    unfold before.is_legal(e)
   }
 }
 
@@ -267,7 +244,6 @@ proof fn merge_settles(
   prove every e: Int {
     not after.is_held(e) or after.layout().origin(e) >= corner_count
   } by {
-    settled_at(before, vertex, was, e)
     prove not (layout.target(e) == vertex) by { prove before.is_held(other_half(e)) }
   }
 
@@ -277,7 +253,6 @@ proof fn merge_settles(
     settled_at(before, vertex, was, e)
     stays_legal(before, after, e, vertex)
     prove layout.is_live(e) by { wired_at(layout, e) }
-    wired_at(layout, e)
     wired_at(layout, other_half(e))
     prove not layout.is_beside(e, vertex)
   }
@@ -297,9 +272,7 @@ proof fn height_is_set(before: Mesh, after: Mesh, spot: Spot) {
   claim every e: Int { now.first(e) == was.first(e) }
   claim now.spots == was.spots or now.site(was.spots.size + corner_count) == :at(spot)
 
-  if now.spots == was.spots {
-    holds_changed(before, after, -1, [], [])
-  } else {
+  if now.spots == was.spots {} else {
     spot_added(was, now, spot)
     renaming_settles(before, after, corner_count, corner_count, [])
   }

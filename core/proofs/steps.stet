@@ -125,10 +125,6 @@ proof fn walk_starts(layout: Layout, start: Place, line: Line, q: Probe) {
 
   (from, to, p) = (Site.at(line.from), Site.at(line.to), probe_at(:at(line.from)))
   plane.ends_are_on_line(from, to)
-  plane.pair_symmetries(from, to, q)
-  unfold layout.is_in(start, p)
-  unfold layout.is_in(start, q)
-  unfold layout.is_past(start, line, q)
   if start is :vertex(vertex) { plane.pair_symmetries(layout.site(vertex), from, p) }
   if start is :edge(edge) | :face(edge) {
     sound_at(layout, edge)
@@ -157,9 +153,7 @@ proof fn from_start(line: Line, a: Site, b: Site, q: Probe) {
 
   to = Site.at(line.to)
   plane.ends_are_on_line(from, to)
-  plane.pair_symmetries(from, to, q)
   plane.pair_symmetries(a, from, q)
-  plane.turn_symmetries(a, b, from)
   plane.same_position(a, b, from, p)
   if order(from, q) == 0 { plane.same_position(a, b, from, q) }
   plane.along_line(from, to, a, b, from, q)
@@ -171,8 +165,6 @@ proof fn step_enters(layout: Layout, place: Place, line: Line, step: Step, q: Pr
   claim layout.is_past(step.through, line, q)
 
   unfold layout.is_step(place, line, step)
-  unfold layout.is_past(place, line, q)
-  unfold layout.is_past(step.through, line, q)
   if place is :vertex(_) and step.through is :face(edge) {
     beside_vertex(line, layout.first(edge), layout.second(edge), q)
     beside_vertex(line, layout.first(edge), layout.third(edge), q)
@@ -187,7 +179,6 @@ proof fn beside_vertex(line: Line, a: Site, b: Site, q: Probe) {
   plane.along_line(:at(line.from), :at(line.to), a, b, a, q)
   plane.along_line(:at(line.from), :at(line.to), b, a, a, q)
   plane.turn_symmetries(a, b, a)
-  plane.pair_symmetries(a, b, q)
 }
 
 proof fn step_lands(layout: Layout, place: Place, line: Line, step: Step, q: Probe) {
@@ -202,18 +193,9 @@ proof fn step_lands(layout: Layout, place: Place, line: Line, step: Step, q: Pro
   claim if progress > 0 { layout.is_past(step.reaches, line, q) }
 
   step_enters(layout, place, line, step, q)
-  unfold layout.is_step(place, line, step)
   if step.through is :edge(edge) {
-    sound_at(layout, edge)
-    frame_is_clear(layout, q)
     beside_vertex(line, layout.first(edge), layout.second(edge), q)
-    plane.along_side(layout.first(edge), layout.second(edge), layout.third(edge), q)
-    plane.pair_symmetries(layout.first(edge), layout.second(edge), q)
     plane.pair_symmetries(:at(line.from), :at(line.to), q)
-    unfold layout.is_past(step.through, line, q)
-    unfold layout.is_in(step.through, q)
-    unfold layout.is_in(step.reaches, q)
-    unfold layout.is_past(step.reaches, line, q)
   }
 
   if step.through is :face(face) {
@@ -240,20 +222,10 @@ proof fn exit_lands(layout: Layout, face: Edge, exit: Int, line: Line, reached: 
   sound_at(layout, exit)
   (a, b, c) = (layout.first(exit), layout.second(exit), layout.third(exit))
   unfold layout.is_past(:face(face), line, q)
-  prove line.has_crossed(b, c, q) and line.has_crossed(c, a, q)
-  unfold layout.is_in(:face(face), q)
-  prove layout.is_in(:face(face), q) == is_inside(a, b, c, q)
   frame_is_clear(layout, q)
-  plane.pair_symmetries(:at(line.from), :at(line.to), q)
   plane.weights_across(a, b, c, :at(line.from), :at(line.to), q)
   plane.along_side(a, b, c, q)
-  if line.side_of(a) == 0 {
-    beside_vertex(line, a, b, q)
-    beside_vertex(line, a, c, q)
-  }
-
-  unfold layout.is_in(reached, q)
-  unfold layout.is_past(reached, line, q)
+  if line.side_of(a) == 0 { beside_vertex(line, a, b, q) }
 }
 
 // A step reaches a corner of the frame only past the line's end, so a walk never goes on from one.
@@ -268,14 +240,11 @@ proof fn step_reaches(layout: Layout, place: Place, line: Line, step: Step) {
   (from, to, q) = (Site.at(line.from), Site.at(line.to), line.end())
   unfold layout.is_step(place, line, step)
   plane.ends_are_on_line(from, to)
-  plane.spot_is_on_map(line.to)
   if step.through is :edge(edge) {
     sound_at(layout, edge)
     if step.reaches is :vertex(vertex) and vertex < corner_count {
       behind = if vertex == layout.origin(edge) { layout.second(edge) } else { layout.first(edge) }
       plane.along_side(layout.first(edge), layout.second(edge), layout.third(edge), q)
-      plane.pair_symmetries(from, to, q)
-      prove layout.site(vertex) == :corner(vertex)
       corner_ends_line(line, vertex, behind)
     }
   }
@@ -299,16 +268,9 @@ proof fn corner_ends_line(line: Line, corner: Corner, behind: Site) {
 
   (from, to, a) = (Site.at(line.from), Site.at(line.to), Site.corner(corner))
   (after, before) = (Site.corner((corner + 1) % 3), Site.corner((corner + 2) % 3))
-  plane.ends_are_on_line(from, to)
-  plane.spot_is_on_map(line.to)
-  plane.map_is_in_frame(line.end())
-  plane.pair_symmetries(from, to, line.end())
-  plane.pair_symmetries(a, behind, line.end())
   beside_vertex(line, a, after, line.end())
   plane.in_line(from, to, behind, a, after)
-  plane.turn_symmetries(behind, a, after)
   plane.site_is_in_frame(corner, behind)
-  prove lean(a, after, line.end()) > 0
 }
 
 proof fn corner_ends_face(line: Line, corner: Corner, b: Site, c: Site) {
@@ -319,11 +281,7 @@ proof fn corner_ends_face(line: Line, corner: Corner, b: Site, c: Site) {
   claim line.past(:corner(corner), line.end()) < 0
 
   (a, after) = (Site.corner(corner), Site.corner((corner + 1) % 3))
-  plane.ends_are_on_line(:at(line.from), :at(line.to))
-  plane.ends_are_on_line(a, after)
-  plane.spot_is_on_map(line.to)
   plane.map_is_in_frame(line.end())
-  prove lean(a, after, line.end()) > 0
   beside_vertex(line, a, b, line.end())
   beside_vertex(line, a, c, line.end())
   plane.weights_across(a, b, c, a, after, line.end())
@@ -341,7 +299,6 @@ proof fn edge_meets_line(layout: Layout, edge: Int, line: Line) {
   }
 
   sound_at(layout, edge)
-  plane.pair_symmetries(:at(line.from), :at(line.to), line.end())
   if line.side_of(a) == 0 and line.side_of(b) == 0 {
     plane.in_line(:at(line.from), :at(line.to), a, b, c)
   }
@@ -355,9 +312,6 @@ proof fn spoke_meets_line(layout: Layout, spoke: Int, line: Line) {
     line.runs_with(layout.first(spoke), layout.second(spoke))
   }
 
-  prove layout.is_wired()
-
-  spoke_facts(layout, spoke)
   edge_meets_line(layout, spoke, line)
 }
 
@@ -372,28 +326,8 @@ proof fn end_is_plain(layout: Layout, place: Place, line: Line) {
     lean(layout.first(edge), layout.second(edge), line.end())
       == turn(layout.first(edge), layout.second(edge), :at(line.to))
   }
-
-  plane.probe_is_at(:at(line.to))
-  if place is :edge(edge) {
-    plane.same_position(layout.first(edge), layout.second(edge), :at(line.to), line.end())
-  }
 }
 
 spec fn spot_order(a: Spot, b: Spot) -> Int {
   if a == b { 0 } else if a < b { -1 } else { 1 }
-}
-
-// With no points, the frame is the only triangle.
-proof fn frame_holds(layout: Layout, spot: Spot) {
-  require layout.is_sound()
-  claim if layout.spots.is_empty() { layout.is_in(:face(0), probe_at(:at(spot))) }
-
-  prove layout.is_wired()
-
-  wired_at(layout, 0)
-  plane.spot_is_on_map(spot)
-  plane.map_is_in_frame(probe_at(:at(spot)))
-  prove layout.site(0) == :corner(0)
-    and layout.site(1) == :corner(1)
-    and layout.site(2) == :corner(2)
 }
