@@ -19,6 +19,8 @@
 6. The surface depends only on the points and breaklines that it has now, and not on the order of
    the edits, so last week's volume comes out the same when it is loaded again.
 7. Heights, cross sections, contours and volumes all describe the same triangles.
+8. A breakline stays as it was given, with all of its points, until it is removed.
+9. The work of an edit depends on the triangles that it meets, and not on the size of the surface.
 
 ## Other rules
 - A breakline that crosses itself is refused. One whose last point repeats its first is a ring.
@@ -32,7 +34,8 @@
 - Points that are all on one line make no triangles, contours or volume, but have heights and cross
   sections along that line.
 - A cross section leaves out what's outside the outline, and measures distance from the start of the
-  line that was asked for.
+  line that was asked for. Distances never go backward, but two stations that are closer than a float
+  can tell may have the same one.
 - For contours, ground that's exactly at the level counts as above it. So a terrace at that level has
   a contour along its lip, and a pit's floor or a lone peak at that level has none.
 - Ground below the level takes nothing away from a volume.

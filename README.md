@@ -67,23 +67,46 @@ Send points in batches, which are put in a good order for you. Adding or removin
 one point at a time redraws a fan of triangles in each call, and is up to hundreds of times slower.
 
 ## How sure it is
-**Proved,** for calls that return:
-- A refused edit changes nothing, including a breakline that's refused for crossing another.
+**Proved,** for any edits in any order, and for calls that return. The claims are in pit.stet, and
+the reasons are in core/proofs/.
+- `triangles()` covers the outline with no holes and no overlaps: each position inside the points'
+  convex hull belongs to exactly one triangle, if a shared edge or corner is counted once. Every
+  triangle is counterclockwise, and its corners are surveyed points at their given heights.
+- No breakline goes through the inside of a triangle.
+- A breakline is accepted exactly when `add_points` would take its points, it has two different ones,
+  and it crosses neither itself nor another. A refusal for crossing names one that it does cross.
+  Two legs that cut through each other always count as crossing, and two that don't meet never do.
+  Where they meet at a listed point, whether that's crossing or touching is only tested.
+- An accepted breakline is kept as it was given, less repeated points, under an id that has never
+  been used. No edit changes another breakline, or removes a point that one lists.
+- `remove_points` is refused only for a position that has no point, or whose point a breakline lists.
+  `add_points` is refused only for a number out of range or for two heights at one position, and
+  `remove_breakline` only for an id that the surface doesn't have. A refused edit changes nothing.
 - Once points or a breakline are added, the height at each of their points is exactly the one given.
   It stays so until that point is given again or removed. No edit adds, removes or changes any other
-  point.
-- `add_points` is refused only for a number out of range or for two heights at one position, and
-  `remove_breakline` only for an id that the surface doesn't have.
+  point, and `points()` lists each point once, at that height.
+- Every edge is Delaunay unless the mesh has it fixed. That only the edges on today's breaklines are
+  fixed is only tested.
 - The tests for which side of a line a point is on, and whether it's inside or outside a circle, are
   exact for all coordinates.
 - One triangle's volume is never negative, nor more than a block as tall as its highest corner.
 
-**Only tested,** against a slow model after random edits (tests/), and at a million points from C++:
-- Triangles cover the outline with no holes or overlaps, cross no breakline, and are Delaunay.
-- Which breaklines and which removals of points are refused.
-- The order of the edits leaves no trace, even in a grid, where four points share each circle.
-- Heights between points, cross sections, contours and volumes agree with the triangles.
+**Checked on every call,** as are the indexes and overflow that the compiler couldn't rule out. The
+proofs rest on these checks. Only a bug in the library can fail one, and that aborts the process.
+- A new leg ends up with edges along it, and no fixed edge was in its way.
+- A point that's being removed ends up with three neighbors, which are counterclockwise. If it's on
+  a breakline, it has just two fixed edges, which are in line and on the same legs.
 
-The C++ wrapper is tested by example. Indexes and overflow that the compiler couldn't rule out are
-checked at run time, and so is that a new breakline never flips away the edge of another. Only a bug
-in the library can fail those checks, and that aborts the process.
+**Only tested:**
+- That every call returns, without failing one of those checks or looping forever.
+- Heights between points, cross sections, contours and volumes. After random edits (tests/), they are
+  compared with exact fractions, on grids, scattered points and slivers at map coordinates, and at
+  the limits of the range. They have to agree to about 15 digits, and a volume to about 14, give or
+  take a thousandth of a cubic millimeter for each triangle. That contours are joined into whole
+  lines is tested only at small coordinates, and on one tilted plane.
+- The order of the edits leaves no trace, even in a grid, where four points share each circle.
+- Which reason and which index a refusal gives.
+- Edits are local. hosts/cpp/local.cpp fails if a small edit takes over four times as long among a
+  million points and 124,000 breaklines as it does in a patch of 10,000 points. It leaves out edits
+  at the outline, where one point can rightly change a long fan of triangles.
+- The C++ wrapper, by example, and with a million points.
