@@ -1,0 +1,52 @@
+// Checks that an edit needs memory in proportion to the surface, by counting what the library
+// allocates. The counts are the same on every run.
+#include <algorithm>
+#include <cstddef>
+#include <cstring>
+
+#include "check.hpp"
+#include "pit.hpp"
+
+static size_t bytes_held = 0, most_held = 0;
+
+// Each block has its size in front of it.
+struct alignas(std::max_align_t) Header {
+  size_t size;
+};
+
+static void *resize(void *block, size_t size) {
+  Header *header = block ? static_cast<Header *>(block) - 1 : nullptr;
+  bytes_held += size - (header ? header->size : 0);
+  most_held = std::max(most_held, bytes_held);
+  header = static_cast<Header *>(std::realloc(header, sizeof(Header) + size));
+  CHECK(header);
+  header->size = size;
+  return header + 1;
+}
+
+static void *allocate(size_t size) { return resize(nullptr, size); }
+static void *allocate_zeros(size_t size) { return std::memset(allocate(size), 0, size); }
+
+static void release(void *block) {
+  if (block) std::free(static_cast<Header *>(resize(block, 0)) - 1);
+}
+
+// A straight lip of 500 m, which drifts across one row of a grid of 25 cm.
+static void a_lip_that_grazes_a_grid() {
+  std::vector<pit::Point> points;
+  for (int64_t y = 0; y <= 750; y += 250)
+    for (int64_t x = 0; x <= 500'000; x += 250) points.push_back({x, y, 0});
+
+  pit::Surface surface;
+  surface.add_points(points);
+  size_t before = most_held = bytes_held;
+  surface.add_breakline({{0, 250, 0}, {500'000, 500, 0}});
+  std::printf("%zu bytes for the surface, and %zu more for the lip\n", before, most_held - before);
+  CHECK(most_held - before <= 2 * before);
+}
+
+int main() {
+  static const pit_Allocator counting = {allocate, allocate_zeros, resize, release};
+  pit_use_allocator(&counting);
+  a_lip_that_grazes_a_grid();
+}
