@@ -6,6 +6,7 @@
 
 #include "check.hpp"
 #include "pit.hpp"
+#include "strips.hpp"
 
 static size_t bytes_held = 0, most_held = 0;
 
@@ -45,8 +46,31 @@ static void a_lip_that_grazes_a_grid() {
   CHECK(most_held - before <= 2 * before);
 }
 
+// No edit needs more than twice the surface's own memory on top of it, which is enough for every list
+// to grow.
+static void every_edit_along(const Strip &strip) {
+  pit::Surface surface;
+  surface.add_points(strip.points);
+  size_t allowed = 3 * bytes_held;
+  auto measure = [&](const char *edit, auto call) {
+    most_held = bytes_held;
+    call();
+    if (most_held > allowed) std::printf("%s: %s: %zu bytes\n", strip.name.c_str(), edit, most_held);
+    CHECK(most_held <= allowed);
+  };
+
+  int64_t id = edit_along(surface, strip, measure);
+  measure("remove the breakline", [&] { surface.remove_breakline(id); });
+
+  std::vector<pit::Position> positions;
+  for (const auto &point : surface.points()) positions.push_back({point.x, point.y});
+  measure("remove every point", [&] { surface.remove_points(positions); });
+}
+
 int main() {
   static const pit_Allocator counting = {allocate, allocate_zeros, resize, release};
   pit_use_allocator(&counting);
+  for (const Strip &strip : strips(1000)) every_edit_along(strip);
   a_lip_that_grazes_a_grid();
+  CHECK(bytes_held == 0);
 }
