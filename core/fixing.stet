@@ -67,25 +67,28 @@ fn Mesh.clear_the_way(edit self, vertex: Vertex, line: Line, edit suspects: List
 
   var crossing = Deque<Edge>(), step = @step_from_vertex(vertex, line)
   while step.reaches is :edge(edge) {
-    invariant every e in crossing { not @is_held(e) }
+    invariant every e in crossing { not @is_held(e) and @layout().suspects_quad(e, suspects) }
 
     if @is_fixed(edge) {
       panic("a breakline that crosses another is refused before it's fixed")
     }
 
+    // However often it's flipped, it stays among the triangles that the line goes through.
+    suspects.push(edge)
+    suspects.extend(@sides_around(edge))
     crossing.push_back(edge)
     step = @step_from_edge(edge, line)
   }
 
-  suspects.extend(crossing.map(edge => edge))
   while crossing.pop_front() is some(edge) {
     invariant @is_sound() and @is_settled_except(suspects) and @keeps_legs(old self)
-    invariant every e in crossing { not @is_held(e) and suspects.has(e) }
+    invariant every e in crossing { not @is_held(e) and @layout().suspects_quad(e, suspects) }
 
     if @can_flip(edge) {
-      spec (before, waiting) = (self, suspects)
-      @flip_convex(edge, edit suspects)
-      proof flip_settles(before, self, edge, -1, waiting, suspects)
+      spec before = self
+      @flip_convex(edge)
+      proof flip_settles(before, self, edge, -1, suspects, suspects)
+      proof quads_stay_suspect(before.layout(), @layout(), edge, suspects)
     }
 
     if @side_of(line, @origin(edge)) * @side_of(line, @target(edge)) < 0 {

@@ -105,7 +105,8 @@ fn Mesh.split_edge(edit self, edge: Edge) {
   proof pieces_keep_legs(old self, self, edge)
   proof pieces_settle(split, self, edge, suspects)
   spec moved = self
-  @flip(edge, edit suspects)
+  suspects.extend(@sides_around(edge))
+  @flip(edge)
   proof convex_flip(split.layout(), @layout(), edge)
   proof flip_settles(moved, self, edge, -1, waiting, suspects)
   @settle(suspects)

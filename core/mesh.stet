@@ -215,19 +215,23 @@ fn Mesh.link(edit self, a: Edge, b: Edge, c: Edge) {
   @halves[c].next = a
 }
 
-// Makes the edge the other diagonal of its two triangles, and adds the four edges around them to
-// `suspects`, since those may no longer be Delaunay.
-fn Mesh.flip(edit self, edge: Edge, edit suspects: List<Edge>) {
+// The other sides of the edge's two triangles, which may no longer be Delaunay once it's flipped.
+inline fn Mesh.sides_around(self, edge: Edge) -> [Edge; 4] {
+  claim result[..] == @layout().sides_around(edge)
+
+  [@next(edge), @previous(edge), @next(twin(edge)), @previous(twin(edge))]
+}
+
+// Makes the edge the other diagonal of its two triangles.
+fn Mesh.flip(edit self, edge: Edge) {
   spec before = (old self).layout()
   proved require @is_wired(), before.has_two_apexes(edge), not @is_held(edge)
   claim @is_wired() and @layout().is_flip_of(before, edge) and @keeps_legs(old self)
-  claim suspects == old suspects + before.sides_around(edge)
 
   back = twin(edge)
   proof wired_at(before, edge)
   proof wired_at(before, back)
-  (left_next, left_previous) = (@next(edge), @previous(edge))
-  (right_next, right_previous) = (@next(back), @previous(back))
+  [left_next, left_previous, right_next, right_previous] = @sides_around(edge)
 
   @spokes[@origin(edge)] = right_next
   @spokes[@origin(back)] = left_next
@@ -237,19 +241,17 @@ fn Mesh.flip(edit self, edge: Edge, edit suspects: List<Edge>) {
   @link(back, right_previous, left_next)
   proof after_flip(before, @layout(), edge)
   proof flip_keeps_legs(old self, self, edge)
-  suspects.extend([left_next, left_previous, right_next, right_previous])
 }
 
 // The usual kind of flip, which leaves every triangle counterclockwise.
-inline fn Mesh.flip_convex(edit self, edge: Edge, edit suspects: List<Edge>) {
+inline fn Mesh.flip_convex(edit self, edge: Edge) {
   spec before = (old self).layout()
   proved require @is_sound(), edge < @halves.size, before.is_convex(edge), not @is_held(edge)
   claim @is_sound() and @keeps_legs(old self)
   claim before.has_two_apexes(edge) and @layout().is_flip_of(before, edge)
-  claim suspects == old suspects + before.sides_around(edge)
 
   proof convex_is_flippable(before, edge)
-  @flip(edge, edit suspects)
+  @flip(edge)
   proof convex_flip(before, @layout(), edge)
 }
 
@@ -280,7 +282,8 @@ fn Mesh.settle(edit self, take suspects: List<Edge>) {
     spec (before, waiting) = (self, suspects + [edge])
     if @should_flip(edge) {
       proof illegal_is_convex(@layout(), edge)
-      @flip_convex(edge, edit suspects)
+      suspects.extend(@sides_around(edge))
+      @flip_convex(edge)
       proof flip_settles(before, self, edge, -1, waiting, suspects)
     } else {
       proof suspect_cleared(self, suspects, edge)

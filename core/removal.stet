@@ -157,7 +157,8 @@ fn Mesh.flip_down_to_three(edit self, vertex: Vertex, edit suspects: List<Edge>)
     candidates.push_back(@next_spoke(spoke))
     spec (before, waiting) = (self, suspects)
     proof ear_is_flippable(@layout(), spoke)
-    @flip(spoke, edit suspects)
+    suspects.extend(@sides_around(spoke))
+    @flip(spoke)
     proof after_ear(before.layout(), @layout(), vertex, spoke)
     proof flip_settles(before, self, spoke, vertex, waiting, suspects)
     degree -= 1

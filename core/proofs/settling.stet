@@ -131,6 +131,25 @@ proof fn flip_settles(before: Mesh, after: Mesh, edge: Int, vertex: Int, was: [E
   }
 }
 
+// The edge and the other sides of its two triangles are all suspects.
+spec fn Layout.suspects_quad(self, edge: Int, suspects: [Edge]) -> Bool {
+  is_suspect(suspects, edge) and every e in @sides_around(edge) { is_suspect(suspects, e) }
+}
+
+// A flip only rearranges the sides of its own two triangles.
+proof fn quads_stay_suspect(before: Layout, after: Layout, edge: Int, suspects: [Edge]) {
+  require before.is_wired(), before.has_two_apexes(edge), after.is_flip_of(before, edge)
+  require before.suspects_quad(edge, suspects)
+
+  claim every e: Int {
+    if before.suspects_quad(e, suspects) { after.suspects_quad(e, suspects) }
+  } by {
+    wired_at(before, edge)
+    wired_at(before, other_half(edge))
+    unfold after.is_flip_of(before, edge)
+  }
+}
+
 proof fn stays_legal(before: Mesh, after: Mesh, e: Int, vertex: Int) {
   spec (was, now) = (before.layout(), after.layout())
 
