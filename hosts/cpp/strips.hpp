@@ -11,6 +11,7 @@ struct Strip {
   std::string name;
   std::vector<pit::Point> points;
   pit::Point from, to;
+  bool grazes;  // The breakline drifts through a straight row, or from one all the way to the next.
 };
 
 // Each strip has two rows of points to the south of the breakline and two to its north. The rows are
@@ -33,7 +34,9 @@ inline std::vector<Strip> strips(int64_t columns) {
         for (int64_t end : {0, 100, 500, 1000}) {
           std::string name = "bend " + std::to_string(bend) + ", roughness " + std::to_string(roughness) +
                              ", from " + std::to_string(start) + " to " + std::to_string(end);
-          all.push_back({name, points, {-spacing, start, 0}, {(columns + 1) * spacing, end, 0}});
+          int ends_in_line = (start % gap == 0) + (end % gap == 0);
+          bool grazes = bend == 0 && start != end && ends_in_line >= (roughness ? 1 : 2);
+          all.push_back({name, points, {-spacing, start, 0}, {(columns + 1) * spacing, end, 0}, grazes});
         }
     }
   return all;
