@@ -93,6 +93,9 @@ fn Mesh.clear_the_way(edit self, vertex: Vertex, line: Line, edit suspects: List
 
     if @side_of(line, @origin(edge)) * @side_of(line, @target(edge)) < 0 {
       crossing.push_back(edge)
+    } else if crossing.pop_back() is some(behind) {
+      // Its neighbor may have been waiting for it. Going on would clear a fan at one edge a round.
+      crossing.push_front(behind)
     }
   }
 }
