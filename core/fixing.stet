@@ -16,9 +16,9 @@ fn Mesh.legs_on(self, edge: Edge) -> List<Leg> {
 }
 
 // Makes edges from one point of the mesh to another, and fixes them. No fixed edge may be in the
-// way.
-pub fn Mesh.fix(edit self, from: Spot, to: Spot, legs: [Leg]) {
-  proved require @is_sound(), @is_settled(), from != to
+// way. It then settles the mesh, along with any suspects that an earlier edit has left.
+pub fn Mesh.fix(edit self, from: Spot, to: Spot, legs: [Leg], take suspects: List<Edge> = []) {
+  proved require @is_sound(), @is_settled_except(suspects), from != to
   claim @is_sound() and @is_settled() and @keeps_legs(old self)
   claim every leg in legs { @has_leg(leg, from, to) }
 
@@ -27,12 +27,11 @@ pub fn Mesh.fix(edit self, from: Spot, to: Spot, legs: [Leg]) {
   var reached = from
   proof plane.ends_are_on_line(:at(from), :at(to))
   while reached != to {
-    invariant @is_sound() and @is_settled() and @keeps_legs(old self)
+    invariant @is_sound() and @is_settled_except(suspects) and @keeps_legs(old self)
     invariant @has_vertex(vertex, reached) and line.side_of(:at(reached)) == 0
     invariant @covers_up_to(:at(reached), line, legs)
 
     spec start = self
-    var suspects = List<Edge>()
     @clear_the_way(vertex, line, edit suspects)
     edge = @edge_along(vertex, line)
     spec cleared = self
@@ -42,8 +41,9 @@ pub fn Mesh.fix(edit self, from: Spot, to: Spot, legs: [Leg]) {
     vertex = @target(edge)
     reached = @spot(vertex)
     proof holds_changed(cleared, self, -1, suspects, suspects)
-    @settle(suspects)
   }
+
+  @settle(suspects)
 }
 
 fn Mesh.edge_along(self, vertex: Vertex, line: Line) -> Edge {
@@ -62,7 +62,7 @@ fn Mesh.edge_along(self, vertex: Vertex, line: Line) -> Edge {
 // wait until their two triangles make a convex shape, but there's always one that doesn't (Sloan,
 // "A fast algorithm for generating constrained Delaunay triangulations", 1993).
 fn Mesh.clear_the_way(edit self, vertex: Vertex, line: Line, edit suspects: List<Edge>) {
-  proved require @is_sound(), @is_settled(), suspects.is_empty()
+  proved require @is_sound(), @is_settled_except(suspects)
   claim @is_sound() and @is_settled_except(suspects) and @keeps_legs(old self)
 
   var crossing = Deque<Edge>(), step = @step_from_vertex(vertex, line)

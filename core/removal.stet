@@ -37,7 +37,7 @@ fn Mesh.remove(edit self, spot: Spot) {
   match spokes.filter(spoke => @is_fixed(spoke)) {
     [] => {
       proof holds_changed(self, self, vertex, [], [])
-      @remove_vertex(vertex, spot)
+      @settle(@remove_vertex(vertex, spot))
     }
     [back, ahead] if @are_one_stretch(back, ahead) => {
       (from, to, legs) = (@spot(@target(back)), @spot(@target(ahead)), @legs_on(back))
@@ -45,8 +45,10 @@ fn Mesh.remove(edit self, spot: Spot) {
       @fixed.swap_remove(even_half(ahead))
       spec loosened = self
       proof holds_changed(old self, self, vertex, [], [])
-      @remove_vertex(vertex, spot)
-      @fix(from, to, legs)
+
+      // The legs are joined before anything settles, or all the ground along them would be redrawn
+      // as if they had gone, and then redrawn again.
+      @fix(from, to, legs, @remove_vertex(vertex, spot, kept: [back, ahead]))
       proof join_keeps_legs(old self, loosened, self, back, ahead, from, to)
     }
     else => panic("legs that don't end at a point are in one line there, or they would cross")
@@ -63,21 +65,22 @@ fn Mesh.are_one_stretch(self, back: Edge, ahead: Edge) -> Bool {
     and @legs_on(back) == @legs_on(ahead)
 }
 
-fn Mesh.remove_vertex(edit self, vertex: Vertex, spot: Spot) {
+// Returns the edges that may no longer be Delaunay.
+fn Mesh.remove_vertex(edit self, vertex: Vertex, spot: Spot, kept: [Edge] = []) -> List<Edge> {
   proved require @is_sound(), @is_settled_beyond(vertex, []), corner_count <= vertex < @spokes.size
   proved require @layout().spots[vertex - corner_count] == spot, @is_loose(vertex)
-  claim @is_sound() and @is_settled() and @keeps_legs(old self)
+  claim @is_sound() and @is_settled_except(result) and @keeps_legs(old self)
   claim every other: Spot {
     @heights.get(other) == if other == spot { none } else { (old @heights).get(other) }
   }
 
   var suspects = List<Edge>()
-  @flip_down_to_three(vertex, edit suspects)
+  @flip_down_to_three(vertex, kept, edit suspects)
   @merge_around(vertex, edit suspects)
   spec merged = self
   @drop_vertex(vertex, spot)
   proof renaming_settles(merged, self, @spokes.size, vertex, suspects)
-  @settle(suspects)
+  suspects
 }
 
 // The last vertex takes over this one's number, as its entry does in `heights`.
@@ -131,7 +134,10 @@ fn Mesh.renumber(edit self, vertex: Vertex, renumbered: Vertex) {
 // Flips edges away from the vertex until it has three. Each flip cuts an ear off the polygon of its
 // neighbors. A polygon has two ears, so there's always one that doesn't have the vertex inside it.
 // The vertex may be on the cut, and the flat triangle that this leaves goes when the vertex does.
-fn Mesh.flip_down_to_three(edit self, vertex: Vertex, edit suspects: List<Edge>) {
+//
+// Two edges in one line may be kept from being flipped, so that nothing comes to cross that line.
+// The neighbors on each side of it then have an ear of their own.
+fn Mesh.flip_down_to_three(edit self, vertex: Vertex, kept: [Edge], edit suspects: List<Edge>) {
   proved require @is_sound(), corner_count <= vertex < @spokes.size, @is_loose(vertex)
   proved require @is_settled_beyond(vertex, suspects)
   claim @is_settled_beyond(vertex, suspects)
@@ -150,7 +156,7 @@ fn Mesh.flip_down_to_three(edit self, vertex: Vertex, edit suspects: List<Edge>)
     invariant @is_loose(vertex) and @is_settled_beyond(vertex, suspects) and @keeps_legs(old self)
 
     spoke = candidates.pop_front() else panic("a polygon has an ear without the vertex in it")
-    if @origin(spoke) != vertex or not @is_ear(spoke) { continue }
+    if @origin(spoke) != vertex or kept.has(spoke) or not @is_ear(spoke) { continue }
 
     // Only its two neighbors can become ears by this flip.
     candidates.push_back(@next(twin(spoke)))
