@@ -111,6 +111,14 @@ test "a point on a breakline has its own height, and can be removed, unlike the 
   expect plan(surface) == plan(ridge())
 }
 
+test "a breakline's own point takes the height that a later point or breakline gives it" {
+  var surface = ridge()
+  _ = surface.add_breakline([point(20, 0, 0), point(20, 9, 0)])
+  expect surface.height_at(at(10, 0)) == 4.0
+  surface.add_points([point(0, 0, 2)])
+  expect surface.height_at(at(10, 0)) == 1.0
+}
+
 test "a shared stretch stays sharp until both breaklines are gone" {
   var surface = ridge()
   second = surface.add_breakline([point(20, 0, 8), point(0, 0, 8)])

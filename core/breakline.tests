@@ -33,6 +33,12 @@ test "paths may meet, end on each other, touch and share a stretch" {
   expect not cross(west_to_east, west_to_east)
 }
 
+// This is an open question in NOTES.md.
+test "a path may join another from one side, and leave it on the other" {
+  expect not cross(west_to_east, [(2, -1), (2, 0), (3, 0), (3, 1)])
+  expect not cross(west_to_east, [(2, -1), (2, 0), (3, 0), (2, 0), (2, 1)])
+}
+
 test "a ring doesn't cross itself, and a figure of eight does" {
   expect not path([(0, 0), (2, 0), (2, 2), (0, 2), (0, 0)]).crosses_itself()
   expect path([(0, 0), (2, 2), (2, 0), (0, 2), (0, 0)]).crosses_itself()

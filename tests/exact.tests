@@ -99,6 +99,13 @@ pub fn contour_pieces(triangles: [Triangle], level: Int) -> List<(Mark, Mark)> {
   })
 }
 
+// Where the outline goes through the level, which is the only place that a contour may end.
+pub fn contour_ends(triangles: [Triangle], level: Int) -> List<Mark> {
+  edges = triangles.flat_map(triangle => sides(triangle).map(side => side))
+  ends = edges.filter(((p, q)) => (p.z >= level) != (q.z >= level) and not edges.has((q, p)))
+  ends.map(((p, q)) => mark_at_level(p, q, level))
+}
+
 // Cuts away the part of the triangle that's below the level, and adds up a fan of prisms.
 pub fn volume_above(triangle: Triangle, level: Int) -> Fraction {
   var marks = List<Mark>(), total = ratio(0)

@@ -98,7 +98,7 @@ fn gap(p: ContourPoint, q: ContourPoint) -> F64 {
   max((p.x - q.x).abs() / max(q.x.abs(), 1.0), (p.y - q.y).abs() / max(q.y.abs(), 1.0))
 }
 
-test "contours have the exact pieces, rounded" (seed: Int, width: Width) {
+test "contours have the exact pieces, rounded and joined up" (seed: Int, width: Width) {
   set_time_limit(120s)
   var trial = edited_trial(seed, width, each(Kind.all))
   (triangles, levels) = (trial.surface.triangles(), trial.some_levels())
@@ -108,7 +108,10 @@ test "contours have the exact pieces, rounded" (seed: Int, width: Width) {
 
   for level in levels {
     var pieces = exact.contour_pieces(triangles, level).map(((p, q)) => (rounded(p), rounded(q)))
+    ends = exact.contour_ends(triangles, level).map(mark => rounded(mark))
     for contour in contours.filter(contour => contour.level == level) {
+      (first, last) = (contour.points[0], contour.points[contour.points.size - 1])
+      expect first == last or [first, last].all(p => ends.any(end => gap(p, end) <= rounding))
       for i in 1..contour.points.size {
         (from, to) = (contour.points[i - 1], contour.points[i])
         nearest = pieces.find_min_by(((p, q)) => max(gap(from, p), gap(to, q)))

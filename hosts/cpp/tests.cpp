@@ -43,6 +43,8 @@ static void a_bad_number_is_an_exception() {
   CHECK(refused.reason.kind == pit_Refusal_out_of_range && refused.reason.out_of_range == 1);
   CHECK(refused.what() == std::string("item 1 has a number beyond 100000000000 mm"));
   CHECK(surface.points().size() == 5);
+  CHECK(refusal_of([&] { surface.cross_section({0, 0}, {INT64_MAX, 0}); }).reason.out_of_range == 1);
+  CHECK(refusal_of([&] { surface.contours({0, 1, INT64_MAX}); }).reason.out_of_range == 2);
 }
 
 static void heights_are_interpolated() {
@@ -71,6 +73,7 @@ static void a_crossing_breakline_is_refused() {
   CHECK(refused.reason.crosses_breakline == lip && surface.points().size() == 7);
 
   surface.remove_breakline(lip);
+  CHECK(refusal_of([&] { surface.remove_breakline(lip); }).reason.no_such_breakline == lip);
   CHECK(surface.add_breakline(ramp) != lip);
 }
 
