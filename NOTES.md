@@ -3,12 +3,21 @@
 ## Open questions
 - **What is the surveyed outline?** The caller sends only points and breaklines, so the outline is
   taken to be the convex hull of the points. A bay in the edge of the survey is bridged by
-  triangles, and counts toward the volume.
+  triangles, and counts toward the volume, even if a ring of breakline goes around the survey. The
+  alternative is for the caller to send the outline.
 - **May two breaklines cross at a point that both of them list?** SPEC.md makes no exception, so
   that is refused too. To make a four-way junction, send one of the lines as two halves that end
   there.
 - **Does a shared stretch count as crossing?** It doesn't here. Breaklines may end on each other,
   touch and run along each other, even if one joins the other from the left and leaves to the right.
+  So a line that's refused for crossing is accepted if it follows the other for a millimeter. The
+  alternative is to refuse every change of sides, including a ramp that follows a lip and leaves it.
+- **May an edit change the heights along a breakline?** It may here, since the latest height at a
+  position wins. A new breakline that meets a lip 5 m lower pulls that point of the lip down, and an
+  old point that lies exactly on a new lip keeps its old height. The alternative is to refuse both.
+- **How long may one straight leg be?** SPEC.md gives no sizes. A leg that runs along thousands of
+  grid points takes seconds (README.md, Speed). Curing that means redrawing the ground beside it in
+  one step and not by flips, which needs new proofs about the mesh.
 
 ## Rules that always hold
 1. Triangles cover the surveyed outline, with no holes and no overlaps.
@@ -19,7 +28,7 @@
 6. The surface depends only on the points and breaklines that it has now, and not on the order of
    the edits, so last week's volume comes out the same when it is loaded again.
 7. Heights, cross sections, contours and volumes all describe the same triangles.
-8. A breakline stays as it was given, with all of its points, until it is removed.
+8. A breakline keeps its course on the map, with all of its points, until it is removed.
 9. The work of an edit depends on the triangles that it meets, and not on the size of the surface.
 
 ## Other rules

@@ -66,6 +66,14 @@ With a million points, on one core, as measured by hosts/cpp/scale.cpp:
 Send points in batches, which are put in a good order for you. Adding or removing a grid's outer row
 one point at a time redraws a fan of triangles in each call, and is up to hundreds of times slower.
 
+Two shapes take time that grows with the square of their size, though their memory doesn't:
+- **One straight leg that runs almost exactly along straight rows of points.** If it passes 8,000
+  columns of a grid and drifts by one row, adding it takes about 3 s, and so does removing it. If it
+  stays between two rows, only removing it is slow, at up to 2 s. As 25 shorter legs, the same
+  line takes milliseconds.
+- **One breakline with thousands of long legs side by side,** as in a tight zigzag or a square
+  spiral. With 8,000 legs that takes up to a few seconds.
+
 ## How sure it is
 **Proved,** for any edits in any order, and for calls that return. The claims are in pit.stet, and
 the reasons are in core/proofs/.
@@ -77,8 +85,9 @@ the reasons are in core/proofs/.
   and it crosses neither itself nor another. A refusal for crossing names one that it does cross.
   Two legs that cut through each other always count as crossing, and two that don't meet never do.
   Where they meet at a listed point, whether that's crossing or touching is only tested.
-- An accepted breakline is kept as it was given, less repeated points, under an id that has never
-  been used. No edit changes another breakline, or removes a point that one lists.
+- An accepted breakline's course on the map is kept as it was given, under an id that has never been
+  used. No edit moves another breakline, or removes a point that one lists. Its heights can change,
+  since they are those of the points that lie on it.
 - `remove_points` is refused only for a position that has no point, or whose point a breakline lists.
   `add_points` is refused only for a number out of range or for two heights at one position, and
   `remove_breakline` only for an id that the surface doesn't have. A refused edit changes nothing.
@@ -101,12 +110,17 @@ proofs rest on these checks. Only a bug in the library can fail one, and that ab
 - That every call returns, without failing one of those checks or looping forever.
 - Heights between points, cross sections, contours and volumes. After random edits (tests/), they are
   compared with exact fractions, on grids, scattered points and slivers at map coordinates, and at
-  the limits of the range. They have to agree to about 15 digits, and a volume to about 14, give or
-  take a thousandth of a cubic millimeter for each triangle. That contours are joined into whole
-  lines is tested only at small coordinates, and on one tilted plane.
+  the limits of the range. They have to agree to about 15 digits, or to 15 decimal places below a
+  millimeter. A station's x and y are only as fine as those of its line's start. A volume has to
+  agree to about 14 digits, give or take a thousandth of a cubic millimeter for each triangle. Each
+  contour has to be a ring, or end on the outline.
+- That every point is a corner of some triangle, unless they are all on one line.
 - The order of the edits leaves no trace, even in a grid, where four points share each circle.
 - Which reason and which index a refusal gives.
 - Edits are local. hosts/cpp/local.cpp fails if a small edit takes over four times as long among a
   million points and 124,000 breaklines as it does in a patch of 10,000 points. It leaves out edits
   at the outline, where one point can rightly change a long fan of triangles.
+- Edits along a long breakline are cheap. On 96 closely surveyed strips, hosts/cpp/memory.cpp fails if
+  one triples the surface's memory, and long_legs.cpp if one takes over four times as long as
+  loading the strip. The slow cases that are listed under Speed aren't timed.
 - The C++ wrapper, by example, and with a million points.

@@ -152,7 +152,8 @@ fn Path.bounds_by_level(self) -> List<List<Bounds>> {
   levels
 }
 
-// It only looks into runs of legs whose bounds meet, so a long path isn't quadratic.
+// It only looks into runs of legs whose bounds meet, so a long path is quadratic only if most of
+// its legs' bounds overlap.
 pub fn Path.crosses_itself(self) -> Bool {
   claim result == @has_crossing()
 
