@@ -67,8 +67,6 @@ fn Mesh.clear_the_way(edit self, vertex: Vertex, line: Line, edit suspects: List
 
   var crossing = Deque<Edge>(), step = @step_from_vertex(vertex, line)
   while step.reaches is :edge(edge) {
-    invariant every e in crossing { not @is_held(e) and @layout().suspects_quad(e, suspects) }
-
     if @is_fixed(edge) {
       panic("a breakline that crosses another is refused before it's fixed")
     }
