@@ -33,9 +33,8 @@ test "paths may meet, end on each other, touch and share a stretch" {
   expect not cross(west_to_east, west_to_east)
 }
 
-// This is an open question in NOTES.md.
-test "a path may join another from one side, and leave it on the other" {
-  expect not cross(west_to_east, [(2, -1), (2, 0), (3, 0), (3, 1)])
+test "a path that joins another from one side and leaves on the other crosses, unless it turns back" {
+  expect cross(west_to_east, [(2, -1), (2, 0), (3, 0), (3, 1)])
   expect not cross(west_to_east, [(2, -1), (2, 0), (3, 0), (2, 0), (2, 1)])
 }
 

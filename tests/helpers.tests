@@ -3,6 +3,9 @@ import ./model { Xy, corners }
 
 pub fn point(x: Int, y: Int, z: Int = 0) -> Point { Point { x, y, z } }
 
+// The points of a line at a height of 0.
+pub fn level(line: [Xy]) -> List<Point> { line.map(((x, y)) => point(x, y)) }
+
 pub fn at(x: Int, y: Int) -> Position { Position { x, y } }
 
 pub fn is_close(a: F64, b: F64) -> Bool { (a - b).abs() < 1e-9 }

@@ -149,17 +149,27 @@ pub fn segments_cross(first: (Xy, Xy), second: (Xy, Xy)) -> Bool {
     and turn(c, d, a).sign() * turn(c, d, b).sign() < 0
 }
 
-// Each time that a line goes through one of these places, with the stops before and after it.
-fn visits(line: [Xy], places: [Xy]) -> List<(Xy, Xy, Xy)> {
+// One time that a line goes through a place, with its stops before and after it.
+type Visit { before: Xy, place: Xy, after: Xy }
+
+// The line stops at each of these places that it goes through. Its ends aren't visits, but a ring's
+// first point is.
+fn visits(line: [Xy], places: [Xy]) -> List<Visit> {
   var stops: List<Xy> = [line[0]]
   for (a, b) in segments(line) {
     passed = places.filter(p => p != a and is_on_segment(a, b, p))
     stops.append(passed.sorted_by(p => (p.0 - a.0).abs() + (p.1 - a.1).abs()))
   }
 
-  if stops.size > 1 and stops.last() == stops[0] { stops.push(stops[1]) }
-  List.filled_by(max(stops.size - 2, 0), i => (stops[i + 1], stops[i], stops[i + 2]))
+  if stops.size > 1 and is_ring(stops) { stops.push(stops[1]) }
+  List.filled_by(max(stops.size - 2, 0), i => Visit {
+    before: stops[i],
+    place: stops[i + 1],
+    after: stops[i + 2],
+  })
 }
+
+pub fn is_ring(line: [Xy]) -> Bool { line.last() == line.first() }
 
 // Whether p comes before q, going counterclockwise around the center from just past due south.
 fn has_lower_bearing(center: Xy, p: Xy, q: Xy) -> Bool {
@@ -167,19 +177,60 @@ fn has_lower_bearing(center: Xy, p: Xy, q: Xy) -> Bool {
 }
 
 pub fn lines_cross(first: [Xy], second: [Xy]) -> Bool {
-  if segments(first).any(a => segments(second).any(b => segments_cross(a, b))) { return true }
+  segments(first).any(a => segments(second).any(b => segments_cross(a, b)))
+    or cross_at_a_place(first, second)
+    or cross_along_a_stretch(first, second)
+    or cross_along_a_stretch(first, second.reversed())
+}
 
+fn cross_at_a_place(first: [Xy], second: [Xy]) -> Bool {
   places = Set.of(first + second).keys()
   others = visits(second, places)
-  visits(first, places).any(((place, p, q)) => {
-    others.filter(other => other.0 == place).any(((_, r, s)) => {
-      ends = [p, q, r, s]
-      bearings = ends.map(end => ends.count(other => has_lower_bearing(place, other, end)))
+  visits(first, places).any(one => {
+    others.filter(other => other.place == one.place).any(other => {
+      ends = [one.before, one.after, other.before, other.after]
+      bearings = ends.map(end => ends.count(p => has_lower_bearing(one.place, p, end)))
       (low, high) = (min(bearings[0], bearings[1]), max(bearings[0], bearings[1]))
       (near, far) = (min(bearings[2], bearings[3]), max(bearings[2], bearings[3]))
       low < near < high < far or near < low < far < high
     })
   })
+}
+
+// This only looks at stretches that both lines run in the same direction.
+fn cross_along_a_stretch(first: [Xy], second: [Xy]) -> Bool {
+  places = Set.of(first + second).keys()
+  (ours, theirs) = (visits(first, places), visits(second, places))
+  for i, one in ours {
+    for j, other in theirs {
+      if one.place != other.place or one.before == other.before or one.after != other.after {
+        continue
+      }
+
+      // The lines join here. If one ends before they part, or turns back, there's no last pair.
+      for step in 0..=ours.size * theirs.size {
+        last = onward(ours, i + step, is_ring(first)) else break
+        other_last = onward(theirs, j + step, is_ring(second)) else break
+        if last.after == other_last.after { continue }
+        if other.has_on_left(one.before) != other_last.has_on_left(last.after) { return true }
+        break
+      }
+    }
+  }
+
+  false
+}
+
+// Returns none if the line has ended by this visit, or turns straight back there.
+fn onward(route: [Visit], index: Int, goes_around: Bool) -> Visit? {
+  visit = try route.get(if goes_around { index % route.size } else { index })
+  if visit.before == visit.after { none } else { visit }
+}
+
+// The inside of a bend is beside both of its legs, and the outside is beside either.
+fn Visit.has_on_left(self, p: Xy) -> Bool {
+  (coming, going) = (turn(@before, @place, p) > 0, turn(@place, @after, p) > 0)
+  if turn(@before, @place, @after) > 0 { coming and going } else { coming or going }
 }
 
 // The height at a position that's been rounded, and so may be a hair outside its triangle.

@@ -1,10 +1,8 @@
 // Breaklines that share a stretch, with each other or with themselves.
 
-import ../pit { Point, Surface }
-import ./helpers { point }
+import ../pit { Surface }
+import ./helpers { level }
 import ./model { Xy }
-
-fn level(line: [Xy]) -> List<Point> { line.map(((x, y)) => point(x, y)) }
 
 fn surface_with(line: [Xy]) -> Surface {
   var surface = Surface.new()
