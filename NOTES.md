@@ -8,10 +8,6 @@
 - **May two breaklines cross at a point that both of them list?** SPEC.md makes no exception, so
   that is refused too. To make a four-way junction, send one of the lines as two halves that end
   there.
-- **Does a shared stretch count as crossing?** It doesn't here. Breaklines may end on each other,
-  touch and run along each other, even if one joins the other from the left and leaves to the right.
-  So a line that's refused for crossing is accepted if it follows the other for a millimeter. The
-  alternative is to refuse every change of sides, including a ramp that follows a lip and leaves it.
 - **May an edit change the heights along a breakline?** It may here, since the latest height at a
   position wins. A new breakline that meets a lip 5 m lower pulls that point of the lip down, and an
   old point that lies exactly on a new lip keeps its old height. The alternative is to refuse both.
@@ -22,7 +18,8 @@
 ## Rules that always hold
 1. Triangles cover the surveyed outline, with no holes and no overlaps.
 2. No triangle crosses a breakline, and away from breaklines the triangles are Delaunay.
-3. A breakline that would cross another is refused.
+3. A breakline that would cross another or itself is refused, whether it crosses at a point or along
+   a shared stretch.
 4. A call that is refused leaves the surface as it was.
 5. The height at a surveyed point is exactly the height that was given.
 6. The surface depends only on the points and breaklines that it has now, and not on the order of
@@ -30,9 +27,17 @@
 7. Heights, cross sections, contours and volumes all describe the same triangles.
 8. A breakline keeps its course on the map, with all of its points, until it is removed.
 9. The work of an edit depends on the triangles that it meets, and not on the size of the surface.
+10. Whether two lines cross depends only on their courses on the map: not on which came first, which
+    way each runs, where a ring starts, or what other points the surface has.
+11. Judging a shared stretch takes time in proportion to its legs and points, so a breakline isn't
+    slow to add however far it follows another.
 
 ## Other rules
-- A breakline that crosses itself is refused. One whose last point repeats its first is a ring.
+- A breakline whose last point repeats its first is a ring.
+- A line that crosses both itself and another is refused for crossing itself. If it crosses several
+  others, the refusal names the first that's found going along it.
+- A stretch is excused by a line's end only if the line ends while it's following that stretch. One
+  that crosses, and later comes back to end on the same ground, is still refused.
 - One call that gives two heights at the same x and y is refused, since the surface can't hold a
   vertical wall. A point or a position that's simply repeated counts once.
 - A point that lies exactly on a breakline keeps its own height, and the breakline goes through it,

@@ -51,6 +51,22 @@ aborts the process, as does going past the 715 million points that 32-bit edge n
 hosts/cpp/demo.cpp goes through two weeks at a small pit. `sh test/hosts.sh` builds and runs it, with
 the C++ tests. The library's calls are in pit.stet, and the mesh is in core/.
 
+## When breaklines cross
+A breakline that would cross another or itself is refused, even at a point that both list. Lines may
+end on each other, touch, and share a stretch, which is the whole of one unbroken run along which
+they follow the same course on the map. It may turn corners, and the lines may run it in opposite
+directions and list different points on it.
+- Two lines cross along a stretch if both go on beyond both of its ends, and one is on the other's
+  left at one end and on its right at the other. So do two parts of one line. Each stretch is judged
+  by itself, however short or long it is.
+- Leaving by the side that it came from isn't crossing. Nor is a stretch on which either line ends,
+  its two ends included.
+- A ring has no end, so its first point is like any other. Two rings that never part don't cross.
+- A line that turns straight back on itself counts as ending there and starting again.
+
+Each pair of lines is judged by itself. So a ramp that really does pass over a lip is sent as two
+lines that end on it.
+
 ## Speed
 With a million points, on one core, as measured by hosts/cpp/scale.cpp:
 
@@ -84,7 +100,7 @@ the reasons are in core/proofs/.
 - A breakline is accepted exactly when `add_points` would take its points, it has two different ones,
   and it crosses neither itself nor another. A refusal for crossing names one that it does cross.
   Two legs that cut through each other always count as crossing, and two that don't meet never do.
-  Where they meet at a listed point, whether that's crossing or touching is only tested.
+  Where they meet at a listed point or share a stretch, whether that's crossing is only tested.
 - An accepted breakline's course on the map is kept as it was given, under an id that has never been
   used. No edit moves another breakline, or removes a point that one lists. Its heights can change,
   since they are those of the points that lie on it.
@@ -107,13 +123,17 @@ proofs rest on these checks. Only a bug in the library can fail one, and that ab
   a breakline, it has just two fixed edges, which are in line and on the same legs.
 
 **Only tested:**
-- That every call returns, without failing one of those checks or looping forever.
+- That every call returns, without failing one of those checks or looping forever. The proofs
+  take it as given that following two lines along a shared stretch comes to an end.
 - Heights between points, cross sections, contours and volumes. After random edits (tests/), they are
   compared with exact fractions, on grids, scattered points and slivers at map coordinates, and at
   the limits of the range. They have to agree to about 15 digits, or to 15 decimal places below a
   millimeter. A station's x and y are only as fine as those of its line's start. A volume has to
   agree to about 14 digits, give or take a thousandth of a cubic millimeter for each triangle. Each
   contour has to be a ring, or end on the outline.
+- Which lines cross at a listed point or along a stretch, and that this depends only on their
+  courses. Drawn lines and rings that keep following each other are compared with a slow model, in
+  either order and direction, from any start and among other points (tests/crossing.tests).
 - That every point is a corner of some triangle, unless they are all on one line.
 - The order of the edits leaves no trace, even in a grid, where four points share each circle.
 - Which reason and which index a refusal gives.

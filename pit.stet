@@ -133,8 +133,9 @@ export fn Surface.remove_points(edit self, positions: [Position]) fails Refusal 
 // Adds a breakline through these points, and returns its id, which is never used again. The points
 // are added as by `add_points`. To make a ring, repeat the first one at the end.
 //
-// It's refused if it would cross another breakline or itself, even at a surveyed point. It may end
-// on another, touch it, or run along it.
+// It's refused if it would cross another breakline or itself, even at a surveyed point, or by
+// running along it and leaving on the other side. It may end on another, touch it, or run along it
+// and leave by the side that it came from.
 export fn Surface.add_breakline(edit self, points: [Point]) -> Int fails Refusal {
   claim succeeds
     == (are_acceptable(points)
@@ -293,7 +294,9 @@ fn Surface.breakline_crossed_by(self, path: Path) -> Int? {
 
   for index in 0..path.leg_count() {
     (from, to) = path.leg(index)
-    legs = @mesh.legs_meeting(from, to)
+
+    // The mesh lists a leg at each point on it, and judging one can mean following a long stretch.
+    legs = Set.of(@mesh.legs_meeting(from, to)).keys()
 
     // Legs that cross have a position in common, so the mesh has found each one that this crosses.
     prove every id, other in @breaklines {

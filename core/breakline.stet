@@ -1,6 +1,6 @@
 // The path of a breakline on the map, and the rule for when two of them cross.
 
-part proofs/bounds
+part stretch, proofs/bounds
 
 import ./geometry { Site, Spot, double_area, turn }
 import ./proofs/plane { Probe, Shape, is_on, probe_at, times }
@@ -20,9 +20,10 @@ pub fn Path.through(take spots: List<Spot>) -> Path? {
 
 pub fn Path.leg_count(self) -> Size { @spots.size - 1 }
 pub fn Path.leg(self, index: Size) -> (Spot, Spot) { (@spots[index], @spots[index + 1]) }
+fn Path.is_ring(self) -> Bool { @spots[0] == @spots[@leg_count()] }
 
-// Whether one path goes from one side of the other to its other side, at a single position that's
-// on both of these legs. Paths that only touch, or that share a stretch, don't cross there.
+// Whether one path goes from one side of the other to its other side, either at a single position
+// that's on both of these legs, or along a shared stretch that has one of its ends on both.
 pub fn legs_cross(first: Path, first_leg: Size, second: Path, second_leg: Size) -> Bool {
   require first_leg < first.leg_count(), second_leg < second.leg_count()
 
@@ -42,6 +43,8 @@ pub fn legs_cross(first: Path, first_leg: Size, second: Path, second_leg: Size) 
     proof cuts_meet(first, first_leg, second, second_leg)
     return true
   }
+
+  if overlap(a, b, c, d) { return stretch_crosses(first, first_leg, second, second_leg) }
 
   [a, b, c, d].any(spot => {
     first.passage(first_leg, spot) is some(one)
@@ -91,15 +94,14 @@ fn Path.passage(self, index: Size, spot: Spot) -> Passage? {
   claim if result is not none { @holds(index, probe_at(:at(spot))) }
 
   (from, to) = @leg(index)
-  is_ring = @spots[0] == @spots[@leg_count()]
   if spot == from {
     if index > 0 { return Passage { from: @spots[index - 1], to } }
-    return if is_ring { Passage { from: @spots[@leg_count() - 1], to } } else { none }
+    return if @is_ring() { Passage { from: @spots[@leg_count() - 1], to } } else { none }
   }
 
   if spot == to {
     if index + 1 < @leg_count() { return Passage { from, to: @spots[index + 2] } }
-    return if is_ring { Passage { from, to: @spots[1] } } else { none }
+    return if @is_ring() { Passage { from, to: @spots[1] } } else { none }
   }
 
   is_inside = double_area(from, to, spot) == 0 and (from < spot) == (spot < to)
