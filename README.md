@@ -143,4 +143,6 @@ proofs rest on these checks. Only a bug in the library can fail one, and that ab
 - Edits along a long breakline are cheap. On 96 closely surveyed strips, hosts/cpp/memory.cpp fails if
   one triples the surface's memory, and long_legs.cpp if one takes over four times as long as
   loading the strip. The slow cases that are listed under Speed aren't timed.
+- Following another breakline is cheap. On stretches of up to 100,000 legs, hosts/cpp/stretches.cpp
+  fails if adding or refusing a line takes over ten times as long as building the surface.
 - The C++ wrapper, by example, and with a million points.

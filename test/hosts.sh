@@ -27,6 +27,9 @@ dist/local
 build long_legs
 dist/long_legs
 
+build stretches
+dist/stretches
+
 # Only a host that brings its own allocator needs this file.
 cc -O2 -c dist/c/pit_rt.c -o dist/pit_rt.o
 build memory dist/pit_rt.o
