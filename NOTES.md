@@ -1,19 +1,7 @@
 # Notes
 
 ## Open questions
-- **What is the surveyed outline?** The caller sends only points and breaklines, so the outline is
-  taken to be the convex hull of the points. A bay in the edge of the survey is bridged by
-  triangles, and counts toward the volume, even if a ring of breakline goes around the survey. The
-  alternative is for the caller to send the outline.
-- **May two breaklines cross at a point that both of them list?** SPEC.md makes no exception, so
-  that is refused too. To make a four-way junction, send one of the lines as two halves that end
-  there.
-- **May an edit change the heights along a breakline?** It may here, since the latest height at a
-  position wins. A new breakline that meets a lip 5 m lower pulls that point of the lip down, and an
-  old point that lies exactly on a new lip keeps its old height. The alternative is to refuse both.
-- **How long may one straight leg be?** SPEC.md gives no sizes. A leg that runs along thousands of
-  grid points takes seconds (README.md, Speed). Curing that means redrawing the ground beside it in
-  one step and not by flips, which needs new proofs about the mesh.
+None.
 
 ## Rules that always hold
 1. Triangles cover the surveyed outline, with no holes and no overlaps.
@@ -33,6 +21,14 @@
     slow to add however far it follows another.
 
 ## Other rules
+- The outline is the convex hull of the points. A bay in the edge of the survey is bridged by
+  triangles and counts toward the volume, even if a ring of breakline goes around the survey.
+- Crossing at a point that both lines list is refused. To make a four-way junction, send one of the
+  lines as two halves that end there.
+- The latest height at a position wins, on a breakline too. So a new breakline that meets a lip at
+  one of its points, but 5 m lower, pulls that point of the lip down.
+- A leg has no limit on its length. The two slow shapes under Speed in README.md are acceptable as it
+  gives them.
 - A breakline whose last point repeats its first is a ring.
 - A line that crosses both itself and another is refused for crossing itself. If it crosses several
   others, the refusal names the first that's found going along it.

@@ -41,8 +41,13 @@ out/example
 | `height_at(position)` | The height, or nothing outside the outline, which is the points' convex hull. |
 | `cross_section(from, to)` | The profile along a line, with a station at each edge that it crosses. |
 | `contours(levels)` | Joined lines, with the higher ground on their left. |
-| `volume_above(level)` | The volume of the ground above the level, in cubic millimeters. |
+| `volume_above(level)` | The volume of the ground above the level, in cubic millimeters. It counts any bay in the survey's edge, as the warning below says. |
 | `points()`, `triangles()` | Everything in the surface, for drawing. |
+
+**A volume includes any bay in the survey's edge.** The outline is the convex hull, so a bay is
+bridged and counted, even with a ring of breakline around the survey. The L-shaped ring (0, 0),
+(200000, 0), (200000, 50000), (50000, 50000), (50000, 200000), (0, 200000), (0, 0), at a height of
+10000 throughout, has 287,500 m3 above level 0. Only 175,000 m3 of that is inside the ring.
 
 A refused call throws `pit::Refused`, whose `reason` says which item or breakline was at fault.
 Several threads may query a surface at once, but an edit needs it to itself. Running out of memory

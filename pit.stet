@@ -222,7 +222,7 @@ export fn Surface.contours(self, levels: [Int]) -> List<Contour> fails Refusal {
 }
 
 // Returns the volume of the ground that's above a level, in cubic millimeters. Ground below the
-// level takes nothing away.
+// level takes nothing away. A bay in the survey's edge is inside the outline, so it's counted too.
 export fn Surface.volume_above(self, level: Int) -> F64 fails Refusal {
   volume.total_above(@mesh, Millimeters.of(level) else fail :out_of_range(0))
 }

@@ -195,6 +195,13 @@ test "the volume of a pyramid, of its top, and of what's left around a pit" {
   expect pyramid(6).volume_above(-far - 1) fails :out_of_range(0)
 }
 
+test "a bay in the survey's edge counts toward the volume, even with a ring around the survey" {
+  meters = [(0, 0), (200, 0), (200, 50), (50, 50), (50, 200), (0, 200), (0, 0)]
+  var surface = Surface.new()
+  _ = surface.add_breakline(meters.map(((x, y)) => point(x * 1000, y * 1000, 10_000)))
+  expect surface.volume_above(0) == 287_500e9
+}
+
 test "the largest surface that can be given has a volume, contours and a section" {
   west = each(far, -far)
   surface = surface_of([
