@@ -57,6 +57,14 @@ test "a stretch goes on through a ring's first point, and rings that never part 
   expect surface.add_breakline(level(ring.reversed())) == 3
 }
 
+test "a stretch may go more than once around a ring" {
+  lap: List<Xy> = [(0, 0), (10000, 0), (10000, 10000), (0, 10000)]
+  var surface = surface_with(lap + [(0, 0)])
+  laps = [(-3000, -3000)] + lap + lap + lap
+  expect surface.add_breakline(level(laps + [(3000, 7000)])) fails :crosses_breakline(1)
+  expect surface.add_breakline(level(lap + lap + [(0, 0)])) == 2
+}
+
 test "a line that crosses itself along a stretch is refused for that, before any other crossing" {
   line = [(0, 0), (10000, 0), (10000, 5000), (4000, 5000), (4000, 0), (6000, 0), (6000, -5000)]
   var surface = each(Surface.new(), surface_with([(1000, -1000), (1000, 1000)]))
