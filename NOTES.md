@@ -19,6 +19,12 @@ None.
     way each runs, where a ring starts, or what other points the surface has.
 11. Judging a shared stretch takes time in proportion to its legs and points, so a breakline isn't
     slow to add however far it follows another.
+12. Replacing an area leaves no old point inside it, and never removes a point outside it or changes
+    one's height.
+13. While the outline stays the same, a replacement's cut less its fill is the fall in the volume
+    above a level that's below all the ground.
+14. A replacement happens whole or not at all. Its work depends on the triangles and lines that it
+    meets, and not on the size of the surface.
 
 ## Other rules
 - The outline is the convex hull of the points. A bay in the edge of the survey is bridged by
@@ -38,8 +44,18 @@ None.
   vertical wall. A point or a position that's simply repeated counts once.
 - A point that lies exactly on a breakline keeps its own height, and the breakline goes through it,
   whichever came first. Unless a breakline lists it, it can be removed again.
-- New points don't displace old ones nearby. The caller removes the points and breaklines of ground
-  that was dug away.
+- New points don't displace old ones nearby. Ground that was dug away is cleared by replacing its
+  area, or by removing its points and breaklines.
+- An old point on a replaced area's edge stays, and takes the height of a new point that's given there.
+- A new point's height also wins where a trim is rounded to. So two trims that would give that position
+  two heights aren't refused if the call gives it one, or if it has an old point.
+- A breakline that touches the area's edge from inside leaves no piece there, and adds no point.
+- A piece that runs through a ring's first point starts where it leaves the area, so it's that ring's
+  last piece. One that starts at the first point is its first.
+- Only a leg that's trimmed gains listed points. A piece's other legs list what they did before.
+- A replacement with several faults is refused for the first in this order: the area, the new points,
+  each new line by itself, rounding the trims, and then lines that cross.
+- If a piece would cross a new line, the refusal blames the old breakline, and names the new line too.
 - Breakline ids count up from 1 and aren't reused.
 - Points that are all on one line make no triangles, contours or volume, but have heights and cross
   sections along that line.
