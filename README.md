@@ -43,6 +43,7 @@ out/example
 | `contours(levels)` | Joined lines, with the higher ground on their left. |
 | `volume_above(level)` | The volume of the ground above the level, in cubic millimeters. It counts any bay in the survey's edge, as the warning below says. |
 | `points()`, `triangles()` | Everything in the surface, for drawing. |
+| `breaklines()` | Every breakline in order of id, with its listed points at their present heights. |
 
 **A volume includes any bay in the survey's edge.** The outline is the convex hull, so a bay is
 bridged and counted, even with a ring of breakline around the survey. The L-shaped ring (0, 0),

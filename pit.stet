@@ -23,6 +23,9 @@ pub data Point { x: Int, y: Int, z: Int }
 // Its corners are counterclockwise, when x is east and y is north.
 pub data Triangle { a: Point, b: Point, c: Point }
 
+// A breakline's listed points, at their present heights. A ring's last point repeats its first.
+pub data Breakline { id: Int, points: List<Point> }
+
 // The point at position `index` is one that this breakline was given.
 pub data HeldPoint { index: Size, breakline: Int }
 
@@ -234,6 +237,28 @@ export fn Surface.points(self) -> List<Point> {
   claim every spot, z in @mesh.heights { result.has(Point { x: spot.x, y: spot.y, z }) }
 
   @mesh.heights.map((spot, height) => Point { x: spot.x, y: spot.y, z: height })
+}
+
+// Returns every breakline, in order of id. A point that only lies on one isn't listed.
+export fn Surface.breaklines(self) -> List<Breakline> {
+  claim result.size == @breaklines.size
+  claim every i in 1..result.size { result[i - 1].id < result[i].id }
+  claim every line in result {
+    @breaklines.get(line.id) is some(path)
+      and line.points.size == path.spots.size
+      and every i, p in line.points {
+        p.x == path.spots[i].x and p.y == path.spots[i].y and @has_point(p)
+      }
+  }
+
+  @breaklines.keys().sorted().map(id => Breakline {
+    id,
+    points: @breaklines[id].spots.map(spot => Point {
+      x: spot.x,
+      y: spot.y,
+      z: @mesh.heights[spot],
+    }),
+  })
 }
 
 // Returns every triangle, in no particular order. There are none while the points are on one line.

@@ -128,6 +128,20 @@ test "a shared stretch stays sharp until both breaklines are gone" {
   expect surface.height_at(at(10, 0)) == 0.0
 }
 
+test "breaklines are listed in order of id, with their own points at their present heights" {
+  var surface = ridge()
+  ring = [point(0, 5), point(9, 5), point(9, 9), point(0, 5)]
+  _ = surface.add_breakline([point(0, -5), point(0, -5), point(20, -5)])
+  _ = surface.add_breakline(ring)
+  surface.remove_breakline(1)
+  surface.add_points([point(10, -5, 7), point(20, -5, 3)])
+  expect surface.breaklines() == [
+    Breakline { id: 2, points: [point(0, -5), point(20, -5, 3)] },
+    Breakline { id: 3, points: ring },
+  ]
+  expect Surface.new().breaklines().is_empty()
+}
+
 fn profile(surface: Surface, from: Position, to: Position) -> List<(F64, F64)> {
   surface.cross_section(from, to).map(station => (station.distance, station.z))
 }

@@ -118,6 +118,7 @@ fn Trial.edit_once(edit self) {
 fn Trial.expect_agreement(self) {
   triangles = @surface.triangles()
   expect in_order(@surface.points()) == in_order(@model.points())
+  expect @surface.breaklines() == @model.listing()
   @model.expect_covered_by(triangles)
   @model.expect_breaklines_kept(triangles)
   @model.expect_delaunay(triangles)

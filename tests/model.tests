@@ -3,7 +3,7 @@
 // are in floats, and are only for small ones.
 
 import big
-import ../pit { Point, Triangle }
+import ../pit { Breakline, Point, Triangle }
 
 pub type Xy = (Int, Int)
 
@@ -61,6 +61,16 @@ pub fn Model.outline(self) -> List<(Xy, Xy)> {
 }
 
 pub fn Model.points(self) -> List<Point> { @heights.map(((x, y), z) => Point { x, y, z }) }
+
+pub fn Model.listing(self) -> List<Breakline> {
+  lines = @breaklines.map((id, line) => {
+    var points = line.map(((x, y)) => Point { x, y, z: @heights[(x, y)] })
+    points.dedup()
+    Breakline { id, points }
+  })
+
+  lines.sorted_by(line => line.id)
+}
 
 pub fn Model.is_listed(self, place: Xy) -> Bool { @breaklines.any((_, line) => line.has(place)) }
 

@@ -28,6 +28,12 @@ struct Contour {
   std::vector<ContourPoint> points;
 };
 
+// Its listed points, at their present heights. A ring's last point repeats its first.
+struct Breakline {
+  int64_t id;
+  std::vector<Point> points;
+};
+
 namespace detail {
 
 // Frees a result of the library's on the way out, even if copying it throws.
@@ -117,6 +123,17 @@ class Surface {
 
   std::vector<Point> points() const {
     return detail::to_vector(pit_Surface_points(&handle_), pit_drop_PointList);
+  }
+
+  // In order of id.
+  std::vector<Breakline> breaklines() const {
+    detail::Owned<pit_BreaklineList> owned{pit_Surface_breaklines(&handle_), pit_drop_BreaklineList};
+    std::vector<Breakline> copies;
+    for (size_t i = 0; i < owned.value.size; i++) {
+      const pit_Breakline &line = owned.value.data[i];
+      copies.push_back({line.id, {line.points.data, line.points.data + line.points.size}});
+    }
+    return copies;
   }
 
   std::vector<Triangle> triangles() const {

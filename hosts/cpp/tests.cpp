@@ -77,6 +77,16 @@ static void a_crossing_breakline_is_refused() {
   CHECK(surface.add_breakline(ramp) != lip);
 }
 
+static void breaklines_are_listed() {
+  pit::Surface surface = pyramid();
+  CHECK(surface.breaklines().empty());
+  int64_t lip = surface.add_breakline({{0, 4000, 100}, {10000, 4000, 100}});
+  surface.add_points({{10000, 4000, 70}});
+  auto lines = surface.breaklines();
+  CHECK(lines.size() == 1 && lines[0].id == lip && lines[0].points.size() == 2);
+  CHECK(lines[0].points[1].x == 10000 && lines[0].points[1].z == 70);
+}
+
 static void a_cross_section_goes_over_the_peak() {
   auto stations = pyramid().cross_section({-1000, 5000}, {7500, 5000});
   CHECK(stations.size() == 3);
@@ -125,6 +135,7 @@ int main() {
   heights_are_interpolated();
   a_point_is_removed_once();
   a_crossing_breakline_is_refused();
+  breaklines_are_listed();
   a_cross_section_goes_over_the_peak();
   contours_ring_the_peak();
   a_volume_is_in_cubic_millimeters();
