@@ -9,7 +9,7 @@ pub data Leg { breakline: Int, index: Size }
 // Both halves of an edge have the same entry in `fixed`.
 fn even_half(edge: Edge) -> Edge { edge - edge % 2 }
 
-fn Mesh.is_fixed(self, edge: Edge) -> Bool { @fixed.has(even_half(edge)) }
+pub fn Mesh.is_fixed(self, edge: Edge) -> Bool { @fixed.has(even_half(edge)) }
 
 fn Mesh.legs_on(self, edge: Edge) -> List<Leg> {
   if @fixed.get(even_half(edge)) is some(legs) { legs } else { [] }

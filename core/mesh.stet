@@ -6,7 +6,7 @@
 // left. A triangle is just three halves that follow each other. An edge keeps its number when it's
 // flipped, so a list of edges to visit stays good while the mesh changes.
 
-part walk, landmarks, insertion, removal, fixing
+part walk, landmarks, insertion, removal, fixing, regions
 part proofs/layout, proofs/cover, proofs/places, proofs/steps, proofs/edits, proofs/points
 part proofs/removals, proofs/legs, proofs/lookups, proofs/settling, proofs/outline, proofs/listing
 

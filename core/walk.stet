@@ -10,7 +10,7 @@ pub type Place = vertex(Vertex) | edge(Edge) | face(Edge)
 type Line { from: Spot, to: Spot }
 
 // One step along a line, through a triangle or along an edge, to the next vertex or crossed edge.
-type Step { through: Place, reaches: Place }
+pub data Step { through: Place, reaches: Place }
 
 pub fn Mesh.locate(self, spot: Spot) -> Place {
   claim if @is_sound() { @layout().is_in(result, probe_at(:at(spot))) }

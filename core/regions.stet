@@ -1,0 +1,36 @@
+// Finds the parts of the mesh that are along a line or within a region, without visiting the rest.
+
+part of mesh
+
+// Returns the steps from one spot to another. What the last one reaches may be beyond `to`.
+pub fn Mesh.steps(self, from: Spot, to: Spot) -> List<Step> {
+  require from != to
+
+  line = Line { from, to }
+  var steps = List<Step>(), place = @locate(from)
+  loop {
+    step = @step(place, line)
+    steps.push(step)
+    if @overshoot(step.reaches, line) >= 0 { return steps }
+    place = step.reaches
+  }
+}
+
+// Returns one edge of each triangle that can be reached from the one on the left of `start`, by
+// crossing only edges that are open.
+pub fn Mesh.flood(self, start: Edge, is_open: fn(Edge) -> Bool) -> Set<Edge> {
+  var found = Set.of([@least_side(start)]), done = 0
+  while done < found.size {
+    edge = found.key_at(done)
+    done += 1
+    for exit in [edge, @next(edge), @previous(edge)] {
+      beyond = @least_side(twin(exit))
+      if not found.has(beyond) and is_open(exit) { found.add(beyond) }
+    }
+  }
+
+  found
+}
+
+// The edge that stands for the triangle on this one's left, in what `flood` returns.
+pub fn Mesh.least_side(self, edge: Edge) -> Edge { min(edge, min(@next(edge), @previous(edge))) }
