@@ -60,6 +60,8 @@ fn Area.zone_of(self, place: Place) -> Zone {
 // An exact place on a line, as the ratio of its distances from the line's start and from its end.
 pub data Share { behind: i128, ahead: i128 }
 
+pub fn Share.total(self) -> i128 { @behind + @ahead }
+
 // A part of a line that has some length, and runs from `start` to where the next span starts.
 pub data Span { zone: Zone, start: Share }
 

@@ -6,7 +6,7 @@ const notched = [(0, 0), (8, 0), (8, 8), (4, 4), (0, 8)]
 fn zones(area: Area, from: (Int, Int), to: (Int, Int)) -> List<(Zone, F64)> {
   ends = spots([from, to])
   area.spans(ends[0], ends[1]).map(span => {
-    (span.zone, F64(span.start.behind) / F64(span.start.behind + span.start.ahead))
+    (span.zone, F64(span.start.behind) / F64(span.start.total()))
   })
 }
 
