@@ -1,7 +1,8 @@
 // An editable ground surface, made of survey points and breaklines. Every length is in millimeters.
 
-part core/proofs/surface
+part replacement, core/proofs/surface
 
+import ./core/area { Area }
 import ./core/breakline { Path, legs_cross }
 import ./core/contours { Contour, trace_levels }
 import ./core/geometry { Millimeters, Site, Spot }
@@ -9,6 +10,7 @@ import ./core/height { height_in }
 import ./core/mesh { Edge, Leg, Mesh, Vertex }
 import ./core/proofs/plane { Probe, Shape }
 import ./core/section { Station }
+import ./core/trim
 import ./core/volume
 
 // No coordinate, height or level may be further from zero than this, which is 100,000 km.
@@ -47,6 +49,8 @@ pub type Refusal =
   | crosses_itself
   // The surface has no breakline with this id.
   | no_such_breakline(Int)
+  // Every refusal of `replace_area` is one of these.
+  | cannot_replace(Fault)
 
 Refusal is Shown {
   fn text(self) -> Text {
@@ -59,6 +63,7 @@ Refusal is Shown {
       :crosses_breakline(id) => "the breakline would cross breakline {id}"
       :crosses_itself => "the breakline would cross itself"
       :no_such_breakline(id) => "there is no breakline {id}"
+      :cannot_replace(fault) => fault.text()
     }
   }
 }
@@ -251,14 +256,7 @@ export fn Surface.breaklines(self) -> List<Breakline> {
       }
   }
 
-  @breaklines.keys().sorted().map(id => Breakline {
-    id,
-    points: @breaklines[id].spots.map(spot => Point {
-      x: spot.x,
-      y: spot.y,
-      z: @mesh.heights[spot],
-    }),
-  })
+  @breaklines.keys().sorted().map(id => Breakline { id, points: @points_of(@breaklines[id]) })
 }
 
 // Returns every triangle, in no particular order. There are none while the points are on one line.
@@ -311,10 +309,10 @@ fn Surface.holder_of(self, vertex: Vertex, spot: Spot) -> Int? {
   none
 }
 
-fn Surface.breakline_crossed_by(self, path: Path) -> Int? {
+fn Surface.breakline_crossed_by(self, path: Path, ignored: Set<Int> = Set()) -> Int? {
   claim if result is some(id) { @breaklines.get(id) is some(other) and path.crosses(other) }
   claim if result is none {
-    every _, other in @breaklines { not path.crosses(other) }
+    every id, other in @breaklines { ignored.has(id) or not path.crosses(other) }
   }
 
   for index in 0..path.leg_count() {
@@ -331,11 +329,16 @@ fn Surface.breakline_crossed_by(self, path: Path) -> Int? {
     }
 
     for leg in legs {
+      if ignored.has(leg.breakline) { continue }
       if legs_cross(path, index, @breaklines[leg.breakline], leg.index) { return leg.breakline }
     }
   }
 
   none
+}
+
+fn Surface.points_of(self, path: Path) -> List<Point> {
+  path.spots.map(spot => Point { x: spot.x, y: spot.y, z: @mesh.heights[spot] })
 }
 
 fn Surface.point(self, vertex: Vertex) -> Point {

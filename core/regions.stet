@@ -34,3 +34,38 @@ pub fn Mesh.flood(self, start: Edge, is_open: fn(Edge) -> Bool) -> Set<Edge> {
 
 // The edge that stands for the triangle on this one's left, in what `flood` returns.
 pub fn Mesh.least_side(self, edge: Edge) -> Edge { min(edge, min(@next(edge), @previous(edge))) }
+
+// The points inside a region, and the legs that have a position inside it or on its edge.
+pub data Contents { spots: List<Spot>, legs: Set<Leg> }
+
+// The region has these corners. Edges join each point inside it to the frame, so each can be
+// reached through other such points from an edge that meets the region's own.
+pub fn Mesh.contents(self, corners: [Spot], is_inside: fn(Spot) -> Bool) -> Contents {
+  var edges = List<Edge>(), place = @locate(corners[0])
+  for i, from in corners {
+    to = corners[(i + 1) % corners.size]
+    place = @walk(place, from, to, passed => edges.append(@edges_at(passed)))
+    edges.append(@edges_at(place))
+  }
+
+  var found = Contents { spots: [], legs: Set() }, seen = Set<Vertex>()
+  while edges.pop() is some(edge) {
+    found.legs.extend(@legs_on(edge))
+    for vertex in [@origin(edge), @target(edge)] {
+      if is_surveyed(vertex) and seen.add(vertex) and is_inside(@spot(vertex)) {
+        found.spots.push(@spot(vertex))
+        edges.append(@spokes_of(vertex))
+      }
+    }
+  }
+
+  found
+}
+
+fn Mesh.edges_at(self, place: Place) -> List<Edge> {
+  match place {
+    :vertex(vertex) => @spokes_of(vertex)
+    :edge(edge) => [edge]
+    :face(_) => []
+  }
+}

@@ -1,0 +1,223 @@
+// Replaces the survey inside an area. All that could be refused is judged before anything changes.
+
+part of pit
+
+// A breakline that had a part inside the area, and the ids of the pieces that are left of it.
+pub data RemovedLine { id: Int, pieces: List<Int> }
+
+pub data Replacement {
+  line_ids: List<Int>,         // The new lines' ids, in the order that they were given.
+  removed: List<RemovedLine>,  // In order of id.
+}
+
+// The point at position `index` in the new line at position `line`.
+pub data LinePoint { line: Size, index: Size }
+
+// What a replacement was refused for. All but an old breakline are named by their positions in the
+// call's lists.
+pub type Item =
+  | area
+  | corner(Size)
+  | point(Size)
+  | line(Size)
+  | line_point(LinePoint)
+  // The leg that starts at this point.
+  | leg(LinePoint)
+  // The pieces of the old breakline with this id, once their ends are rounded.
+  | pieces_of(Int)
+  // The old breakline with this id, which would have stayed.
+  | breakline(Int)
+
+pub type Problem =
+  | out_of_range
+  | too_few_corners
+  // The area's edge touches or crosses itself at this corner, or on its way to the next.
+  | edge_meets_itself
+  | outside_area
+  | two_heights
+  | too_short
+  | crosses_itself
+  | crosses(Item)
+  // Every position that a trim could be rounded to is inside the area.
+  | no_position
+
+pub data Fault { item: Item, problem: Problem }
+
+Item is Shown {
+  fn text(self) -> Text {
+    match self {
+      :area => "the area"
+      :corner(index) => "corner {index}"
+      :point(index) => "point {index}"
+      :line(index) => "new line {index}"
+      :line_point(at) => "point {at.index} of new line {at.line}"
+      :leg(at) => "the leg from point {at.index} of new line {at.line}"
+      :pieces_of(id) => "what's left of breakline {id}"
+      :breakline(id) => "breakline {id}"
+    }
+  }
+}
+
+Fault is Shown {
+  fn text(self) -> Text {
+    match @problem {
+      :out_of_range => "{@item} has a number beyond {max_millimeters} mm"
+      :too_few_corners => "{@item} needs three different corners"
+      :edge_meets_itself => "the area's edge meets itself between {@item} and the next"
+      :outside_area => "{@item} goes outside the area"
+      :two_heights => "{@item} would give one position two heights"
+      :too_short => "{@item} needs two different points"
+      :crosses_itself => "{@item} would cross itself"
+      :crosses(other) => "{@item} would cross {other}"
+      :no_position => "{@item} can't be rounded to end outside the area"
+    }
+  }
+}
+
+fn blame(item: Item, problem: Problem) -> Refusal { :cannot_replace(Fault { item, problem }) }
+
+// A piece or a new line that's to be added.
+type Arrival { item: Item, path: Path }
+
+// What a replacement will do, once it's been accepted.
+type Plan {
+  given: Map<Spot, Millimeters> = Map(),  // The call's points, including those of its lines.
+  trims: Map<Spot, Millimeters> = Map(),  // The ends of pieces, where no other point is.
+  stale: List<Position> = [],
+  removed: Set<Int> = Set(),     // In order of id.
+  arrivals: List<Arrival> = [],  // In the order that they get their ids.
+}
+
+// Replaces the survey inside an area with new points and breaklines, which have to be inside it or
+// on its edge. The corners may run either way, and the edge itself isn't inside.
+//
+// Every old point inside goes. So does each breakline with a part inside, and its other parts come
+// back as new breaklines, whose trimmed ends are rounded to positions that aren't inside.
+export fn Surface.replace_area(
+  edit self,
+  corners: [Position],
+  points: [Point],
+  lines: [List<Point>],
+) -> Replacement fails Refusal {
+  @carry_out(@plan(area_of(corners), points, lines))
+}
+
+fn area_of(corners: [Position]) -> Area fails Refusal {
+  spots = List.filled_by(corners.size, i => {
+    spot_at(corners[i].x, corners[i].y) else fail blame(:corner(i), :out_of_range)
+  })
+
+  Area.new(spots) catch flaw {
+    fail match flaw {
+      :too_few_corners => blame(:area, :too_few_corners)
+      :meets_itself(index) => blame(:corner(index), :edge_meets_itself)
+    }
+  }
+}
+
+fn Surface.plan(self, area: Area, points: [Point], lines: [List<Point>]) -> Plan fails Refusal {
+  var plan = Plan {}
+  for index, point in points { plan.give(area, point, :point(index)) }
+  new_lines = List.filled_by(lines.size, i => plan.give_line(area, lines[i], i))
+
+  contents = @mesh.contents(area.corners, spot => area.zone(spot) == :inside)
+  stale = contents.spots.filter(spot => not plan.given.has(spot))
+  plan.stale = stale.map(spot => Position { x: spot.x, y: spot.y })
+  entering = contents.legs.filter(leg => {
+    (from, to) = @breaklines[leg.breakline].leg(leg.index)
+    area.has_span(:inside, from, to)
+  })
+
+  plan.removed = Set.of(entering.map(leg => leg.breakline).sorted())
+  for id in plan.removed.keys() { plan.trim(self, area, id) }
+  plan.arrivals.append(new_lines)
+  @check_crossings(plan)
+  plan
+}
+
+fn Plan.give(edit self, area: Area, point: Point, item: Item) fails Refusal {
+  spot = spot_at(point.x, point.y) else fail blame(item, :out_of_range)
+  height = Millimeters.of(point.z) else fail blame(item, :out_of_range)
+  if area.zone(spot) == :outside { fail blame(item, :outside_area) }
+  if @given.put(spot, height) is some(earlier) and earlier != height {
+    fail blame(item, :two_heights)
+  }
+}
+
+fn Plan.give_line(edit self, area: Area, points: [Point], line: Size) -> Arrival fails Refusal {
+  for index, point in points { @give(area, point, :line_point(LinePoint { line, index })) }
+  spots = spots_of(points)
+  for index in 0..spots.size - 1 {
+    (from, to) = (spots[index], spots[index + 1])
+    if from != to and area.has_span(:outside, from, to) {
+      fail blame(:leg(LinePoint { line, index }), :outside_area)
+    }
+  }
+
+  Arrival { item: :line(line), path: Path.through(spots) else fail blame(:line(line), :too_short) }
+}
+
+fn Plan.trim(edit self, surface: Surface, area: Area, id: Int) fails Refusal {
+  item = Item.pieces_of(id)
+  pieces =
+    trim.pieces(surface.mesh, area, surface.breaklines[id]) else fail blame(item, :no_position)
+  for piece in pieces {
+    for stop in piece {
+      if surface.mesh.heights.has(stop.spot) or @given.has(stop.spot) { continue }
+      if @trims.put(stop.spot, stop.height) is some(earlier) and earlier != stop.height {
+        fail blame(item, :two_heights)
+      }
+    }
+
+    path = Path.through(piece.map(stop => stop.spot)) else panic("a piece has two positions")
+    @arrivals.push(Arrival { item, path })
+  }
+}
+
+// Whether lines cross depends only on their courses, so the arrivals are tried against each other
+// on a level surface of their own.
+fn Surface.check_crossings(self, plan: Plan) fails Refusal {
+  var draft = Surface.new()
+  draft.mesh.put_all(Map.of(plan.arrivals.flat_map(line => line.path.spots), spot => (spot, 0)))
+  for line in plan.arrivals {
+    _ = draft.add_breakline(draft.points_of(line.path)) catch refusal {
+      fail match refusal {
+        :crosses_breakline(id) => crossing(line.item, plan.arrivals[id - 1].item)
+        :crosses_itself => crossing(line.item, line.item)
+        else => panic("a path of the draft's own points is refused only for crossing")
+      }
+    }
+
+    if @breakline_crossed_by(line.path, plan.removed) is some(id) {
+      fail crossing(line.item, :breakline(id))
+    }
+  }
+}
+
+// A new line keeps within the area, so it only crosses a piece because of how that was rounded.
+fn crossing(later: Item, earlier: Item) -> Refusal {
+  match (later, earlier) {
+    _ if later == earlier => blame(later, :crosses_itself)
+    (:line(_), :pieces_of(_)) => blame(earlier, :crosses(later))
+    else => blame(later, :crosses(earlier))
+  }
+}
+
+fn Surface.carry_out(edit self, plan: Plan) -> Replacement {
+  for id in plan.removed {
+    @remove_breakline(id) catch _ { panic("a plan removes only breaklines that are there") }
+  }
+
+  // The new points go in first. A hole that reached the outline would redraw ground far along it.
+  @mesh.put_all(plan.trims)
+  @mesh.put_all(plan.given)
+  @remove_points(plan.stale) catch _ { panic("no breakline that stays has a point inside") }
+
+  var line_ids = List<Int>(), pieces = Map.of(plan.removed.keys(), id => (id, List<Int>()))
+  for line in plan.arrivals {
+    id = @add_breakline(@points_of(line.path)) catch _ { panic("a plan's lines don't cross") }
+    if line.item is :pieces_of(removed) { pieces[removed].push(id) } else { line_ids.push(id) }
+  }
+
+  Replacement { line_ids, removed: pieces.map((id, ids) => RemovedLine { id, pieces: ids }) }
+}
