@@ -5,6 +5,7 @@ part replacement, core/proofs/surface
 import ./core/area { Area }
 import ./core/breakline { Path, legs_cross }
 import ./core/contours { Contour, trace_levels }
+import ./core/earthwork { cut_and_fill }
 import ./core/geometry { Millimeters, Site, Spot }
 import ./core/height { height_in }
 import ./core/mesh { Edge, Leg, Mesh, Vertex }

@@ -5,9 +5,13 @@ part of pit
 // A breakline that had a part inside the area, and the ids of the pieces that are left of it.
 pub data RemovedLine { id: Int, pieces: List<Int> }
 
+// The volumes are in cubic millimeters. They count all the ground that's within both the old
+// outline and the new, including triangles that were redrawn outside the area.
 pub data Replacement {
   line_ids: List<Int>,         // The new lines' ids, in the order that they were given.
   removed: List<RemovedLine>,  // In order of id.
+  cut: F64,                    // Where the ground is now lower.
+  fill: F64,                   // Where it's now higher.
 }
 
 // The point at position `index` in the new line at position `line`.
@@ -204,6 +208,7 @@ fn crossing(later: Item, earlier: Item) -> Refusal {
 }
 
 fn Surface.carry_out(edit self, plan: Plan) -> Replacement {
+  @mesh.open_journal()
   for id in plan.removed {
     @remove_breakline(id) catch _ { panic("a plan removes only breaklines that are there") }
   }
@@ -219,5 +224,11 @@ fn Surface.carry_out(edit self, plan: Plan) -> Replacement {
     if line.item is :pieces_of(removed) { pieces[removed].push(id) } else { line_ids.push(id) }
   }
 
-  Replacement { line_ids, removed: pieces.map((id, ids) => RemovedLine { id, pieces: ids }) }
+  (cut, fill) = cut_and_fill(@mesh.close_journal(), @mesh)
+  Replacement {
+    line_ids,
+    removed: pieces.map((id, ids) => RemovedLine { id, pieces: ids }),
+    cut,
+    fill,
+  }
 }

@@ -34,6 +34,7 @@ fn Mesh.put(edit self, spot: Spot, height: Millimeters) {
   place = @locate(spot)
   proof place_is_vacant(before, @spokes, place, spot)
   proof place_can_split(before, place, spot)
+  @note(place)
   @heights[spot] = height
   proof height_is_set(old self, self, spot)
   match place {

@@ -6,7 +6,7 @@
 // left. A triangle is just three halves that follow each other. An edge keeps its number when it's
 // flipped, so a list of edges to visit stays good while the mesh changes.
 
-part walk, landmarks, insertion, removal, fixing, regions
+part walk, landmarks, insertion, removal, fixing, regions, journal
 part proofs/layout, proofs/cover, proofs/places, proofs/steps, proofs/edits, proofs/points
 part proofs/removals, proofs/legs, proofs/lookups, proofs/settling, proofs/outline, proofs/listing
 
@@ -40,6 +40,7 @@ pub type Mesh {
   free_edges: List<Edge> = [],
   fixed: Map<Edge, List<Leg>> = Map(),  // The edges that are on breaklines.
   landmarks: SortedMap<Int, Vertex> = SortedMap.new(),
+  journal: Journal? = none,
 }
 
 // Returns a mesh that's just the frame.
@@ -228,6 +229,7 @@ fn Mesh.flip(edit self, edge: Edge) {
   proved require @is_wired(), before.has_two_apexes(edge), not @is_held(edge)
   claim @is_wired() and @layout().is_flip_of(before, edge) and @keeps_legs(old self)
 
+  @note(:edge(edge))
   back = twin(edge)
   proof wired_at(before, edge)
   proof wired_at(before, back)

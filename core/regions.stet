@@ -2,6 +2,8 @@
 
 part of mesh
 
+import arrays
+
 // Returns the steps from one spot to another. What the last one reaches may be beyond `to`.
 pub fn Mesh.steps(self, from: Spot, to: Spot) -> List<Step> {
   require from != to
@@ -68,4 +70,27 @@ fn Mesh.edges_at(self, place: Place) -> List<Edge> {
     :edge(edge) => [edge]
     :face(_) => []
   }
+}
+
+// Returns the triangles of the ground that have some area in common with a counterclockwise one,
+// whose first corner is at `start`.
+pub fn Mesh.facets_over(self, start: Place, corners: [Spot; 3]) -> List<Facet> {
+  step = @step(start, Line { from: corners[0], to: corners[1] })
+  first = match step.through {
+    :edge(edge) => if step.reaches == :vertex(@target(edge)) { edge } else { twin(edge) }
+    :face(edge) => edge
+    :vertex(_) => panic("a step goes through a triangle or along an edge")
+  }
+
+  found = @flood(first, edge => @enters(edge, corners))
+  found.filter_map(edge => if @is_ground(edge) { @facet(edge) } else { none })
+}
+
+// An edge misses the inside of a triangle if its own line, or one of the sides, keeps them apart.
+fn Mesh.enters(self, edge: Edge, corners: [Spot; 3]) -> Bool {
+  (from, to) = (@site(@origin(edge)), @site(@target(edge)))
+  [a, b, c] = arrays.map(corners, corner => Site.at(corner))
+  [(a, b), (b, c), (c, a)].all(((p, q)) => side(p, q, from) > 0 or side(p, q, to) > 0)
+    and [a, b, c].any(corner => side(from, to, corner) > 0)
+    and [a, b, c].any(corner => side(from, to, corner) < 0)
 }

@@ -32,6 +32,7 @@ fn Mesh.remove(edit self, spot: Spot) {
   }
 
   vertex = @vertex_at(spot) else panic("only a point of the mesh is removed")
+  @note(:vertex(vertex))
   spokes = @spokes_of(vertex)
   proof ring_has_all(@layout(), vertex, spokes)
   match spokes.filter(spoke => @is_fixed(spoke)) {

@@ -58,6 +58,7 @@ test "case 1: a bench is dug into level ground" {
   rings = [level(square[..] + square[..1]), floor.map(((x, y)) => point(x, y, -10_000))]
   answer = surface.replace_area(area(square), [], rings)
   expect answer.line_ids == [1, 2] and answer.removed.is_empty() and surface.points().size == 12
+  expect answer.cut.is_near(76_000e9 / 3.0, 1.0) and answer.fill == 0.0
 }
 
 test "case 2: a lip is trimmed at both sides of the area, whichever way its corners run" {
@@ -91,7 +92,7 @@ test "case 3: a ring leaves one piece, a line on the edge stays, and one inside 
   expect answer.removed == [RemovedLine { id: 1, pieces: [4] }, RemovedLine { id: 3, pieces: [] }]
   expect surface.breaklines()
     == [Breakline { id: 2, points: along }, Breakline { id: 4, points: level(piece) }]
-  expect surface.points().size == 11
+  expect surface.points().size == 11 and answer.cut == 0.0 and answer.fill == 0.0
 }
 
 test "case 4: a trim that's halfway between two positions goes to the lesser" {
@@ -119,19 +120,21 @@ test "case 4: a trim isn't rounded into the area, and its height follows a point
   ]
 }
 
-test "case 5: the whole survey is replaced by a wider one" {
+test "case 5: the whole survey is replaced by a wider one, whose new ground isn't counted" {
   var surface = field()
   corners = area([(-10_000, -10_000), (210_000, -10_000), (210_000, 210_000), (-10_000, 210_000)])
   west = [point(0, 0, -10_000), point(0, 100_000, -10_000)]
   east = [point(200_000, 0, 30_000), point(200_000, 100_000, 30_000)]
-  _ = surface.replace_area(corners, west[..] + east, [])
+  answer = surface.replace_area(corners, west[..] + east, [])
+  expect answer.cut.is_near(25_000e9, 1.0) and answer.fill.is_near(25_000e9, 1.0)
   expect in_order(surface.points()) == west[..] + east
 }
 
-test "case 6: a peak is taken away" {
+test "case 6: a peak is taken away, and its slopes outside the area count too" {
   var surface = field()
   surface.add_points([point(50_000, 50_000, 30_000)])
-  _ = surface.replace_area(area(square), [], [])
+  answer = surface.replace_area(area(square), [], [])
+  expect answer.cut.is_near(100_000e9, 1.0) and answer.fill == 0.0
   expect in_order(surface.points()) == in_order(field().points())
 }
 

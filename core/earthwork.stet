@@ -1,0 +1,153 @@
+// Measures the ground that was cut and filled, by laying old triangles over the present ones.
+//
+// Where two triangles overlap, the fall in height at each corner of the overlap is an exact
+// fraction until it's rounded to a float. So its sign is right, and ground that didn't rise has no
+// fill at all.
+
+import arrays
+import ./curve { curve_key }
+import ./geometry { Spot, double_area }
+import ./height { quotient }
+import ./mesh { Facet, Mesh, Place }
+
+// Sums are kept in whole numbers, so they don't depend on the order of the triangles.
+const parts_per_cubic_millimeter = 4096
+
+// Returns cubic millimeters, counting only where both the old triangles and the mesh have ground.
+pub fn cut_and_fill(take before: List<Facet>, mesh: Mesh) -> (F64, F64) {
+  var cut: i128 = 0, fill: i128 = 0
+
+  // Each is found by a short walk from the last, since a cleared area has no landmarks.
+  before.sort_by_int(facet => curve_key(facet.spots[0]))
+  var last: (Place, Spot)? = none
+  for was in before {
+    spot = was.spots[0]
+    start = match (mesh.vertex_at(spot), last) {
+      (some(vertex), _) => Place.vertex(vertex)
+      (none, some((place, from))) => mesh.walk(place, from, spot, _ => {})
+      (none, none) => mesh.locate(spot)
+    }
+
+    last = (start, spot)
+    for now in mesh.facets_over(start, was.spots) {
+      if now == was { continue }
+      (lower, higher) = between(was, now)
+      cut += parts_of(lower)
+      fill += parts_of(higher)
+    }
+  }
+
+  (quotient(cut, parts_per_cubic_millimeter), quotient(fill, parts_per_cubic_millimeter))
+}
+
+// Twice its area.
+fn area_of(facet: Facet) -> i128 { double_area(facet.spots[0], facet.spots[1], facet.spots[2]) }
+
+// A corner of an overlap, and how far the base triangle is above the other there. It's placed as if
+// the base's corners were at `unit_corners`, so that a sliver loses no more digits than any other.
+type Mark { u: F64, v: F64, gap: F64 }
+
+const unit_corners = [(0.0, 0.0), (1.0, 0.0), (0.0, 1.0)]
+
+// Returns the volumes where the first triangle is above the second, and where it's below.
+fn between(first: Facet, second: Facet) -> (F64, F64) {
+  // Rounding errors are in proportion to the base's area.
+  is_smaller = area_of(first) <= area_of(second)
+  (base, other) = if is_smaller { (first, second) } else { (second, first) }
+  var marks = overlap(base, other), above = 0.0, below = 0.0
+
+  // The overlap is convex, so its corners are in order of their bearings from its middle.
+  u = marks.sum(mark => mark.u) / F64(marks.size)
+  v = marks.sum(mark => mark.v) / F64(marks.size)
+  marks.sort_by(mark => (mark.v - v).atan2(mark.u - u))
+  for i in 2..marks.size {
+    (a, b, c) = (marks[0], marks[i - 1], marks[i])
+    share = ((b.u - a.u) * (c.v - a.v) - (b.v - a.v) * (c.u - a.u)).abs()
+    above += share * mean_above_zero(a.gap, b.gap, c.gap)
+    below += share * mean_above_zero(-a.gap, -b.gap, -c.gap)
+  }
+
+  area = F64(area_of(base)) / 2.0
+  if is_smaller { (above * area, below * area) } else { (below * area, above * area) }
+}
+
+// Returns the corners of each triangle that are in the other, and the crossings of their sides.
+fn overlap(base: Facet, other: Facet) -> List<Mark> {
+  ours = arrays.map(base.spots, spot => weights(other, spot))
+  theirs = arrays.map(other.spots, spot => weights(base, spot))
+  var marks = List<Mark>()
+  for i in 0..3 {
+    if ours[i].all(weight => weight >= 0) {
+      (u, v) = unit_corners[i]
+      marks.push(Mark { u, v, gap: -depth_below(other, ours[i], base.heights[i]) })
+    }
+
+    if theirs[i].all(weight => weight >= 0) and not base.spots.has(other.spots[i]) {
+      whole = F64(area_of(base))
+      gap = depth_below(base, theirs[i], other.heights[i])
+      marks.push(Mark { u: F64(theirs[i][1]) / whole, v: F64(theirs[i][2]) / whole, gap })
+    }
+  }
+
+  // Each side is named by the corner that's opposite it.
+  for (i, a, b) in sides {
+    for (j, c, d) in sides {
+      if ours[a][j].sign() * ours[b][j].sign() >= 0 { continue }
+      if theirs[c][i].sign() * theirs[d][i].sign() >= 0 { continue }
+
+      // Each end of a side is weighted by how far its other end is from the side that it crosses.
+      // Both pairs of weights have the same total.
+      (a_weight, b_weight) = (ours[b][j].abs(), ours[a][j].abs())
+      (c_weight, d_weight) = (theirs[d][i].abs(), theirs[c][i].abs())
+      gap = a_weight * base.heights[a]
+        + b_weight * base.heights[b]
+        - c_weight * other.heights[c]
+        - d_weight * other.heights[d]
+      total = F64(a_weight + b_weight)
+      marks.push(Mark {
+        u: (F64(a_weight) * unit_corners[a].0 + F64(b_weight) * unit_corners[b].0) / total,
+        v: (F64(a_weight) * unit_corners[a].1 + F64(b_weight) * unit_corners[b].1) / total,
+        gap: F64(gap) / total,
+      })
+    }
+  }
+
+  marks
+}
+
+const sides = [(0, 1, 2), (1, 2, 0), (2, 0, 1)]
+
+// How much each corner counts toward the height at the spot. None is negative if the spot is in the
+// triangle, and they add up to twice its area.
+fn weights(facet: Facet, spot: Spot) -> [i128; 3] {
+  arrays.map(sides, ((_, a, b)) => double_area(facet.spots[a], facet.spots[b], spot))
+}
+
+// How far a height is below the triangle, at the spot in it that has these weights.
+fn depth_below(facet: Facet, at: [i128; 3], height: Int) -> F64 {
+  F64(sides.sum(((i, _, _)) => at[i] * (facet.heights[i] - height))) / F64(at.sum())
+}
+
+// The mean over a triangle of a height that has these values at its corners, where what's below
+// zero counts as zero. It cuts the triangle as `parts_above` does in volume.stet.
+fn mean_above_zero(a: F64, b: F64, c: F64) -> F64 {
+  (high, low) = (max(a, max(b, c)), min(a, min(b, c)))
+  middle = max(min(a, b), min(max(a, b), c))
+  if high <= 0.0 { return 0.0 }
+  if low >= 0.0 { return (a + b + c) / 3.0 }
+
+  peak = high * high / (high - low)
+  if middle <= 0.0 { return peak * high / (high - middle) / 3.0 }
+  ((high + middle) * middle - peak * low) / (middle - low) / 3.0
+}
+
+// A float can only be converted to an Int, so this takes it in two halves.
+fn parts_of(volume: F64) -> i128 {
+  parts = volume * F64(parts_per_cubic_millimeter)
+  high = parts.ldexp(-62).floor()
+  [upper, lower] = arrays.map([high, (parts - high.ldexp(62)).round()], half => {
+    half.to_int() else panic("no volume is larger than the range of the coordinates allows")
+  })
+
+  i128(upper) * (1 << 62) + lower
+}

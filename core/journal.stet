@@ -1,0 +1,62 @@
+// Keeps the triangles of the ground that edits redraw, so that it can be compared with what it was
+// without a copy of the whole mesh.
+
+part of mesh
+
+// A triangle of the ground, whose spots are counterclockwise.
+pub data Facet { spots: [Spot; 3], heights: [Millimeters; 3] }
+
+// Each triangle that an edit makes has a side of one that it replaced. So a triangle is from before
+// the journal just if none of its sides has been noted.
+type Journal { noted: Set<Edge> = Set(), originals: List<Facet> = [] }
+
+pub fn Mesh.open_journal(edit self) { @journal = Journal {} }
+
+// Returns the ground as it was when the journal was opened, wherever it may have changed since.
+pub fn Mesh.close_journal(edit self) -> List<Facet> {
+  journal = @journal.take() else panic("a journal is opened before it's closed")
+  take journal.originals
+}
+
+// This has to come before the triangles that touch the place are redrawn, or change their heights.
+inline fn Mesh.note(edit self, place: Place) {
+  if @journal is not none { @note_triangles(place) }
+}
+
+fn Mesh.note_triangles(edit self, place: Place) {
+  match place {
+    :vertex(vertex) => {
+      for spoke in @spokes_of(vertex) { @note_triangle(spoke) }
+    }
+    :edge(edge) => {
+      @note_triangle(edge)
+      @note_triangle(twin(edge))
+    }
+    :face(edge) => @note_triangle(edge)
+  }
+}
+
+fn Mesh.note_triangle(edit self, edge: Edge) {
+  sides = [edge, @next(edge), @previous(edge)]
+  edit noted = (@journal else return).noted
+  is_original = sides.count(side => noted.add(side)) == 3
+  if is_original and @is_ground(edge) {
+    facet = @facet(edge)
+    if edit @journal is some(journal) { journal.originals.push(facet) }
+  }
+}
+
+// The triangle of the ground on the edge's left. It starts with its shortest side, however it's
+// stored. A walk along that side doesn't have to search the many edges at the hub of a fan.
+pub fn Mesh.facet(self, edge: Edge) -> Facet {
+  shortest = [edge, @next(edge), @previous(edge)].min_by(side => {
+    (from, to) = (@spot(@origin(side)), @spot(@target(side)))
+    (grid_distance(from, to), from)
+  })
+
+  vertices = @triangle(shortest else never)
+  Facet {
+    spots: arrays.map(vertices, vertex => @spot(vertex)),
+    heights: arrays.map(vertices, vertex => @height(vertex)),
+  }
+}
