@@ -18,7 +18,7 @@ pub data Trial {
 }
 
 // The same spot always gets the same height within one call.
-fn Trial.some_points(edit self, count: Size) -> List<Point> {
+pub fn Trial.some_points(edit self, count: Size) -> List<Point> {
   salt = @rng.below(1000)
   List.filled_by(count, _ => {
     (x, y) = @terrain.place(@rng.below(@width), @rng.below(@width))
@@ -106,7 +106,7 @@ fn Trial.remove_breakline(edit self) {
   expect @surface.remove_breakline(id) fails :no_such_breakline(id)
 }
 
-fn Trial.edit_once(edit self) {
+pub fn Trial.edit_once(edit self) {
   match @rng.below(10) {
     0..=2 => @add_points()
     3..=5 => @remove_points()
@@ -115,7 +115,7 @@ fn Trial.edit_once(edit self) {
   }
 }
 
-fn Trial.expect_agreement(self) {
+pub fn Trial.expect_agreement(self) {
   triangles = @surface.triangles()
   expect in_order(@surface.points()) == in_order(@model.points())
   expect @surface.breaklines() == @model.listing()

@@ -11,16 +11,24 @@ pub fn ratio(top: i128, bottom: i128 = 1) -> Fraction {
   Fraction { top: Integer.from_i128(top * bottom.sign()), bottom: Integer.from_i128(bottom.abs()) }
 }
 
-fn Fraction.plus(self, other: Fraction) -> Fraction {
+pub fn Fraction.plus(self, other: Fraction) -> Fraction {
   top = @top.mul(other.bottom).add(other.top.mul(@bottom))
   Fraction { top, bottom: @bottom.mul(other.bottom) }
 }
 
-fn Fraction.minus(self, other: Fraction) -> Fraction { @plus(other.times(ratio(-1))) }
+pub fn Fraction.minus(self, other: Fraction) -> Fraction { @plus(other.times(ratio(-1))) }
 
-fn Fraction.times(self, other: Fraction) -> Fraction {
+pub fn Fraction.times(self, other: Fraction) -> Fraction {
   Fraction { top: @top.mul(other.top), bottom: @bottom.mul(other.bottom) }
 }
+
+pub fn Fraction.sign(self) -> Int { @top.sign() }
+
+pub fn Fraction.floor(self) -> Int {
+  @top.div_rem_floor(@bottom)?.quotient.to_int() else panic("a test's fraction fits in an Int")
+}
+
+pub fn Fraction.ceiling(self) -> Int { -@times(ratio(-1)).floor() }
 
 pub fn Fraction.rounded(self) -> F64 {
   @top.divide_to_float(@bottom) else panic("a test's fraction fits in a float")
@@ -36,7 +44,7 @@ fn part_way(from: Int, to: Int, share: Fraction) -> Fraction {
   ratio(from).plus(share.times(ratio(to - from)))
 }
 
-fn mark_between(p: Point, q: Point, share: Fraction) -> Mark {
+pub fn mark_between(p: Point, q: Point, share: Fraction) -> Mark {
   Mark { x: part_way(p.x, q.x, share), y: part_way(p.y, q.y, share), z: part_way(p.z, q.z, share) }
 }
 

@@ -148,7 +148,7 @@ pub fn plane_height(triangle: Triangle, x: F64, y: F64) -> F64 {
   F64(a.z) + east_slope * (x - F64(a.x)) + north_slope * (y - F64(a.y))
 }
 
-fn segments(line: [Xy]) -> List<(Xy, Xy)> {
+pub fn segments(line: [Xy]) -> List<(Xy, Xy)> {
   List.filled_by(max(line.size - 1, 0), i => (line[i], line[i + 1]))
 }
 
