@@ -1,10 +1,11 @@
 // Replaces drawn areas of drawn surfaces, and compares each with the model.
 
-import ../pit { Point, Replacement }
+import ../pit { Point, Replacement, Triangle }
 import ./area_model { depth_at, goes_outside, replaced }
+import ./earthwork_model { excess }
 import ./edits { Trial, Width, edited_trial }
 import ./helpers { plan }
-import ./model { Xy, xy }
+import ./model { Xy, turn, xy }
 import ./replacing { area }
 import ./terrain { Kind }
 
@@ -37,8 +38,7 @@ fn some_survey(edit trial: Trial, corners: [Xy]) -> (List<Point>, List<List<Poin
   (points, lines)
 }
 
-// Returns none if it was rightly refused.
-fn replace_once(edit trial: Trial) -> Replacement? {
+fn replace_once(edit trial: Trial) {
   corners = some_corners(edit trial)
   (points, lines) = some_survey(edit trial, corners)
   outcome = replaced(trial.model, corners, points, lines)
@@ -46,7 +46,7 @@ fn replace_once(edit trial: Trial) -> Replacement? {
   answer = trial.surface.replace_area(area(corners), points, lines) catch refusal {
     expect refusal is :cannot_replace(fault) and outcome.faults.has(fault)
     expect trial.surface.triangles() == before.triangles()
-    return none
+    return
   }
 
   expect outcome.faults == []
@@ -58,17 +58,59 @@ fn replace_once(edit trial: Trial) -> Replacement? {
   given = points + lines.flat_map(line => line)
   expect new_points.all(p => depth_at(corners, xy(p)) <= 0 or given.has(p))
   expect old_points.all(p => depth_at(corners, xy(p)) >= 0 or new_points.has(p))
-  answer
+  expect_volumes(answer, before.triangles(), trial.surface.triangles())
+}
+
+// The triangles that aren't among the others, whichever corner each starts at.
+fn without(triangles: [Triangle], others: [Triangle]) -> List<Triangle> {
+  triangles.filter(t => not others.any(o => [t.a, t.b, t.c].all(p => [o.a, o.b, o.c].has(p))))
+}
+
+// This is the accuracy that README.md gives.
+fn expect_volumes(answer: Replacement, before: [Triangle], after: [Triangle]) {
+  (gone, made) = (without(before, after), without(after, before))
+  (cut, fill) = (excess(gone, made), excess(made, gone))
+  redrawn = F64(gone.sum(t => turn(xy(t.a), xy(t.b), xy(t.c)))) / 2.0
+  block = redrawn * max(cut.greatest_depth, fill.greatest_depth)
+  tolerance = block * 1e-14 + F64(cut.overlap_count) * 0.001
+  expect answer.cut.is_near(cut.volume, tolerance) and answer.fill.is_near(fill.volume, tolerance)
+  expect cut.volume > 0.0 or answer.cut == 0.0
+  expect fill.volume > 0.0 or answer.fill == 0.0
 }
 
 test "a replacement agrees with the model, among other edits" (seed: Int, width: Width) {
   set_time_limit(120s)
   var trial = edited_trial(seed, width, each(Kind.all))
   for _ in 0..3 {
-    _ = replace_once(edit trial)
+    replace_once(edit trial)
     trial.expect_agreement()
     for _ in 0..3 { trial.edit_once() }
   }
 
   expect plan(trial.rebuilt(p => p)) == plan(trial.surface)
+}
+
+// This needs no model of cut and fill.
+test "cut less fill is the fall in volume, and neither depends on the order of the edits" (
+  seed: Int,
+  width: Width,
+) {
+  set_time_limit(120s)
+  var trial = edited_trial(seed, width, each(Kind.all))
+  var again = trial.rebuilt(p => p)
+  corners = some_corners(edit trial)
+  (points, lines) = some_survey(edit trial, corners)
+  outcome = replaced(trial.model, corners, points, lines)
+  if not outcome.faults.is_empty() { return }
+
+  floor = trial.terrain.heights[0]
+  before = trial.surface.volume_above(floor)
+  answer = trial.surface.replace_area(area(corners), points, lines)
+  repeated = again.replace_area(area(corners), points, lines)
+  expect answer.cut == repeated.cut and answer.fill == repeated.fill
+
+  if outcome.model.outline().sorted() == trial.model.outline().sorted() {
+    after = trial.surface.volume_above(floor)
+    expect (answer.cut - answer.fill).is_near(before - after, (before + after) * 1e-14 + 0.1)
+  }
 }

@@ -36,7 +36,7 @@ pub fn holds(triangle: Triangle, p: Xy) -> Bool {
 }
 
 // Whether a side of the first triangle has all of the second outside it.
-fn shuts_out(first: Triangle, second: Triangle) -> Bool {
+pub fn shuts_out(first: Triangle, second: Triangle) -> Bool {
   sides(first).any(((a, b)) => corners(second).all(p => turn(a, b, p) <= 0))
 }
 
