@@ -1,4 +1,5 @@
 // Two weeks at a small pit: the first survey, and then a new bench that's dug into the floor.
+#include <cinttypes>
 #include <cstdio>
 
 #include "pit.hpp"
@@ -17,25 +18,25 @@ static std::vector<pit::Point> ring(int64_t r, int64_t z) {
   return {point(-r, -r, z), point(r, -r, z), point(r, r, z), point(-r, r, z), point(-r, -r, z)};
 }
 
-static double cubic_meters_left(const pit::Surface &surface) {
-  return surface.volume_above(1'100'000) / 1e9;
-}
-
 int main() {
   pit::Surface surface;
   surface.add_points({point(-100, -100, 1200), point(100, -100, 1200), point(100, 100, 1200),
                       point(-100, 100, 1200), point(0, 0, 1185), point(20, -10, 1185)});
   surface.add_breakline(ring(70, 1200));
   surface.add_breakline(ring(60, 1185));
-  double first_week = cubic_meters_left(surface);
-  std::printf("Week 1: %.0f m3 above 1100 m\n", first_week);
+  surface.add_breakline({point(-50, 20, 1185), point(50, 20, 1185)});  // A drain across the floor.
+  std::printf("Week 1: %.0f m3 above 1100 m\n", surface.volume_above(1'100'000) / 1e9);
 
   // Only the ground that was dug is measured again.
-  surface.remove_points({position(0, 0), position(20, -10)});
-  surface.add_breakline(ring(40, 1185));
-  surface.add_breakline(ring(30, 1170));
-  surface.add_points({point(0, 0, 1170)});
-  std::printf("Week 2: %.0f m3 dug\n", first_week - cubic_meters_left(surface));
+  auto week = surface.replace_area({position(-40, -40), position(40, -40), position(40, 40), position(-40, 40)},
+                                   {point(0, 0, 1170)}, {ring(40, 1185), ring(30, 1170)});
+  std::printf("Week 2: %.0f m3 cut, %.0f m3 filled\n", week.cut / 1e9, week.fill / 1e9);
+  for (const auto &line : week.removed) {
+    std::printf("Breakline %" PRId64 " was cut into %zu pieces\n", line.id, line.pieces.size());
+  }
+  for (const auto &line : surface.breaklines()) {
+    std::printf("Breakline %" PRId64 " has %zu points\n", line.id, line.points.size());
+  }
 
   try {
     surface.add_breakline({point(0, 50, 1185), point(0, 65, 1192)});

@@ -34,6 +34,18 @@ struct Breakline {
   std::vector<Point> points;
 };
 
+// A breakline that had a part inside a replaced area, and the ids of the pieces that are left of it.
+struct RemovedLine {
+  int64_t id;
+  std::vector<int64_t> pieces;
+};
+
+struct Replacement {
+  std::vector<int64_t> line_ids;     // The new lines' ids, in the order that they were given.
+  std::vector<RemovedLine> removed;  // In order of id.
+  double cut, fill;                  // In cubic millimeters.
+};
+
 namespace detail {
 
 // Frees a result of the library's on the way out, even if copying it throws.
@@ -90,6 +102,26 @@ class Surface {
   }
 
   void remove_breakline(int64_t id) { throw_if_refused(pit_Surface_remove_breakline(&handle_, id)); }
+
+  // A refusal's `reason.cannot_replace` has the item that was at fault, and its problem.
+  Replacement replace_area(const std::vector<Position> &corners, const std::vector<Point> &points,
+                           const std::vector<std::vector<Point>> &lines) {
+    // With no capacity, the library only reads a list.
+    std::vector<pit_PointList> lists;
+    for (const auto &line : lines) lists.push_back({const_cast<Point *>(line.data()), line.size(), 0});
+    auto result = pit_Surface_replace_area(&handle_, {corners.data(), corners.size()},
+                                           {points.data(), points.size()}, {lists.data(), lists.size()});
+    if (result.kind == pit_ReplacementOrRefusal_failed) throw Refused(result.failed);
+
+    detail::Owned<pit_Replacement> owned{result.ok, pit_drop_Replacement};
+    const auto &[ids, removed, cut, fill] = owned.value;
+    Replacement copy{{ids.data, ids.data + ids.size}, {}, cut, fill};
+    for (size_t i = 0; i < removed.size; i++) {
+      const pit_RemovedLine &line = removed.data[i];
+      copy.removed.push_back({line.id, {line.pieces.data, line.pieces.data + line.pieces.size}});
+    }
+    return copy;
+  }
 
   std::optional<double> height_at(Position position) const {
     auto height = pit_Surface_height_at(&handle_, &position);

@@ -1,4 +1,5 @@
 // Tests each call as a C++ program sees it.
+#include <cmath>
 #include <thread>
 
 #include "check.hpp"
@@ -87,6 +88,25 @@ static void breaklines_are_listed() {
   CHECK(lines[0].points[1].x == 10000 && lines[0].points[1].z == 70);
 }
 
+static void an_area_is_replaced() {
+  pit::Surface surface = pyramid();
+  surface.add_breakline({{0, 0, 0}, {10000, 10000, 0}});
+  std::vector<pit::Position> area = {{2000, 2000}, {8000, 2000}, {8000, 8000}, {2000, 8000}};
+  std::vector<pit::Point> toe = {{3000, 5000, 0}, {7000, 5000, 0}};
+
+  auto refused = refusal_of([&] { surface.replace_area(area, {}, {toe, {}}); });
+  pit_Fault fault = refused.reason.cannot_replace;
+  CHECK(refused.reason.kind == pit_Refusal_cannot_replace && fault.problem.kind == pit_Problem_too_short);
+  CHECK(fault.item.kind == pit_Item_line && fault.item.line == 1);
+  CHECK(refused.what() == std::string("new line 1 needs two different points"));
+
+  auto answer = surface.replace_area(area, {{5000, 7000, 9000}}, {toe});
+  CHECK(answer.line_ids == std::vector<int64_t>{4} && answer.removed.size() == 1);
+  CHECK(answer.removed[0].id == 1 && (answer.removed[0].pieces == std::vector<int64_t>{2, 3}));
+  CHECK(answer.cut > 0 && answer.fill > 0);
+  CHECK(std::abs(answer.cut - answer.fill - (200e9 - surface.volume_above(0))) < 1);
+}
+
 static void a_cross_section_goes_over_the_peak() {
   auto stations = pyramid().cross_section({-1000, 5000}, {7500, 5000});
   CHECK(stations.size() == 3);
@@ -136,6 +156,7 @@ int main() {
   a_point_is_removed_once();
   a_crossing_breakline_is_refused();
   breaklines_are_listed();
+  an_area_is_replaced();
   a_cross_section_goes_over_the_peak();
   contours_ring_the_peak();
   a_volume_is_in_cubic_millimeters();
