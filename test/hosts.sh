@@ -30,6 +30,9 @@ dist/long_legs
 build stretches
 dist/stretches
 
+build areas
+dist/areas
+
 # Only a host that brings its own allocator needs this file.
 cc -O2 -c dist/c/pit_rt.c -o dist/pit_rt.o
 build memory dist/pit_rt.o
