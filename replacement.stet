@@ -87,7 +87,7 @@ type Arrival { item: Item, path: Path }
 type Plan {
   given: Map<Spot, Millimeters> = Map(),  // The call's points, including those of its lines.
   trims: Map<Spot, Millimeters> = Map(),  // The ends of pieces, where no other point is.
-  stale: List<Position> = [],
+  stale: List<Spot> = [],
   removed: Set<Int> = Set(),     // In order of id.
   arrivals: List<Arrival> = [],  // In the order that they get their ids.
 }
@@ -103,7 +103,52 @@ export fn Surface.replace_area(
   points: [Point],
   lines: [List<Point>],
 ) -> Replacement fails Refusal {
-  @carry_out(@plan(area_of(corners), points, lines))
+  claim if fails { identical(self, old self) }
+  claim if succeeds {
+    every p in points { @has_point(p) }
+  }
+
+  claim if succeeds {
+    every line in lines {
+      every p in line { @has_point(p) }
+    }
+  }
+
+  @replace_within(area_of(corners), points, lines)
+}
+
+fn Surface.replace_within(
+  edit self,
+  area: Area,
+  points: [Point],
+  lines: [List<Point>],
+) -> Replacement fails Refusal {
+  claim if fails { identical(self, old self) }
+  claim if succeeds {
+    every p in points { @has_point(p) }
+  }
+
+  claim if succeeds {
+    every line in lines {
+      every p in line { @has_point(p) }
+    }
+  }
+
+  // Only a point inside can go, and none outside changes its height.
+  claim every spot, z in (old self).mesh.heights {
+    (area.zone(spot) == :inside or @mesh.heights.has(spot))
+      and (area.zone(spot) != :outside or @mesh.heights.get(spot) == z)
+  }
+
+  // An old breakline is either just as it was, or is gone and named in the answer.
+  claim if succeeds {
+    every id, path in old @breaklines {
+      @breaklines.get(id)
+        == if any line in result.removed { line.id == id } { none } else { some(path) }
+    }
+  }
+
+  @carry_out(@plan(area, points, lines))
 }
 
 fn area_of(corners: [Position]) -> Area fails Refusal {
@@ -120,13 +165,32 @@ fn area_of(corners: [Position]) -> Area fails Refusal {
 }
 
 fn Surface.plan(self, area: Area, points: [Point], lines: [List<Point>]) -> Plan fails Refusal {
+  claim if succeeds { result.is_within(area) }
+  claim if succeeds {
+    every p in points { result.gives(p) }
+  }
+
+  claim if succeeds {
+    every line in lines {
+      every p in line { result.gives(p) }
+    }
+  }
+
+  claim if succeeds {
+    every spot, _ in result.trims { not @mesh.heights.has(spot) }
+  }
+
+  claim if succeeds {
+    every spot in result.stale { area.zone(spot) == :inside and not result.given.has(spot) }
+  }
+
   var plan = Plan {}
   for index, point in points { plan.give(area, point, :point(index)) }
-  new_lines = List.filled_by(lines.size, i => plan.give_line(area, lines[i], i))
+  var new_lines = List<Arrival>()
+  for index, line in lines { new_lines.push(plan.give_line(area, line, index)) }
 
   contents = @mesh.contents(area.corners, spot => area.zone(spot) == :inside)
-  stale = contents.spots.filter(spot => not plan.given.has(spot))
-  plan.stale = stale.map(spot => Position { x: spot.x, y: spot.y })
+  plan.stale = contents.spots.filter(spot => not plan.given.has(spot))
   entering = contents.legs.filter(leg => {
     (from, to) = @breaklines[leg.breakline].leg(leg.index)
     area.has_span(:inside, from, to)
@@ -140,6 +204,8 @@ fn Surface.plan(self, area: Area, points: [Point], lines: [List<Point>]) -> Plan
 }
 
 fn Plan.give(edit self, area: Area, point: Point, item: Item) fails Refusal {
+  claim if succeeds { @gives(point) and @follows(old self, area) }
+
   spot = spot_at(point.x, point.y) else fail blame(item, :out_of_range)
   height = Millimeters.of(point.z) else fail blame(item, :out_of_range)
   if area.zone(spot) == :outside { fail blame(item, :outside_area) }
@@ -149,6 +215,10 @@ fn Plan.give(edit self, area: Area, point: Point, item: Item) fails Refusal {
 }
 
 fn Plan.give_line(edit self, area: Area, points: [Point], line: Size) -> Arrival fails Refusal {
+  claim if succeeds {
+    @follows(old self, area) and every p in points { @gives(p) }
+  }
+
   for index, point in points { @give(area, point, :line_point(LinePoint { line, index })) }
   spots = spots_of(points)
   for index in 0..spots.size - 1 {
@@ -162,6 +232,8 @@ fn Plan.give_line(edit self, area: Area, points: [Point], line: Size) -> Arrival
 }
 
 fn Plan.trim(edit self, surface: Surface, area: Area, id: Int) fails Refusal {
+  claim every spot, _ in @trims { (old @trims).has(spot) or not surface.mesh.heights.has(spot) }
+
   item = Item.pieces_of(id)
   pieces =
     trim.pieces(surface.mesh, area, surface.breaklines[id]) else fail blame(item, :no_position)
@@ -208,27 +280,69 @@ fn crossing(later: Item, earlier: Item) -> Refusal {
 }
 
 fn Surface.carry_out(edit self, plan: Plan) -> Replacement {
+  claim every spot: Spot {
+    @mesh.heights.get(spot)
+      == if plan.stale.has(spot) {
+        none
+      } else {
+        plan.given.get(spot) else plan.trims.get(spot) else (old self).mesh.heights.get(spot)
+      }
+  }
+
+  claim every id, path in old @breaklines {
+    @breaklines.get(id)
+      == if any line in result.removed { line.id == id } { none } else { some(path) }
+  }
+
   @mesh.open_journal()
-  for id in plan.removed {
+  ids = plan.removed.keys()
+  for done, id in ids {
+    invariant every other, path in old @breaklines {
+      @breaklines.get(other) == if ids[..done].has(other) { none } else { some(path) }
+    }
+
     @remove_breakline(id) catch _ { panic("a plan removes only breaklines that are there") }
   }
 
   // The new points go in first. A hole that reached the outline would redraw ground far along it.
   @mesh.put_all(plan.trims)
   @mesh.put_all(plan.given)
-  @remove_points(plan.stale) catch _ { panic("no breakline that stays has a point inside") }
+  stale = plan.stale.map(spot => Position { x: spot.x, y: spot.y })
+  @remove_points(stale) catch _ { panic("no breakline that stays has a point inside") }
 
-  var line_ids = List<Int>(), pieces = Map.of(plan.removed.keys(), id => (id, List<Int>()))
+  var line_ids = List<Int>(), pieces = Map.of(ids, id => (id, List<Int>()))
   for line in plan.arrivals {
-    id = @add_breakline(@points_of(line.path)) catch _ { panic("a plan's lines don't cross") }
-    if line.item is :pieces_of(removed) { pieces[removed].push(id) } else { line_ids.push(id) }
+    invariant @last_id >= old @last_id and every other, path in old @breaklines {
+      @breaklines.get(other) == if ids.has(other) { none } else { some(path) }
+    }
+
+    id = @add_path(line.path)
+    if line.item is :pieces_of(source) { pieces[source].push(id) } else { line_ids.push(id) }
   }
 
   (cut, fill) = cut_and_fill(@mesh.close_journal(), @mesh)
-  Replacement {
-    line_ids,
-    removed: pieces.map((id, ids) => RemovedLine { id, pieces: ids }),
-    cut,
-    fill,
-  }
+  removed = ids.map(id => RemovedLine { id, pieces: pieces[id] })
+  Replacement { line_ids, removed, cut, fill }
+}
+
+// Adds a breakline through points that the surface already has.
+fn Surface.add_path(edit self, path: Path) -> Int {
+  claim every spot: Spot { @mesh.heights.get(spot) == (old self).mesh.heights.get(spot) }
+  claim result > old @last_id and @has_other_breaklines_of(old self, result)
+
+  @add_breakline(@points_of(path)) catch _ { panic("a plan's lines don't cross") }
+}
+
+spec fn Plan.gives(self, point: Point) -> Bool {
+  spot_at(point.x, point.y) is some(spot) and @given.get(spot) is some(z) and z == point.z
+}
+
+spec fn Plan.is_within(self, area: Area) -> Bool {
+  every spot, _ in @given { area.zone(spot) != :outside }
+}
+
+// It still gives what it gave before, and what it gives besides isn't outside the area.
+spec fn Plan.follows(self, before: Plan, area: Area) -> Bool {
+  (every spot, z in before.given { @given.get(spot) == z })
+    and every spot, _ in @given { before.given.has(spot) or area.zone(spot) != :outside }
 }

@@ -10,11 +10,19 @@ pub data Facet { spots: [Spot; 3], heights: [Millimeters; 3] }
 // the journal just if none of its sides has been noted.
 type Journal { noted: Set<Edge> = Set(), originals: List<Facet> = [] }
 
-pub fn Mesh.open_journal(edit self) { @journal = Journal {} }
+pub fn Mesh.open_journal(edit self) {
+  claim @keeps_legs(old self)
+
+  @journal = Journal {}
+  proof legs_stay(old self, self)
+}
 
 // Returns the ground as it was when the journal was opened, wherever it may have changed since.
 pub fn Mesh.close_journal(edit self) -> List<Facet> {
+  claim @keeps_legs(old self)
+
   journal = @journal.take() else panic("a journal is opened before it's closed")
+  proof legs_stay(old self, self)
   take journal.originals
 }
 

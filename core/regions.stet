@@ -43,6 +43,8 @@ pub data Contents { spots: List<Spot>, legs: Set<Leg> }
 // The region has these corners. Edges join each point inside it to the frame, so each can be
 // reached through other such points from an edge that meets the region's own.
 pub fn Mesh.contents(self, corners: [Spot], is_inside: fn(Spot) -> Bool) -> Contents {
+  claim every spot in result.spots { is_inside(spot) }
+
   var edges = List<Edge>(), place = @locate(corners[0])
   for i, from in corners {
     to = corners[(i + 1) % corners.size]
