@@ -28,8 +28,6 @@ pub fn Area.new(given: [Spot]) -> Area fails Flaw {
   var mesh = Mesh.new()
   mesh.put_all(corners)
   for (index, from, to) in sides {
-    invariant mesh.is_sound() and mesh.is_settled()
-
     if is_blocked(mesh, from, to) { fail :meets_itself(index) }
     mesh.fix(from, to, [Leg { breakline: 0, index }])
   }

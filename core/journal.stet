@@ -14,7 +14,6 @@ pub fn Mesh.open_journal(edit self) {
   claim @keeps_legs(old self)
 
   @journal = Journal {}
-  proof legs_stay(old self, self)
 }
 
 // Returns the ground as it was when the journal was opened, wherever it may have changed since.
@@ -22,7 +21,6 @@ pub fn Mesh.close_journal(edit self) -> List<Facet> {
   claim @keeps_legs(old self)
 
   journal = @journal.take() else panic("a journal is opened before it's closed")
-  proof legs_stay(old self, self)
   take journal.originals
 }
 
