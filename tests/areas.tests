@@ -90,6 +90,17 @@ test "a replacement agrees with the model, among other edits" (seed: Int, width:
   expect plan(trial.rebuilt(p => p)) == plan(trial.surface)
 }
 
+// Here many points and lines are too far inside for the area's edge to come near them.
+test "a replacement on a crowded surface agrees with the model" (seed: Int) {
+  set_time_limit(120s)
+  var trial = edited_trial(seed, 14, each(Kind.tiny, :scattered))
+  points = trial.some_points(80)
+  trial.surface.add_points(points)
+  trial.model.add_points(points)
+  replace_once(edit trial)
+  trial.expect_agreement()
+}
+
 // This needs no model of cut and fill.
 test "cut less fill is the fall in volume, and neither depends on the order of the edits" (
   seed: Int,
