@@ -52,6 +52,7 @@ None.
 - A breakline that touches the area's edge from inside leaves no piece there, and adds no point.
 - A piece that runs through a ring's first point starts where it leaves the area, so it's that ring's
   last piece. One that starts at the first point is its first.
+- A piece that ends where it starts is a ring, and is judged for crossing as one.
 - Only a leg that's trimmed gains listed points. A piece's other legs list what they did before.
 - A replacement with several faults is refused for the first in this order: the area, the new points,
   each new line by itself, rounding the trims, and then lines that cross.

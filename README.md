@@ -38,6 +38,7 @@ out/example
 | `remove_points(positions)` | Removes points. One that a breakline lists is refused until that breakline is gone. |
 | `add_breakline(points)` | Adds the points and the sharp edge through them, and returns its id. |
 | `remove_breakline(id)` | Removes the sharp edge, and leaves its points. |
+| `replace_area(corners, points, lines)` | Replaces the survey inside an area, and returns the new ids, the cut and the fill. |
 | `height_at(position)` | The height, or nothing outside the outline, which is the points' convex hull. |
 | `cross_section(from, to)` | The profile along a line, with a station at each edge that it crosses. |
 | `contours(levels)` | Joined lines, with the higher ground on their left. |
@@ -57,6 +58,45 @@ aborts the process, as does going past the 715 million points that 32-bit edge n
 hosts/cpp/demo.cpp goes through two weeks at a small pit. `sh test/hosts.sh` builds and runs it, with
 the C++ tests. The library's calls are in pit.stet, and the mesh is in core/.
 
+## Replacing a dug area
+Each week, send the area that was dug with its new points and breaklines. This goes at the end of
+`main` above, and digs a notch through the ridge:
+
+```cpp
+  auto week = surface.replace_area({{5000, 0}, {15000, 0}, {15000, 10000}, {5000, 10000}},
+                                   {{10000, 5000, 0}},                     // New points.
+                                   {{{7000, 0, 0}, {7000, 10000, 0}}});    // New breaklines.
+  std::printf("%.1f m3 cut, %.1f m3 filled\n", week.cut / 1e9, week.fill / 1e9);
+
+  // week.removed says that breakline 1 is now pieces 2 and 3, and week.line_ids is {4}.
+  for (const auto &line : surface.breaklines()) std::printf("%zu points\n", line.points.size());
+```
+
+- **The area** may run either way, be concave, or reach beyond the outline. Its edge may not touch or
+  cross itself. That edge isn't inside the area, and doesn't become a breakline.
+- **Every old point inside goes,** and so does each breakline with a part inside. Each unbroken part
+  that isn't inside comes back as a piece, with a new id. A line that only touches or follows the
+  edge is left alone.
+- **A trimmed leg** ends at the nearest position that isn't inside, of those found by rounding x and y
+  up or down. It has the old ground's height there, unless it ends at an old point or a new one. The
+  piece also lists the points that lay on its part of that leg.
+- **New points and lines** have to be inside or on the edge, and their heights win. Fresh ids go to the
+  pieces first, by old id and then along the old line, and then to the new lines.
+- **A refusal** changes nothing. Its `reason.cannot_replace` has the `item` at fault, such as a corner,
+  a point, a new line or an old breakline's pieces, and its `problem`.
+
+**Rounding a trim can refuse the call.** That happens if every position around the trim is inside, as
+in a notch about a millimeter wide, if two trims give one position two heights, or if moving a leg's
+end by about a millimeter makes it cross another line. Move the area's edge a little, and try again.
+
+**Cut and fill** are in cubic millimeters. They count all the ground that's within both the old
+outline and the new, including triangles that were redrawn outside the area. They come from
+overlaying the old triangles on the new, and not from sampling, so their only error is rounding. Each
+is tested to be within 10^-14 of the area that was redrawn times the greatest change in height, plus
+0.001 mm3 for each pair of triangles that overlap. For a square kilometer with a million points,
+lowered by up to 100 m, that's about 10 cm3. Fill is exactly 0 if no ground rose, and cut is exactly
+0 if none fell.
+
 ## When breaklines cross
 A breakline that would cross another or itself is refused, even at a point that both list. Lines may
 end on each other, touch, and share a stretch, which is the whole of one unbroken run along which
@@ -74,12 +114,13 @@ Each pair of lines is judged by itself. So a ramp that really does pass over a l
 lines that end on it.
 
 ## Speed
-With a million points, on one core, as measured by hosts/cpp/scale.cpp:
+With a million points, on one core, as measured by hosts/cpp/scale.cpp and areas.cpp:
 
 | Job | Time |
 |-|-|
 | Loading them all | 1 s |
-| Replacing a week's 10,000 | 30 ms |
+| Replacing a week's 10,000, with their cut and fill | 30 ms |
+| Replacing all of them in one area (slow/whole_mines.sh) | 16 s |
 | A breakline of 1,000 points | 4 ms |
 | A height | 3 µs |
 | A cross section of the whole mine | 1 ms |
@@ -96,9 +137,13 @@ Two shapes take time that grows with the square of their size, though their memo
 - **One breakline with thousands of long legs side by side,** as in a tight zigzag or a square
   spiral. With 8,000 legs that takes up to a few seconds.
 
+Replacing an area redraws the whole length of each breakline that it trims, at about 1 s for 100,000
+legs. So trimming the leg past 8,000 columns takes about 30 s. An area with thousands of corners in
+straight rows is also slower, by about 25 µs a point with 2,000 corners.
+
 ## How sure it is
-**Proved,** for any edits in any order, and for calls that return. The claims are in pit.stet, and
-the reasons are in core/proofs/.
+**Proved,** for any edits in any order, and for calls that return. The claims are in pit.stet and
+replacement.stet, and the reasons are in core/proofs/.
 - `triangles()` covers the outline with no holes and no overlaps: each position inside the points'
   convex hull belongs to exactly one triangle, if a shared edge or corner is counted once. Every
   triangle is counterclockwise, and its corners are surveyed points at their given heights.
@@ -108,14 +153,19 @@ the reasons are in core/proofs/.
   Two legs that cut through each other always count as crossing, and two that don't meet never do.
   Where they meet at a listed point or share a stretch, whether that's crossing is only tested.
 - An accepted breakline's course on the map is kept as it was given, under an id that has never been
-  used. No edit moves another breakline, or removes a point that one lists. Its heights can change,
-  since they are those of the points that lie on it.
+  used. No edit moves another breakline, or leaves one without a point that it lists. Its heights can
+  change, since they are those of the points that lie on it. `breaklines()` lists each one once, in
+  order of id, with those points at their present heights.
 - `remove_points` is refused only for a position that has no point, or whose point a breakline lists.
   `add_points` is refused only for a number out of range or for two heights at one position, and
   `remove_breakline` only for an id that the surface doesn't have. A refused edit changes nothing.
 - Once points or a breakline are added, the height at each of their points is exactly the one given.
-  It stays so until that point is given again or removed. No edit adds, removes or changes any other
-  point, and `points()` lists each point once, at that height.
+  It stays so until that point is given again or removed. Only a replacement adds, removes or changes
+  any other point, and `points()` lists each point once, at that height.
+- After a replacement, each of its new points has the height that was given. It removes no point
+  unless it judged that to be inside the area, and changes no height that it judged to be outside.
+  That judging is only tested. Each old breakline either keeps its course, or is gone and named in
+  the answer.
 - Every edge is Delaunay unless the mesh has it fixed. That only the edges on today's breaklines are
   fixed is only tested.
 - The tests for which side of a line a point is on, and whether it's inside or outside a circle, are
@@ -127,10 +177,13 @@ proofs rest on these checks. Only a bug in the library can fail one, and that ab
 - A new leg ends up with edges along it, and no fixed edge was in its way.
 - A point that's being removed ends up with three neighbors, which are counterclockwise. If it's on
   a breakline, it has just two fixed edges, which are in line and on the same legs.
+- Once a replacement is accepted, its pieces and new lines cross nothing, and no breakline that stays
+  lists a point that goes.
 
 **Only tested:**
 - That every call returns, without failing one of those checks or looping forever. The proofs
-  take it as given that following two lines along a shared stretch comes to an end.
+  take it as given that following two lines along a shared stretch comes to an end, and so do
+  finding a position in an area and planning a replacement.
 - Heights between points, cross sections, contours and volumes. After random edits (tests/), they are
   compared with exact fractions, on grids, scattered points and slivers at map coordinates, and at
   the limits of the range. They have to agree to about 15 digits, or to 15 decimal places below a
@@ -140,12 +193,17 @@ proofs rest on these checks. Only a bug in the library can fail one, and that ab
 - Which lines cross at a listed point or along a stretch, and that this depends only on their
   courses. Drawn lines and rings that keep following each other are compared with a slow model, in
   either order and direction, from any start and among other points (tests/crossing.tests).
+- That a replacement leaves no old point inside its area, which breaklines it removes, their pieces
+  and ids, and when it's refused. Drawn areas are compared with a slow model in exact fractions, on
+  the same kinds of ground (tests/areas.tests). So are cut and fill, to the accuracy given above, and
+  cut less fill is compared with the fall in `volume_above`.
 - That every point is a corner of some triangle, unless they are all on one line.
 - The order of the edits leaves no trace, even in a grid, where four points share each circle.
 - Which reason and which index a refusal gives.
 - Edits are local. hosts/cpp/local.cpp fails if a small edit takes over four times as long among a
   million points and 124,000 breaklines as it does in a patch of 10,000 points. It leaves out edits
-  at the outline, where one point can rightly change a long fan of triangles.
+  at the outline, where one point can rightly change a long fan of triangles. hosts/cpp/areas.cpp
+  fails if a replacement takes over three times as long among a million points as among 40,000.
 - Edits along a long breakline are cheap. On 96 closely surveyed strips, hosts/cpp/memory.cpp fails if
   one triples the surface's memory, and long_legs.cpp if one takes over four times as long as
   loading the strip. The slow cases that are listed under Speed aren't timed.
