@@ -4,7 +4,6 @@
 // fraction until it's rounded to a float. So its sign is right, and ground that didn't rise has no
 // fill at all.
 
-import arrays
 import ./curve { curve_key }
 import ./geometry { Spot, double_area }
 import ./height { quotient }
@@ -73,8 +72,8 @@ fn between(first: Facet, second: Facet) -> (F64, F64) {
 
 // Returns the corners of each triangle that are in the other, and the crossings of their sides.
 fn overlap(base: Facet, other: Facet) -> List<Mark> {
-  ours = arrays.map(base.spots, spot => weights(other, spot))
-  theirs = arrays.map(other.spots, spot => weights(base, spot))
+  ours = corner_weights(other, base)
+  theirs = corner_weights(base, other)
   var marks = List<Mark>()
   for i in 0..3 {
     if ours[i].all(weight => weight >= 0) {
@@ -120,7 +119,14 @@ const sides = [(0, 1, 2), (1, 2, 0), (2, 0, 1)]
 // How much each corner counts toward the height at the spot. None is negative if the spot is in the
 // triangle, and they add up to twice its area.
 fn weights(facet: Facet, spot: Spot) -> [i128; 3] {
-  arrays.map(sides, ((_, a, b)) => double_area(facet.spots[a], facet.spots[b], spot))
+  [a, b, c] = facet.spots
+  [double_area(b, c, spot), double_area(c, a, spot), double_area(a, b, spot)]
+}
+
+// The weights in the first triangle of each corner of the second.
+fn corner_weights(facet: Facet, other: Facet) -> [[i128; 3]; 3] {
+  [a, b, c] = other.spots
+  [weights(facet, a), weights(facet, b), weights(facet, c)]
 }
 
 // How far a height is below the triangle, at the spot in it that has these weights.
@@ -145,9 +151,9 @@ fn mean_above_zero(a: F64, b: F64, c: F64) -> F64 {
 fn parts_of(volume: F64) -> i128 {
   parts = volume * F64(parts_per_cubic_millimeter)
   high = parts.ldexp(-62).floor()
-  [upper, lower] = arrays.map([high, (parts - high.ldexp(62)).round()], half => {
-    half.to_int() else panic("no volume is larger than the range of the coordinates allows")
-  })
+  whole_number(high) * (1 << 62) + whole_number(parts - high.ldexp(62))
+}
 
-  i128(upper) * (1 << 62) + lower
+fn whole_number(x: F64) -> i128 {
+  x.round().to_int() else panic("no volume is larger than the range of the coordinates allows")
 }

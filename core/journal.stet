@@ -60,9 +60,6 @@ pub fn Mesh.facet(self, edge: Edge) -> Facet {
     (grid_distance(from, to), from)
   })
 
-  vertices = @triangle(shortest else never)
-  Facet {
-    spots: arrays.map(vertices, vertex => @spot(vertex)),
-    heights: arrays.map(vertices, vertex => @height(vertex)),
-  }
+  [a, b, c] = @triangle(shortest else never)
+  Facet { spots: [@spot(a), @spot(b), @spot(c)], heights: [@height(a), @height(b), @height(c)] }
 }

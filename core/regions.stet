@@ -2,8 +2,6 @@
 
 part of mesh
 
-import arrays
-
 // Returns the steps from one spot to another. What the last one reaches may be beyond `to`.
 pub fn Mesh.steps(self, from: Spot, to: Spot) -> List<Step> {
   require from != to
@@ -91,7 +89,7 @@ pub fn Mesh.facets_over(self, start: Place, corners: [Spot; 3]) -> List<Facet> {
 // An edge misses the inside of a triangle if its own line, or one of the sides, keeps them apart.
 fn Mesh.enters(self, edge: Edge, corners: [Spot; 3]) -> Bool {
   (from, to) = (@site(@origin(edge)), @site(@target(edge)))
-  [a, b, c] = arrays.map(corners, corner => Site.at(corner))
+  (a, b, c) = (Site.at(corners[0]), Site.at(corners[1]), Site.at(corners[2]))
   [(a, b), (b, c), (c, a)].all(((p, q)) => side(p, q, from) > 0 or side(p, q, to) > 0)
     and [a, b, c].any(corner => side(from, to, corner) > 0)
     and [a, b, c].any(corner => side(from, to, corner) < 0)
