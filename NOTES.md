@@ -7,13 +7,13 @@ None.
 1. Triangles cover the surveyed outline, with no holes and no overlaps.
 2. No triangle crosses a breakline, and away from breaklines the triangles are Delaunay.
 3. A breakline that would cross another or itself is refused, whether it crosses at a point or along
-   a shared stretch.
+   a shared stretch. So is a join that would make one, even if the two ends already meet.
 4. A call that is refused leaves the surface as it was.
 5. The height at a surveyed point is exactly the height that was given.
 6. The surface depends only on the points and breaklines that it has now, and not on the order of
    the edits, so last week's volume comes out the same when it is loaded again.
 7. Heights, cross sections, contours and volumes all describe the same triangles.
-8. A breakline keeps its course on the map, with all of its points, until it is removed.
+8. A breakline keeps its course on the map, with all of its points, until it is removed or joined.
 9. The work of an edit depends on the triangles that it meets, and not on the size of the surface.
 10. Whether two lines cross depends only on their courses on the map: not on which came first, which
     way each runs, where a ring starts, or what other points the surface has.
@@ -25,6 +25,10 @@ None.
     above a level that's below all the ground.
 14. A replacement happens whole or not at all. Its work depends on the triangles and lines that it
     meets, and not on the size of the surface.
+15. Joining two breaklines adds no point, removes none, and changes no height that was given.
+16. A joined line lists all the points of both lines, in order. If their ends already met, no
+    triangle changes.
+17. A join happens whole or not at all.
 
 ## Other rules
 - The outline is the convex hull of the points. A bay in the edge of the survey is bridged by
@@ -57,6 +61,11 @@ None.
 - A replacement with several faults is refused for the first in this order: the area, the new points,
   each new line by itself, rounding the trims, and then lines that cross.
 - If a piece would cross a new line, the refusal blames the old breakline, and names the new line too.
+- Only the nearest pair of ends is tried for a join. If that line would cross, the join is refused,
+  even where another pair wouldn't.
+- A join's ids are judged before its crossings. Where one of its two lines would cross the other, the
+  joined line is refused for crossing itself.
+- A straight line can be closed, into a ring that goes there and back.
 - Breakline ids count up from 1 and aren't reused.
 - Points that are all on one line make no triangles, contours or volume, but have heights and cross
   sections along that line.
