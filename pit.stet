@@ -174,16 +174,7 @@ export fn Surface.add_breakline(edit self, points: [Point]) -> Int fails Refusal
 
   @last_id += 1
   @mesh.put_all(heights)
-  for index in 0..path.leg_count() {
-    invariant @mesh.is_sound()
-      and @mesh.is_settled()
-      and @mesh.keeps_legs(old @mesh)
-      and has_legs(@mesh, @last_id, path, index)
-
-    (from, to) = path.leg(index)
-    @mesh.fix(from, to, [Leg { breakline: @last_id, index }])
-  }
-
+  fix_legs(edit @mesh, @last_id, path)
   @breaklines[@last_id] = path
   @last_id
 }
@@ -196,12 +187,7 @@ export fn Surface.remove_breakline(edit self, id: Int) fails Refusal {
   claim not @breaklines.has(id) and @has_other_breaklines_of(old self, id)
 
   path = @breaklines.swap_remove(id) else fail :no_such_breakline(id)
-  for index in 0..path.leg_count() {
-    invariant @mesh.is_sound() and @mesh.is_settled()
-
-    (from, to) = path.leg(index)
-    @mesh.release(from, to, Leg { breakline: id, index })
-  }
+  release_legs(edit @mesh, id, path)
 }
 
 // Returns the height of the ground, or none outside the outline.
@@ -345,6 +331,35 @@ fn Surface.points_of(self, path: Path) -> List<Point> {
 fn Surface.point(self, vertex: Vertex) -> Point {
   spot = @mesh.spot(vertex)
   Point { x: spot.x, y: spot.y, z: @mesh.height(vertex) }
+}
+
+fn fix_legs(edit mesh: Mesh, id: Int, path: Path) {
+  proved require mesh.is_sound(), mesh.is_settled()
+  claim mesh.is_sound() and mesh.is_settled() and mesh.keeps_legs(old mesh)
+  claim has_legs(mesh, id, path, path.spots.size - 1)
+
+  for index in 0..path.leg_count() {
+    invariant mesh.is_sound()
+      and mesh.is_settled()
+      and mesh.keeps_legs(old mesh)
+      and has_legs(mesh, id, path, index)
+
+    (from, to) = path.leg(index)
+    mesh.fix(from, to, [Leg { breakline: id, index }])
+  }
+}
+
+fn release_legs(edit mesh: Mesh, id: Int, path: Path) {
+  proved require mesh.is_sound(), mesh.is_settled()
+  claim mesh.is_sound() and mesh.is_settled()
+  claim every leg: Leg { leg.breakline == id or mesh.keeps_leg(old mesh, leg) }
+
+  for index in 0..path.leg_count() {
+    invariant mesh.is_sound() and mesh.is_settled()
+
+    (from, to) = path.leg(index)
+    mesh.release(from, to, Leg { breakline: id, index })
+  }
 }
 
 fn spot_at(x: Int, y: Int) -> Spot? {
