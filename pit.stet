@@ -52,6 +52,8 @@ pub type Refusal =
   | no_such_breakline(Int)
   // Every refusal of `replace_area` is one of these.
   | cannot_replace(Fault)
+  // The breakline with this id is a ring, so it has no ends to join.
+  | is_ring(Int)
 
 Refusal is Shown {
   fn text(self) -> Text {
@@ -65,6 +67,7 @@ Refusal is Shown {
       :crosses_itself => "the breakline would cross itself"
       :no_such_breakline(id) => "there is no breakline {id}"
       :cannot_replace(fault) => fault.text()
+      :is_ring(id) => "breakline {id} is a ring, which has no ends"
     }
   }
 }
@@ -190,6 +193,30 @@ export fn Surface.remove_breakline(edit self, id: Int) fails Refusal {
   release_legs(edit @mesh, id, path)
 }
 
+// Joins two breaklines at their nearest ends, with a straight leg if those don't meet, and returns
+// the joined line's id. It runs the way that the first did, and the old ids are gone. The same id
+// twice closes that line into a ring.
+//
+// Like any breakline, it's refused if it would cross another or itself. That can happen even where
+// the ends meet, since the line no longer ends there.
+export fn Surface.join_breaklines(edit self, first: Int, second: Int) -> Int fails Refusal {
+  (one, other) = (@open_path(first), @open_path(second))
+  path = if first == second { one.closed() } else { one.joined(other) }
+  ids = Set.of([first, second])
+  if path.crosses_itself() { fail :crosses_itself }
+  if @breakline_crossed_by(path, ids) is some(id) { fail :crosses_breakline(id) }
+
+  // The new legs are fixed before the old are released, so only a gap's triangles are redrawn.
+  @last_id += 1
+  fix_legs(edit @mesh, @last_id, path)
+  @breaklines[@last_id] = path
+  for id in ids {
+    @remove_breakline(id) catch _ { panic("both lines were found") }
+  }
+
+  @last_id
+}
+
 // Returns the height of the ground, or none outside the outline.
 export fn Surface.height_at(self, position: Position) -> F64? {
   claim if @given_height(position.x, position.y) is some(z) { identical(result, some(F64(z))) }
@@ -294,6 +321,12 @@ fn Surface.holder_of(self, vertex: Vertex, spot: Spot) -> Int? {
   }
 
   none
+}
+
+fn Surface.open_path(self, id: Int) -> Path fails Refusal {
+  path = @breaklines.get(id) else fail :no_such_breakline(id)
+  if path.is_ring() { fail :is_ring(id) }
+  path
 }
 
 fn Surface.breakline_crossed_by(self, path: Path, ignored: Set<Int> = Set()) -> Int? {

@@ -241,4 +241,5 @@ test explain {
   :held_by_breakline(HeldPoint { index: 2, breakline: 7 }) => "point 2 belongs to breakline 7"
   :crosses_breakline(7) => "the breakline would cross breakline 7"
   :no_such_breakline(9) => "there is no breakline 9"
+  :is_ring(2)           => "breakline 2 is a ring, which has no ends"
 }

@@ -1,8 +1,8 @@
 // The path of a breakline on the map, and the rule for when two of them cross.
 
-part stretch, proofs/bounds
+part joining, stretch, proofs/bounds
 
-import ./geometry { Site, Spot, double_area, turn }
+import ./geometry { Site, Spot, double_area, squared_distance, turn }
 import ./proofs/plane { Probe, Shape, is_on, probe_at, times }
 
 // Leg i runs from spot i to the next. A path that ends where it starts is a closed ring.
@@ -20,7 +20,7 @@ pub fn Path.through(take spots: List<Spot>) -> Path? {
 
 pub fn Path.leg_count(self) -> Size { @spots.size - 1 }
 pub fn Path.leg(self, index: Size) -> (Spot, Spot) { (@spots[index], @spots[index + 1]) }
-fn Path.is_ring(self) -> Bool { @spots[0] == @spots[@leg_count()] }
+pub fn Path.is_ring(self) -> Bool { @spots[0] == @spots[@leg_count()] }
 
 // Whether one path goes from one side of the other to its other side, either at a single position
 // that's on both of these legs, or along a shared stretch that has one of its ends on both.

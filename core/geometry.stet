@@ -20,6 +20,11 @@ pub Spot is Ordered
 // Along one line, this is in proportion to the true distance.
 pub fn grid_distance(a: Spot, b: Spot) -> Int { (a.x - b.x).abs() + (a.y - b.y).abs() }
 
+pub fn squared_distance(a: Spot, b: Spot) -> i128 {
+  (east, north) = (i128(b.x - a.x), i128(b.y - a.y))
+  east * east + north * north
+}
+
 // Twice the area of the triangle, which is positive if c is to the left of the line from a to b.
 pub inline fn double_area(a: Spot, b: Spot, c: Spot) -> i128 {
   i128(b.x - a.x) * i128(c.y - a.y) - i128(b.y - a.y) * i128(c.x - a.x)
