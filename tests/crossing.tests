@@ -2,7 +2,8 @@
 
 import random
 import ../pit { Refusal, Surface }
-import ./helpers { level }
+import ./edits { new_trial }
+import ./helpers { level, plan }
 import ./model { Xy, is_on_segment, is_ring, lines_cross }
 import ./terrain { Kind, Terrain }
 
@@ -102,6 +103,28 @@ test "two lines cross just when the model says so, however they're given" (seed:
     expect first_refusal([first, second], edit rng) == expected
     expect first_refusal([second, first], edit rng) == expected
   }
+}
+
+// These lines often end on each other or have their ends in a tie, and joining them can make a
+// crossing without adding a leg.
+test "lines that follow each other are joined just as the model says" (seed: Int) {
+  set_time_limit(120s)
+  var trial = new_trial(seed, width, each(Kind.tiny, :grid, :sliver))
+  trial.add_points()
+  var guide = List<Xy>()
+  for _ in 0..10 {
+    guide = wander(guide, edit trial.rng)
+    trial.offer_breakline(
+      level(restated(guide, edit trial.rng).map(((x, y)) => trial.terrain.place(x, y)))
+    )
+  }
+
+  for _ in 0..8 {
+    trial.join_breaklines()
+    trial.expect_agreement()
+  }
+
+  expect plan(trial.rebuilt(p => p)) == plan(trial.surface)
 }
 
 // A square ring around (2, 2).

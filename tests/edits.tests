@@ -1,9 +1,9 @@
 // Makes random edits to a surface and to the model, and compares them after each one.
 
 import random
-import ../pit { Point, Position, Surface, max_millimeters }
+import ../pit { Point, Position, Refusal, Surface, max_millimeters }
 import ./helpers { at, in_order, plan, point }
-import ./model { Model, lines_cross, xy }
+import ./model { Model, is_ring, joined, lines_cross, xy }
 import ./terrain { Kind, Terrain }
 
 // A small grid has many points on one line or one circle, and a larger one has few.
@@ -27,7 +27,7 @@ pub fn Trial.some_points(edit self, count: Size) -> List<Point> {
   })
 }
 
-fn Trial.add_points(edit self) {
+pub fn Trial.add_points(edit self) {
   points = @some_points(@rng.between(1, 3))
   @surface.add_points(points)
   @model.add_points(points)
@@ -73,6 +73,10 @@ fn Trial.expect_refused_at(edit self, positions: [Position], index: Size) {
 fn Trial.add_breakline(edit self) {
   var points = @some_points(@rng.between(2, 4))
   if @rng.chance(0.2) { points.push(points[0]) }
+  @offer_breakline(points)
+}
+
+pub fn Trial.offer_breakline(edit self, points: [Point]) {
   line = points.map(point => xy(point))
   if line.all(place => place == line[0]) {
     expect @surface.add_breakline(points) fails :too_short
@@ -106,11 +110,56 @@ fn Trial.remove_breakline(edit self) {
   expect @surface.remove_breakline(id) fails :no_such_breakline(id)
 }
 
+// Now and then it's one that's gone, or that hasn't been given out.
+fn Trial.some_id(edit self) -> Int {
+  if @rng.chance(0.9) and @rng.choice(@model.breaklines.keys()) is some(id) { return id }
+  @rng.below(@model.accepted_count + 2)
+}
+
+pub fn Trial.join_breaklines(edit self) {
+  (first, second) = (@some_id(), @some_id())
+  for id in [first, second] {
+    line =
+      @model.breaklines.get(id) else return @expect_no_join(first, second, [:no_such_breakline(id)])
+    if is_ring(line) { return @expect_no_join(first, second, [:is_ring(id)]) }
+  }
+
+  (one, other) = (@model.breaklines[first], @model.breaklines[second])
+  line = if first == second { one + [one[0]] } else { joined(one, other) }
+  if lines_cross(line, line) { return @expect_no_join(first, second, [:crosses_itself]) }
+  var rest = copy @model.breaklines
+  rest.retain((id, _) => id != first and id != second)
+  crossed = rest.keys().filter(id => lines_cross(line, rest[id]))
+  if not crossed.is_empty() {
+    return @expect_no_join(first, second, crossed.map(id => Refusal.crosses_breakline(id)))
+  }
+
+  triangles = @surface.triangles()
+  @model.accepted_count += 1
+  expect @surface.join_breaklines(first, second) == @model.accepted_count
+  ends_met = first != second
+    and [one.first(), one.last()].any(end => end == other.first() or end == other.last())
+  expect not ends_met or @surface.triangles() == triangles
+  rest[@model.accepted_count] = line
+  @model.breaklines = rest
+}
+
+fn Trial.expect_no_join(edit self, first: Int, second: Int, reasons: [Refusal]) {
+  before = @surface.triangles()
+  _ = @surface.join_breaklines(first, second) catch refusal {
+    expect reasons.has(refusal) and @surface.triangles() == before
+    return
+  }
+
+  panic("a join was accepted that the model refuses")
+}
+
 pub fn Trial.edit_once(edit self) {
-  match @rng.below(10) {
+  match @rng.below(11) {
     0..=2 => @add_points()
     3..=5 => @remove_points()
     6..=8 => @add_breakline()
+    9 => @join_breaklines()
     else => @remove_breakline()
   }
 }
@@ -144,7 +193,7 @@ pub fn edited_trial(seed: Int, width: Width, kind: Kind = :tiny) -> Trial {
   trial
 }
 
-fn new_trial(seed: Int, width: Size, kind: Kind = :tiny) -> Trial {
+pub fn new_trial(seed: Int, width: Size, kind: Kind = :tiny) -> Trial {
   var rng = random.new(seed)
   terrain = Terrain.new(kind, width, edit rng)
   Trial { rng, width, terrain, surface: Surface.new() }

@@ -181,6 +181,18 @@ fn visits(line: [Xy], places: [Xy]) -> List<Visit> {
 
 pub fn is_ring(line: [Xy]) -> Bool { line.last() == line.first() }
 
+// Tries each way to put the second line after or before the first, in the order that ties go.
+pub fn joined(first: [Xy], second: [Xy]) -> List<Xy> {
+  (ours, theirs, turned) = (copy first, copy second, second.reversed())
+  ways = [(ours, theirs), (ours, turned), (turned, ours), (theirs, ours)]
+  (front, back) = ways.min_by(((a, b)) => {
+    (p, q) = (a[a.size - 1], b[0])
+    i128(p.0 - q.0) * (p.0 - q.0) + i128(p.1 - q.1) * (p.1 - q.1)
+  }) else never
+
+  front + back
+}
+
 // Whether p comes before q, going counterclockwise around the center from just past due south.
 fn has_lower_bearing(center: Xy, p: Xy, q: Xy) -> Bool {
   if (p > center) == (q > center) { turn(center, p, q) > 0 } else { p > center }
