@@ -103,6 +103,13 @@ class Surface {
 
   void remove_breakline(int64_t id) { throw_if_refused(pit_Surface_remove_breakline(&handle_, id)); }
 
+  // Returns the joined line's id. The same id twice closes that line into a ring.
+  int64_t join_breaklines(int64_t first, int64_t second) {
+    auto result = pit_Surface_join_breaklines(&handle_, first, second);
+    if (result.kind == pit_IntOrRefusal_failed) throw Refused(result.failed);
+    return result.ok;
+  }
+
   // A refusal's `reason.cannot_replace` has the item that was at fault, and its problem.
   Replacement replace_area(const std::vector<Position> &corners, const std::vector<Point> &points,
                            const std::vector<std::vector<Point>> &lines) {

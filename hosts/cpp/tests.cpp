@@ -88,6 +88,22 @@ static void breaklines_are_listed() {
   CHECK(lines[0].points[1].x == 10000 && lines[0].points[1].z == 70);
 }
 
+static void breaklines_are_joined() {
+  pit::Surface surface = pyramid();
+  int64_t south = surface.add_breakline({{0, 0, 0}, {10000, 0, 0}});
+  int64_t north = surface.add_breakline({{0, 10000, 0}, {10000, 10000, 0}});
+  int64_t lip = surface.join_breaklines(north, south);
+  auto lines = surface.breaklines();
+  CHECK(lines.size() == 1 && lines[0].id == lip && lines[0].points.size() == 4);
+  CHECK(lines[0].points[0].y == 10000 && lines[0].points[3].y == 0);
+
+  int64_t ring = surface.join_breaklines(lip, lip);
+  auto refused = refusal_of([&] { surface.join_breaklines(ring, INT64_MIN); });
+  CHECK(refused.reason.kind == pit_Refusal_is_ring && refused.reason.is_ring == ring);
+  CHECK(refused.what() == std::string("breakline 4 is a ring, which has no ends"));
+  CHECK(refusal_of([&] { surface.join_breaklines(INT64_MIN, ring); }).reason.no_such_breakline == INT64_MIN);
+}
+
 static void an_area_is_replaced() {
   pit::Surface surface = pyramid();
   surface.add_breakline({{0, 0, 0}, {10000, 10000, 0}});
@@ -156,6 +172,7 @@ int main() {
   a_point_is_removed_once();
   a_crossing_breakline_is_refused();
   breaklines_are_listed();
+  breaklines_are_joined();
   an_area_is_replaced();
   a_cross_section_goes_over_the_peak();
   contours_ring_the_peak();
