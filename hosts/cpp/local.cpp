@@ -76,6 +76,10 @@ static void run_round(pit::Surface &surface, const std::vector<Cell> &cells, Tim
       }
     });
     timed("remove a breakline", [&] { surface.remove_breakline(id); });
+    int64_t one = surface.add_breakline({left, point_in(column - 1, row + 1)});
+    int64_t other = surface.add_breakline({point_in(column + 1, row + 1), right});
+    timed("join two breaklines", [&] { id = surface.join_breaklines(one, other); });
+    surface.remove_breakline(id);
     timed("add a point", [&] { surface.add_points({p}); });
     timed("change a height", [&] { surface.add_points({{q.x, q.y, column}}); });
     timed("cut a short section", [&] { CHECK(surface.cross_section({p.x, p.y}, {q.x, q.y}).size() > 1); });
