@@ -200,8 +200,38 @@ export fn Surface.remove_breakline(edit self, id: Int) fails Refusal {
 // Like any breakline, it's refused if it would cross another or itself. That can happen even where
 // the ends meet, since the line no longer ends there.
 export fn Surface.join_breaklines(edit self, first: Int, second: Int) -> Int fails Refusal {
+  spec before = old self
+  claim if fails { identical(self, before) }
+  claim identical(@mesh.heights, before.mesh.heights)
+  claim if succeeds { result == before.last_id + 1 and @last_id == result }
+  claim if succeeds {
+    @breaklines.get(result) is some(path) and before.is_join(first, second, path)
+  }
+
+  claim if succeeds {
+    every id: Int {
+      id == result
+        or @breaklines.get(id)
+          == if id == first or id == second { none } else { before.breaklines.get(id) }
+    }
+  }
+
+  // The first id at fault is named. Otherwise it's refused just if the joined line would cross.
+  spec flaw = before.flaw_of(first) else before.flaw_of(second)
+  claim if flaw is some(reason) { fails reason }
+  claim if flaw is none {
+    any path: Path {
+      before.is_join(first, second, path)
+        and succeeds
+          == (not path.has_crossing() and every id, line in before.breaklines {
+            id == first or id == second or not path.crosses(line)
+          })
+    }
+  }
+
   (one, other) = (@open_path(first), @open_path(second))
   path = if first == second { one.closed() } else { one.joined(other) }
+  prove before.is_join(first, second, path)
   ids = Set.of([first, second])
   if path.crosses_itself() { fail :crosses_itself }
   if @breakline_crossed_by(path, ids) is some(id) { fail :crosses_breakline(id) }
@@ -209,11 +239,23 @@ export fn Surface.join_breaklines(edit self, first: Int, second: Int) -> Int fai
   // The new legs are fixed before the old are released, so only a gap's triangles are redrawn.
   @last_id += 1
   fix_legs(edit @mesh, @last_id, path)
-  @breaklines[@last_id] = path
-  for id in ids {
-    @remove_breakline(id) catch _ { panic("both lines were found") }
+  spec fixed = @mesh
+  release_legs(edit @mesh, first, one)
+  if second != first { release_legs(edit @mesh, second, other) }
+  prove every leg: Leg {
+    leg.breakline == first or leg.breakline == second or @mesh.keeps_leg(fixed, leg)
   }
 
+  prove has_legs(@mesh, @last_id, path, path.spots.size - 1)
+  prove every id, line in before.breaklines {
+    id == first or id == second or has_legs(@mesh, id, line, line.spots.size - 1)
+  }
+
+  @breaklines.swap_remove(first)
+  @breaklines.swap_remove(second)
+  prove every id, line in @breaklines { before.breaklines.get(id) == line and not ids.has(id) }
+  prove every id, line in @breaklines { id < @last_id and not path.crosses(line) }
+  @breaklines[@last_id] = path
   @last_id
 }
 
@@ -330,7 +372,10 @@ fn Surface.open_path(self, id: Int) -> Path fails Refusal {
 }
 
 fn Surface.breakline_crossed_by(self, path: Path, ignored: Set<Int> = Set()) -> Int? {
-  claim if result is some(id) { @breaklines.get(id) is some(other) and path.crosses(other) }
+  claim if result is some(id) {
+    not ignored.has(id) and @breaklines.get(id) is some(other) and path.crosses(other)
+  }
+
   claim if result is none {
     every id, other in @breaklines { ignored.has(id) or not path.crosses(other) }
   }
@@ -497,6 +542,24 @@ spec fn Surface.can_remove(self, position: Position) -> Bool {
 // The path crosses neither itself nor any breakline.
 spec fn Surface.has_room_for(self, path: Path) -> Bool {
   not path.has_crossing() and every _, other in @breaklines { not path.crosses(other) }
+}
+
+// Why the breakline with this id can't be joined to anything.
+spec fn Surface.flaw_of(self, id: Int) -> Refusal? {
+  path = @breaklines.get(id) else return :no_such_breakline(id)
+  if path.spots.first() == path.spots.last() { :is_ring(id) } else { none }
+}
+
+// The path is what these two breaklines make when they're joined.
+spec fn Surface.is_join(self, first: Int, second: Int, path: Path) -> Bool {
+  @breaklines.get(first) is some(one)
+    and @breaklines.get(second) is some(other)
+    and path.spots
+      == if first == second {
+        one.spots + [one.spots[0]]
+      } else {
+        breakline.join_of(one.spots, other.spots)
+      }
 }
 
 spec fn site_of(point: Point) -> Site { :at(spot_at(point.x, point.y) else Spot { x: 0, y: 0 }) }
