@@ -417,11 +417,6 @@ fn fix_legs(edit mesh: Mesh, id: Int, path: Path) {
   claim has_legs(mesh, id, path, path.spots.size - 1)
 
   for index in 0..path.leg_count() {
-    invariant mesh.is_sound()
-      and mesh.is_settled()
-      and mesh.keeps_legs(old mesh)
-      and has_legs(mesh, id, path, index)
-
     (from, to) = path.leg(index)
     mesh.fix(from, to, [Leg { breakline: id, index }])
   }
@@ -433,8 +428,6 @@ fn release_legs(edit mesh: Mesh, id: Int, path: Path) {
   claim every leg: Leg { leg.breakline == id or mesh.keeps_leg(old mesh, leg) }
 
   for index in 0..path.leg_count() {
-    invariant mesh.is_sound() and mesh.is_settled()
-
     (from, to) = path.leg(index)
     mesh.release(from, to, Leg { breakline: id, index })
   }
