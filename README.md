@@ -38,6 +38,7 @@ out/example
 | `remove_points(positions)` | Removes points. One that a breakline lists is refused until that breakline is gone. |
 | `add_breakline(points)` | Adds the points and the sharp edge through them, and returns its id. |
 | `remove_breakline(id)` | Removes the sharp edge, and leaves its points. |
+| `join_breaklines(first, second)` | Joins two breaklines into one, or closes one into a ring, and returns the new id. |
 | `replace_area(corners, points, lines)` | Replaces the survey inside an area, and returns the new ids, the cut and the fill. |
 | `height_at(position)` | The height, or nothing outside the outline, which is the points' convex hull. |
 | `cross_section(from, to)` | The profile along a line, with a station at each edge that it crosses. |
@@ -97,6 +98,35 @@ is tested to be within 10^-14 of the area that was redrawn times the greatest ch
 lowered by up to 100 m, that's about 10 cm3. Fill is exactly 0 if no ground rose, and cut is exactly
 0 if none fell.
 
+## Joining breaklines
+Replacing areas leaves a lip in pieces. This goes on from the example above, where the new line 4 is
+in the way of the ridge's two pieces:
+
+```cpp
+  try {
+    surface.join_breaklines(2, 3);
+  } catch (const pit::Refused &refused) {
+    std::puts(refused.what());  // the breakline would cross breakline 4
+  }
+
+  surface.remove_breakline(4);
+  int64_t ridge = surface.join_breaklines(2, 3);  // It's 5, and ids 2 and 3 are gone.
+  std::printf("breakline %d\n", int(ridge));
+```
+
+- **The nearest two ends** on the map are joined, however far apart they are. A tie goes to the first
+  line's last point, and then to the second line's first point.
+- **The joined line** runs the way that the first did. The second comes after it or before it, and is
+  turned round if need be. If both pairs of ends meet, it's a ring.
+- **Ends that meet** are listed once, and no triangle changes. Otherwise a straight leg goes between
+  them. A point that lies on that leg keeps its height, and isn't listed.
+- **The same id twice** closes that line into a ring, by a leg from its last point to its first.
+- **A refusal** changes nothing. Its reason is `no_such_breakline` or `is_ring`, with the first id at
+  fault, or else `crosses_itself` or `crosses_breakline`.
+
+**A joined line may not cross another or itself,** any more than a new one may. That can refuse a join
+even where the ends meet. The two halves of a ramp that end on a lip have to stay two lines.
+
 ## When breaklines cross
 A breakline that would cross another or itself is refused, even at a point that both list. Lines may
 end on each other, touch, and share a stretch, which is the whole of one unbroken run along which
@@ -141,6 +171,9 @@ Replacing an area redraws the whole length of each breakline that it trims, at a
 legs. So trimming the leg past 8,000 columns takes about 30 s. An area with thousands of corners in
 straight rows is also slower, by about 25 µs a point with 2,000 corners.
 
+A join redraws only its gap, but goes along the whole length of both lines, at about 3 s for a million
+legs. If the joined line has thousands of long legs side by side, it's as slow as adding that line.
+
 ## How sure it is
 **Proved,** for any edits in any order, and for calls that return. The claims are in pit.stet and
 replacement.stet, and the reasons are in core/proofs/.
@@ -156,6 +189,11 @@ replacement.stet, and the reasons are in core/proofs/.
   used. No edit moves another breakline, or leaves one without a point that it lists. Its heights can
   change, since they are those of the points that lie on it. `breaklines()` lists each one once, in
   order of id, with those points at their present heights.
+- A join adds no point, removes none and changes no height that was given. The joined line lists both
+  lines' points in order, from the nearest ends and with ties and direction as above, or is the one
+  line closed. It gets a fresh id, the old ids go, and every other breakline keeps its course. It's
+  refused exactly when an id is missing or a ring's, and then names the first such id, or when the
+  joined line would cross itself or a breakline that stays.
 - `remove_points` is refused only for a position that has no point, or whose point a breakline lists.
   `add_points` is refused only for a number out of range or for two heights at one position, and
   `remove_breakline` only for an id that the surface doesn't have. A refused edit changes nothing.
@@ -197,9 +235,11 @@ proofs rest on these checks. Only a bug in the library can fail one, and that ab
   and ids, and when it's refused. Drawn areas are compared with a slow model in exact fractions, on
   the same kinds of ground (tests/areas.tests). So are cut and fill, to the accuracy given above, and
   cut less fill is compared with the fall in `volume_above`.
+- That no triangle changes when a join's ends already meet, and which crossing its refusal names.
+  Drawn joins are compared with a slow model (tests/edits.tests and crossing.tests).
 - That every point is a corner of some triangle, unless they are all on one line.
 - The order of the edits leaves no trace, even in a grid, where four points share each circle.
-- Which reason and which index a refusal gives.
+- Which reason and which index a refusal gives, where that isn't proved above.
 - Edits are local. hosts/cpp/local.cpp fails if a small edit takes over four times as long among a
   million points and 124,000 breaklines as it does in a patch of 10,000 points. It leaves out edits
   at the outline, where one point can rightly change a long fan of triangles. hosts/cpp/areas.cpp
@@ -209,4 +249,6 @@ proofs rest on these checks. Only a bug in the library can fail one, and that ab
   loading the strip. The slow cases that are listed under Speed aren't timed.
 - Following another breakline is cheap. On stretches of up to 100,000 legs, hosts/cpp/stretches.cpp
   fails if adding or refusing a line takes over ten times as long as building the surface.
+- Joining long lines is cheap. On up to a million legs, hosts/cpp/joins.cpp fails if a join takes over
+  five times as long as building the surface.
 - The C++ wrapper, by example, and with a million points.
