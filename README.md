@@ -177,38 +177,39 @@ legs. If the joined line has thousands of long legs side by side, it's as slow a
 ## How sure it is
 **Proved,** for any edits in any order, and for calls that return. The claims are in pit.stet and
 replacement.stet, and the reasons are in core/proofs/.
-- `triangles()` covers the outline with no holes and no overlaps: each position inside the points'
-  convex hull belongs to exactly one triangle, if a shared edge or corner is counted once. Every
-  triangle is counterclockwise, and its corners are surveyed points at their given heights.
+- `triangles()` covers the outline with no holes and no overlaps. Every triangle is counterclockwise,
+  and its corners are surveyed points at their given heights.
 - No breakline goes through the inside of a triangle.
-- A breakline is accepted exactly when `add_points` would take its points, it has two different ones,
-  and it crosses neither itself nor another. A refusal for crossing names one that it does cross.
-  Two legs that cut through each other always count as crossing, and two that don't meet never do.
-  Where they meet at a listed point or share a stretch, whether that's crossing is only tested.
-- An accepted breakline's course on the map is kept as it was given, under an id that has never been
-  used. No edit moves another breakline, or leaves one without a point that it lists. Its heights can
-  change, since they are those of the points that lie on it. `breaklines()` lists each one once, in
-  order of id, with those points at their present heights.
+- The triangles are Delaunay, except at edges that the library has marked as being on a breakline.
+  That it marks no other edge, and unmarks a removed line's, is only tested.
+- The height at a point is exactly the one given. Adding points, removing them and adding a breakline
+  change no point but those in the call, and removing a breakline changes none. `points()` lists each
+  point once, at its height.
+- A refused edit changes nothing. `add_points` is refused only for a number out of range or for two
+  heights at one position. `remove_points` is refused only for a position that has no point, or whose
+  point a breakline lists. `remove_breakline` is refused only for an id that the surface doesn't have.
+- `add_breakline` accepts a line exactly when `add_points` would take its points, it has two different
+  ones, and it crosses neither itself nor another. It keeps the course that was given, under an id that
+  has never been used. A refusal for crossing another line names one that it does cross.
+- A breakline keeps its course on the map, and all its listed points, until it's removed, joined or
+  replaced. Its heights can change, since they are those of the points that lie on it. `breaklines()`
+  lists each one once, in order of id, with its points at their present heights.
 - A join adds no point, removes none and changes no height that was given. The joined line lists both
-  lines' points in order, from the nearest ends and with ties and direction as above, or is the one
-  line closed. It gets a fresh id, the old ids go, and every other breakline keeps its course. It's
-  refused exactly when an id is missing or a ring's, and then names the first such id, or when the
-  joined line would cross itself or a breakline that stays.
-- `remove_points` is refused only for a position that has no point, or whose point a breakline lists.
-  `add_points` is refused only for a number out of range or for two heights at one position, and
-  `remove_breakline` only for an id that the surface doesn't have. A refused edit changes nothing.
-- Once points or a breakline are added, the height at each of their points is exactly the one given.
-  It stays so until that point is given again or removed. Only a replacement adds, removes or changes
-  any other point, and `points()` lists each point once, at that height.
-- After a replacement, each of its new points has the height that was given. It removes no point
-  unless it judged that to be inside the area, and changes no height that it judged to be outside.
-  That judging is only tested. Each old breakline either keeps its course, or is gone and named in
-  the answer.
-- Every edge is Delaunay unless the mesh has it fixed. That only the edges on today's breaklines are
-  fixed is only tested.
-- The tests for which side of a line a point is on, and whether it's inside or outside a circle, are
-  exact for all coordinates.
-- One triangle's volume is never negative, nor more than a block as tall as its highest corner.
+  lines' points in order, by the rules under Joining breaklines. It gets a fresh id, and the old ids go.
+- A join is refused exactly when an id is missing or is a ring's, or the joined line would cross itself
+  or another. If an id is at fault, the refusal names the first that is.
+- After a replacement, each new point has the height that was given. No old point goes unless it was
+  judged to be inside the area, and none that was judged to be outside changes its height. Each old
+  breakline either keeps its course, or is gone and named in the answer. The rest of a replacement is
+  only tested, including that judging, and that its new lines and pieces become breaklines at all.
+- Which side of a line a point is on, and whether it's inside or outside a circle, are worked out
+  exactly for all coordinates.
+- One triangle's volume is never negative, nor more than a block as tall as its highest corner. That
+  any volume is right is only tested.
+
+**What counts as crossing is only partly proved,** wherever these rules speak of it. Two legs that cut
+through each other always cross, and two that don't meet never do. Lines that meet at a listed point or
+share a stretch are judged by code that's only tested.
 
 **Checked on every call,** as are the indexes and overflow that the compiler couldn't rule out. The
 proofs rest on these checks. Only a bug in the library can fail one, and that aborts the process.
@@ -231,10 +232,11 @@ proofs rest on these checks. Only a bug in the library can fail one, and that ab
 - Which lines cross at a listed point or along a stretch, and that this depends only on their
   courses. Drawn lines and rings that keep following each other are compared with a slow model, in
   either order and direction, from any start and among other points (tests/crossing.tests).
-- That a replacement leaves no old point inside its area, which breaklines it removes, their pieces
-  and ids, and when it's refused. Drawn areas are compared with a slow model in exact fractions, on
-  the same kinds of ground (tests/areas.tests). So are cut and fill, to the accuracy given above, and
-  cut less fill is compared with the fall in `volume_above`.
+- That a replacement leaves no old point inside its area, keeps the heights of those on its edge, and
+  adds only the new points and the trimmed ends. Also which breaklines it removes, the courses and ids
+  of their pieces and of its new lines, and when it's refused. Drawn areas are compared with a slow
+  model in exact fractions, on the same kinds of ground (tests/areas.tests). So are cut and fill, to
+  the accuracy given above, and cut less fill is compared with the fall in `volume_above`.
 - That no triangle changes when a join's ends already meet, and which crossing its refusal names.
   Drawn joins are compared with a slow model (tests/edits.tests and crossing.tests).
 - That every point is a corner of some triangle, unless they are all on one line.
