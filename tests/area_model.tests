@@ -184,6 +184,17 @@ pub fn replaced(before: Model, corners: [Xy], points: [Point], lines: [List<Poin
     outcome.line_ids.push(id)
   }
 
+  // An end of a removed line goes from the edge, unless it's given or is still listed.
+  for removed in outcome.removed {
+    line = before.breaklines[removed.id]
+    for end in [line[0], line[line.size - 1]] {
+      is_wanted = points.any(p => xy(p) == end) or outcome.model.is_listed(end)
+      if not is_ring(line) and depth_at(corners, end) == 0 and not is_wanted {
+        outcome.model.heights.swap_remove(end)
+      }
+    }
+  }
+
   for id, line in outcome.model.breaklines {
     for other_id, other in outcome.model.breaklines {
       if not lines_cross(line, other) { continue }

@@ -3,7 +3,7 @@
 import ../pit { Point, Replacement, Triangle }
 import ./area_model { depth_at, goes_outside, replaced }
 import ./earthwork_model { excess }
-import ./edits { Trial, Width, edited_trial }
+import ./edits { Trial, Width, edited_trial, new_trial }
 import ./helpers { plan }
 import ./model { Xy, turn, xy }
 import ./replacing { area }
@@ -41,12 +41,17 @@ fn some_survey(edit trial: Trial, corners: [Xy]) -> (List<Point>, List<List<Poin
 fn replace_once(edit trial: Trial) {
   corners = some_corners(edit trial)
   (points, lines) = some_survey(edit trial, corners)
+  _ = try_replacing(edit trial, corners, points, lines)
+}
+
+// Returns whether it was accepted.
+fn try_replacing(edit trial: Trial, corners: [Xy], points: [Point], lines: [List<Point>]) -> Bool {
   outcome = replaced(trial.model, corners, points, lines)
   before = copy trial.surface
   answer = trial.surface.replace_area(area(corners), points, lines) catch refusal {
     expect refusal is :cannot_replace(fault) and outcome.faults.has(fault)
     expect trial.surface.triangles() == before.triangles()
-    return
+    return false
   }
 
   expect outcome.faults == []
@@ -59,6 +64,7 @@ fn replace_once(edit trial: Trial) {
   expect new_points.all(p => depth_at(corners, xy(p)) <= 0 or given.has(p))
   expect old_points.all(p => depth_at(corners, xy(p)) >= 0 or new_points.has(p))
   expect_volumes(answer, before.triangles(), trial.surface.triangles())
+  true
 }
 
 // The triangles that aren't among the others, whichever corner each starts at.
@@ -99,6 +105,25 @@ test "a replacement on a crowded surface agrees with the model" (seed: Int) {
   trial.model.add_points(points)
   replace_once(edit trial)
   trial.expect_agreement()
+}
+
+// The lines end anywhere, so the shared side has surveyed ends on it as well as trims.
+test "two blocks that share a side leave nothing on it that nobody surveyed" (
+  seed: Int,
+  width: Width,
+) {
+  set_time_limit(120s)
+  var trial = new_trial(seed, width, each(Kind.all))
+  for _ in 0..6 { trial.offer_breakline(trial.some_points(2)) }
+  [a, b, left, right] = trial.some_points(4).map(p => xy(p)) else never
+  if turn(a, b, left).sign() * turn(a, b, right).sign() >= 0 { return }
+
+  surveyed = trial.surface.points()
+  if not [left, right].all(tip => try_replacing(edit trial, [a, b, tip], [], [])) { return }
+  trial.expect_agreement()
+  for p in trial.surface.points().filter(p => depth_at([a, left, b, right], xy(p)) > 0) {
+    expect surveyed.has(p) or trial.model.is_listed(xy(p))
+  }
 }
 
 // This needs no model of cut and fill.
