@@ -20,7 +20,7 @@ None.
 11. Judging a shared stretch takes time in proportion to its legs and points, so a breakline isn't
     slow to add however far it follows another.
 12. Replacing an area leaves no old point inside it, and never removes a point outside it or changes
-    one's height.
+    one's height. The only points that go from its edge are ends of the breaklines that it removes.
 13. While the outline stays the same, a replacement's cut less its fill is the fall in the volume
     above a level that's below all the ground.
 14. A replacement happens whole or not at all. Its work depends on the triangles and lines that it
@@ -29,6 +29,8 @@ None.
 16. A joined line lists all the points of both lines, in order. If their ends already met, no
     triangle changes.
 17. A join happens whole or not at all.
+18. What a replacement does to the ground depends only on the points and breaklines that the surface
+    has now, and not on how they came to be there.
 
 ## Other rules
 - The outline is the convex hull of the points. A bay in the edge of the survey is bridged by
@@ -50,7 +52,8 @@ None.
   whichever came first. Unless a breakline lists it, it can be removed again.
 - New points don't displace old ones nearby. Ground that was dug away is cleared by replacing its
   area, or by removing its points and breaklines.
-- An old point on a replaced area's edge stays, and takes the height of a new point that's given there.
+- An old point on a replaced area's edge takes the height of a new point that's given there.
+- A removed line's end stays on the edge, at its old height, if another line's trim lands on it.
 - A new point's height also wins where a trim is rounded to. So two trims that would give that position
   two heights aren't refused if the call gives it one, or if it has an old point.
 - A breakline that touches the area's edge from inside leaves no piece there, and adds no point.

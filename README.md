@@ -78,6 +78,9 @@ Each week, send the area that was dug with its new points and breaklines. This g
 - **Every old point inside goes,** and so does each breakline with a part inside. Each unbroken part
   that isn't inside comes back as a piece, with a new id. A line that only touches or follows the
   edge is left alone.
+- **Old points on the edge stay, except the ends of a removed breakline.** Such an end goes, whether it
+  was surveyed or trimmed, unless the call gives that position or a breakline lists it afterwards. A
+  ring has no end.
 - **A trimmed leg** ends at the nearest position that isn't inside, of those found by rounding x and y
   up or down. It has the old ground's height there, unless it ends at an old point or a new one. The
   piece also lists the points that lay on its part of that leg.
@@ -85,6 +88,10 @@ Each week, send the area that was dug with its new points and breaklines. This g
   pieces first, by old id and then along the old line, and then to the new lines.
 - **A refusal** changes nothing. Its `reason.cannot_replace` has the `item` at fault, such as a corner,
   a point, a new line or an old breakline's pieces, and its `problem`.
+
+**Neighboring blocks have to share their side exactly, or overlap.** Whatever is in a gap between them
+stays at its old height, even if the gap is a millimeter wide. A lip that crosses it is left standing
+between the two floors.
 
 **Rounding a trim can refuse the call.** That happens if every position around the trim is inside, as
 in a notch about a millimeter wide, if two trims give one position two heights, or if moving a leg's
@@ -198,10 +205,11 @@ replacement.stet, and the reasons are in core/proofs/.
   lines' points in order, by the rules under Joining breaklines. It gets a fresh id, and the old ids go.
 - A join is refused exactly when an id is missing or is a ring's, or the joined line would cross itself
   or another. If an id is at fault, the refusal names the first that is.
-- After a replacement, each new point has the height that was given. No old point goes unless it was
-  judged to be inside the area, and none that was judged to be outside changes its height. Each old
-  breakline either keeps its course, or is gone and named in the answer. The rest of a replacement is
-  only tested, including that judging, and that its new lines and pieces become breaklines at all.
+- After a replacement, each new point has the height that was given. No old point that was judged to be
+  outside the area goes or changes its height, and one that was judged to be on its edge goes only if
+  it's an end of a removed breakline. Each old breakline either keeps its course, or is gone and named
+  in the answer. The rest of a replacement is only tested, including that judging, and that its new
+  lines and pieces become breaklines at all.
 - Which side of a line a point is on, and whether it's inside or outside a circle, are worked out
   exactly for all coordinates.
 - One triangle's volume is never negative, nor more than a block as tall as its highest corner. That
@@ -232,11 +240,12 @@ proofs rest on these checks. Only a bug in the library can fail one, and that ab
 - Which lines cross at a listed point or along a stretch, and that this depends only on their
   courses. Drawn lines and rings that keep following each other are compared with a slow model, in
   either order and direction, from any start and among other points (tests/crossing.tests).
-- That a replacement leaves no old point inside its area, keeps the heights of those on its edge, and
-  adds only the new points and the trimmed ends. Also which breaklines it removes, the courses and ids
-  of their pieces and of its new lines, and when it's refused. Drawn areas are compared with a slow
-  model in exact fractions, on the same kinds of ground (tests/areas.tests). So are cut and fill, to
-  the accuracy given above, and cut less fill is compared with the fall in `volume_above`.
+- That a replacement leaves no old point inside its area, keeps the heights of those that stay on its
+  edge, and adds only the new points and the trimmed ends. Also which breaklines it removes, which of
+  their ends go, the courses and ids of their pieces and of its new lines, and when it's refused.
+  Drawn areas are compared with a slow model in exact fractions, on the same kinds of ground
+  (tests/areas.tests). So are cut and fill, to the accuracy given above, and cut less fill is compared
+  with the fall in `volume_above`.
 - That no triangle changes when a join's ends already meet, and which crossing its refusal names.
   Drawn joins are compared with a slow model (tests/edits.tests and crossing.tests).
 - That every point is a corner of some triangle, unless they are all on one line.

@@ -350,14 +350,17 @@ fn Surface.triangle(self, edge: Edge) -> Triangle {
 }
 
 // Returns a breakline that was given this point, and doesn't just pass through it.
-fn Surface.holder_of(self, vertex: Vertex, spot: Spot) -> Int? {
+fn Surface.holder_of(self, vertex: Vertex, spot: Spot, ignored: Set<Int> = Set()) -> Int? {
   proved require @mesh.has_vertex(vertex, spot)
   claim if result is some(id) { @breaklines.get(id) is some(path) and path.spots.has(spot) }
-  claim if result is none { not @lists(spot) }
+  claim if result is none {
+    every id, path in @breaklines { ignored.has(id) or not path.spots.has(spot) }
+  }
 
   legs = @mesh.legs_at(:vertex(vertex))
   proof listed_legs_are_found(self, vertex, spot, legs)
   for leg in legs {
+    if ignored.has(leg.breakline) { continue }
     (from, to) = @breaklines[leg.breakline].leg(leg.index)
     if spot == from or spot == to { return leg.breakline }
   }

@@ -96,7 +96,8 @@ type Plan {
 // on its edge. The corners may run either way, and the edge itself isn't inside.
 //
 // Every old point inside goes. So does each breakline with a part inside, and its other parts come
-// back as new breaklines, whose trimmed ends are rounded to positions that aren't inside.
+// back as new breaklines, whose trimmed ends are rounded to positions that aren't inside. If such a
+// line ended on the edge, that point goes too, unless the call gives it or a line still lists it.
 export fn Surface.replace_area(
   edit self,
   corners: [Position],
@@ -134,10 +135,15 @@ fn Surface.replace_within(
     }
   }
 
-  // Only a point inside can go, and none outside changes its height.
+  // No point outside goes or changes its height, and only a removed line's end goes from the edge.
   claim every spot, z in (old self).mesh.heights {
-    (area.zone(spot) == :inside or @mesh.heights.has(spot))
-      and (area.zone(spot) != :outside or @mesh.heights.get(spot) == z)
+    area.zone(spot) != :outside or @mesh.heights.get(spot) == z
+  }
+
+  claim every spot, _ in (old self).mesh.heights {
+    area.zone(spot) != :edge
+      or @mesh.heights.has(spot)
+      or any id, path in old @breaklines { not @breaklines.has(id) and path.ends().has(spot) }
   }
 
   // An old breakline is either just as it was, or is gone and named in the answer.
@@ -181,7 +187,11 @@ fn Surface.plan(self, area: Area, points: [Point], lines: [List<Point>]) -> Plan
   }
 
   claim if succeeds {
-    every spot in result.stale { area.zone(spot) == :inside and not result.given.has(spot) }
+    every spot in result.stale {
+      not result.given.has(spot)
+        and (area.zone(spot) == :inside
+          or (area.zone(spot) == :edge and @has_end(result.removed, spot)))
+    }
   }
 
   var plan = Plan {}
@@ -198,6 +208,7 @@ fn Surface.plan(self, area: Area, points: [Point], lines: [List<Point>]) -> Plan
 
   plan.removed = Set.of(entering.map(leg => leg.breakline).sorted())
   for id in plan.removed.keys() { plan.trim(self, area, id) }
+  plan.stale.append(@loose_ends(area, plan))
   plan.arrivals.append(new_lines)
   @check_crossings(plan)
   plan
@@ -248,6 +259,30 @@ fn Plan.trim(edit self, surface: Surface, area: Area, id: Int) fails Refusal {
     path = Path.through(piece.map(stop => stop.spot)) else panic("a piece has two positions")
     @arrivals.push(Arrival { item, path })
   }
+}
+
+// Returns the ends of removed lines that are on the edge, and that nothing has a use for any more.
+// One may be the trim of a neighboring block, which would stand as a spike between the two floors.
+fn Surface.loose_ends(self, area: Area, plan: Plan) -> List<Spot> {
+  claim every spot in result {
+    area.zone(spot) == :edge and not plan.given.has(spot) and @has_end(plan.removed, spot)
+  }
+
+  on_pieces = Set.of(plan.arrivals.flat_map(piece => piece.path.spots))
+  var ends = Set<Spot>()
+  for id in plan.removed {
+    invariant every spot in ends { @has_end(plan.removed, spot) }
+
+    ends.extend(@breaklines[id].ends())
+  }
+
+  ends.keys().filter(spot => {
+    vertex = @mesh.vertex_at(spot) else panic("a breakline's points are in the mesh")
+    area.zone(spot) == :edge
+      and not plan.given.has(spot)
+      and not on_pieces.has(spot)
+      and @holder_of(vertex, spot, plan.removed) is none
+  })
 }
 
 // Whether lines cross depends only on their courses, so the arrivals are tried against each other
@@ -308,7 +343,7 @@ fn Surface.carry_out(edit self, plan: Plan) -> Replacement {
   @mesh.put_all(plan.trims)
   @mesh.put_all(plan.given)
   stale = plan.stale.map(spot => Position { x: spot.x, y: spot.y })
-  @remove_points(stale) catch _ { panic("no breakline that stays has a point inside") }
+  @remove_points(stale) catch _ { panic("no breakline that stays lists a point that goes") }
 
   var line_ids = List<Int>(), pieces = Map.of(ids, id => (id, List<Int>()))
   for line in plan.arrivals {
@@ -331,6 +366,11 @@ fn Surface.add_path(edit self, path: Path) -> Int {
   claim result > old @last_id and @has_other_breaklines_of(old self, result)
 
   @add_breakline(@points_of(path)) catch _ { panic("a plan's lines don't cross") }
+}
+
+// One of the breaklines with these ids ends at the spot.
+spec fn Surface.has_end(self, ids: Set<Int>, spot: Spot) -> Bool {
+  any id, path in @breaklines { ids.has(id) and path.ends().has(spot) }
 }
 
 spec fn Plan.gives(self, point: Point) -> Bool {

@@ -22,6 +22,10 @@ pub fn Path.leg_count(self) -> Size { @spots.size - 1 }
 pub fn Path.leg(self, index: Size) -> (Spot, Spot) { (@spots[index], @spots[index + 1]) }
 pub fn Path.is_ring(self) -> Bool { @spots[0] == @spots[@leg_count()] }
 
+pub fn Path.ends(self) -> List<Spot> {
+  if @is_ring() { [] } else { [@spots[0], @spots[@leg_count()]] }
+}
+
 // Whether one path goes from one side of the other to its other side, either at a single position
 // that's on both of these legs, or along a shared stretch that has one of its ends on both.
 pub fn legs_cross(first: Path, first_leg: Size, second: Path, second_leg: Size) -> Bool {
