@@ -29,7 +29,7 @@ pub type Item =
   | leg(LinePoint)
   // The pieces of the old breakline with this id, once their ends are rounded.
   | pieces_of(Int)
-  // The old breakline with this id, which would have stayed.
+  // The old breakline with this id, as it is now.
   | breakline(Int)
 
 pub type Problem =
@@ -44,6 +44,8 @@ pub type Problem =
   | crosses(Item)
   // Every position that a trim could be rounded to is inside the area.
   | no_position
+  // It goes inside from the edge and meets the edge again, all within a millimeter of one side.
+  | grazes_edge
 
 pub data Fault { item: Item, problem: Problem }
 
@@ -74,6 +76,7 @@ Fault is Shown {
       :crosses_itself => "{@item} would cross itself"
       :crosses(other) => "{@item} would cross {other}"
       :no_position => "{@item} can't be rounded to end outside the area"
+      :grazes_edge => "{@item} grazes the edge of the area"
     }
   }
 }

@@ -98,4 +98,5 @@ test "a refusal says in words what's at fault" {
     == "what's left of breakline 4 would cross breakline 5"
   expect words(:pieces_of(4), :no_position)
     == "what's left of breakline 4 can't be rounded to end outside the area"
+  expect words(:breakline(4), :grazes_edge) == "breakline 4 grazes the edge of the area"
 }

@@ -1,0 +1,93 @@
+// Areas whose edge runs within a millimeter of a breakline.
+
+import ../pit { Point, Position, Surface }
+import ./blocks { field, raised }
+import ./helpers { in_order, level, plan, point, surface_of }
+import ./model { Xy }
+import ./replacing { area, expect_refused, with_lines }
+
+fn slope(lines: [List<Xy>]) -> Surface {
+  corners = level([(0, -50_000), (100_000, -50_000), (100_000, 80_000), (0, 80_000)])
+  with_lines(surface_of(corners), lines.map(line => raised(line)))
+}
+
+fn strip(a: Int, b: Int) -> List<Position> {
+  area([(20_000, a), (80_000, b), (80_000, 40_000), (20_000, 40_000)])
+}
+
+fn lip() -> List<Xy> { [(0, 0), (100_000, 30_001)] }
+
+fn expect_grazing(surface: Surface, corners: [Position], id: Int = 1) {
+  expect_refused(surface, corners, [], [], :breakline(id), :grazes_edge)
+}
+
+fn lines_left(take surface: Surface, corners: [Position]) -> List<List<Point>> {
+  _ = surface.replace_area(corners, [], [])
+  surface.breaklines().map(line => line.points)
+}
+
+fn expect_unchanged(before: Surface, corners: [Position]) {
+  var surface = copy before
+  answer = surface.replace_area(corners, [], [])
+  expect answer.cut == 0.0 and answer.fill == 0.0 and surface.breaklines() == before.breaklines()
+  expect in_order(surface.points()) == in_order(before.points()) and plan(surface) == plan(before)
+}
+
+test "case 3: an area that's drawn along a slanting lip is refused" {
+  expect_grazing(slope([lip()]), strip(each(6000, 6001), 24_000))
+}
+
+test "case 3: an area that misses the lip, or has it 2 mm inside, is accepted" {
+  expect_unchanged(slope([lip()]), strip(6001, 24_001))
+  expect lines_left(slope([lip()]), strip(5998, 23_998))
+    == [raised([(0, 0), (20_000, 6000)]), raised([(80_000, 24_001), (100_000, 30_001)])]
+}
+
+test "case 4: a line may graze over several legs" {
+  line = [(0, 0), (20_000, 6000), (50_001, 15_001), (80_000, 24_000), (100_000, 30_000)]
+  expect_grazing(slope([line]), strip(6000, 24_000))
+}
+
+test "case 4: following the edge, ending just inside it and being 1 mm inside aren't grazing" {
+  expect_unchanged(slope([[(0, 0), (100_000, 30_000)]]), strip(6000, 24_000))
+  expect lines_left(slope([[(50_001, -10_000), (50_001, 15_001)]]), strip(6000, 24_000))
+    == [raised([(50_001, -10_000), (50_001, 15_000)])]
+
+  corners = area([(20_000, 49_999), (80_000, 49_999), (80_000, 60_000), (20_000, 60_000)])
+  expect lines_left(field(), corners)
+    == [raised([(0, 50_000), (20_000, 50_000)]), raised([(80_000, 50_000), (100_000, 50_000)])]
+}
+
+test "a ring grazes wherever it starts, and a line that starts inside doesn't" {
+  around = [(50_001, 15_001), (80_000, 24_000), (50_000, 0), (20_000, 6000)]
+  start = each(0..4)
+  expect_grazing(slope([around[start..] + around[..start + 1]]), strip(6000, 24_000))
+  expect lines_left(slope([around[..] + [(40_001, 12_001)]]), strip(6000, 24_000))
+    == [raised(around[1..])]
+}
+
+test "touching the edge from inside is meeting it" {
+  line = [(30_000, 30_000), (30_000, 9000), (50_001, 15_001), (70_000, 21_000), (70_000, 30_000)]
+  expect_grazing(slope([line]), strip(6000, 24_000))
+
+  // The lip comes in beside the first side, touches the corner where that ends, and stays inside.
+  dented = [(20_001, 6000), (50_000, 15_000), (80_000, 0), (80_000, 40_000), (20_001, 40_000)]
+  expect_grazing(slope([[(0, 0), (100_000, 30_000)]]), area(dented))
+}
+
+test "a line that's near one side and then another doesn't graze" {
+  corners = strip(6000, 24_000)
+  split = corners[..1] + area([(50_000, 15_000)]) + corners[1..]
+  expect lines_left(slope([lip()]), split).size == 2
+}
+
+test "the least id is named, after a fault of the call's own and before lines that cross" {
+  west = [(20_000, 6000), (30_001, 9001), (40_000, 12_000)]
+  east = [(60_000, 18_000), (70_001, 21_001), (80_000, 24_000)]
+  ending = [(50_001, -10_000), (50_001, 15_001)]
+  surface = each(slope([ending, west, east]), slope([ending, east, west]))
+  corners = strip(6000, 24_000)
+  bow = level([(30_000, 30_000), (40_000, 35_000), (40_000, 30_000), (30_000, 35_000)])
+  expect_refused(surface, corners, [], [bow], :breakline(2), :grazes_edge)
+  expect_refused(surface, corners, [point(0, 0)], [], :point(0), :outside_area)
+}
