@@ -53,7 +53,7 @@ pub fn depth_at(corners: [Xy], place: Xy) -> Int { depth(corners, ratio(place.0)
 type Stretch { start: Mark, end: Mark, depth: Int }
 
 // Cuts the line wherever it crosses the line of a side, and judges each stretch by its middle.
-fn stretches(corners: [Xy], p: Point, q: Point) -> List<Stretch> {
+fn cut_up(corners: [Xy], p: Point, q: Point) -> List<Stretch> {
   var shares: List<Fraction> = [ratio(0), ratio(1)]
   for (_, a, b) in sides_of(corners) {
     (start, end) = (turn(a, b, xy(p)), turn(a, b, xy(q)))
@@ -66,12 +66,20 @@ fn stretches(corners: [Xy], p: Point, q: Point) -> List<Stretch> {
     (from, to) = (shares[i - 1], shares[i])
     if from.minus(to).sign() == 0 { continue }
     middle = mark_between(p, q, from.plus(to).times(ratio(1, 2)))
-    here = Stretch {
+    found.push(Stretch {
       start: mark_between(p, q, from),
       end: mark_between(p, q, to),
       depth: depth(corners, middle.x, middle.y),
-    }
+    })
+  }
 
+  found
+}
+
+// Joins up the stretches that are inside, and those that aren't.
+fn stretches(corners: [Xy], p: Point, q: Point) -> List<Stretch> {
+  var found = List<Stretch>()
+  for here in cut_up(corners, p, q) {
     if edit found.last() is some(last) and (last.depth > 0) == (here.depth > 0) {
       (last.end, last.depth) = (here.end, min(last.depth, here.depth))
     } else {
@@ -84,6 +92,39 @@ fn stretches(corners: [Xy], p: Point, q: Point) -> List<Stretch> {
 
 pub fn goes_outside(corners: [Xy], p: Point, q: Point) -> Bool {
   stretches(corners, p, q).any(stretch => stretch.depth < 0)
+}
+
+// Measures to the nearest place on the side, which may be one of its corners.
+fn is_near_side(a: Xy, b: Xy, mark: Mark) -> Bool {
+  (east, north) = (i128(b.0 - a.0), i128(b.1 - a.1))
+  (x, y) = (mark.x.minus(ratio(a.0)), mark.y.minus(ratio(a.1)))
+  length = east * east + north * north
+  var share = x.times(ratio(east, length)).plus(y.times(ratio(north, length)))
+  if share.sign() < 0 { share = ratio(0) }
+  if share.minus(ratio(1)).sign() > 0 { share = ratio(1) }
+  (dx, dy) = (x.minus(share.times(ratio(east))), y.minus(share.times(ratio(north))))
+  dx.times(dx).plus(dy.times(dy)).minus(ratio(1)).sign() < 0
+}
+
+// Tries each side with each place that the line goes inside from the edge.
+fn grazes(corners: [Xy], line: [Xy]) -> Bool {
+  legs = segments(line).filter(((a, b)) => a != b)
+  once = legs.flat_map(((a, b)) => {
+    cut_up(corners, Point { x: a.0, y: a.1, z: 0 }, Point { x: b.0, y: b.1, z: 0 })
+  })
+
+  all = if is_ring(line) { once + once } else { once }
+  for i, first in once {
+    if first.depth <= 0 or depth(corners, first.start.x, first.start.y) != 0 { continue }
+    for (_, a, b) in sides_of(corners) {
+      for stretch in all[i..] {
+        if not is_near_side(a, b, stretch.start) or not is_near_side(a, b, stretch.end) { break }
+        if depth(corners, stretch.end.x, stretch.end.y) == 0 { return true }
+      }
+    }
+  }
+
+  false
 }
 
 // Returns the exact parts of the line that aren't inside, or none if no part of it is inside.
@@ -177,6 +218,13 @@ pub fn replaced(before: Model, corners: [Xy], points: [Point], lines: [List<Poin
     for piece in ids { names[piece] = :pieces_of(id) }
     outcome.removed.push(RemovedLine { id, pieces: ids })
   }
+
+  if before.breaklines.keys().sorted().first_where(id => grazes(corners, before.breaklines[id])) is some(id) {
+    outcome.faults.push(fault(:breakline(id), :grazes_edge))
+  }
+
+  // These come before any lines that cross.
+  if not outcome.faults.is_empty() { return outcome }
 
   for index, line in lines {
     id = outcome.add_line(line)

@@ -1,6 +1,6 @@
 // Replaces drawn areas of drawn surfaces, and compares each with the model.
 
-import ../pit { Point, Replacement, Triangle }
+import ../pit { Fault, Point, Replacement, Triangle, max_millimeters }
 import ./area_model { depth_at, goes_outside, replaced }
 import ./earthwork_model { excess }
 import ./edits { Trial, Width, edited_trial, new_trial }
@@ -124,6 +124,44 @@ test "two blocks that share a side leave nothing on it that nobody surveyed" (
   for p in trial.surface.points().filter(p => depth_at([a, left, b, right], xy(p)) > 0) {
     expect surveyed.has(p) or trial.model.is_listed(xy(p))
   }
+}
+
+// In a plot of a few millimeters, most lines come near a side, and many come near several.
+test "the lines that graze a tiny area are those that the model finds" (seed: Int, width: Width) {
+  set_time_limit(120s)
+  for round in 0..10 {
+    var trial = new_trial(seed +% round, width)
+    corners = some_corners(edit trial)
+    line = trial.some_points(trial.rng.between(2, 5))
+    trial.offer_breakline(if trial.rng.chance(0.4) { line + line[..1] } else { line })
+    _ = try_replacing(edit trial, corners, [], [])
+  }
+}
+
+// The corner is this many hundredths of the way along the lip, to the nearest millimeter.
+fn corner_on(a: Point, b: Point, share: Int) -> Xy {
+  (a.x + ((b.x - a.x) * share + 50).floor_div(100), a.y + ((b.y - a.y) * share + 50).floor_div(100))
+}
+
+// This needs no model of grazing.
+test "a block that's drawn along a lip is refused, or leaves the lip alone" (seed: Int) {
+  var trial = new_trial(seed, 14, each(Kind.grid, :scattered, :vast))
+  [a, b] = trial.some_points(2) else never
+  if xy(a) == xy(b) { return }
+
+  trial.offer_breakline([a, b])
+  (start, end) =
+    (corner_on(a, b, trial.rng.between(30, 45)), corner_on(a, b, trial.rng.between(55, 70)))
+  (east, north) = ((start.1 - end.1) / 4, (end.0 - start.0) / 4)
+  corners = [start, end, (end.0 + east, end.1 + north), (start.0 + east, start.1 + north)]
+  if corners.any(((x, y)) => max(x.abs(), y.abs()) > max_millimeters) { return }
+
+  _ = trial.surface.replace_area(area(corners), [], []) catch refusal {
+    expect refusal == :cannot_replace(Fault { item: :breakline(1), problem: :grazes_edge })
+    return
+  }
+
+  trial.expect_agreement()
 }
 
 // This needs no model of cut and fill.
