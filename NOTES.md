@@ -1,7 +1,12 @@
 # Notes
 
 ## Open questions
-None.
+- Should grazing be judged against several sides together? It's one side, from a corner to the next, as
+  the ticket says. So an area with three or more corners along a slanting lip can still delete it, if
+  the lip is inside at a middle corner. So can one whose corner is so blunt that the lip comes in
+  through the next side, a millimeter or more away.
+- Does a line graze if it's exactly 1 mm from the side where it goes in or comes out, and nearer
+  everywhere between? It's taken not to, so it's trimmed.
 
 ## Rules that always hold
 1. Triangles cover the surveyed outline, with no holes and no overlaps.
@@ -62,7 +67,9 @@ None.
 - A piece that ends where it starts is a ring, and is judged for crossing as one.
 - Only a leg that's trimmed gains listed points. A piece's other legs list what they did before.
 - A replacement with several faults is refused for the first in this order: the area, the new points,
-  each new line by itself, rounding the trims, and then lines that cross.
+  each new line by itself, grazing and rounding the trims, and then lines that cross. Old breaklines
+  are judged in order of id, each for grazing and then for rounding.
+- A line that only touches the edge from inside has met it, as far as grazing goes.
 - If a piece would cross a new line, the refusal blames the old breakline, and names the new line too.
 - Only the nearest pair of ends is tried for a join. If that line would cross, the join is refused,
   even where another pair wouldn't.

@@ -97,6 +97,13 @@ between the two floors.
 in a notch about a millimeter wide, if two trims give one position two heights, or if moving a leg's
 end by about a millimeter makes it cross another line. Move the area's edge a little, and try again.
 
+**An old breakline that grazes the edge refuses the call too,** since whole millimeters can't tell
+whether it was meant to stay. It grazes if it goes inside from the edge, meets the edge again, and
+between those two places stays less than 1 mm from one and the same side. A ring's first point doesn't
+interrupt that. It's what happens when two corners are put on a slanting lip, to the nearest
+millimeter. The problem is `grazes_edge`, and the item is that breakline, or the one with the least id.
+Draw the edge through the line's own points, or 2 mm to one side.
+
 **Cut and fill** are in cubic millimeters. They count all the ground that's within both the old
 outline and the new, including triangles that were redrawn outside the area. They come from
 overlaying the old triangles on the new, and not from sampling, so their only error is rounding. Each
@@ -242,10 +249,10 @@ proofs rest on these checks. Only a bug in the library can fail one, and that ab
   either order and direction, from any start and among other points (tests/crossing.tests).
 - That a replacement leaves no old point inside its area, keeps the heights of those that stay on its
   edge, and adds only the new points and the trimmed ends. Also which breaklines it removes, which of
-  their ends go, the courses and ids of their pieces and of its new lines, and when it's refused.
-  Drawn areas are compared with a slow model in exact fractions, on the same kinds of ground
-  (tests/areas.tests). So are cut and fill, to the accuracy given above, and cut less fill is compared
-  with the fall in `volume_above`.
+  their ends go, the courses and ids of their pieces and of its new lines, and when it's refused, for
+  grazing or anything else. Drawn areas are compared with a slow model in exact fractions, on the same
+  kinds of ground (tests/areas.tests). So are cut and fill, to the accuracy given above, and cut less
+  fill is compared with the fall in `volume_above`.
 - That no triangle changes when a join's ends already meet, and which crossing its refusal names.
   Drawn joins are compared with a slow model (tests/edits.tests and crossing.tests).
 - That every point is a corner of some triangle, unless they are all on one line.

@@ -210,7 +210,14 @@ fn Surface.plan(self, area: Area, points: [Point], lines: [List<Point>]) -> Plan
   })
 
   plan.removed = Set.of(entering.map(leg => leg.breakline).sorted())
-  for id in plan.removed.keys() { plan.trim(self, area, id) }
+  for id in plan.removed.keys() {
+    if trim.grazes(area, @breaklines[id], index => entering.has(Leg { breakline: id, index })) {
+      fail blame(:breakline(id), :grazes_edge)
+    }
+
+    plan.trim(self, area, id)
+  }
+
   plan.stale.append(@loose_ends(area, plan))
   plan.arrivals.append(new_lines)
   @check_crossings(plan)

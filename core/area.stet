@@ -1,7 +1,7 @@
 // An area of the map, with one edge that doesn't meet itself. It has a mesh of its own corners, in
 // which that edge is fixed, so a spot or a line is judged without looking at every corner.
 
-import ./geometry { Millimeters, Spot, double_area, grid_distance }
+import ./geometry { Millimeters, Spot, double_area, grid_distance, max_millimeters }
 import ./mesh { Edge, Leg, Mesh, Place }
 
 pub type Area { pub readonly corners: List<Spot>, mesh: Mesh, outer_triangles: Set<Edge> }
@@ -27,9 +27,9 @@ pub fn Area.new(given: [Spot]) -> Area fails Flaw {
 
   var mesh = Mesh.new()
   mesh.put_all(corners)
-  for (index, from, to) in sides {
+  for corner, (index, from, to) in sides {
     if is_blocked(mesh, from, to) { fail :meets_itself(index) }
-    mesh.fix(from, to, [Leg { breakline: 0, index }])
+    mesh.fix(from, to, [Leg { breakline: 0, index: corner }])
   }
 
   // The first edge is a side of the frame, so it's outside.
@@ -55,6 +55,17 @@ fn Area.zone_of(self, place: Place) -> Zone {
   }
 }
 
+// Returns the ends of each side that comes within this many millimeters of the spot, in both x and
+// y.
+pub fn Area.sides_around(self, spot: Spot, reach: Int) -> List<(Spot, Spot)> {
+  (west, east) = (max(spot.x - reach, -max_millimeters), min(spot.x + reach, max_millimeters))
+  (south, north) = (max(spot.y - reach, -max_millimeters), min(spot.y + reach, max_millimeters))
+  square =
+    [(west, south), (east, south), (east, north), (west, north)].map(((x, y)) => Spot { x, y })
+  found = @mesh.contents(square, corner => west < corner.x < east and south < corner.y < north)
+  found.legs.map(leg => (@corners[leg.index], @corners[(leg.index + 1) % @corners.size]))
+}
+
 // An exact place on a line, as the ratio of its distances from the line's start and from its end.
 pub data Share { behind: i128, ahead: i128 }
 
@@ -65,14 +76,21 @@ pub data Span { zone: Zone, start: Share }
 
 // Splits a line where its zone changes. Just touching the edge isn't a change.
 pub fn Area.spans(self, from: Spot, to: Spot) -> List<Span> {
+  var spans = @spans_between_meetings(from, to)
+  spans.dedup_by(span => span.zone)
+  spans
+}
+
+// Splits a line wherever it crosses or touches the edge, or comes to a corner along it.
+pub fn Area.spans_between_meetings(self, from: Spot, to: Spot) -> List<Span> {
   steps = @mesh.steps(from, to)
   var spans: List<Span> = [
     Span { zone: @zone_of(steps[0].through), start: Share { behind: 0, ahead: 1 } },
   ]
   for i in 1..steps.size {
-    zone = @zone_of(steps[i].through)
-    if zone != spans[spans.size - 1].zone {
-      spans.push(Span { zone, start: @share_at(steps[i - 1].reaches, from, to) })
+    place = steps[i - 1].reaches
+    if @zone_of(place) == :edge {
+      spans.push(Span { zone: @zone_of(steps[i].through), start: @share_at(place, from, to) })
     }
   }
 

@@ -1,5 +1,8 @@
 // Cuts a breakline back to the edge of an area.
 
+part grazing
+
+import big { Integer }
 import ./area { Area, Share }
 import ./breakline { Path }
 import ./geometry { Millimeters, Spot }

@@ -219,7 +219,8 @@ pub fn replaced(before: Model, corners: [Xy], points: [Point], lines: [List<Poin
     outcome.removed.push(RemovedLine { id, pieces: ids })
   }
 
-  if before.breaklines.keys().sorted().first_where(id => grazes(corners, before.breaklines[id])) is some(id) {
+  if before.breaklines.keys().sorted().first_where(id => grazes(corners, before.breaklines[id]))
+      is some(id) {
     outcome.faults.push(fault(:breakline(id), :grazes_edge))
   }
 
