@@ -1,8 +1,10 @@
 // Edits surveys that are made of closely spaced, straight rows of points, whose triangles are long
 // and thin. Only ratios of processor times are judged, so the speed of the machine doesn't matter.
+#include <algorithm>
 #include <cmath>
 #include <ctime>
 #include <string>
+#include <tuple>
 
 #include "check.hpp"
 #include "pit.hpp"
@@ -18,11 +20,18 @@ static double seconds(Work work) {
 
 static int slow_count = 0;
 
-static void judge(const std::string &name, double time, double yardstick, double max_ratio) {
-  bool is_slow = time > max_ratio * yardstick;
-  std::printf("%7.2f s against %5.2f s  %s%s\n", time, yardstick, name.c_str(), is_slow ? ": TOO SLOW" : "");
-  std::fflush(stdout);
-  slow_count += is_slow;
+// `measure` returns a time and its yardstick. Other programs on the machine can add to either, so it
+// gets three tries.
+template <class Measure>
+static void judge(const std::string &name, double max_ratio, Measure measure) {
+  for (int tries = 0; tries < 3; tries++) {
+    auto [time, yardstick] = measure();
+    std::printf("%7.2f s against %5.2f s  %s\n", time, yardstick, name.c_str());
+    std::fflush(stdout);
+    if (time <= max_ratio * yardstick) return;
+  }
+  std::printf("too slow: %s\n", name.c_str());
+  slow_count++;
 }
 
 static bool is_near(double volume, double expected) { return std::abs(volume - expected) <= expected * 1e-14; }
@@ -45,19 +54,47 @@ static pit::Surface surface_of(const Points &points) {
   return surface;
 }
 
+// How a survey lies on the map. The first three keep rows exactly straight, if their x and y are
+// multiples of five. Uneven ground is raised by up to 2 m, which differs from one point to the next.
+struct Lie {
+  std::string name;
+  double cosine, sine;
+  int64_t roughness;
+
+  Points operator()(Points points) const {
+    for (auto &[x, y, z] : points) {
+      z += uint64_t(x * 7919 + y * 104'729) * 0x9e3779b97f4a7c15 / 4096 % (roughness + 1);
+      std::tie(x, y) = std::pair(std::llround(x * cosine - y * sine), std::llround(x * sine + y * cosine));
+    }
+    return points;
+  }
+};
+
+static const Lie lies[] = {
+    {"level", 1, 0, 0},
+    {"uneven and turned north", 0, 1, 2000},
+    {"uneven and slanting", -0.8, 0.6, 2000},
+    {"slanting and rounded", std::cos(0.5), std::sin(0.5), 0},
+};
+
 // Adding the lines may take twice as long as it does when their points are sent first. Returns the
 // volume above level 0.
 static double load_lines(const std::string &name, const Points &points, const std::vector<Points> &lines) {
-  pit::Surface plain = surface_of(points), primed = surface_of(points);
   Points all;
   for (const auto &line : lines) all = std::move(all) + line;
-  double yardstick = seconds([&] {
-    primed.add_points(all);
-    for (const auto &line : lines) primed.add_breakline(line);
+  double volume = 0;
+  judge(name, 2, [&] {
+    pit::Surface plain = surface_of(points), primed = surface_of(points);
+    auto add_lines = [&](pit::Surface &surface) {
+      return seconds([&] { for (const auto &line : lines) surface.add_breakline(line); });
+    };
+    double time = add_lines(plain), head_start = seconds([&] { primed.add_points(all); });
+    double yardstick = head_start + add_lines(primed);
+    volume = plain.volume_above(0);
+    CHECK(volume == primed.volume_above(0));
+    return std::pair(time, yardstick);
   });
-  judge(name, seconds([&] { for (const auto &line : lines) plain.add_breakline(line); }), yardstick, 2);
-  CHECK(plain.volume_above(0) == primed.volume_above(0));
-  return plain.volume_above(0);
+  return volume;
 }
 
 // The outermost is first.
@@ -78,12 +115,26 @@ static void a_line_across_a_fan() {
   CHECK(is_near(load_lines("a line across a fan", {{0, 100'000, 0}, {1'000'000, 100'000, 0}}, lines), 250'000e9));
 }
 
+// A new line's points aren't in the surface yet, wherever it is among the thin triangles.
+static void lines_among_rows(const Lie &lie) {
+  auto line = [&](int64_t y) { return lie(row({0, y, y}, {20, 0}, 20'000)); };
+  load_lines(lie.name + ": between two rows", line(0) + line(100'000), {line(50'000)});
+  load_lines(lie.name + ": beside the outline", line(0), {line(50'000), line(-50'000)});
+
+  std::vector<Points> rings;
+  for (const auto &ring : benches(2, 200)) rings.push_back(lie(ring));
+  load_lines(lie.name + ": benches from the top", {}, rings);
+  std::reverse(rings.begin(), rings.end());
+  load_lines(lie.name + ": benches from the bottom", {}, rings);
+}
+
 // With any argument, it runs the cases that are too large to run after every change.
 int main(int argument_count, char **) {
   if (argument_count > 1) {
     all_the_benches();
   } else {
     a_line_across_a_fan();
+    for (const Lie &lie : lies) lines_among_rows(lie);
   }
   CHECK(slow_count == 0);
 }
