@@ -383,11 +383,16 @@ fn Surface.breakline_crossed_by(self, path: Path, ignored: Set<Int> = Set()) -> 
     every id, other in @breaklines { ignored.has(id) or not path.crosses(other) }
   }
 
+  // Each leg goes on from the last. The path's points may not be in the mesh yet, and to locate one
+  // afresh could mean crossing thousands of thin triangles.
+  var place = @mesh.locate(path.spots[0])
   for index in 0..path.leg_count() {
+    invariant @mesh.has_place(place, path.spots[index])
+
     (from, to) = path.leg(index)
 
     // The mesh lists a leg at each point on it, and judging one can mean following a long stretch.
-    legs = Set.of(@mesh.legs_meeting(from, to)).keys()
+    legs = Set.of(@mesh.legs_meeting(edit place, from, to)).keys()
 
     // Legs that cross have a position in common, so the mesh has found each one that this crosses.
     prove every id, other in @breaklines {

@@ -163,28 +163,34 @@ fn Mesh.legs_around(self, vertex: Vertex) -> List<Leg> {
   spokes.flat_map(spoke => @legs_on(spoke))
 }
 
-// Returns the legs that have a position in common with the line between two spots.
-pub fn Mesh.legs_meeting(self, from: Spot, to: Spot) -> List<Leg> {
-  proved require @is_sound(), from != to
+// Returns the legs that have a position in common with the line between two spots. It moves `place`
+// from the first spot to the second.
+pub fn Mesh.legs_meeting(self, edit place: Place, from: Spot, to: Spot) -> List<Leg> {
+  proved require @is_sound(), from != to, @has_place(place, from)
+  claim @has_place(place, to)
   claim every q: Probe {
     if is_on(:at(from), :at(to), q) { @lists_legs(result, q) }
   }
 
   line = Line { from, to }
-  var place = @locate(from), legs = @legs_at(place)
+  var legs = @legs_at(place)
   proof search_starts(self, place, line, legs)
+  proof plane.ends_are_on_line(:at(from), :at(to))
+  proof walk_starts(@layout(), place, line, line.end())
   loop {
     // No leg has been missed so far along the line.
     invariant @layout().can_leave(place, line) and @lists_legs_to(legs, place, line)
+    invariant @layout().is_past(place, line, line.end())
 
     spec earlier = legs
     step = @step(place, line)
     proof step_reaches(@layout(), place, line, step)
+    proof step_lands(@layout(), place, line, step, line.end())
     overshoot = @overshoot(step.reaches, line)
     legs.append(@legs_at(step.through))
     if overshoot <= 0 { legs.append(@legs_at(step.reaches)) }
     proof search_goes_on(self, place, line, step, earlier, legs)
+    place = if overshoot > 0 { step.through } else { step.reaches }
     if overshoot >= 0 { return legs }
-    place = step.reaches
   }
 }

@@ -113,7 +113,9 @@ test "a leg is split by points on it, and joined again as they go" (
 
   for spot in on_leg[1..on_leg.size - 1] { mesh.remove(spot) }
   expect mesh.fixed_ends() == [[from, to]]
-  expect mesh.legs_meeting(Spot { x: 3, y: -1 }, Spot { x: 3, y: 7 }) == [leg]
+  (south, north) = (Spot { x: 3, y: -1 }, Spot { x: 3, y: 7 })
+  var place = mesh.locate(south)
+  expect mesh.legs_meeting(edit place, south, north) == [leg] and mesh.is_at(place, north)
   mesh.expect_sound()
 
   mesh.release(from, to, leg)

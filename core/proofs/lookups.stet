@@ -165,3 +165,7 @@ pub proof fn vertex_has_leg(
 pub spec fn Mesh.has_vertex(self, vertex: Int, spot: Spot) -> Bool {
   corner_count <= vertex < @heights.size + corner_count and @layout().site(vertex) == :at(spot)
 }
+
+pub spec fn Mesh.has_place(self, place: Place, spot: Spot) -> Bool {
+  @layout().is_in(place, probe_at(:at(spot)))
+}
