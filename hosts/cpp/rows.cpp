@@ -128,6 +128,32 @@ static void lines_among_rows(const Lie &lie) {
   load_lines(lie.name + ": benches from the bottom", {}, rings);
 }
 
+// Removing the point may take five times as long as loading the rest, whose ground it has to leave.
+// Returns the volume above level 0.
+static double remove_hub(const std::string &name, const Points &rest, pit::Point hub) {
+  double volume = 0;
+  judge(name, 5, [&] {
+    pit::Surface surface;
+    double yardstick = seconds([&] { surface.add_points(rest); });
+    volume = surface.volume_above(0);
+    surface.add_points({hub});
+    double time = seconds([&] { surface.remove_points({{hub.x, hub.y}}); });
+    CHECK(surface.volume_above(0) == volume);
+    return std::pair(time, yardstick);
+  });
+  return volume;
+}
+
+// They are a kilometer long, and as far apart.
+static Points two_rows(int64_t spacing) {
+  int64_t legs = 1'000'000 / spacing;
+  return row({0, 0, 10'000}, {spacing, 0}, legs) + row({0, 1'000'000, 10'000}, {spacing, 0}, legs);
+}
+
+static void a_point_between_two_rows() {
+  CHECK(is_near(remove_hub("a point between two rows", two_rows(20), {500'000, 500'000, 0}), 10'000'000e9));
+}
+
 // With any argument, it runs the cases that are too large to run after every change.
 int main(int argument_count, char **) {
   if (argument_count > 1) {
@@ -135,6 +161,7 @@ int main(int argument_count, char **) {
   } else {
     a_line_across_a_fan();
     for (const Lie &lie : lies) lines_among_rows(lie);
+    a_point_between_two_rows();
   }
   CHECK(slow_count == 0);
 }
