@@ -130,11 +130,12 @@ static void lines_among_rows(const Lie &lie) {
 
 // Removing the point may take five times as long as loading the rest, whose ground it has to leave.
 // Returns the volume above level 0.
-static double remove_hub(const std::string &name, const Points &rest, pit::Point hub) {
+static double remove_hub(const std::string &name, const Points &rest, pit::Point hub, const Points &line = {}) {
   double volume = 0;
   judge(name, 5, [&] {
     pit::Surface surface;
     double yardstick = seconds([&] { surface.add_points(rest); });
+    if (!line.empty()) surface.add_breakline(line);
     volume = surface.volume_above(0);
     surface.add_points({hub});
     double time = seconds([&] { surface.remove_points({{hub.x, hub.y}}); });
@@ -154,6 +155,22 @@ static void a_point_between_two_rows() {
   CHECK(is_near(remove_hub("a point between two rows", two_rows(20), {500'000, 500'000, 0}), 10'000'000e9));
 }
 
+// Each of these points has thousands of neighbors.
+static void points_among_rows(const Lie &lie) {
+  auto remove = [&](const char *name, const Points &rest, int64_t x, int64_t y, const Points &line = {}) {
+    remove_hub(lie.name + ": " + name, lie(rest), lie({{x, y, 0}})[0], lie(line));
+  };
+  Points rows = two_rows(100), ring = benches(1, 200)[0];
+  remove("a point midway between rows", rows, 500'000, 500'000);
+  remove("a point nearer one row", rows, 300'000, 200'000);
+  remove("a point on the outline between rows", rows, 0, 500'000);
+  remove("a point beyond the ends of rows", rows, -200'000, 400'000);
+  remove("a point beside rows", rows, 500'000, -500'000);
+  remove("a point within a square", ring, 1000, 2000);
+  remove("a point on a line between rows", rows, 500'000, 500'000, {{500'000, 0, 0}, {500'000, 1'000'000, 0}});
+  remove("a point on a line along rows", rows, 500'000, 100'000, {{-900'000, 100'000, 0}, {1'900'000, 100'000, 0}});
+}
+
 // With any argument, it runs the cases that are too large to run after every change.
 int main(int argument_count, char **) {
   if (argument_count > 1) {
@@ -162,6 +179,7 @@ int main(int argument_count, char **) {
     a_line_across_a_fan();
     for (const Lie &lie : lies) lines_among_rows(lie);
     a_point_between_two_rows();
+    for (const Lie &lie : lies) points_among_rows(lie);
   }
   CHECK(slow_count == 0);
 }
