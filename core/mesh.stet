@@ -6,14 +6,15 @@
 // left. A triangle is just three halves that follow each other. An edge keeps its number when it's
 // flipped, so a list of edges to visit stays good while the mesh changes.
 
-part walk, landmarks, insertion, removal, fixing, regions, journal
+part walk, landmarks, insertion, removal, ears, fixing, regions, journal
 part proofs/layout, proofs/cover, proofs/places, proofs/steps, proofs/edits, proofs/points
 part proofs/removals, proofs/legs, proofs/lookups, proofs/settling, proofs/outline, proofs/listing
 
 import sorted { SortedMap }
 import ./curve { curve_key, insertion_key, rank }
 import ./geometry {
-  Corner, Millimeters, Site, Spot, depth, grid_distance, is_in_circle, side, turn,
+  Corner, Millimeters, Site, Spot, depth, double_area, grid_distance, is_in_circle, side,
+  squared_distance, turn,
 }
 import ./proofs/plane {
   Probe, Shape, compare, encloses, is_between, is_inside, is_on, is_on_map, lean, order, probe_at,

@@ -1,5 +1,4 @@
 import random
-import ./geometry { double_area }
 
 // On so small a grid, most sets of points have three on a line and four on a circle.
 type Cell = Int where 0 <= it < 7
@@ -56,6 +55,30 @@ test "a mesh stays sound as its points are removed, and reuses their edges" (
   for cell in cells { mesh.put(spot_of(cell), 0) }
   mesh.expect_sound()
   expect mesh.halves.size == most_halves
+}
+
+// The hub may be between the rows, beyond them or beside them, and on a leg or not.
+test "a point with many neighbors leaves the triangles that were there before it" (seed: Int) {
+  var rng = random.new(seed), mesh = Mesh.new()
+  roughness = rng.between(1, 3)
+  for x in 0..40 {
+    for y in [0, 400] { mesh.put(Spot { x, y: y + rng.below(roughness) }, 0) }
+  }
+
+  hub = Spot { x: rng.between(-20, 60), y: each(-300, 100, 200) }
+  if rng.chance(0.5) {
+    (east, north) = (rng.between(1, 300), rng.between(-90, 90))
+    from = Spot { x: hub.x - east, y: hub.y - north }
+    to = Spot { x: hub.x + east, y: hub.y + north }
+    for spot in [from, to] { mesh.put(spot, 0) }
+    mesh.fix(from, to, [Leg { breakline: 1, index: 0 }])
+  }
+
+  before = Set.of(mesh.triangle_edges().map(edge => mesh.facet(edge)))
+  mesh.put(hub, 0)
+  mesh.remove(hub)
+  mesh.expect_sound()
+  expect Set.of(mesh.triangle_edges().map(edge => mesh.facet(edge))) == before
 }
 
 test "landmarks follow their points as others are removed" (seed: Int) {

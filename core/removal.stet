@@ -150,18 +150,17 @@ fn Mesh.flip_down_to_three(edit self, vertex: Vertex, kept: [Edge], edit suspect
   spokes = @spokes_of(vertex)
   proof ring_has_all(@layout(), vertex, spokes)
   proof degree_at_most(@layout(), vertex, spokes, @halves.size)
-  var degree = spokes.size, candidates = Deque.of(spokes)
+  var degree = spokes.size, candidates = Candidates.new(self, spokes)
   while degree > 3 {
     invariant @is_wired() and @layout().is_sound_beyond(vertex)
     invariant @layout().degree(vertex, @halves.size) <= degree
     invariant @is_loose(vertex) and @is_settled_beyond(vertex, suspects) and @keeps_legs(old self)
 
-    spoke = candidates.pop_front() else panic("a polygon has an ear without the vertex in it")
+    spoke = candidates.pop(self) else panic("a polygon has an ear without the vertex in it")
     if @origin(spoke) != vertex or kept.has(spoke) or not @is_ear(spoke) { continue }
 
-    // Only its two neighbors can become ears by this flip.
-    candidates.push_back(@next(twin(spoke)))
-    candidates.push_back(@next_spoke(spoke))
+    // Only its two neighbors get new ears by this flip.
+    neighbors = [@next(twin(spoke)), @next_spoke(spoke)]
     spec (before, waiting) = (self, suspects)
     proof ear_is_flippable(@layout(), spoke)
     suspects.extend(@sides_around(spoke))
@@ -169,6 +168,7 @@ fn Mesh.flip_down_to_three(edit self, vertex: Vertex, kept: [Edge], edit suspect
     proof after_ear(before.layout(), @layout(), vertex, spoke)
     proof flip_settles(before, self, spoke, vertex, waiting, suspects)
     degree -= 1
+    for neighbor in neighbors { candidates.push(self, neighbor) }
   }
 }
 
