@@ -171,15 +171,82 @@ static void points_among_rows(const Lie &lie) {
   remove("a point on a line along rows", rows, 500'000, 100'000, {{-900'000, 100'000, 0}, {1'900'000, 100'000, 0}});
 }
 
+static std::vector<pit::Position> area_through(const Points &points) {
+  std::vector<pit::Position> area;
+  for (const auto &point : points) area.push_back({point.x, point.y});
+  return area;
+}
+
+static Points square(int64_t low, int64_t high) {
+  return {{low, low, 0}, {high, low, 0}, {high, high, 0}, {low, high, 0}};
+}
+
+// Replacing the area around the point with nothing may take twenty times as long as loading.
+static pit::Replacement clear_hub(const std::string &name, const Points &points, const Points &area) {
+  pit::Replacement answer;
+  judge(name, 20, [&] {
+    pit::Surface surface;
+    double yardstick = seconds([&] { surface.add_points(points); });
+    double before = surface.volume_above(0);
+    double time = seconds([&] { answer = surface.replace_area(area_through(area), {}, {}); });
+    CHECK(is_near(before - answer.cut + answer.fill, surface.volume_above(0)));
+    return std::pair(time, yardstick);
+  });
+  return answer;
+}
+
+static void an_area_between_two_rows() {
+  auto answer = clear_hub("an area between two rows", two_rows(50) + Points{{500'000, 500'000, 0}},
+                          square(499'000, 501'000));
+  CHECK(answer.cut == 0 && is_near(answer.fill, 1e16 / 3));
+}
+
+// They fill a square, run east, and are 20 m apart with a point every 100 mm.
+static Points profiles(int64_t width, int64_t z) {
+  Points points;
+  for (int64_t y = 0; y <= width; y += 20'000) points = std::move(points) + row({0, y, z}, {100, 0}, width / 100);
+  return points;
+}
+
+static Points transposed(Points points) {
+  for (auto &point : points) std::swap(point.x, point.y);
+  return points;
+}
+
+// Replacing the old points with lines that cross them may take five times as long as with lines
+// that run the same way.
+static pit::Replacement resurvey(const std::string &name, const Points &old, const Points &area,
+                                 const Points &crossing, const Points &parallel) {
+  pit::Replacement answer;
+  auto replace = [&](const Points &points) {
+    pit::Surface surface = surface_of(old);
+    return seconds([&] { answer = surface.replace_area(area_through(area), points, {}); });
+  };
+  judge(name, 5, [&] {
+    double yardstick = replace(parallel);
+    return std::pair(replace(crossing), yardstick);
+  });
+  return answer;
+}
+
+static void profiles_the_other_way() {
+  Points lower = profiles(1'000'000, -5000);
+  auto answer = resurvey("a square kilometer of profiles", profiles(1'000'000, 0), square(-1000, 1'001'000),
+                         transposed(lower), lower);
+  CHECK(is_near(answer.cut, 5'000'000e9) && answer.fill == 0);
+}
+
 // With any argument, it runs the cases that are too large to run after every change.
 int main(int argument_count, char **) {
   if (argument_count > 1) {
     all_the_benches();
+    profiles_the_other_way();
   } else {
     a_line_across_a_fan();
     for (const Lie &lie : lies) lines_among_rows(lie);
     a_point_between_two_rows();
     for (const Lie &lie : lies) points_among_rows(lie);
+    an_area_between_two_rows();
   }
   CHECK(slow_count == 0);
 }
