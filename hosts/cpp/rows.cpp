@@ -60,6 +60,7 @@ struct Lie {
   std::string name;
   double cosine, sine;
   int64_t roughness;
+  bool is_rounded = false;
 
   Points operator()(Points points) const {
     for (auto &[x, y, z] : points) {
@@ -74,7 +75,7 @@ static const Lie lies[] = {
     {"level", 1, 0, 0},
     {"uneven and turned north", 0, 1, 2000},
     {"uneven and slanting", -0.8, 0.6, 2000},
-    {"slanting and rounded", std::cos(0.5), std::sin(0.5), 0},
+    {"slanting and rounded", std::cos(0.5), std::sin(0.5), 0, true},
 };
 
 // Adding the lines may take twice as long as it does when their points are sent first. Returns the
@@ -236,17 +237,93 @@ static void profiles_the_other_way() {
   CHECK(is_near(answer.cut, 5'000'000e9) && answer.fill == 0);
 }
 
+// Raises each point by a function of where it is.
+template <class Rise>
+static Points raised(Points points, Rise rise) {
+  for (auto &point : points) point.z += std::llround(rise(point.x, point.y));
+  return points;
+}
+
+// The old ground and the new never share a range of height in one place.
+static void profiles_that_cross(const Lie &lie) {
+  constexpr int64_t width = 160'000;
+  auto cross = [&](const char *name, const Points &old, const Points &crossing, const Points &parallel) {
+    return resurvey(lie.name + ": " + name, lie(old), lie(square(-width, 2 * width)), lie(crossing), lie(parallel));
+  };
+
+  // Rounding makes the two outlines differ a little.
+  double slack = lie.is_rounded ? 1e-4 : 1e-14;
+  auto is_balanced = [&](const Points &old, const Points &fresh, const pit::Replacement &answer) {
+    double before = surface_of(lie(old)).volume_above(-100'000);
+    double after = surface_of(lie(fresh)).volume_above(-100'000);
+    return std::abs(answer.cut - answer.fill - (before - after)) < before * slack;
+  };
+
+  Points old = profiles(width, 0), lower = profiles(width, -5000);
+  auto answer = cross("a floor", old, transposed(lower), lower);
+  CHECK(answer.fill == 0 && is_balanced(old, transposed(lower), answer));
+  answer = cross("a dump", lower, transposed(old), old);
+  CHECK(answer.cut == 0 && is_balanced(lower, transposed(old), answer));
+
+  auto hill = [](double x, double y) { return 0.1 * x + 4000 * std::sin(y / 40'000); };
+  Points hillside = raised(old, hill), stripped = raised(transposed(lower), hill);
+  answer = cross("a hillside", hillside, stripped, raised(lower, hill));
+  CHECK(answer.fill == 0 && is_balanced(hillside, stripped, answer));
+
+  // The outlines cross too.
+  CHECK(cross("lines at a slant", old, Lie{"", 0.8, 0.6, 0}(lower), lower).fill == 0);
+  CHECK(cross("a single line", old, row({80'000, 0, -5000}, {0, 100}, width / 100), lower).fill == 0);
+}
+
+// The new ground is a ramp through the old, so their ranges of height overlap along a seam. That isn't
+// timed. The answer mustn't depend on the order that the old points came in.
+static void a_ramp_through_profiles() {
+  Points old = profiles(160'000, 0);
+  Points ramp = raised(transposed(old), [](double x, double y) { return (x + y - 160'000) / 20; });
+  auto area = area_through(square(-1000, 161'000));
+  auto answer = surface_of(old).replace_area(area, ramp, {});
+  CHECK(is_near(answer.cut, std::pow(160'000, 3) / 120) && is_near(answer.fill, answer.cut));
+
+  pit::Surface backward;
+  for (size_t end = old.size(); end > 0; end -= 1601) backward.add_points({&old[end - 1601], old.data() + end});
+  auto again = backward.replace_area(area, ramp, {});
+  CHECK(again.cut == answer.cut && again.fill == answer.fill);
+}
+
+// The new outline's corners face long, straight rows of the old, so each has thousands of edges.
+static void profiles_at_a_slant() {
+  Points lower = profiles(1'000'000, -5000), turned = Lie{"", 0.8, 0.6, 0}(lower);
+  for (auto &point : turned) point = {point.x + 400'000, point.y - 200'000, point.z};
+  auto answer = resurvey("a square kilometer at a slant", profiles(1'000'000, 0), square(-300'000, 1'300'000),
+                         turned, lower);
+  CHECK(answer.fill == 0);
+}
+
+// On level ground, the old triangles around the point only touch the range of the new.
+static void areas_among_rows(const Lie &lie) {
+  Lie level = {lie.name, lie.cosine, lie.sine, 0};
+  for (int64_t z : {0, 20'000}) {
+    auto answer = clear_hub(lie.name + (z ? ": a peak" : ": a hollow") + " between level rows",
+                            level(two_rows(200) + Points{{500'000, 500'000, z}}), level(square(499'000, 501'000)));
+    CHECK((z ? answer.fill : answer.cut) == 0);
+  }
+}
+
 // With any argument, it runs the cases that are too large to run after every change.
 int main(int argument_count, char **) {
   if (argument_count > 1) {
     all_the_benches();
     profiles_the_other_way();
+    profiles_at_a_slant();
   } else {
     a_line_across_a_fan();
     for (const Lie &lie : lies) lines_among_rows(lie);
     a_point_between_two_rows();
     for (const Lie &lie : lies) points_among_rows(lie);
     an_area_between_two_rows();
+    for (const Lie &lie : lies) areas_among_rows(lie);
+    for (const Lie &lie : lies) profiles_that_cross(lie);
+    a_ramp_through_profiles();
   }
   CHECK(slow_count == 0);
 }
