@@ -44,8 +44,8 @@
   lines as two halves that end there.
 - The latest height at a position wins, on a breakline too. So a new breakline that meets a lip at
   one of its points, but 5 m lower, pulls that point of the lip down.
-- A leg has no limit on its length. The two slow shapes under Speed in README.md are acceptable as it
-  gives them.
+- A leg has no limit on its length. The three slow shapes under Speed in README.md are acceptable as
+  it gives them.
 - A breakline whose last point repeats its first is a ring.
 - A line that crosses both itself and another is refused for crossing itself. If it crosses several
   others, the refusal names the first that's found going along it.

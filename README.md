@@ -106,7 +106,7 @@ Draw the edge through the line's own points, or 2 mm to one side.
 
 **Cut and fill** are in cubic millimeters. They count all the ground that's within both the old
 outline and the new, including triangles that were redrawn outside the area. They come from
-overlaying the old triangles on the new, and not from sampling, so their only error is rounding. Each
+the old triangles and the new themselves, and not from sampling, so their only error is rounding. Each
 is tested to be within 10^-14 of the area that was redrawn times the greatest change in height, plus
 0.001 mm3 for each pair of triangles that overlap. For a square kilometer with a million points,
 lowered by up to 100 m, that's about 10 cm3. Fill is exactly 0 if no ground rose, and cut is exactly
@@ -158,13 +158,16 @@ Each pair of lines is judged by itself. So a ramp that really does pass over a l
 lines that end on it.
 
 ## Speed
-With a million points, on one core, as measured by hosts/cpp/scale.cpp and areas.cpp:
+With a million points, on one core, as measured by hosts/cpp/scale.cpp, areas.cpp and rows.cpp:
 
 | Job | Time |
 |-|-|
 | Loading them all | 1 s |
 | Replacing a week's 10,000, with their cut and fill | 30 ms |
-| Replacing all of them in one area (slow/whole_mines.sh) | 16 s |
+| Replacing all of them in one area (slow/whole_mines.sh) | 10 s |
+| Replacing half a million in profile lines with lines that run the other way (slow/whole_rows.sh) | 5 s |
+| Loading three million as 25 straight-sided benches (slow/whole_rows.sh) | 13 s |
+| Removing a point with 100,000 neighbors | 0.1 s |
 | A breakline of 1,000 points | 4 ms |
 | A height | 3 µs |
 | A cross section of the whole mine | 1 ms |
@@ -173,13 +176,20 @@ With a million points, on one core, as measured by hosts/cpp/scale.cpp and areas
 Send points in batches, which are put in a good order for you. Adding or removing a grid's outer row
 one point at a time redraws a fan of triangles in each call, and is up to hundreds of times slower.
 
-Two shapes take time that grows with the square of their size, though their memory doesn't:
+Three shapes take time that grows with the square of their size, though their memory doesn't:
 - **One straight leg that runs almost exactly along straight rows of points.** If it passes 8,000
   columns of a grid and drifts by one row, adding it takes about 3 s, and so does removing it. If it
   stays between two rows, only removing it is slow, at up to 2 s. As 25 shorter legs, the same
   line takes milliseconds.
 - **One breakline with thousands of long legs side by side,** as in a tight zigzag or a square
   spiral. With 8,000 legs that takes up to a few seconds.
+- **Cut and fill where long, thin triangles cross, if the old and new ground there overlap in their
+  ranges of height.** Take a square kilometer of profile lines, 20 m apart with a point every 100 mm,
+  whose heights are scattered over 2 m. Replacing them with lines that run the other way, within the
+  same 2 m, takes about 210 s. Clearing an area around one point between two such uneven rows of
+  20,000 points, a kilometer apart, takes about 110 s. `remove_points` works out no cut or fill.
+  To keep their accuracy, cut and fill also go the slow way if the new triangles cover over 16 times
+  the old ground that they cross, and each is vast: over 1,000 m3, as its area times the range of height.
 
 Replacing an area redraws the whole length of each breakline that it trims, at about 1 s for 100,000
 legs. So trimming the leg past 8,000 columns takes about 30 s. An area with thousands of corners in
@@ -252,7 +262,8 @@ proofs rest on these checks. Only a bug in the library can fail one, and that ab
   their ends go, the courses and ids of their pieces and of its new lines, and when it's refused, for
   grazing or anything else. Drawn areas are compared with a slow model in exact fractions, on the same
   kinds of ground (tests/areas.tests). So are cut and fill, to the accuracy given above, and cut less
-  fill is compared with the fall in `volume_above`.
+  fill is compared with the fall in `volume_above`. Where thin triangles cross, cut and fill are added
+  up another way, which is held to the same model (core/earthwork.tests).
 - That no triangle changes when a join's ends already meet, and which crossing its refusal names.
   Drawn joins are compared with a slow model (tests/edits.tests and crossing.tests).
 - That every point is a corner of some triangle, unless they are all on one line.
@@ -269,4 +280,8 @@ proofs rest on these checks. Only a bug in the library can fail one, and that ab
   fails if adding or refusing a line takes over ten times as long as building the surface.
 - Joining long lines is cheap. On up to a million legs, hosts/cpp/joins.cpp fails if a join takes over
   five times as long as building the surface.
+- Closely spaced, straight rows are cheap, at any angle and on uneven ground. hosts/cpp/rows.cpp fails
+  if loading them as breaklines takes over twice as long as with their points sent first, or if
+  removing a point among them takes over five times as long as loading them. It also fails if
+  replacing them with rows that cross takes over five times as long as with rows that don't.
 - The C++ wrapper, by example, and with a million points.

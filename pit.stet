@@ -8,6 +8,7 @@ import ./core/contours { Contour, trace_levels }
 import ./core/earthwork { cut_and_fill }
 import ./core/geometry { Millimeters, Site, Spot }
 import ./core/height { height_in }
+import ./core/hull
 import ./core/mesh { Edge, Leg, Mesh, Vertex }
 import ./core/proofs/plane { Probe, Shape }
 import ./core/section { Station }

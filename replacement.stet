@@ -327,7 +327,7 @@ fn crossing(later: Item, earlier: Item) -> Refusal {
 fn Surface.carry_out(edit self, plan: Plan) -> Replacement {
   claim every spot: Spot {
     @mesh.heights.get(spot)
-      == if plan.stale.has(spot) {
+      == if plan.stale.has(spot) and not plan.given.has(spot) {
         none
       } else {
         plan.given.get(spot) else plan.trims.get(spot) else (old self).mesh.heights.get(spot)
@@ -349,11 +349,15 @@ fn Surface.carry_out(edit self, plan: Plan) -> Replacement {
     @remove_breakline(id) catch _ { panic("a plan removes only breaklines that are there") }
   }
 
-  // The new points go in first. A hole that reached the outline would redraw ground far along it.
+  // The outermost new points go in first, since a hole that reached the outline would redraw ground
+  // far along it. The rest wait, since mixing two surveys takes many more flips if their rows
+  // cross.
+  outermost = Set.of(hull.corners_of(plan.given.keys()))
   @mesh.put_all(plan.trims)
-  @mesh.put_all(plan.given)
+  @mesh.put_all(plan.given.filter((spot, _) => outermost.has(spot)))
   stale = plan.stale.map(spot => Position { x: spot.x, y: spot.y })
   @remove_points(stale) catch _ { panic("no breakline that stays lists a point that goes") }
+  @mesh.put_all(plan.given)
 
   var line_ids = List<Int>(), pieces = Map.of(ids, id => (id, List<Int>()))
   for line in plan.arrivals {

@@ -30,3 +30,8 @@ pub fn rank(spot: Spot) -> Int {
 // Sorting by this puts a sparse sample first and then denser ones, each along the curve. Points
 // that were added or removed row by row would each flip a whole row of edges.
 pub fn insertion_key(spot: Spot) -> Int { curve_key(spot) - (rank(spot) << 60) }
+
+// Sorting by this leaves the sparsest sample until last, and still goes forward along the curve.
+// The newest vertex takes over each number that's freed, so going backward would renumber the same
+// few at every step, however many edges they have.
+pub fn removal_key(spot: Spot) -> Int { curve_key(spot) + (rank(spot) << 60) }

@@ -4,39 +4,110 @@
 // fraction until it's rounded to a float. So its sign is right, and ground that didn't rise has no
 // fill at all.
 
-import ./curve { curve_key }
+part tiles
+
+import ./curve { curve_key, rank }
 import ./geometry { Spot, double_area }
 import ./height { quotient }
-import ./mesh { Facet, Mesh, Place }
+import ./hull
+import ./mesh { Edge, Facet, Journal, Mesh, Place, is_surveyed }
 
 // Sums are kept in whole numbers, so they don't depend on the order of the triangles.
 const parts_per_cubic_millimeter = 4096
 
+type Volumes { cut: i128 = 0, fill: i128 = 0 }
+
+fn Volumes.in_cubic_millimeters(self) -> (F64, F64) {
+  (quotient(@cut, parts_per_cubic_millimeter), quotient(@fill, parts_per_cubic_millimeter))
+}
+
+// Tiles pay once the average old triangle is crossed by this many present ones. The work that they
+// may take grows with that number, up to a limit.
+const min_crossings = 8
+const max_crossings = 256
+const crossings_per_part = 4.0
+
 // Returns cubic millimeters, counting only where both the old triangles and the mesh have ground.
-pub fn cut_and_fill(take before: List<Facet>, mesh: Mesh) -> (F64, F64) {
-  var cut: i128 = 0, fill: i128 = 0
+pub fn cut_and_fill(take journal: Journal, mesh: Mesh) -> (F64, F64) {
+  journal.originals.sort_by_int(facet => curve_key(facet.spots[0]))
+  crossings = mean_crossings(journal.originals, mesh)
+  volumes = if crossings < min_crossings {
+    by_pairs(journal.originals, mesh)
+  } else {
+    by_tiles(journal, mesh, F64(crossings) / crossings_per_part, few_triangles)
+  }
 
-  // Each is found by a short walk from the last, since a cleared area has no landmarks.
-  before.sort_by_int(facet => curve_key(facet.spots[0]))
-  var last: (Place, Spot)? = none
+  volumes.in_cubic_millimeters()
+}
+
+// Finds each old triangle by a short walk from the last, since a cleared area has no landmarks.
+// They should come in the order of the curve.
+type Finder { last: (Place, Spot)? = none }
+
+fn Finder.triangles_over(edit self, was: Facet, mesh: Mesh) -> Set<Edge> {
+  spot = was.spots[0]
+  start = match (mesh.vertex_at(spot), @last) {
+    (some(vertex), _) => Place.vertex(vertex)
+    (none, some((place, from))) => mesh.walk(place, from, spot, _ => {})
+    (none, none) => mesh.locate(spot)
+  }
+
+  @last = (start, spot)
+  mesh.triangles_over(start, was.spots)
+}
+
+// Estimates, from a sample, how many present triangles go through an old one without having a
+// corner in it. One that hasn't changed is left out, since whether a journal has it depends on the
+// order of the edits.
+fn mean_crossings(before: [Facet], mesh: Mesh) -> Int {
+  sample = before.filter(facet => rank(facet.spots[0]) >= 2)
+  var finder = Finder {}, total = 0, changed = 0
+  for was in sample {
+    edges = finder.triangles_over(was, mesh)
+    if edges.size == 1 and mesh.facets_at(edges) == [was] { continue }
+    changed += 1
+    total += edges.count(edge => {
+      not mesh.triangle(edge).any(vertex => {
+        is_surveyed(vertex) and weights(was, mesh.spot(vertex)).all(weight => weight >= 0)
+      })
+    })
+
+    if total >= max_crossings * sample.size { break }
+  }
+
+  if changed == 0 { 0 } else { min(total / changed, max_crossings) }
+}
+
+fn by_pairs(before: [Facet], mesh: Mesh) -> Volumes {
+  var volumes = Volumes {}, finder = Finder {}
   for was in before {
-    spot = was.spots[0]
-    start = match (mesh.vertex_at(spot), last) {
-      (some(vertex), _) => Place.vertex(vertex)
-      (none, some((place, from))) => mesh.walk(place, from, spot, _ => {})
-      (none, none) => mesh.locate(spot)
-    }
-
-    last = (start, spot)
-    for now in mesh.facets_over(start, was.spots) {
-      if now == was { continue }
-      (lower, higher) = between(was, now)
-      cut += parts_of(lower)
-      fill += parts_of(higher)
+    for now in mesh.facets_at(finder.triangles_over(was, mesh)) {
+      if now != was { volumes.add_pair(was, now, []) }
     }
   }
 
-  (quotient(cut, parts_per_cubic_millimeter), quotient(fill, parts_per_cubic_millimeter))
+  volumes
+}
+
+fn by_tiles(journal: Journal, mesh: Mesh, effort: F64, few: Size) -> Volumes {
+  var gone = Set.of(journal.originals), volumes = Volumes {}, finder = Finder {}
+  made = mesh.facets_since(journal).filter(now => not gone.swap_remove(now))
+  var tiles_left = Map<Facet, List<Tile>>()
+  for patch in volumes.add_by_tiles(gone.keys(), made, effort, few) {
+    for was in patch.before { tiles_left.get_or_insert(was, []).push(patch.tile) }
+  }
+
+  for was in tiles_left.keys().sorted_by(facet => curve_key(facet.spots[0])) {
+    present = mesh.facets_at(finder.triangles_over(was, mesh))
+    for tile in tiles_left[was] {
+      fences = tile.fences().filter(fence => fence.leans(was).any(lean => lean < 0))
+      for now in present {
+        if fences.is_empty() or tile.overlaps(now) { volumes.add_pair(was, now, fences) }
+      }
+    }
+  }
+
+  volumes
 }
 
 // Twice its area.
@@ -48,17 +119,32 @@ type Mark { u: F64, v: F64, gap: F64 }
 
 const unit_corners = [(0.0, 0.0), (1.0, 0.0), (0.0, 1.0)]
 
-// Returns the volumes where the first triangle is above the second, and where it's below.
-fn between(first: Facet, second: Facet) -> (F64, F64) {
+// Adds what's between an old triangle and a present one, within the fences.
+fn Volumes.add_pair(edit self, was: Facet, now: Facet, fences: [Fence]) {
   // Rounding errors are in proportion to the base's area.
-  is_smaller = area_of(first) <= area_of(second)
-  (base, other) = if is_smaller { (first, second) } else { (second, first) }
-  var marks = overlap(base, other), above = 0.0, below = 0.0
+  is_smaller = area_of(was) <= area_of(now)
+  (base, other) = if is_smaller { (was, now) } else { (now, was) }
+  var marks = overlap(base, other)
 
   // The overlap is convex, so its corners are in order of their bearings from its middle.
   u = marks.sum(mark => mark.u) / F64(marks.size)
   v = marks.sum(mark => mark.v) / F64(marks.size)
-  marks.sort_by(mark => (mark.v - v).atan2(mark.u - u))
+  marks.sort_by(mark => bearing(mark.u - u, mark.v - v))
+  (above, below) = volumes_over(base, fenced(base, marks, fences))
+  @cut += parts_of(if is_smaller { above } else { below })
+  @fill += parts_of(if is_smaller { below } else { above })
+}
+
+// This is in the same order as the angle, and is much quicker to work out.
+fn bearing(u: F64, v: F64) -> F64 {
+  lean = if u == 0.0 { 0.0 } else { u / (u.abs() + v.abs()) }
+  if v < 0.0 { lean - 1.0 } else { 1.0 - lean }
+}
+
+// Returns the volumes where the gap is positive and where it's negative, over a convex part of the
+// base.
+fn volumes_over(base: Facet, marks: [Mark]) -> (F64, F64) {
+  var above = 0.0, below = 0.0
   for i in 2..marks.size {
     (a, b, c) = (marks[0], marks[i - 1], marks[i])
     share = ((b.u - a.u) * (c.v - a.v) - (b.v - a.v) * (c.u - a.u)).abs()
@@ -67,7 +153,7 @@ fn between(first: Facet, second: Facet) -> (F64, F64) {
   }
 
   area = F64(area_of(base)) / 2.0
-  if is_smaller { (above * area, below * area) } else { (below * area, above * area) }
+  (above * area, below * area)
 }
 
 // Returns the corners of each triangle that are in the other, and the crossings of their sides.

@@ -8,7 +8,7 @@ pub data Facet { spots: [Spot; 3], heights: [Millimeters; 3] }
 
 // Each triangle that an edit makes has a side of one that it replaced. So a triangle is from before
 // the journal just if none of its sides has been noted.
-type Journal { noted: Set<Edge> = Set(), originals: List<Facet> = [] }
+pub type Journal { noted: Set<Edge> = Set(), pub originals: List<Facet> = [] }
 
 pub fn Mesh.open_journal(edit self) {
   claim @keeps_legs(old self)
@@ -16,12 +16,21 @@ pub fn Mesh.open_journal(edit self) {
   @journal = Journal {}
 }
 
-// Returns the ground as it was when the journal was opened, wherever it may have changed since.
-pub fn Mesh.close_journal(edit self) -> List<Facet> {
+// Its originals are the ground as it was when it was opened, wherever that may have changed since.
+pub fn Mesh.close_journal(edit self) -> Journal {
   claim @keeps_legs(old self)
 
-  journal = @journal.take() else panic("a journal is opened before it's closed")
-  take journal.originals
+  @journal.take() else panic("a journal is opened before it's closed")
+}
+
+// Returns the present ground, wherever it may have changed while the journal was open.
+pub fn Mesh.facets_since(self, journal: Journal) -> List<Facet> {
+  @facets_at(Set.of(journal.noted.map(edge => @least_side(edge))))
+}
+
+// Leaves out the triangles that aren't ground.
+pub fn Mesh.facets_at(self, edges: Set<Edge>) -> List<Facet> {
+  edges.filter_map(edge => if @is_ground(edge) { @facet(edge) } else { none })
 }
 
 // This has to come before the triangles that touch the place are redrawn, or change their heights.

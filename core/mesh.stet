@@ -11,7 +11,7 @@ part proofs/layout, proofs/cover, proofs/places, proofs/steps, proofs/edits, pro
 part proofs/removals, proofs/legs, proofs/lookups, proofs/settling, proofs/outline, proofs/listing
 
 import sorted { SortedMap }
-import ./curve { curve_key, insertion_key, rank }
+import ./curve { curve_key, insertion_key, rank, removal_key }
 import ./geometry {
   Corner, Millimeters, Site, Spot, depth, double_area, grid_distance, is_in_circle, side,
   squared_distance, turn,

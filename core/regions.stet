@@ -72,9 +72,9 @@ fn Mesh.edges_at(self, place: Place) -> List<Edge> {
   }
 }
 
-// Returns the triangles of the ground that have some area in common with a counterclockwise one,
-// whose first corner is at `start`.
-pub fn Mesh.facets_over(self, start: Place, corners: [Spot; 3]) -> List<Facet> {
+// Returns one edge of each triangle that has some area in common with a counterclockwise one, whose
+// first corner is at `start`.
+pub fn Mesh.triangles_over(self, start: Place, corners: [Spot; 3]) -> Set<Edge> {
   step = @step(start, Line { from: corners[0], to: corners[1] })
   first = match step.through {
     :edge(edge) => if step.reaches == :vertex(@target(edge)) { edge } else { twin(edge) }
@@ -82,8 +82,7 @@ pub fn Mesh.facets_over(self, start: Place, corners: [Spot; 3]) -> List<Facet> {
     :vertex(_) => panic("a step goes through a triangle or along an edge")
   }
 
-  found = @flood(first, edge => @enters(edge, corners))
-  found.filter_map(edge => if @is_ground(edge) { @facet(edge) } else { none })
+  @flood(first, edge => @enters(edge, corners))
 }
 
 // An edge misses the inside of a triangle if its own line, or one of the sides, keeps them apart.

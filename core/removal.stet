@@ -12,7 +12,7 @@ pub fn Mesh.remove_all(edit self, spots: Set<Spot>) {
   }
 
   var ordered = spots.keys()
-  ordered.sort_by_int(spot => -insertion_key(spot))
+  ordered.sort_by_int(spot => removal_key(spot))
   for done, spot in ordered {
     invariant every gone in ordered[..done] { not @heights.has(gone) }
     invariant every other: Spot {
@@ -150,6 +150,7 @@ fn Mesh.flip_down_to_three(edit self, vertex: Vertex, kept: [Edge], edit suspect
   spokes = @spokes_of(vertex)
   proof ring_has_all(@layout(), vertex, spokes)
   proof degree_at_most(@layout(), vertex, spokes, @halves.size)
+  suspects.reserve(4 * spokes.size)
   var degree = spokes.size, candidates = Candidates.new(self, spokes)
   while degree > 3 {
     invariant @is_wired() and @layout().is_sound_beyond(vertex)

@@ -73,7 +73,7 @@ fn without(triangles: [Triangle], others: [Triangle]) -> List<Triangle> {
 }
 
 // This is the accuracy that README.md gives.
-fn expect_volumes(answer: Replacement, before: [Triangle], after: [Triangle]) {
+pub fn expect_volumes(answer: Replacement, before: [Triangle], after: [Triangle]) {
   (gone, made) = (without(before, after), without(after, before))
   (cut, fill) = (excess(gone, made), excess(made, gone))
   redrawn = F64(gone.sum(t => turn(xy(t.a), xy(t.b), xy(t.c)))) / 2.0

@@ -1,0 +1,264 @@
+// Measures cut and fill without visiting each pair of triangles, which is too slow where long, thin
+// ones cross.
+//
+// If one level is between the old ground and the new all over a tile of the map, the volume between
+// them is the sum of each one's volume from that level. Other tiles are halved while that's worth
+// the work, and what's left is measured pair by pair.
+
+part of earthwork
+
+// A rectangle of the map.
+type Tile { low: Spot, high: Spot }
+
+// Keeps what's on the left of the line through two spots.
+type Fence { from: Spot, to: Spot }
+
+// How far each corner is on the side that's kept.
+fn Fence.leans(self, facet: Facet) -> [i128; 3] {
+  [a, b, c] = facet.spots
+  [double_area(@from, @to, a), double_area(@from, @to, b), double_area(@from, @to, c)]
+}
+
+// The old and new triangles that have some area in a tile, and the sides of their outlines that may
+// go through it.
+type Patch { tile: Tile, before: List<Facet>, after: List<Facet>, fences: List<Fence> }
+
+// A patch is halved only if it has more triangles than this, both old and new.
+const few_triangles = 16
+
+// Each triangle is tried against each fence, so a patch with more is halved before it's measured.
+const few_fences = 8
+
+// Adds what it can to the volumes, and returns the patches that are left. On average, it cuts a
+// triangle into about `effort` parts at most. Neither list may have a triangle that's in the other.
+fn Volumes.add_by_tiles(
+  edit self,
+  take before: List<Facet>,
+  take after: List<Facet>,
+  effort: F64,
+  few: Size,
+) -> List<Patch> {
+  if before.is_empty() or after.is_empty() { return [] }
+
+  // The ground is convex, so within both outlines the two lists cover the same part of the map. A
+  // side of both can't cut either.
+  (old_sides, new_sides) = (outline_of(before), outline_of(after))
+  fences =
+    old_sides.union(new_sides).keys().filter(side => old_sides.has(side) != new_sides.has(side))
+  tile = bounds_of(old_sides.map(side => side.from))
+  after.retain(facet => tile.overlaps(facet))
+  patch = Patch { tile, before, after, fences }
+  if patch.would_lose_accuracy() { return [patch] }
+
+  var left = List<Patch>()
+  _ = @add_patch(patch, effort, few, edit left)
+  left
+}
+
+// Rounding errors are in proportion to the whole of each triangle that's cut, and the accuracy
+// that's promised is in proportion to the old ground. So new triangles mustn't be far larger than
+// that, unless they are too small for their errors to reach a thousandth of a cubic millimeter.
+fn Patch.would_lose_accuracy(self) -> Bool {
+  var low = Int.max_value(), high = Int.min_value()
+  for facets in [@before[..], @after[..]] {
+    for facet in facets {
+      for height in facet.heights { (low, high) = (min(low, height), max(high, height)) }
+    }
+  }
+
+  large = @after.filter(facet => area_of(facet) * (high - low) > (1 << 41))
+  large.sum(facet => area_of(facet)) > 16 * @before.sum(facet => area_of(facet))
+}
+
+// Returns false if all of the patch is left.
+fn Volumes.add_patch(
+  edit self,
+  take patch: Patch,
+  effort: F64,
+  few: Size,
+  edit left: List<Patch>,
+) -> Bool {
+  if patch.before.is_empty() or patch.after.is_empty() { return true }
+
+  is_worth_halving = effort > 1.0 and min(patch.before.size, patch.after.size) > few
+  tiles = if is_worth_halving { patch.tile.halves() } else { [] }
+  if (tiles.is_empty() or patch.fences.size <= few_fences) and @add_if_apart(patch) { return true }
+
+  halves = tiles.map(tile => patch.within(tile))
+  growth = F64(halves.sum(half => half.size())) / F64(patch.size())
+  earlier = left.size
+  var has_progress = false
+  for half in take halves {
+    if @add_patch(half, effort / growth, few, edit left) { has_progress = true }
+  }
+
+  // Pairs are quicker to measure whole than in parts.
+  if not has_progress {
+    left.truncate(earlier)
+    left.push(patch)
+  }
+
+  has_progress
+}
+
+// Returns false if the old ground and the new share a range of height.
+fn Volumes.add_if_apart(edit self, patch: Patch) -> Bool {
+  if patch.tile.level_between(patch.before, patch.after) is some(level) {
+    @cut += patch.parts_between(patch.before, level, patch.after)
+  } else if patch.tile.level_between(patch.after, patch.before) is some(level) {
+    @fill += patch.parts_between(patch.after, level, patch.before)
+  } else {
+    return false
+  }
+
+  true
+}
+
+fn Patch.size(self) -> Int { @before.size + @after.size }
+
+fn Patch.within(self, tile: Tile) -> Patch {
+  Patch {
+    tile,
+    before: @before.filter(facet => tile.overlaps(facet)),
+    after: @after.filter(facet => tile.overlaps(facet)),
+    fences: @fences.filter(fence => tile.touches(bounds_of([fence.from, fence.to]))),
+  }
+}
+
+// Neither volume is negative, so no digits cancel.
+fn Patch.parts_between(self, uppers: [Facet], level: Int, lowers: [Facet]) -> i128 {
+  fences = @tile.fences() + @fences
+  uppers.sum(facet => parts_of(volumes_over(facet, part_within(facet, level, fences)).0))
+    + lowers.sum(facet => parts_of(volumes_over(facet, part_within(facet, level, fences)).1))
+}
+
+// Returns the corners of what's within the fences, each with its height above the level.
+fn part_within(facet: Facet, level: Int, fences: [Fence]) -> List<Mark> {
+  corners = List.filled_by(3, i => {
+    Mark { u: unit_corners[i].0, v: unit_corners[i].1, gap: F64(facet.heights[i] - level) }
+  })
+
+  fenced(facet, corners, fences)
+}
+
+// Cuts a convex part of the base back to the fences.
+fn fenced(base: Facet, take marks: List<Mark>, fences: [Fence]) -> List<Mark> {
+  for fence in fences {
+    leans = fence.leans(base)
+    if leans.all(lean => lean >= 0) { continue }
+    if leans.all(lean => lean <= 0) { return [] }
+
+    (a, b, c) = (F64(leans[0]), F64(leans[1]), F64(leans[2]))
+    marks = clipped(marks, mark => a * (1.0 - mark.u - mark.v) + b * mark.u + c * mark.v)
+  }
+
+  marks
+}
+
+// Cuts away the part of a polygon where the lean is negative. A gap between two of one sign has
+// that sign too.
+fn clipped(marks: [Mark], lean: fn(Mark) -> F64) -> List<Mark> {
+  var kept = List<Mark>()
+  for i, p in marks {
+    q = marks[(i + 1) % marks.size]
+    (at_p, at_q) = (lean(p), lean(q))
+    if at_p >= 0.0 { kept.push(p) }
+    if min(at_p, at_q) < 0.0 < max(at_p, at_q) {
+      (s, t) = (at_q / (at_q - at_p), at_p / (at_p - at_q))
+      kept.push(Mark { u: s * p.u + t * q.u, v: s * p.v + t * q.v, gap: s * p.gap + t * q.gap })
+    }
+  }
+
+  kept
+}
+
+// Returns a level that none of the first ground is below in the tile, and none of the second above.
+// It goes through both lists together, so as to give up early.
+fn Tile.level_between(self, uppers: [Facet], lowers: [Facet]) -> Int? {
+  fences = @fences()
+  var floor = Int.max_value(), ceiling = Int.min_value()
+  for i in 0..max(uppers.size, lowers.size) {
+    if uppers.get(i) is some(upper) and upper.heights.any(height => height < floor) {
+      floor = min(floor, height_range(upper, fences).0)
+    }
+
+    if lowers.get(i) is some(lower) and lower.heights.any(height => height > ceiling) {
+      ceiling = max(ceiling, height_range(lower, fences).1)
+    }
+
+    if floor < ceiling { return none }
+  }
+
+  ceiling
+}
+
+// On a slope, much of a long triangle's range may be outside the fences. The extra millimeter
+// allows for rounding.
+fn height_range(facet: Facet, fences: [Fence]) -> (Int, Int) {
+  [a, b, c] = facet.heights
+  (bottom, top) = (min(a, min(b, c)), max(a, max(b, c)))
+  heights = part_within(facet, 0, fences).map(mark => mark.gap)
+  (least, most) = (heights.min() else F64(bottom), heights.max() else F64(top))
+  (
+    (least - 1.0).floor().to_int_clamped(bottom, top),
+    (most + 1.0).ceil().to_int_clamped(bottom, top),
+  )
+}
+
+fn bounds_of(spots: [Spot]) -> Tile {
+  var low = spots[0], high = spots[0]
+  for spot in spots {
+    low = Spot { x: min(low.x, spot.x), y: min(low.y, spot.y) }
+    high = Spot { x: max(high.x, spot.x), y: max(high.y, spot.y) }
+  }
+
+  Tile { low, high }
+}
+
+// A square millimeter has none.
+fn Tile.halves(self) -> List<Tile> {
+  (width, length) = (@high.x - @low.x, @high.y - @low.y)
+  if max(width, length) < 2 { return [] }
+  (end, start) = if width >= length {
+    x = @low.x + width / 2
+    (Spot { x, y: @high.y }, Spot { x, y: @low.y })
+  } else {
+    y = @low.y + length / 2
+    (Spot { x: @high.x, y }, Spot { x: @low.x, y })
+  }
+
+  [Tile { low: @low, high: end }, Tile { low: start, high: @high }]
+}
+
+fn Tile.corners(self) -> [Spot; 4] {
+  [@low, Spot { x: @high.x, y: @low.y }, @high, Spot { x: @low.x, y: @high.y }]
+}
+
+fn Tile.fences(self) -> List<Fence> { fences_around(@corners()) }
+
+fn Tile.touches(self, other: Tile) -> Bool {
+  @low.x <= other.high.x
+    and other.low.x <= @high.x
+    and @low.y <= other.high.y
+    and other.low.y <= @high.y
+}
+
+// Whether they have some area in common. If not, a side of one keeps them apart.
+fn Tile.overlaps(self, facet: Facet) -> Bool {
+  Tile { low, high } = bounds_of(facet.spots)
+  @low.x < high.x
+    and low.x < @high.x
+    and @low.y < high.y
+    and low.y < @high.y
+    and sides.all(((_, a, b)) => {
+      @corners().any(corner => double_area(facet.spots[a], facet.spots[b], corner) > 0)
+    })
+}
+
+fn outline_of(facets: [Facet]) -> Set<Fence> {
+  Set.of(fences_around(hull.corners_of(facets.flat_map(facet => facet.spots))))
+}
+
+fn fences_around(corners: [Spot]) -> List<Fence> {
+  List.filled_by(corners.size, i => Fence { from: corners[i], to: corners[(i + 1) % corners.size] })
+}
