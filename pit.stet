@@ -9,7 +9,7 @@ import ./core/earthwork { cut_and_fill }
 import ./core/geometry { Millimeters, Site, Spot }
 import ./core/height { height_in }
 import ./core/hull
-import ./core/mesh { Edge, Leg, Mesh, Vertex }
+import ./core/mesh { Edge, Leg, Mesh, Place, Vertex }
 import ./core/proofs/plane { Probe, Shape }
 import ./core/section { Station }
 import ./core/trim
@@ -390,22 +390,48 @@ fn Surface.breakline_crossed_by(self, path: Path, ignored: Set<Int> = Set()) -> 
   for index in 0..path.leg_count() {
     invariant @mesh.has_place(place, path.spots[index])
 
-    (from, to) = path.leg(index)
+    if @breakline_crossed_at(path, index, edit place, ignored) is some(id) { return id }
+  }
 
-    // The mesh lists a leg at each point on it, and judging one can mean following a long stretch.
-    legs = Set.of(@mesh.legs_meeting(edit place, from, to)).keys()
+  none
+}
 
-    // Legs that cross have a position in common, so the mesh has found each one that this crosses.
-    prove every id, other in @breaklines {
-      every j in 0..other.spots.size - 1 {
-        if breakline.cross_at(path, index, other, j) { legs.has(Leg { breakline: id, index: j }) }
-      }
+// Returns a breakline that one leg of the path crosses. It moves `place` along that leg.
+fn Surface.breakline_crossed_at(
+  self,
+  path: Path,
+  index: Size,
+  edit place: Place,
+  ignored: Set<Int>,
+) -> Int? {
+  proved require index < path.leg_count(), @mesh.has_place(place, path.spots[index])
+  claim @mesh.has_place(place, path.spots[index + 1])
+  claim if result is some(id) {
+    not ignored.has(id) and @breaklines.get(id) is some(other) and path.crosses(other)
+  }
+
+  claim if result is none {
+    every id, other in @breaklines {
+      ignored.has(id)
+        or every j in 0..other.spots.size - 1 { not breakline.cross_at(path, index, other, j) }
     }
+  }
 
-    for leg in legs {
-      if ignored.has(leg.breakline) { continue }
-      if legs_cross(path, index, @breaklines[leg.breakline], leg.index) { return leg.breakline }
+  (from, to) = path.leg(index)
+
+  // The mesh lists a leg at each point on it, and judging one can mean following a long stretch.
+  legs = Set.of(@mesh.legs_meeting(edit place, from, to)).keys()
+
+  // Legs that cross have a position in common, so the mesh has found each one that this crosses.
+  prove every id, other in @breaklines {
+    every j in 0..other.spots.size - 1 {
+      if breakline.cross_at(path, index, other, j) { legs.has(Leg { breakline: id, index: j }) }
     }
+  }
+
+  for leg in legs {
+    if ignored.has(leg.breakline) { continue }
+    if legs_cross(path, index, @breaklines[leg.breakline], leg.index) { return leg.breakline }
   }
 
   none
