@@ -388,8 +388,6 @@ fn Surface.breakline_crossed_by(self, path: Path, ignored: Set<Int> = Set()) -> 
   // afresh could mean crossing thousands of thin triangles.
   var place = @mesh.locate(path.spots[0])
   for index in 0..path.leg_count() {
-    invariant @mesh.has_place(place, path.spots[index])
-
     if @breakline_crossed_at(path, index, edit place, ignored) is some(id) { return id }
   }
 

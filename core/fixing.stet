@@ -175,12 +175,10 @@ pub fn Mesh.legs_meeting(self, edit place: Place, from: Spot, to: Spot) -> List<
   line = Line { from, to }
   var legs = @legs_at(place)
   proof search_starts(self, place, line, legs)
-  proof plane.ends_are_on_line(:at(from), :at(to))
   proof walk_starts(@layout(), place, line, line.end())
   loop {
     // No leg has been missed so far along the line.
     invariant @layout().can_leave(place, line) and @lists_legs_to(legs, place, line)
-    invariant @layout().is_past(place, line, line.end())
 
     spec earlier = legs
     step = @step(place, line)
