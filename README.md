@@ -188,8 +188,9 @@ Three shapes take time that grows with the square of their size, though their me
   whose heights are scattered over 2 m. Replacing them with lines that run the other way, within the
   same 2 m, takes about 210 s. Clearing an area around one point between two such uneven rows of
   20,000 points, a kilometer apart, takes about 110 s. `remove_points` works out no cut or fill.
-  To keep their accuracy, cut and fill also go the slow way if the new triangles cover over 16 times
-  the old ground that they cross, and each is vast: over 1,000 m3, as its area times the range of height.
+  To keep their accuracy, cut and fill also go the slow way where a small old survey lies under vast
+  new triangles. Those have to cover 16 times its area, and each one's area times the whole range of
+  height has to be over about 1,000 m3.
 
 Replacing an area redraws the whole length of each breakline that it trims, at about 1 s for 100,000
 legs. So trimming the leg past 8,000 columns takes about 30 s. An area with thousands of corners in

@@ -123,6 +123,18 @@ static void an_area_is_replaced() {
   CHECK(std::abs(answer.cut - answer.fill - (200e9 - surface.volume_above(0))) < 1);
 }
 
+static void a_grazed_lip_is_named() {
+  pit::Surface surface;
+  surface.add_breakline({{0, 0, 10'000}, {100'000, 30'001, 10'000}});
+  auto refused = refusal_of([&] {
+    surface.replace_area({{20'000, 6000}, {80'000, 24'000}, {80'000, 40'000}, {20'000, 40'000}}, {}, {});
+  });
+  pit_Fault fault = refused.reason.cannot_replace;
+  CHECK(refused.reason.kind == pit_Refusal_cannot_replace && fault.problem.kind == pit_Problem_grazes_edge);
+  CHECK(fault.item.kind == pit_Item_breakline && fault.item.breakline == 1);
+  CHECK(refused.what() == std::string("breakline 1 grazes the edge of the area"));
+}
+
 static void a_cross_section_goes_over_the_peak() {
   auto stations = pyramid().cross_section({-1000, 5000}, {7500, 5000});
   CHECK(stations.size() == 3);
@@ -174,6 +186,7 @@ int main() {
   breaklines_are_listed();
   breaklines_are_joined();
   an_area_is_replaced();
+  a_grazed_lip_is_named();
   a_cross_section_goes_over_the_peak();
   contours_ring_the_peak();
   a_volume_is_in_cubic_millimeters();
