@@ -90,6 +90,17 @@ test "a refused breakline adds no point and changes no height, though its first 
   expect surface.triangles() == ridge().triangles() and surface.points() == ridge().points()
 }
 
+test "a line that crosses several is refused for the first that's found, which may not be nearest" {
+  var surface = Surface.new()
+  for x in [30_000, 10_000, 20_000] {
+    _ = surface.add_breakline([point(x, -10_000), point(x, 10_000)])
+  }
+
+  line = [point(0, 0), point(40_000, 0)]
+  expect surface.add_breakline(line) fails :crosses_breakline(2)
+  expect surface.add_breakline(line.reversed()) fails :crosses_breakline(1)
+}
+
 test "a breakline needs two points, each with one height" {
   var surface = Surface.new()
   expect surface.add_breakline([]) fails :too_short
@@ -109,6 +120,14 @@ test "a point on a breakline has its own height, and can be removed, unlike the 
 
   surface.remove_points([at(4, 0)])
   expect plan(surface) == plan(ridge())
+}
+
+test "an old point notches a new breakline that passes over it, and isn't listed" {
+  var surface = surface_of([point(50_000, 0), point(0, 50_000)])
+  lip = [point(0, 0, 15_000), point(100_000, 0, 15_000)]
+  _ = surface.add_breakline(lip)
+  expect surface.height_at(at(50_000, 0)) == 0.0 and surface.height_at(at(25_000, 0)) == 7500.0
+  expect surface.breaklines() == [Breakline { id: 1, points: lip }]
 }
 
 test "a breakline's own point takes the height that a later point or breakline gives it" {

@@ -1,6 +1,6 @@
 // Digs blocks side by side, where one block's trim is on the edge of the next.
 
-import ../pit { Point, Replacement, Surface }
+import ../pit { Breakline, Point, Replacement, Surface }
 import ./helpers { at, in_order, level, plan, point, surface_of }
 import ./model { Xy }
 import ./replacing { area, with_lines }
@@ -38,6 +38,15 @@ test "case 1: two blocks leave the same ground in either order, or as one area" 
 
   _ = dig(edit at_once, [west[0], east[0], east[1], east[2], east[3], west[3]])
   expect in_order(surface.points()) == in_order(at_once.points()) and plan(surface) == plan(at_once)
+}
+
+test "a gap of a millimeter between two blocks leaves the lip standing in it" {
+  var surface = field()
+  _ = dig(edit surface, west)
+  answer = dig(edit surface, [(50_001, 40_000), east[1], east[2], (50_001, 60_000)])
+  expect answer.cut.is_near(5000e9, 0.0005e9) and surface.points().size == 18
+  expect surface.breaklines()
+    .has(Breakline { id: 4, points: raised([(50_000, 50_000), (50_001, 50_000)]) })
 }
 
 test "case 2: an end stays if the call gives its position" {

@@ -78,7 +78,28 @@ test "touching the edge from inside is meeting it" {
 test "a line that's near one side and then another doesn't graze" {
   corners = strip(6000, 24_000)
   split = corners[..1] + area([(50_000, 15_000)]) + corners[1..]
-  expect lines_left(slope([lip()]), split).size == 2
+  var surface = slope([lip()])
+  answer = surface.replace_area(split, [], [])
+  expect answer.cut.is_near(2000.020e9, 0.0005e9) and answer.fill.is_near(0.020e9, 0.0005e9)
+  expect surface.breaklines().map(line => line.points)
+    == [raised([(0, 0), (20_000, 6000)]), raised([(80_000, 24_001), (100_000, 30_001)])]
+}
+
+test "a line that goes in exactly 1 mm from a side doesn't graze, and one that's nearer does" {
+  corners = area([(20_000, 0), (80_000, 0), (80_000, 40_000), (20_000, 40_000)])
+  line = level([(10_000, 1), (20_000, 1), (50_000, 0), (50_000, -10_000)])
+  expect lines_left(with_lines(Surface.new(), [line]), corners) == [line[..2], line[2..]]
+  expect_grazing(with_lines(Surface.new(), [line[..1] + line[2..]]), corners)
+}
+
+test "each old line is judged for grazing and for rounding before the next is judged at all" {
+  low = level([(17_000, 30_001), (21_000, 30_000)])
+  high = [point(17_000, 29_999, 90), point(20_500, 30_000, 90)]
+  grazing = level([(20_000, 6000), (50_001, 15_001), (80_000, 24_000)])
+  corners = strip(6000, 24_000)
+  surface = with_lines(Surface.new(), [low, high, grazing])
+  expect_refused(surface, corners, [], [], :pieces_of(2), :two_heights)
+  expect_grazing(with_lines(Surface.new(), [low, grazing, high]), corners, 2)
 }
 
 test "the least id is named, after a fault of the call's own and before lines that cross" {

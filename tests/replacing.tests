@@ -138,6 +138,28 @@ test "case 6: a peak is taken away, and its slopes outside the area count too" {
   expect in_order(surface.points()) == in_order(field().points())
 }
 
+test "cut counts the ground that's bridged over a bay in the survey's edge" {
+  meters = [(0, 0), (200, 0), (200, 50), (50, 50), (50, 200), (0, 200), (0, 0)]
+  ring = meters.map(((x, y)) => point(x * 1000, y * 1000, 10_000))
+  var surface = with_lines(Surface.new(), [ring])
+  corners = [(190_000, 40_000), (200_000, 40_000), (200_000, 50_000), (190_000, 50_000)]
+  points = corners.map(((x, y)) => point(x, y, if (x, y) == corners[2] { 0 } else { 10_000 }))
+  answer = surface.replace_area(area(corners), points, [])
+  expect answer.removed.is_empty() and answer.cut.is_near(8000e9 / 3.0, 1.0) and answer.fill == 0.0
+}
+
+test "ground that drops out of the outline isn't cut, though the volume loses it" {
+  var surface = surface_of([0, 50_000, 100_000].flat_map(x => {
+    [point(x, 0, 10_000), point(x, 100_000, 10_000)]
+  }))
+
+  expect surface.volume_above(0) == 100_000e9
+  corners = area([(50_000, -10_000), (110_000, -10_000), (110_000, 110_000), (50_000, 110_000)])
+  answer = surface.replace_area(corners, level([(60_000, 0), (60_000, 100_000)]), [])
+  expect answer.cut.is_near(5000e9, 1.0) and answer.fill == 0.0
+  expect surface.volume_above(0) == 55_000e9 and surface.height_at(at(70_000, 0)) is none
+}
+
 test "case 7: a refusal names what's at fault, and changes nothing" {
   bow = area([square[0], square[2], square[1], square[3]])
   expect_refused(field_with_lip(), bow, [], [], :corner(2), :edge_meets_itself)
