@@ -1,7 +1,8 @@
 // The path of a breakline on the map, and the rule for when two of them cross.
 
-part joining, stretch, proofs/bounds
+part joining, stretch, proofs/self_crossing
 
+import ./bounds { Bounds }
 import ./geometry { Site, Spot, double_area, squared_distance, turn }
 import ./proofs/plane { Probe, Shape, is_on, probe_at, times }
 
@@ -122,22 +123,6 @@ fn passages_cross(center: Spot, one: Passage, other: Passage) -> Bool {
 // Whether a ray that turns counterclockwise from `start` passes `spot` before it gets to `end`.
 fn is_in_sweep(center: Spot, start: Spot, spot: Spot, end: Spot) -> Bool {
   [(start, spot), (spot, end), (end, start)].count(((a, b)) => double_area(center, a, b) > 0) >= 2
-}
-
-type Bounds { low: Spot, high: Spot }
-
-fn Bounds.joined(self, other: Bounds) -> Bounds {
-  Bounds {
-    low: Spot { x: min(@low.x, other.low.x), y: min(@low.y, other.low.y) },
-    high: Spot { x: max(@high.x, other.high.x), y: max(@high.y, other.high.y) },
-  }
-}
-
-fn Bounds.meets(self, other: Bounds) -> Bool {
-  @low.x <= other.high.x
-    and other.low.x <= @high.x
-    and @low.y <= other.high.y
-    and other.low.y <= @high.y
 }
 
 // Returns the bounds of each leg, then those of each two legs, of each four, and so on up to all.

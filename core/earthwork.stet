@@ -6,6 +6,7 @@
 
 part tiles
 
+import ./bounds { Bounds }
 import ./curve { curve_key, rank }
 import ./geometry { Spot, double_area }
 import ./height { quotient }
@@ -92,7 +93,7 @@ fn by_pairs(before: [Facet], mesh: Mesh) -> Volumes {
 fn by_tiles(journal: Journal, mesh: Mesh, effort: F64, few: Size) -> Volumes {
   var gone = Set.of(journal.originals), volumes = Volumes {}, finder = Finder {}
   made = mesh.facets_since(journal).filter(now => not gone.swap_remove(now))
-  var tiles_left = Map<Facet, List<Tile>>()
+  var tiles_left = Map<Facet, List<Bounds>>()
   for patch in volumes.add_by_tiles(gone.keys(), made, effort, few) {
     for was in patch.before { tiles_left.get_or_insert(was, []).push(patch.tile) }
   }
@@ -100,9 +101,9 @@ fn by_tiles(journal: Journal, mesh: Mesh, effort: F64, few: Size) -> Volumes {
   for was in tiles_left.keys().sorted_by(facet => curve_key(facet.spots[0])) {
     present = mesh.facets_at(finder.triangles_over(was, mesh))
     for tile in tiles_left[was] {
-      fences = tile.fences().filter(fence => fence.leans(was).any(lean => lean < 0))
+      fences = fences_around(tile.corners()).filter(fence => fence.leans(was).any(lean => lean < 0))
       for now in present {
-        if fences.is_empty() or tile.overlaps(now) { volumes.add_pair(was, now, fences) }
+        if fences.is_empty() or overlaps(tile, now) { volumes.add_pair(was, now, fences) }
       }
     }
   }

@@ -7,9 +7,6 @@
 
 part of earthwork
 
-// A rectangle of the map.
-type Tile { low: Spot, high: Spot }
-
 // Keeps what's on the left of the line through two spots.
 type Fence { from: Spot, to: Spot }
 
@@ -21,7 +18,7 @@ fn Fence.leans(self, facet: Facet) -> [i128; 3] {
 
 // The old and new triangles that have some area in a tile, and the sides of their outlines that may
 // go through it.
-type Patch { tile: Tile, before: List<Facet>, after: List<Facet>, fences: List<Fence> }
+type Patch { tile: Bounds, before: List<Facet>, after: List<Facet>, fences: List<Fence> }
 
 // A patch is halved only if it has more triangles than this, both old and new.
 const few_triangles = 16
@@ -45,8 +42,8 @@ fn Volumes.add_by_tiles(
   (old_sides, new_sides) = (outline_of(before), outline_of(after))
   fences =
     old_sides.union(new_sides).keys().filter(side => old_sides.has(side) != new_sides.has(side))
-  tile = bounds_of(old_sides.map(side => side.from))
-  after.retain(facet => tile.overlaps(facet))
+  tile = Bounds.around(old_sides.map(side => side.from))
+  after.retain(facet => overlaps(tile, facet))
   patch = Patch { tile, before, after, fences }
   if patch.would_lose_accuracy() { return [patch] }
 
@@ -103,9 +100,9 @@ fn Volumes.add_patch(
 
 // Returns false if the old ground and the new share a range of height.
 fn Volumes.add_if_apart(edit self, patch: Patch) -> Bool {
-  if patch.tile.level_between(patch.before, patch.after) is some(level) {
+  if level_between(patch.tile, patch.before, patch.after) is some(level) {
     @cut += patch.parts_between(patch.before, level, patch.after)
-  } else if patch.tile.level_between(patch.after, patch.before) is some(level) {
+  } else if level_between(patch.tile, patch.after, patch.before) is some(level) {
     @fill += patch.parts_between(patch.after, level, patch.before)
   } else {
     return false
@@ -116,18 +113,18 @@ fn Volumes.add_if_apart(edit self, patch: Patch) -> Bool {
 
 fn Patch.size(self) -> Int { @before.size + @after.size }
 
-fn Patch.within(self, tile: Tile) -> Patch {
+fn Patch.within(self, tile: Bounds) -> Patch {
   Patch {
     tile,
-    before: @before.filter(facet => tile.overlaps(facet)),
-    after: @after.filter(facet => tile.overlaps(facet)),
-    fences: @fences.filter(fence => tile.touches(bounds_of([fence.from, fence.to]))),
+    before: @before.filter(facet => overlaps(tile, facet)),
+    after: @after.filter(facet => overlaps(tile, facet)),
+    fences: @fences.filter(fence => tile.meets(Bounds.around([fence.from, fence.to]))),
   }
 }
 
 // Neither volume is negative, so no digits cancel.
 fn Patch.parts_between(self, uppers: [Facet], level: Int, lowers: [Facet]) -> i128 {
-  fences = @tile.fences() + @fences
+  fences = fences_around(@tile.corners()) + @fences
   uppers.sum(facet => parts_of(volumes_over(facet, part_within(facet, level, fences)).0))
     + lowers.sum(facet => parts_of(volumes_over(facet, part_within(facet, level, fences)).1))
 }
@@ -174,8 +171,8 @@ fn clipped(marks: [Mark], lean: fn(Mark) -> F64) -> List<Mark> {
 
 // Returns a level that none of the first ground is below in the tile, and none of the second above.
 // It goes through both lists together, so as to give up early.
-fn Tile.level_between(self, uppers: [Facet], lowers: [Facet]) -> Int? {
-  fences = @fences()
+fn level_between(tile: Bounds, uppers: [Facet], lowers: [Facet]) -> Int? {
+  fences = fences_around(tile.corners())
   var floor = Int.max_value(), ceiling = Int.min_value()
   for i in 0..max(uppers.size, lowers.size) {
     if uppers.get(i) is some(upper) and upper.heights.any(height => height < floor) {
@@ -205,53 +202,15 @@ fn height_range(facet: Facet, fences: [Fence]) -> (Int, Int) {
   )
 }
 
-fn bounds_of(spots: [Spot]) -> Tile {
-  var low = spots[0], high = spots[0]
-  for spot in spots {
-    low = Spot { x: min(low.x, spot.x), y: min(low.y, spot.y) }
-    high = Spot { x: max(high.x, spot.x), y: max(high.y, spot.y) }
-  }
-
-  Tile { low, high }
-}
-
-// A square millimeter has none.
-fn Tile.halves(self) -> List<Tile> {
-  (width, length) = (@high.x - @low.x, @high.y - @low.y)
-  if max(width, length) < 2 { return [] }
-  (end, start) = if width >= length {
-    x = @low.x + width / 2
-    (Spot { x, y: @high.y }, Spot { x, y: @low.y })
-  } else {
-    y = @low.y + length / 2
-    (Spot { x: @high.x, y }, Spot { x: @low.x, y })
-  }
-
-  [Tile { low: @low, high: end }, Tile { low: start, high: @high }]
-}
-
-fn Tile.corners(self) -> [Spot; 4] {
-  [@low, Spot { x: @high.x, y: @low.y }, @high, Spot { x: @low.x, y: @high.y }]
-}
-
-fn Tile.fences(self) -> List<Fence> { fences_around(@corners()) }
-
-fn Tile.touches(self, other: Tile) -> Bool {
-  @low.x <= other.high.x
-    and other.low.x <= @high.x
-    and @low.y <= other.high.y
-    and other.low.y <= @high.y
-}
-
 // Whether they have some area in common. If not, a side of one keeps them apart.
-fn Tile.overlaps(self, facet: Facet) -> Bool {
-  Tile { low, high } = bounds_of(facet.spots)
-  @low.x < high.x
-    and low.x < @high.x
-    and @low.y < high.y
-    and low.y < @high.y
+fn overlaps(tile: Bounds, facet: Facet) -> Bool {
+  Bounds { low, high } = Bounds.around(facet.spots)
+  tile.low.x < high.x
+    and low.x < tile.high.x
+    and tile.low.y < high.y
+    and low.y < tile.high.y
     and sides.all(((_, a, b)) => {
-      @corners().any(corner => double_area(facet.spots[a], facet.spots[b], corner) > 0)
+      tile.corners().any(corner => double_area(facet.spots[a], facet.spots[b], corner) > 0)
     })
 }
 

@@ -16,10 +16,6 @@ proof fn runs_keep_order(i: Int, j: Int, level: Int) {
   if level > 0 { runs_keep_order(i, j, level - 1) }
 }
 
-spec fn Bounds.has(self, spot: Spot) -> Bool {
-  @low.x <= spot.x <= @high.x and @low.y <= spot.y <= @high.y
-}
-
 // Each leg is inside the bounds of its run.
 spec fn Path.is_bounded_by(self, runs: [Bounds], level: Int) -> Bool {
   every leg in 0..@spots.size - 1 {
