@@ -264,7 +264,7 @@ proofs rest on these checks. Only a bug in the library can fail one, and that ab
   grazing or anything else. Drawn areas are compared with a slow model in exact fractions, on the same
   kinds of ground (tests/areas.tests). So are cut and fill, to the accuracy given above, and cut less
   fill is compared with the fall in `volume_above`. Where thin triangles cross, cut and fill are added
-  up another way, which is held to the same model (core/earthwork.tests).
+  up another way, which is held to the same model (core/earthwork/tiles.tests).
 - That no triangle changes when a join's ends already meet, and which crossing its refusal names.
   Drawn joins are compared with a slow model (tests/edits.tests and crossing.tests).
 - That every point is a corner of some triangle, unless they are all on one line.

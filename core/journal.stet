@@ -6,6 +6,15 @@ part of mesh
 // A triangle of the ground, whose spots are counterclockwise.
 pub data Facet { spots: [Spot; 3], heights: [Millimeters; 3] }
 
+pub fn Facet.double_area(self) -> i128 { double_area(@spots[0], @spots[1], @spots[2]) }
+
+// How much each corner counts toward the height at the spot. None is negative if the spot is in the
+// triangle, and they add up to twice its area.
+pub fn Facet.weights(self, spot: Spot) -> [i128; 3] {
+  [a, b, c] = @spots
+  [double_area(b, c, spot), double_area(c, a, spot), double_area(a, b, spot)]
+}
+
 // Each triangle that an edit makes has a side of one that it replaced. So a triangle is from before
 // the journal just if none of its sides has been noted.
 pub type Journal { noted: Set<Edge> = Set(), pub originals: List<Facet> = [] }

@@ -1,10 +1,10 @@
 // Measures small surveys by tiles, which only large ones would need.
 
 import random
-import ../pit { Point, Replacement, Triangle }
-import ../tests/areas { expect_volumes }
-import ../tests/terrain { Kind, Terrain }
-import ./geometry { Millimeters }
+import ../../pit { Point, Replacement, Triangle }
+import ../../tests/areas { expect_volumes }
+import ../../tests/terrain { Kind, Terrain }
+import ../geometry { Millimeters, Spot }
 
 const width = 8
 

@@ -5,15 +5,14 @@
 // them is the sum of each one's volume from that level. Other tiles are halved while that's worth
 // the work, and what's left is measured pair by pair.
 
-part of earthwork
-
-// Keeps what's on the left of the line through two spots.
-type Fence { from: Spot, to: Spot }
-
-// How far each corner is on the side that's kept.
-fn Fence.leans(self, facet: Facet) -> [i128; 3] {
-  [a, b, c] = facet.spots
-  [double_area(@from, @to, a), double_area(@from, @to, b), double_area(@from, @to, c)]
+import ../bounds { Bounds }
+import ../curve { curve_key }
+import ../geometry { double_area }
+import ../hull
+import ../mesh { Facet, Journal, Mesh }
+import ./pairs { Finder, measure_pair }
+import ./prisms {
+  Fence, PrismCorner, Volumes, fenced, fences_around, parts_of, unit_corners, volumes_over,
 }
 
 // The old and new triangles that have some area in a tile, and the sides of their outlines that may
@@ -21,15 +20,36 @@ fn Fence.leans(self, facet: Facet) -> [i128; 3] {
 type Patch { tile: Bounds, before: List<Facet>, after: List<Facet>, fences: List<Fence> }
 
 // A patch is halved only if it has more triangles than this, both old and new.
-const few_triangles = 16
+pub const few_triangles = 16
 
 // Each triangle is tried against each fence, so a patch with more is halved before it's measured.
 const few_fences = 8
 
+pub fn by_tiles(journal: Journal, mesh: Mesh, effort: F64, few: Size) -> Volumes {
+  var gone = Set.of(journal.originals), volumes = Volumes {}, finder = Finder {}
+  made = mesh.facets_since(journal).filter(now => not gone.swap_remove(now))
+  var tiles_left = Map<Facet, List<Bounds>>()
+  for patch in add_by_tiles(edit volumes, gone.keys(), made, effort, few) {
+    for was in patch.before { tiles_left.get_or_insert(was, []).push(patch.tile) }
+  }
+
+  for was in tiles_left.keys().sorted_by(facet => curve_key(facet.spots[0])) {
+    present = mesh.facets_at(finder.triangles_over(was, mesh))
+    for tile in tiles_left[was] {
+      fences = fences_around(tile.corners()).filter(fence => fence.leans(was).any(lean => lean < 0))
+      for now in present {
+        if fences.is_empty() or overlaps(tile, now) { volumes.add(measure_pair(was, now, fences)) }
+      }
+    }
+  }
+
+  volumes
+}
+
 // Adds what it can to the volumes, and returns the patches that are left. On average, it cuts a
 // triangle into about `effort` parts at most. Neither list may have a triangle that's in the other.
-fn Volumes.add_by_tiles(
-  edit self,
+fn add_by_tiles(
+  edit volumes: Volumes,
   take before: List<Facet>,
   take after: List<Facet>,
   effort: F64,
@@ -48,7 +68,7 @@ fn Volumes.add_by_tiles(
   if patch.would_lose_accuracy() { return [patch] }
 
   var left = List<Patch>()
-  _ = @add_patch(patch, effort, few, edit left)
+  _ = add_patch(edit volumes, patch, effort, few, edit left)
   left
 }
 
@@ -63,13 +83,13 @@ fn Patch.would_lose_accuracy(self) -> Bool {
     }
   }
 
-  large = @after.filter(facet => area_of(facet) * (high - low) > (1 << 41))
-  large.sum(facet => area_of(facet)) > 16 * @before.sum(facet => area_of(facet))
+  large = @after.filter(facet => facet.double_area() * (high - low) > (1 << 41))
+  large.sum(facet => facet.double_area()) > 16 * @before.sum(facet => facet.double_area())
 }
 
 // Returns false if all of the patch is left.
-fn Volumes.add_patch(
-  edit self,
+fn add_patch(
+  edit volumes: Volumes,
   take patch: Patch,
   effort: F64,
   few: Size,
@@ -79,14 +99,16 @@ fn Volumes.add_patch(
 
   is_worth_halving = effort > 1.0 and min(patch.before.size, patch.after.size) > few
   tiles = if is_worth_halving { patch.tile.halves() } else { [] }
-  if (tiles.is_empty() or patch.fences.size <= few_fences) and @add_if_apart(patch) { return true }
+  if (tiles.is_empty() or patch.fences.size <= few_fences) and add_if_apart(edit volumes, patch) {
+    return true
+  }
 
   halves = tiles.map(tile => patch.within(tile))
   growth = F64(halves.sum(half => half.size())) / F64(patch.size())
   earlier = left.size
   var has_progress = false
   for half in take halves {
-    if @add_patch(half, effort / growth, few, edit left) { has_progress = true }
+    if add_patch(edit volumes, half, effort / growth, few, edit left) { has_progress = true }
   }
 
   // Pairs are quicker to measure whole than in parts.
@@ -99,11 +121,11 @@ fn Volumes.add_patch(
 }
 
 // Returns false if the old ground and the new share a range of height.
-fn Volumes.add_if_apart(edit self, patch: Patch) -> Bool {
+fn add_if_apart(edit volumes: Volumes, patch: Patch) -> Bool {
   if level_between(patch.tile, patch.before, patch.after) is some(level) {
-    @cut += patch.parts_between(patch.before, level, patch.after)
+    volumes.cut += patch.parts_between(patch.before, level, patch.after)
   } else if level_between(patch.tile, patch.after, patch.before) is some(level) {
-    @fill += patch.parts_between(patch.after, level, patch.before)
+    volumes.fill += patch.parts_between(patch.after, level, patch.before)
   } else {
     return false
   }
@@ -130,43 +152,12 @@ fn Patch.parts_between(self, uppers: [Facet], level: Int, lowers: [Facet]) -> i1
 }
 
 // Returns the corners of what's within the fences, each with its height above the level.
-fn part_within(facet: Facet, level: Int, fences: [Fence]) -> List<Mark> {
+fn part_within(facet: Facet, level: Int, fences: [Fence]) -> List<PrismCorner> {
   corners = List.filled_by(3, i => {
-    Mark { u: unit_corners[i].0, v: unit_corners[i].1, gap: F64(facet.heights[i] - level) }
+    PrismCorner { u: unit_corners[i].0, v: unit_corners[i].1, gap: F64(facet.heights[i] - level) }
   })
 
   fenced(facet, corners, fences)
-}
-
-// Cuts a convex part of the base back to the fences.
-fn fenced(base: Facet, take marks: List<Mark>, fences: [Fence]) -> List<Mark> {
-  for fence in fences {
-    leans = fence.leans(base)
-    if leans.all(lean => lean >= 0) { continue }
-    if leans.all(lean => lean <= 0) { return [] }
-
-    (a, b, c) = (F64(leans[0]), F64(leans[1]), F64(leans[2]))
-    marks = clipped(marks, mark => a * (1.0 - mark.u - mark.v) + b * mark.u + c * mark.v)
-  }
-
-  marks
-}
-
-// Cuts away the part of a polygon where the lean is negative. A gap between two of one sign has
-// that sign too.
-fn clipped(marks: [Mark], lean: fn(Mark) -> F64) -> List<Mark> {
-  var kept = List<Mark>()
-  for i, p in marks {
-    q = marks[(i + 1) % marks.size]
-    (at_p, at_q) = (lean(p), lean(q))
-    if at_p >= 0.0 { kept.push(p) }
-    if min(at_p, at_q) < 0.0 < max(at_p, at_q) {
-      (s, t) = (at_q / (at_q - at_p), at_p / (at_p - at_q))
-      kept.push(Mark { u: s * p.u + t * q.u, v: s * p.v + t * q.v, gap: s * p.gap + t * q.gap })
-    }
-  }
-
-  kept
 }
 
 // Returns a level that none of the first ground is below in the tile, and none of the second above.
@@ -194,7 +185,7 @@ fn level_between(tile: Bounds, uppers: [Facet], lowers: [Facet]) -> Int? {
 fn height_range(facet: Facet, fences: [Fence]) -> (Int, Int) {
   [a, b, c] = facet.heights
   (bottom, top) = (min(a, min(b, c)), max(a, max(b, c)))
-  heights = part_within(facet, 0, fences).map(mark => mark.gap)
+  heights = part_within(facet, 0, fences).map(corner => corner.gap)
   (least, most) = (heights.min() else F64(bottom), heights.max() else F64(top))
   (
     (least - 1.0).floor().to_int_clamped(bottom, top),
@@ -209,15 +200,11 @@ fn overlaps(tile: Bounds, facet: Facet) -> Bool {
     and low.x < tile.high.x
     and tile.low.y < high.y
     and low.y < tile.high.y
-    and sides.all(((_, a, b)) => {
+    and [(0, 1), (1, 2), (2, 0)].all(((a, b)) => {
       tile.corners().any(corner => double_area(facet.spots[a], facet.spots[b], corner) > 0)
     })
 }
 
 fn outline_of(facets: [Facet]) -> Set<Fence> {
   Set.of(fences_around(hull.corners_of(facets.flat_map(facet => facet.spots))))
-}
-
-fn fences_around(corners: [Spot]) -> List<Fence> {
-  List.filled_by(corners.size, i => Fence { from: corners[i], to: corners[(i + 1) % corners.size] })
 }
