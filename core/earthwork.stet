@@ -3,7 +3,7 @@
 
 import ./curve { curve_key, rank }
 import ./earthwork/pairs { Finder, by_pairs }
-import ./earthwork/tiles { by_tiles, few_triangles }
+import ./earthwork/tiles { by_tiles }
 import ./mesh { Facet, Journal, Mesh, is_surveyed }
 
 // Tiles pay once the average old triangle is crossed by this many present ones. The work that they
@@ -19,17 +19,21 @@ pub fn cut_and_fill(take journal: Journal, mesh: Mesh) -> (F64, F64) {
   volumes = if crossings < min_crossings {
     by_pairs(journal.originals, mesh)
   } else {
-    by_tiles(journal, mesh, F64(crossings) / crossings_per_part, few_triangles)
+    by_tiles(journal, mesh, F64(crossings) / crossings_per_part)
   }
 
   volumes.in_cubic_millimeters()
 }
 
+// About one spot in 64 has this rank or more. So the estimate costs little beside the measuring,
+// and since a rank depends only on the spot, the same ground always gives the same sample.
+const sample_rank = 2
+
 // Estimates, from a sample, how many present triangles go through an old one without having a
 // corner in it. One that hasn't changed is left out, since whether a journal has it depends on the
 // order of the edits.
 fn mean_crossings(before: [Facet], mesh: Mesh) -> Int {
-  sample = before.filter(facet => rank(facet.spots[0]) >= 2)
+  sample = before.filter(facet => rank(facet.spots[0]) >= sample_rank)
   var finder = Finder {}, total = 0, changed = 0
   for was in sample {
     edges = finder.triangles_over(was, mesh)

@@ -16,46 +16,37 @@ import ./prisms {
 }
 
 // The old and new triangles that have some area in a tile, and the sides of their outlines that may
-// go through it.
-type Patch { tile: Bounds, before: List<Facet>, after: List<Facet>, fences: List<Fence> }
+// go through it. Halving may cut its average triangle into about `effort` more parts.
+type Patch {
+  tile: Bounds,
+  before: List<Facet>,
+  after: List<Facet>,
+  fences: List<Fence>,
+  effort: F64,
+}
 
-// A patch is halved only if it has more triangles than this, both old and new.
-pub const few_triangles = 16
+type Tiling {
+  volumes: Volumes = Volumes {},  // What's been measured so far.
+  left: List<Patch> = [],         // What has to be measured by pairs.
+  // A patch is halved only if it has more triangles than this, both old and new. Tests lower it, so
+  // that surveys which are small enough for the slow model are halved too.
+  few_triangles: Size = 16,
+}
 
 // Each triangle is tried against each fence, so a patch with more is halved before it's measured.
 const few_fences = 8
 
-pub fn by_tiles(journal: Journal, mesh: Mesh, effort: F64, few: Size) -> Volumes {
-  var gone = Set.of(journal.originals), volumes = Volumes {}, finder = Finder {}
-  made = mesh.facets_since(journal).filter(now => not gone.swap_remove(now))
-  var tiles_left = Map<Facet, List<Bounds>>()
-  for patch in add_by_tiles(edit volumes, gone.keys(), made, effort, few) {
-    for was in patch.before { tiles_left.get_or_insert(was, []).push(patch.tile) }
-  }
-
-  for was in tiles_left.keys().sorted_by(facet => curve_key(facet.spots[0])) {
-    present = mesh.facets_at(finder.triangles_over(was, mesh))
-    for tile in tiles_left[was] {
-      fences = fences_around(tile.corners()).filter(fence => fence.leans(was).any(lean => lean < 0))
-      for now in present {
-        if fences.is_empty() or overlaps(tile, now) { volumes.add(measure_pair(was, now, fences)) }
-      }
-    }
-  }
-
-  volumes
+// On average, it cuts a triangle into about `effort` parts at most.
+pub fn by_tiles(journal: Journal, mesh: Mesh, effort: F64) -> Volumes {
+  Tiling {}.measure(changed_ground(journal, mesh, effort), mesh)
 }
 
-// Adds what it can to the volumes, and returns the patches that are left. On average, it cuts a
-// triangle into about `effort` parts at most. Neither list may have a triangle that's in the other.
-fn add_by_tiles(
-  edit volumes: Volumes,
-  take before: List<Facet>,
-  take after: List<Facet>,
-  effort: F64,
-  few: Size,
-) -> List<Patch> {
-  if before.is_empty() or after.is_empty() { return [] }
+// Returns one patch with all the triangles that changed, or none if it would lack old or new ones.
+fn changed_ground(journal: Journal, mesh: Mesh, effort: F64) -> Patch? {
+  var gone = Set.of(journal.originals)
+  var after = mesh.facets_since(journal).filter(now => not gone.swap_remove(now))
+  before = gone.keys()
+  if before.is_empty() or after.is_empty() { return none }
 
   // The ground is convex, so within both outlines the two lists cover the same part of the map. A
   // side of both can't cut either.
@@ -64,17 +55,29 @@ fn add_by_tiles(
     old_sides.union(new_sides).keys().filter(side => old_sides.has(side) != new_sides.has(side))
   tile = Bounds.around(old_sides.map(side => side.from))
   after.retain(facet => overlaps(tile, facet))
-  patch = Patch { tile, before, after, fences }
-  if patch.would_lose_accuracy() { return [patch] }
-
-  var left = List<Patch>()
-  _ = add_patch(edit volumes, patch, effort, few, edit left)
-  left
+  Patch { tile, before, after, fences, effort }
 }
+
+fn Tiling.measure(take self, take changed: Patch?, mesh: Mesh) -> Volumes {
+  whole = changed else return @volumes
+  if whole.would_lose_accuracy() { @left.push(whole) } else { _ = @add_patch(whole) }
+  @volumes.add(by_pairs_within(@left, mesh))
+  @volumes
+}
+
+// This is an area times a range of height, in cubic millimeters, and is about 1,100 m3. A float has
+// 53 bits, so rounding that is off by at most 2^-13 mm3. README.md allows each pair of triangles
+// 0.001 mm3, which is room for eight such errors.
+const negligible_block = 1 << 40
+
+// README.md also allows 10^-14 of the old ground's area times the change in height, which is about
+// 90 roundings. If the new triangles have this many times that area, it's still room for five.
+const max_area_ratio = 16
 
 // Rounding errors are in proportion to the whole of each triangle that's cut, and the accuracy
 // that's promised is in proportion to the old ground. So new triangles mustn't be far larger than
-// that, unless they are too small for their errors to reach a thousandth of a cubic millimeter.
+// that, unless their errors are negligible. Both limits are margins, which are tested and not
+// proved.
 fn Patch.would_lose_accuracy(self) -> Bool {
   var low = Int.max_value(), high = Int.min_value()
   for facets in [@before[..], @after[..]] {
@@ -83,54 +86,45 @@ fn Patch.would_lose_accuracy(self) -> Bool {
     }
   }
 
-  large = @after.filter(facet => facet.double_area() * (high - low) > (1 << 41))
-  large.sum(facet => facet.double_area()) > 16 * @before.sum(facet => facet.double_area())
+  large = @after.filter(facet => facet.double_area() * (high - low) > 2 * negligible_block)
+  large.sum(facet => facet.double_area())
+    > max_area_ratio * @before.sum(facet => facet.double_area())
 }
 
-// Returns false if all of the patch is left.
-fn add_patch(
-  edit volumes: Volumes,
-  take patch: Patch,
-  effort: F64,
-  few: Size,
-  edit left: List<Patch>,
-) -> Bool {
+// Measures what it can of the patch, and leaves the rest. Returns false if all of it is left.
+fn Tiling.add_patch(edit self, take patch: Patch) -> Bool {
   if patch.before.is_empty() or patch.after.is_empty() { return true }
 
-  is_worth_halving = effort > 1.0 and min(patch.before.size, patch.after.size) > few
+  is_worth_halving =
+    patch.effort > 1.0 and min(patch.before.size, patch.after.size) > @few_triangles
   tiles = if is_worth_halving { patch.tile.halves() } else { [] }
-  if (tiles.is_empty() or patch.fences.size <= few_fences) and add_if_apart(edit volumes, patch) {
+  if (tiles.is_empty() or patch.fences.size <= few_fences)
+      and patch.volumes_if_apart() is some(volumes) {
+    @volumes.add(volumes)
     return true
   }
 
-  halves = tiles.map(tile => patch.within(tile))
-  growth = F64(halves.sum(half => half.size())) / F64(patch.size())
-  earlier = left.size
+  earlier = @left.size
   var has_progress = false
-  for half in take halves {
-    if add_patch(edit volumes, half, effort / growth, few, edit left) { has_progress = true }
+  for half in patch.split(tiles) {
+    if @add_patch(half) { has_progress = true }
   }
 
   // Pairs are quicker to measure whole than in parts.
   if not has_progress {
-    left.truncate(earlier)
-    left.push(patch)
+    @left.truncate(earlier)
+    @left.push(patch)
   }
 
   has_progress
 }
 
-// Returns false if the old ground and the new share a range of height.
-fn add_if_apart(edit volumes: Volumes, patch: Patch) -> Bool {
-  if level_between(patch.tile, patch.before, patch.after) is some(level) {
-    volumes.cut += patch.parts_between(patch.before, level, patch.after)
-  } else if level_between(patch.tile, patch.after, patch.before) is some(level) {
-    volumes.fill += patch.parts_between(patch.after, level, patch.before)
-  } else {
-    return false
-  }
-
-  true
+// A triangle that's in several of the tiles is cut, which uses up effort.
+fn Patch.split(self, tiles: [Bounds]) -> List<Patch> {
+  var parts = tiles.map(tile => @within(tile))
+  growth = F64(parts.sum(part => part.size())) / F64(@size())
+  for edit part in parts { part.effort /= growth }
+  parts
 }
 
 fn Patch.size(self) -> Int { @before.size + @after.size }
@@ -141,7 +135,18 @@ fn Patch.within(self, tile: Bounds) -> Patch {
     before: @before.filter(facet => overlaps(tile, facet)),
     after: @after.filter(facet => overlaps(tile, facet)),
     fences: @fences.filter(fence => tile.meets(Bounds.around([fence.from, fence.to]))),
+    effort: @effort,
   }
+}
+
+// Returns none if the old ground and the new share a range of height.
+fn Patch.volumes_if_apart(self) -> Volumes? {
+  if level_between(@tile, @before, @after) is some(level) {
+    return Volumes { cut: @parts_between(@before, level, @after) }
+  }
+
+  level = try level_between(@tile, @after, @before)
+  Volumes { fill: @parts_between(@after, level, @before) }
 }
 
 // Neither volume is negative, so no digits cancel.
@@ -191,6 +196,26 @@ fn height_range(facet: Facet, fences: [Fence]) -> (Int, Int) {
     (least - 1.0).floor().to_int_clamped(bottom, top),
     (most + 1.0).ceil().to_int_clamped(bottom, top),
   )
+}
+
+// Each old triangle is looked up once, however many of the patches have it.
+fn by_pairs_within(patches: [Patch], mesh: Mesh) -> Volumes {
+  var tiles = Map<Facet, List<Bounds>>(), volumes = Volumes {}, finder = Finder {}
+  for patch in patches {
+    for was in patch.before { tiles.get_or_insert(was, []).push(patch.tile) }
+  }
+
+  for was in tiles.keys().sorted_by(facet => curve_key(facet.spots[0])) {
+    present = mesh.facets_at(finder.triangles_over(was, mesh))
+    for tile in tiles[was] {
+      fences = fences_around(tile.corners()).filter(fence => fence.leans(was).any(lean => lean < 0))
+      for now in present {
+        if fences.is_empty() or overlaps(tile, now) { volumes.add(measure_pair(was, now, fences)) }
+      }
+    }
+  }
+
+  volumes
 }
 
 // Whether they have some area in common. If not, a side of one keeps them apart.

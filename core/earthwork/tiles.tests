@@ -36,7 +36,8 @@ fn expect_exact_volumes(take mesh: Mesh, kept: [Spot], fresh: Map<Spot, Millimet
   mesh.open_journal()
   mesh.remove_all(Set.of(mesh.heights.keys().filter(spot => not kept.has(spot))))
   mesh.put_all(fresh)
-  (cut, fill) = by_tiles(mesh.close_journal(), mesh, effort, few: 0).in_cubic_millimeters()
+  changed = changed_ground(mesh.close_journal(), mesh, effort)
+  (cut, fill) = Tiling { few_triangles: 0 }.measure(changed, mesh).in_cubic_millimeters()
   expect_volumes(Replacement { line_ids: [], removed: [], cut, fill }, before, triangles(mesh))
 }
 
