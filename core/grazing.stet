@@ -7,12 +7,12 @@ part of trim
 type Run { start: Mark, end: Mark, starts_on_edge: Bool, ends_on_edge: Bool }
 
 // Whether the path goes inside from the edge and meets the edge again, and all that way is less
-// than a millimeter from one side. `enters` says whether the leg with an index has a part inside.
-pub fn grazes(area: Area, path: Path, enters: fn(Size) -> Bool) -> Bool {
+// than a millimeter from one side. `entering` has the index of each leg with a part inside.
+pub fn grazes(area: Area, path: Path, entering: Set<Size>) -> Bool {
   var runs = List<Run>()
   for index in 0..path.leg_count() {
     (from, to) = path.leg(index)
-    if enters(index) { runs.append(runs_inside(area, from, to)) }
+    if entering.has(index) { runs.append(runs_inside(area, from, to)) }
   }
 
   // A ring's first point doesn't interrupt it.

@@ -16,10 +16,11 @@ pub data Stop { spot: Spot, height: Millimeters }
 type Mark { from: Spot, to: Spot, share: Share }
 
 // Returns the parts of a breakline of the mesh that aren't inside the area, in the order that they
-// start. Returns none if one of their ends can't be rounded to a spot that isn't inside.
-pub fn pieces(mesh: Mesh, area: Area, path: Path) -> List<List<Stop>>? {
+// start. Returns none if one of their ends can't be rounded to a spot that isn't inside. `entering`
+// has the index of each leg with a part inside.
+pub fn pieces(mesh: Mesh, area: Area, path: Path, entering: Set<Size>) -> List<List<Stop>>? {
   var found = List<List<Stop>>()
-  for marks in parts_left(area, course(mesh, area, path)) {
+  for marks in parts_left(area, course(mesh, path, entering)) {
     var stops = List<Stop>()
     for mark in marks { stops.push(try mark.rounded(mesh, area)) }
     if stops.any(stop => stop.spot != stops[0].spot) { found.push(stops) }
@@ -29,11 +30,11 @@ pub fn pieces(mesh: Mesh, area: Area, path: Path) -> List<List<Stop>>? {
 }
 
 // The path's spots, and the points that lie on each leg that goes inside the area.
-fn course(mesh: Mesh, area: Area, path: Path) -> List<Spot> {
+fn course(mesh: Mesh, path: Path, entering: Set<Size>) -> List<Spot> {
   var spots: List<Spot> = [path.spots[0]]
   for index in 0..path.leg_count() {
     (from, to) = path.leg(index)
-    if area.has_span(:inside, from, to) {
+    if entering.has(index) {
       _ = mesh.walk(mesh.locate(from), from, to, place => {
         if place is :vertex(vertex) { spots.push(mesh.spot(vertex)) }
       })

@@ -9,13 +9,15 @@ fn trimmed(corners: [(Int, Int)], line: [Xyz], others: [Xyz] = []) -> List<List<
   var mesh = Mesh.new()
   mesh.put_all(Map.of(line + others, ((x, y, z)) => (Spot { x, y }, Millimeters(z))))
   path = Path.through(line.map(((x, y, _)) => Spot { x, y })) else panic("the line has a leg")
+  area = Area.new(corners.map(((x, y)) => Spot { x, y })) catch _ { panic("the area is sound") }
+  var entering = Set<Size>()
   for index in 0..path.leg_count() {
     (from, to) = path.leg(index)
     mesh.fix(from, to, [Leg { breakline: 1, index }])
+    if area.has_span(:inside, from, to) { entering.add(index) }
   }
 
-  area = Area.new(corners.map(((x, y)) => Spot { x, y })) catch _ { panic("the area is sound") }
-  (try pieces(mesh, area, path)).map(piece => {
+  (try pieces(mesh, area, path, entering)).map(piece => {
     var stops: List<Xyz> = piece.map(stop => (stop.spot.x, stop.spot.y, stop.height))
     stops.dedup()
     stops

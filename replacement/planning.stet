@@ -58,18 +58,11 @@ fn Surface.plan(self, area: Area, points: [Point], lines: [List<Point>]) -> Plan
 
   contents = @mesh.contents(area.corners, spot => area.zone(spot) == :inside)
   plan.stale = contents.spots.filter(spot => not plan.given.has(spot))
-  entering = contents.legs.filter(leg => {
-    (from, to) = @breaklines[leg.breakline].leg(leg.index)
-    area.has_span(:inside, from, to)
-  })
-
-  plan.removed = Set.of(entering.map(leg => leg.breakline).sorted())
+  entering = @entering_legs(area, contents.legs)
+  plan.removed = Set.of(entering.keys().sorted())
   for id in plan.removed.keys() {
-    if trim.grazes(area, @breaklines[id], index => entering.has(Leg { breakline: id, index })) {
-      fail blame(:breakline(id), :grazes_edge)
-    }
-
-    plan.trim(self, area, id)
+    if trim.grazes(area, @breaklines[id], entering[id]) { fail blame(:breakline(id), :grazes_edge) }
+    plan.trim(self, area, id, entering[id])
   }
 
   plan.stale.append(@loose_ends(area, plan))
@@ -106,12 +99,25 @@ fn Plan.give_line(edit self, area: Area, points: [Point], line: Size) -> Arrival
   Arrival { item: :line(line), path: Path.through(spots) else fail blame(:line(line), :too_short) }
 }
 
-fn Plan.trim(edit self, surface: Surface, area: Area, id: Int) fails Refusal {
+// Returns the indexes of the legs that have a part inside the area, by the id of their breakline.
+fn Surface.entering_legs(self, area: Area, nearby: Set<Leg>) -> Map<Int, Set<Size>> {
+  var entering = Map<Int, Set<Size>>()
+  for leg in nearby {
+    (from, to) = @breaklines[leg.breakline].leg(leg.index)
+    if area.has_span(:inside, from, to) {
+      entering.get_or_insert(leg.breakline, Set()).add(leg.index)
+    }
+  }
+
+  entering
+}
+
+fn Plan.trim(edit self, surface: Surface, area: Area, id: Int, entering: Set<Size>) fails Refusal {
   claim every spot, _ in @trims { (old @trims).has(spot) or not surface.mesh.heights.has(spot) }
 
   item = Item.pieces_of(id)
-  pieces =
-    trim.pieces(surface.mesh, area, surface.breaklines[id]) else fail blame(item, :no_position)
+  pieces = trim.pieces(surface.mesh, area, surface.breaklines[id], entering)
+    else fail blame(item, :no_position)
   for piece in pieces {
     for stop in piece {
       if surface.mesh.heights.has(stop.spot) or @given.has(stop.spot) { continue }
