@@ -1,6 +1,6 @@
 // An editable ground surface, made of survey points and breaklines. Every length is in millimeters.
 
-part replacement, replacement/planning, replacement/faults, core/proofs/surface
+part replacement, replacement/survey, replacement/planning, replacement/faults, core/proofs/surface
 
 import ./core/area { Area }
 import ./core/breakline { Path, legs_cross }

@@ -83,10 +83,12 @@ fn Surface.replace_within(
 fn Surface.carry_out(edit self, plan: Plan) -> Replacement {
   claim every spot: Spot {
     @mesh.heights.get(spot)
-      == if plan.stale.has(spot) and not plan.given.has(spot) {
+      == if plan.stale.has(spot) and not plan.survey.heights.has(spot) {
         none
       } else {
-        plan.given.get(spot) else plan.trims.get(spot) else (old self).mesh.heights.get(spot)
+        plan.survey.heights.get(spot)
+          else plan.trims.get(spot)
+          else (old self).mesh.heights.get(spot)
       }
   }
 
@@ -108,32 +110,27 @@ fn Surface.carry_out(edit self, plan: Plan) -> Replacement {
   // The outermost new points go in first, since a hole that reached the outline would redraw ground
   // far along it. The rest wait, since mixing two surveys takes many more flips if their rows
   // cross.
-  outermost = Set.of(hull.corners_of(plan.given.keys()))
+  outermost = Set.of(hull.corners_of(plan.survey.heights.keys()))
   @mesh.put_all(plan.trims)
-  @mesh.put_all(plan.given.filter((spot, _) => outermost.has(spot)))
+  @mesh.put_all(plan.survey.heights.filter((spot, _) => outermost.has(spot)))
   stale = plan.stale.map(spot => Position { x: spot.x, y: spot.y })
   @remove_points(stale) catch _ { panic("no breakline that stays lists a point that goes") }
-  @mesh.put_all(plan.given)
+  @mesh.put_all(plan.survey.heights)
 
-  var line_ids = List<Int>(), pieces = Map.of(ids, id => (id, List<Int>()))
-  for line in plan.arrivals {
-    invariant @last_id >= old @last_id and every other, path in old @breaklines {
-      @breaklines.get(other) == if ids.has(other) { none } else { some(path) }
-    }
-
-    id = @add_path(line.path)
-    if line.item is :pieces_of(source) { pieces[source].push(id) } else { line_ids.push(id) }
-  }
-
+  removed = ids.map(id => RemovedLine { id, pieces: @add_paths(plan.pieces[id]) })
+  line_ids = @add_paths(plan.survey.lines)
   (cut, fill) = cut_and_fill(@mesh.close_journal(), @mesh)
-  removed = ids.map(id => RemovedLine { id, pieces: pieces[id] })
   Replacement { line_ids, removed, cut, fill }
 }
 
-// Adds a breakline through points that the surface already has.
-fn Surface.add_path(edit self, path: Path) -> Int {
+// Adds breaklines through points that the surface already has, and returns their ids.
+fn Surface.add_paths(edit self, paths: [Path]) -> List<Int> {
   claim every spot: Spot { @mesh.heights.get(spot) == (old self).mesh.heights.get(spot) }
-  claim result > old @last_id and @has_other_breaklines_of(old self, result)
+  claim every id: Int {
+    id > old @last_id or @breaklines.get(id) == (old @breaklines).get(id)
+  }
 
-  @add_breakline(@points_of(path)) catch _ { panic("a plan's lines don't cross") }
+  paths.map(path => @add_breakline(@points_of(path)) catch _ {
+    panic("a plan's lines don't cross")
+  })
 }

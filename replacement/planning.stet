@@ -2,40 +2,26 @@
 
 part of pit
 
-// A piece or a new line that's to be added.
-type Arrival { item: Item, path: Path }
-
 // What a replacement will do, once it's been accepted.
 type Plan {
-  given: Map<Spot, Millimeters> = Map(),  // The call's points, including those of its lines.
+  survey: Survey,
+  removed: Set<Int> = Set(),              // The old breaklines that go, in order of id.
+  pieces: Map<Int, List<Path>> = Map(),   // What's left of each of those.
   trims: Map<Spot, Millimeters> = Map(),  // The ends of pieces, where no other point is.
-  stale: List<Spot> = [],
-  removed: Set<Int> = Set(),     // In order of id.
-  arrivals: List<Arrival> = [],  // In the order that they get their ids.
+  stale: List<Spot> = [],                 // The old points that go.
 }
 
-fn checked_area(corners: [Position]) -> Area fails Refusal {
-  spots = List.filled_by(corners.size, i => {
-    spot_at(corners[i].x, corners[i].y) else fail blame(:corner(i), :out_of_range)
-  })
-
-  Area.new(spots) catch flaw {
-    fail match flaw {
-      :too_few_corners => blame(:area, :too_few_corners)
-      :meets_itself(index) => blame(:corner(index), :edge_meets_itself)
-    }
-  }
-}
-
+// Each step needs those before it. A call with several faults is refused for the first that's
+// found, so callers can see this order, and NOTES.md gives it as a rule.
 fn Surface.plan(self, area: Area, points: [Point], lines: [List<Point>]) -> Plan fails Refusal {
-  claim if succeeds { result.is_within(area) }
+  claim if succeeds { result.survey.is_within(area) }
   claim if succeeds {
-    every p in points { result.gives(p) }
+    every p in points { result.survey.gives(p) }
   }
 
   claim if succeeds {
     every line in lines {
-      every p in line { result.gives(p) }
+      every p in line { result.survey.gives(p) }
     }
   }
 
@@ -45,58 +31,24 @@ fn Surface.plan(self, area: Area, points: [Point], lines: [List<Point>]) -> Plan
 
   claim if succeeds {
     every spot in result.stale {
-      not result.given.has(spot)
+      not result.survey.heights.has(spot)
         and (area.zone(spot) == :inside
           or (area.zone(spot) == :edge and @has_end(result.removed, spot)))
     }
   }
 
-  var plan = Plan {}
-  for index, point in points { plan.give(area, point, :point(index)) }
-  var new_lines = List<Arrival>()
-  for index, line in lines { new_lines.push(plan.give_line(area, line, index)) }
-
+  // The survey comes first, since its heights win over those of trims.
+  var plan = Plan { survey: checked_survey(area, points, lines) }
   contents = @mesh.contents(area.corners, spot => area.zone(spot) == :inside)
-  plan.stale = contents.spots.filter(spot => not plan.given.has(spot))
-  entering = @entering_legs(area, contents.legs)
-  plan.removed = Set.of(entering.keys().sorted())
-  for id in plan.removed.keys() {
-    if trim.grazes(area, @breaklines[id], entering[id]) { fail blame(:breakline(id), :grazes_edge) }
-    plan.trim(self, area, id, entering[id])
-  }
+  plan.trim_lines(self, area, @entering_legs(area, contents.legs))
 
+  // An end on the edge stays if a piece lists it, so this has to wait for all the pieces.
+  plan.stale = contents.spots.filter(spot => not plan.survey.heights.has(spot))
   plan.stale.append(@loose_ends(area, plan))
-  plan.arrivals.append(new_lines)
+
+  // Rounding moves a piece's ends, so only now is it known which lines would cross.
   @check_crossings(plan)
   plan
-}
-
-fn Plan.give(edit self, area: Area, point: Point, item: Item) fails Refusal {
-  claim if succeeds { @gives(point) and @follows(old self, area) }
-
-  spot = spot_at(point.x, point.y) else fail blame(item, :out_of_range)
-  height = Millimeters.of(point.z) else fail blame(item, :out_of_range)
-  if area.zone(spot) == :outside { fail blame(item, :outside_area) }
-  if @given.put(spot, height) is some(earlier) and earlier != height {
-    fail blame(item, :two_heights)
-  }
-}
-
-fn Plan.give_line(edit self, area: Area, points: [Point], line: Size) -> Arrival fails Refusal {
-  claim if succeeds {
-    @follows(old self, area) and every p in points { @gives(p) }
-  }
-
-  for index, point in points { @give(area, point, :line_point(LinePoint { line, index })) }
-  spots = spots_of(points)
-  for index in 0..spots.size - 1 {
-    (from, to) = (spots[index], spots[index + 1])
-    if from != to and area.has_span(:outside, from, to) {
-      fail blame(:leg(LinePoint { line, index }), :outside_area)
-    }
-  }
-
-  Arrival { item: :line(line), path: Path.through(spots) else fail blame(:line(line), :too_short) }
 }
 
 // Returns the indexes of the legs that have a part inside the area, by the id of their breakline.
@@ -112,22 +64,32 @@ fn Surface.entering_legs(self, area: Area, nearby: Set<Leg>) -> Map<Int, Set<Siz
   entering
 }
 
-fn Plan.trim(edit self, surface: Surface, area: Area, id: Int, entering: Set<Size>) fails Refusal {
+// Each line is judged for grazing and then for rounding, before the next is judged at all.
+fn Plan.trim_lines(edit self, surface: Surface, area: Area, entering: Map<Int, Set<Size>>)
+    fails Refusal {
   claim every spot, _ in @trims { (old @trims).has(spot) or not surface.mesh.heights.has(spot) }
 
-  item = Item.pieces_of(id)
-  pieces = trim.pieces(surface.mesh, area, surface.breaklines[id], entering)
-    else fail blame(item, :no_position)
-  for piece in pieces {
-    for stop in piece {
-      if surface.mesh.heights.has(stop.spot) or @given.has(stop.spot) { continue }
-      if @trims.put(stop.spot, stop.height) is some(earlier) and earlier != stop.height {
-        fail blame(item, :two_heights)
-      }
-    }
+  for id in entering.keys().sorted() {
+    (path, legs) = (surface.breaklines[id], entering[id])
+    if trim.grazes(area, path, legs) { fail blame(:breakline(id), :grazes_edge) }
+    pieces =
+      trim.pieces(surface.mesh, area, path, legs) else fail blame(:pieces_of(id), :no_position)
+    for piece in pieces { @add_trims(surface, piece, id) }
+    @removed.add(id)
+    @pieces[id] = pieces.map(piece => {
+      Path.through(piece.map(stop => stop.spot)) else panic("a piece has two positions")
+    })
+  }
+}
 
-    path = Path.through(piece.map(stop => stop.spot)) else panic("a piece has two positions")
-    @arrivals.push(Arrival { item, path })
+fn Plan.add_trims(edit self, surface: Surface, piece: [trim.Stop], id: Int) fails Refusal {
+  claim every spot, _ in @trims { (old @trims).has(spot) or not surface.mesh.heights.has(spot) }
+
+  for stop in piece {
+    if surface.mesh.heights.has(stop.spot) or @survey.heights.has(stop.spot) { continue }
+    if @trims.put(stop.spot, stop.height) is some(earlier) and earlier != stop.height {
+      fail blame(:pieces_of(id), :two_heights)
+    }
   }
 }
 
@@ -135,35 +97,50 @@ fn Plan.trim(edit self, surface: Surface, area: Area, id: Int, entering: Set<Siz
 // One may be the trim of a neighboring block, which would stand as a spike between the two floors.
 fn Surface.loose_ends(self, area: Area, plan: Plan) -> List<Spot> {
   claim every spot in result {
-    area.zone(spot) == :edge and not plan.given.has(spot) and @has_end(plan.removed, spot)
+    area.zone(spot) == :edge and not plan.survey.heights.has(spot) and @has_end(plan.removed, spot)
   }
 
-  on_pieces = Set.of(plan.arrivals.flat_map(piece => piece.path.spots))
-  var ends = Set<Spot>()
+  var ends = Set<Spot>(), on_pieces = Set<Spot>()
   for id in plan.removed {
     invariant every spot in ends { @has_end(plan.removed, spot) }
 
     ends.extend(@breaklines[id].ends())
+    for piece in plan.pieces[id] { on_pieces.extend(piece.spots) }
   }
 
   ends.keys().filter(spot => {
     vertex = @mesh.vertex_at(spot) else panic("a breakline's points are in the mesh")
     area.zone(spot) == :edge
-      and not plan.given.has(spot)
+      and not plan.survey.heights.has(spot)
       and not on_pieces.has(spot)
       and @holder_of(vertex, spot, plan.removed) is none
   })
 }
 
+// A piece or a new line, and what a refusal would call it.
+type Arrival { item: Item, path: read Path }
+
+// They are in the order that they'll get their ids.
+fn Plan.arrivals(self) -> List<Arrival> {
+  var arrivals = List<Arrival>()
+  for id, pieces in @pieces {
+    for path in pieces { arrivals.push(Arrival { item: :pieces_of(id), path }) }
+  }
+
+  for index, path in @survey.lines { arrivals.push(Arrival { item: :line(index), path }) }
+  arrivals
+}
+
 // Whether lines cross depends only on their courses, so the arrivals are tried against each other
 // on a level surface of their own.
 fn Surface.check_crossings(self, plan: Plan) fails Refusal {
+  arrivals = plan.arrivals()
   var draft = Surface.new()
-  draft.mesh.put_all(Map.of(plan.arrivals.flat_map(line => line.path.spots), spot => (spot, 0)))
-  for line in plan.arrivals {
+  draft.mesh.put_all(Map.of(arrivals.flat_map(line => line.path.spots), spot => (spot, 0)))
+  for line in arrivals {
     _ = draft.add_breakline(draft.points_of(line.path)) catch refusal {
       fail match refusal {
-        :crosses_breakline(id) => crossing(line.item, plan.arrivals[id - 1].item)
+        :crosses_breakline(id) => crossing(line.item, arrivals[id - 1].item)
         :crosses_itself => crossing(line.item, line.item)
         else => panic("a path of the draft's own points is refused only for crossing")
       }
@@ -187,18 +164,4 @@ fn crossing(later: Item, earlier: Item) -> Refusal {
 // One of the breaklines with these ids ends at the spot.
 spec fn Surface.has_end(self, ids: Set<Int>, spot: Spot) -> Bool {
   any id, path in @breaklines { ids.has(id) and path.ends().has(spot) }
-}
-
-spec fn Plan.gives(self, point: Point) -> Bool {
-  spot_at(point.x, point.y) is some(spot) and @given.get(spot) is some(z) and z == point.z
-}
-
-spec fn Plan.is_within(self, area: Area) -> Bool {
-  every spot, _ in @given { area.zone(spot) != :outside }
-}
-
-// It still gives what it gave before, and what it gives besides isn't outside the area.
-spec fn Plan.follows(self, before: Plan, area: Area) -> Bool {
-  (every spot, z in before.given { @given.get(spot) == z })
-    and every spot, _ in @given { before.given.has(spot) or area.zone(spot) != :outside }
 }
