@@ -81,24 +81,28 @@ fn Surface.replace_within(
 }
 
 fn Surface.carry_out(edit self, plan: Plan) -> Replacement {
-  claim every spot: Spot {
-    @mesh.heights.get(spot)
-      == if plan.stale.has(spot) and not plan.survey.heights.has(spot) {
-        none
-      } else {
-        plan.survey.heights.get(spot)
-          else plan.trims.get(spot)
-          else (old self).mesh.heights.get(spot)
-      }
-  }
-
+  claim @has_points_of(plan, old self)
   claim every id, path in old @breaklines {
     @breaklines.get(id)
       == if any line in result.removed { line.id == id } { none } else { some(path) }
   }
 
+  // A point can't go while a breakline lists it, and a line is added through points that are there.
   @mesh.open_journal()
-  ids = plan.removed.keys()
+  @remove_lines(plan.removed.keys())
+  @exchange_points(plan)
+  removed = @add_pieces(plan)
+  line_ids = @add_paths(plan.survey.lines)
+  (cut, fill) = cut_and_fill(@mesh.close_journal(), @mesh)
+  Replacement { line_ids, removed, cut, fill }
+}
+
+fn Surface.remove_lines(edit self, ids: [Int]) {
+  claim identical(@mesh.heights, old @mesh.heights)
+  claim every id, path in old @breaklines {
+    @breaklines.get(id) == if ids.has(id) { none } else { some(path) }
+  }
+
   for done, id in ids {
     invariant every other, path in old @breaklines {
       @breaklines.get(other) == if ids[..done].has(other) { none } else { some(path) }
@@ -106,6 +110,11 @@ fn Surface.carry_out(edit self, plan: Plan) -> Replacement {
 
     @remove_breakline(id) catch _ { panic("a plan removes only breaklines that are there") }
   }
+}
+
+fn Surface.exchange_points(edit self, plan: Plan) {
+  claim @has_points_of(plan, old self)
+  claim identical(@breaklines, old @breaklines)
 
   // The outermost new points go in first, since a hole that reached the outline would redraw ground
   // far along it. The rest wait, since mixing two surveys takes many more flips if their rows
@@ -116,21 +125,51 @@ fn Surface.carry_out(edit self, plan: Plan) -> Replacement {
   stale = plan.stale.map(spot => Position { x: spot.x, y: spot.y })
   @remove_points(stale) catch _ { panic("no breakline that stays lists a point that goes") }
   @mesh.put_all(plan.survey.heights)
+}
 
-  removed = ids.map(id => RemovedLine { id, pieces: @add_paths(plan.pieces[id]) })
-  line_ids = @add_paths(plan.survey.lines)
-  (cut, fill) = cut_and_fill(@mesh.close_journal(), @mesh)
-  Replacement { line_ids, removed, cut, fill }
+fn Surface.add_pieces(edit self, plan: Plan) -> List<RemovedLine> {
+  claim @has_only_gained_lines(old self)
+  claim every id: Int {
+    plan.removed.has(id) == any line in result { line.id == id }
+  }
+
+  var removed = List<RemovedLine>()
+  for id in plan.removed {
+    removed.push(RemovedLine { id, pieces: @add_paths(plan.pieces[id]) })
+  }
+
+  removed
 }
 
 // Adds breaklines through points that the surface already has, and returns their ids.
 fn Surface.add_paths(edit self, paths: [Path]) -> List<Int> {
-  claim every spot: Spot { @mesh.heights.get(spot) == (old self).mesh.heights.get(spot) }
-  claim every id: Int {
-    id > old @last_id or @breaklines.get(id) == (old @breaklines).get(id)
+  claim @has_only_gained_lines(old self)
+
+  var ids = List<Int>()
+  for path in paths {
+    id = @add_breakline(@points_of(path)) catch _ { panic("a plan's lines don't cross") }
+    ids.push(id)
   }
 
-  paths.map(path => @add_breakline(@points_of(path)) catch _ {
-    panic("a plan's lines don't cross")
-  })
+  ids
+}
+
+// Its points are those that it had before, with the plan's changes.
+spec fn Surface.has_points_of(self, plan: Plan, before: Surface) -> Bool {
+  every spot: Spot {
+    @mesh.heights.get(spot)
+      == if plan.stale.has(spot) and not plan.survey.heights.has(spot) {
+        none
+      } else {
+        plan.survey.heights.get(spot) else plan.trims.get(spot) else before.mesh.heights.get(spot)
+      }
+  }
+}
+
+// It has the points that it had before, and any change to its breaklines is under a fresh id.
+spec fn Surface.has_only_gained_lines(self, before: Surface) -> Bool {
+  (every spot: Spot { @mesh.heights.get(spot) == before.mesh.heights.get(spot) })
+    and every id: Int {
+      id > before.last_id or @breaklines.get(id) == before.breaklines.get(id)
+    }
 }

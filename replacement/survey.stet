@@ -55,7 +55,12 @@ fn Survey.give_line(edit self, area: Area, points: [Point], line: Size) fails Re
     @follows(old self, area) and every p in points { @gives(p) }
   }
 
-  for index, point in points { @give(area, point, :line_point(LinePoint { line, index })) }
+  for index, point in points {
+    invariant @follows(old self, area) and every p in points[..index] { @gives(p) }
+
+    @give(area, point, :line_point(LinePoint { line, index }))
+  }
+
   spots = spots_of(points)
   for index in 0..spots.size - 1 {
     (from, to) = (spots[index], spots[index + 1])
