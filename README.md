@@ -56,7 +56,7 @@ A refused call throws `pit::Refused`, whose `reason` says which item or breaklin
 Several threads may query a surface at once, but an edit needs it to itself. Running out of memory
 aborts the process, as does going past the 715 million points that 32-bit edge numbers allow.
 
-hosts/cpp/demo.cpp goes through two weeks at a small pit. `sh test/hosts.sh` builds and runs it, with
+hosts/cpp/demo/demo.cpp goes through two weeks at a small pit. `sh test/hosts.sh` builds and runs it, with
 the C++ tests. The library's calls are in pit.stet, and the mesh is in core/.
 
 ## Replacing a dug area
@@ -158,7 +158,7 @@ Each pair of lines is judged by itself. So a ramp that really does pass over a l
 lines that end on it.
 
 ## Speed
-With a million points, on one core, as measured by hosts/cpp/scale.cpp, areas.cpp and rows.cpp:
+With a million points, on one core, as measured by hosts/cpp/checks/scale.cpp, areas.cpp and rows.cpp:
 
 | Job | Time |
 |-|-|
@@ -270,18 +270,18 @@ proofs rest on these checks. Only a bug in the library can fail one, and that ab
 - That every point is a corner of some triangle, unless they are all on one line.
 - The order of the edits leaves no trace, even in a grid, where four points share each circle.
 - Which reason and which index a refusal gives, where that isn't proved above.
-- Edits are local. hosts/cpp/local.cpp fails if a small edit takes over four times as long among a
+- Edits are local. hosts/cpp/checks/local.cpp fails if a small edit takes over four times as long among a
   million points and 124,000 breaklines as it does in a patch of 10,000 points. It leaves out edits
-  at the outline, where one point can rightly change a long fan of triangles. hosts/cpp/areas.cpp
+  at the outline, where one point can rightly change a long fan of triangles. hosts/cpp/checks/areas.cpp
   fails if a replacement takes over three times as long among a million points as among 40,000.
-- Edits along a long breakline are cheap. On 96 closely surveyed strips, hosts/cpp/memory.cpp fails if
+- Edits along a long breakline are cheap. On 96 closely surveyed strips, hosts/cpp/checks/memory.cpp fails if
   one triples the surface's memory, and long_legs.cpp if one takes over four times as long as
   loading the strip. The slow cases that are listed under Speed aren't timed.
-- Following another breakline is cheap. On stretches of up to 100,000 legs, hosts/cpp/stretches.cpp
+- Following another breakline is cheap. On stretches of up to 100,000 legs, hosts/cpp/checks/stretches.cpp
   fails if adding or refusing a line takes over ten times as long as building the surface.
-- Joining long lines is cheap. On up to a million legs, hosts/cpp/joins.cpp fails if a join takes over
+- Joining long lines is cheap. On up to a million legs, hosts/cpp/checks/joins.cpp fails if a join takes over
   five times as long as building the surface.
-- Closely spaced, straight rows are cheap, at any angle and on uneven ground. hosts/cpp/rows.cpp fails
+- Closely spaced, straight rows are cheap, at any angle and on uneven ground. hosts/cpp/checks/rows.cpp fails
   if loading them as breaklines takes over twice as long as with their points sent first, or if
   removing a point among them takes over five times as long as loading them. It also fails if
   replacing them with rows that cross takes over five times as long as with rows that don't.

@@ -1,3 +1,7 @@
 #!/bin/sh
-# Edits the largest surveys of straight rows. It runs in the package's folder.
-exec sh test/rows.sh largest
+# Edits the largest surveys of straight rows.
+set -eu
+. hosts/cpp/checks/build.sh
+
+build_library whole_rows
+run_check rows largest

@@ -1,39 +1,22 @@
 #!/bin/sh
-# Builds the library, and runs the C++ programs that call it. It runs in the package's folder.
+# Runs the demo, and the C++ checks that have no script of their own.
 set -eu
+. hosts/cpp/checks/build.sh
 
-stet build --lib c pit.stet -o dist/c
+build_library hosts
+run_check tests
 
-build() {
-  name=$1
-  shift
-  c++ -std=c++17 -O2 -Wall -Wextra -Werror "$@" -Idist/c "hosts/cpp/$name.cpp" dist/c/libpit.a \
-    -pthread -o "dist/$name"
-}
+compile hosts/cpp/demo/demo.cpp
+"$out/demo" > "$out/demo.txt"
+diff hosts/cpp/demo/demo.txt "$out/demo.txt"
 
-build tests
-dist/tests
-
-build demo
-dist/demo > dist/demo.txt
-diff hosts/cpp/demo.txt dist/demo.txt
-
-build scale
-dist/scale
-
-build local
-dist/local
-
-build long_legs
-dist/long_legs
-
-build stretches
-dist/stretches
-
-build areas
-dist/areas
+run_check scale
+run_check local
+run_check long_legs
+run_check stretches
+run_check areas
 
 # Only a host that brings its own allocator needs this file.
-cc -O2 -c dist/c/pit_rt.c -o dist/pit_rt.o
-build memory dist/pit_rt.o
-dist/memory
+cc -O2 -c "$out/pit_rt.c" -o "$out/pit_rt.o"
+compile hosts/cpp/checks/memory.cpp "$out/pit_rt.o"
+"$out/memory"
