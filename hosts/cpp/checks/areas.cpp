@@ -2,21 +2,11 @@
 // area takes much longer in a whole mine than in a patch that only just holds it.
 #include <algorithm>
 #include <cmath>
-#include <ctime>
 
 #include "check.hpp"
 #include "pit.hpp"
-
-using Points = std::vector<pit::Point>;
-using Area = std::vector<pit::Position>;
-
-// Returns milliseconds of processor time, which other programs on the machine hardly affect.
-template <class Work>
-static double timed(Work work) {
-  std::clock_t start = std::clock();
-  work();
-  return (std::clock() - start) * 1000.0 / CLOCKS_PER_SEC;
-}
+#include "surveys.hpp"
+#include "timing.hpp"
 
 // The columns and rows from `start` up to `end`, a meter apart.
 static Points grid(int64_t start, int64_t end, int64_t z, int64_t shift = 0) {
@@ -26,21 +16,14 @@ static Points grid(int64_t start, int64_t end, int64_t z, int64_t shift = 0) {
   return points;
 }
 
-static Area square(int64_t low, int64_t high) { return {{low, low}, {high, low}, {high, high}, {low, high}}; }
-
-static pit::Surface surface_of(const Points &points) {
-  pit::Surface surface;
-  surface.add_points(points);
-  return surface;
-}
-
 // Case 8 of the ticket. The floor then goes on down, so that the least of several times can be taken.
 static double dig_a_week(pit::Surface &surface) {
+  Positions area = positions_of(square(449'500, 549'500));
   double least = INFINITY;
   for (int64_t week = 1; week <= 5; week++) {
     Points floor = grid(450, 550, -1000 * week);
     pit::Replacement answer;
-    least = std::min(least, timed([&] { answer = surface.replace_area(square(449'500, 549'500), floor, {}); }));
+    least = std::min(least, seconds([&] { answer = surface.replace_area(area, floor, {}); }));
     CHECK(std::abs(answer.cut - 10'000e9) < 1e9 && answer.fill == 0);
   }
   return least;
@@ -50,10 +33,10 @@ static double dig_a_week(pit::Surface &surface) {
 static double dig_holes(pit::Surface &surface) {
   double least = INFINITY;
   for (int64_t y = 410'000; y < 440'000; y += 5000) {
-    least = std::min(least, timed([&] {
+    least = std::min(least, seconds([&] {
       for (int64_t x = 410'000; x < 590'000; x += 5000) {
         surface.add_breakline({{x - 1000, y, 0}, {x + 2000, y + 1000, 0}});
-        Area area = {{x - 500, y - 500}, {x + 1500, y - 500}, {x + 1500, y + 1500}, {x - 500, y + 1500}};
+        Positions area = {{x - 500, y - 500}, {x + 1500, y - 500}, {x + 1500, y + 1500}, {x - 500, y + 1500}};
         auto answer = surface.replace_area(area, {{x + 700, y, -90}}, {{{x, y, -9}, {x, y + 900, -9}}});
         CHECK(answer.removed.size() == 1 && answer.removed[0].pieces.size() == 2 && answer.fill == 0);
       }
@@ -69,18 +52,17 @@ static void replacing_is_local() {
 
   for (auto [name, dig] : {std::pair{"10,000 points", dig_a_week}, {"36 small areas", dig_holes}}) {
     double alone = dig(patch), in_mine = dig(mine);
-    std::printf("%9.1f ms alone, %.1f ms in the mine: %s\n", alone, in_mine, name);
-    CHECK(in_mine <= 3 * alone && in_mine < 1000);
+    std::printf("%9.1f ms alone, %.1f ms in the mine: %s\n", alone * 1e3, in_mine * 1e3, name);
+    CHECK(in_mine <= 3 * alone && in_mine < 1.0);
   }
 }
 
 // The outline has to stay the same, so that cut less fill is the fall in the volume.
-static void replace(const char *name, pit::Surface surface, const Area &area, const Points &points,
+static void replace(const char *name, pit::Surface surface, const Points &corners, const Points &points,
                     const std::vector<Points> &lines = {}) {
   double before = surface.volume_above(-100'000);
   pit::Replacement answer;
-  std::printf("%9.1f ms  %s\n", timed([&] { answer = surface.replace_area(area, points, lines); }), name);
-  std::fflush(stdout);
+  print_time(name, [&] { answer = surface.replace_area(positions_of(corners), points, lines); });
   CHECK(answer.cut > 0);
   CHECK(std::abs(answer.cut - answer.fill - (before - surface.volume_above(-100'000))) < before * 1e-14);
 }
@@ -94,18 +76,12 @@ static Points circle(int count, double radius, int64_t center, int64_t z) {
   return points;
 }
 
-static Area area_through(const Points &points) {
-  Area area;
-  for (const auto &point : points) area.push_back({point.x, point.y});
-  return area;
-}
-
 static void whole_mines() {
   replace("a million points with a million others", surface_of(grid(0, 1000, 0)), square(1, 998'999),
           grid(1, 998, -1000, 300));
   replace("a million points with one", surface_of(grid(0, 1000, 0)), square(1, 998'999), {{400'100, 500'200, -1000}});
   replace("an area of 100,000 corners", surface_of(grid(0, 1000, 0)),
-          area_through(circle(100'000, 400'000, 500'000, 0)), grid(450, 550, -1000, 300));
+          circle(100'000, 400'000, 500'000, 0), grid(450, 550, -1000, 300));
 }
 
 static void awkward_areas() {

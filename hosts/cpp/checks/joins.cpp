@@ -1,27 +1,18 @@
 // Checks that joining long breaklines isn't much slower than adding them was, and redraws nothing
 // along them. Only the ratio of two processor times is judged, so the speed of the machine doesn't
 // matter.
-#include <ctime>
-
 #include "check.hpp"
 #include "pit.hpp"
-
-using Line = std::vector<pit::Point>;
-
-template <class Call>
-static double seconds(Call call) {
-  std::clock_t start = std::clock();
-  call();
-  return double(std::clock() - start) / CLOCKS_PER_SEC;
-}
+#include "surveys.hpp"
+#include "timing.hpp"
 
 // Adds these points and one or two lines, and joins the first line to the last.
-static void check(const char *name, const Line &points, const std::vector<Line> &lines, size_t joined_size,
+static void check(const char *name, const Points &points, const std::vector<Points> &lines, size_t joined_size,
                   double max_ratio) {
   pit::Surface surface;
   double build = seconds([&] {
     surface.add_points(points);
-    for (const Line &line : lines) surface.add_breakline(line);
+    for (const Points &line : lines) surface.add_breakline(line);
   });
   double join = seconds([&] { surface.join_breaklines(1, lines.size()); });
   std::printf("%7.1f ms to build, %7.1f ms to join %s\n", build * 1e3, join * 1e3, name);
@@ -29,19 +20,12 @@ static void check(const char *name, const Line &points, const std::vector<Line> 
   CHECK(after.size() == 1 && after[0].points.size() == joined_size && join <= max_ratio * build);
 }
 
-// Point i is at x = 1000 i, and every other one is a meter to the north.
-static Line zigzag(int64_t first, int64_t last) {
-  Line line;
-  for (int64_t i = first; i <= last; i++) line.push_back({1000 * i, i % 2 * 1000, 0});
-  return line;
-}
-
 // Drawing this leg is one of README.md's slow shapes, and so is taking it out.
 static void a_leg_that_grazes_a_row() {
-  Line points;
+  Points points;
   for (int64_t x = 0; x <= 1'000'000; x += 250)
     for (int64_t y : {-1000, 0, 1000, 2000}) points.push_back({x, y, 0});
-  Line leg = {{-250, 0, 0}, {1'000'250, 1000, 0}}, tail = {{1'001'000, 1000, 0}, {1'002'000, 0, 0}};
+  Points leg = {{-250, 0, 0}, {1'000'250, 1000, 0}}, tail = {{1'001'000, 1000, 0}, {1'002'000, 0, 0}};
   check("a leg that grazes a row", points, {leg, tail}, 4, 0.1);
 }
 

@@ -2,12 +2,13 @@
 // and to that patch in the middle of a mine with a hundred times as many points. Only the ratio of
 // the two times is judged, so the speed of the machine doesn't matter.
 #include <algorithm>
-#include <ctime>
 #include <map>
 #include <random>
 
 #include "check.hpp"
 #include "pit.hpp"
+#include "surveys.hpp"
+#include "timing.hpp"
 
 // A local call takes less than twice as long in the mine. One pass over all of the mine's points,
 // edges or breaklines makes it take thirty times as long or more.
@@ -27,12 +28,11 @@ static pit::Point point_in(int64_t column, int64_t row) {
 static bool is_in_patch(int64_t n) { return patch_start <= n && n < patch_end; }
 
 static pit::Surface survey(int64_t start, int64_t end) {
-  std::vector<pit::Point> points;
+  Points points;
   for (int64_t column = start; column < end; column++)
     for (int64_t row = start; row < end; row++) points.push_back(point_in(column, row));
 
-  pit::Surface surface;
-  surface.add_points(points);
+  pit::Surface surface = surface_of(points);
   for (int64_t column = start; column + 1 < end; column += 2)
     for (int64_t row = start; row < end; row += 4)
       if (!is_in_patch(column) || !is_in_patch(row))
@@ -51,39 +51,33 @@ struct Cell {
 // Makes each kind of call once in each of these cells, and leaves the surface as it was.
 static void run_round(pit::Surface &surface, const std::vector<Cell> &cells, Times &times) {
   std::map<std::string, double> spent;
-  auto timed = [&](const char *name, auto call) {
-    timespec start, end;
-    clock_gettime(CLOCK_THREAD_CPUTIME_ID, &start);
-    call();
-    clock_gettime(CLOCK_THREAD_CPUTIME_ID, &end);
-    spent[name] += (end.tv_sec - start.tv_sec) * 1e6 + (end.tv_nsec - start.tv_nsec) / 1e3;
-  };
+  auto tally = [&](const char *name, auto call) { spent[name] += seconds(call) * 1e6; };
 
   for (auto [column, row] : cells) {
     pit::Point p = point_in(column, row), q = point_in(column + 3, row + 1);
     pit::Point left = {p.x - 2 * cell, p.y, 0}, right = {p.x + 2 * cell, p.y, 0};
     int64_t id = 0;
-    timed("remove a point", [&] { surface.remove_points({{p.x, p.y}}); });
-    timed("ask a height", [&] { CHECK(surface.height_at({p.x, p.y})); });
-    timed("add a breakline", [&] { id = surface.add_breakline({left, right}); });
-    timed("add a point on a breakline", [&] { surface.add_points({p}); });
-    timed("remove a point from a breakline", [&] { surface.remove_points({{p.x, p.y}}); });
-    timed("refuse a breakline", [&] {
+    tally("remove a point", [&] { surface.remove_points({{p.x, p.y}}); });
+    tally("ask a height", [&] { CHECK(surface.height_at({p.x, p.y})); });
+    tally("add a breakline", [&] { id = surface.add_breakline({left, right}); });
+    tally("add a point on a breakline", [&] { surface.add_points({p}); });
+    tally("remove a point from a breakline", [&] { surface.remove_points({{p.x, p.y}}); });
+    tally("refuse a breakline", [&] {
       try {
         surface.add_breakline({{p.x, p.y - cell, 0}, q});
         CHECK(!"the breakline was refused");
       } catch (const pit::Refused &) {
       }
     });
-    timed("remove a breakline", [&] { surface.remove_breakline(id); });
+    tally("remove a breakline", [&] { surface.remove_breakline(id); });
     int64_t one = surface.add_breakline({left, point_in(column - 1, row + 1)});
     int64_t other = surface.add_breakline({point_in(column + 1, row + 1), right});
-    timed("join two breaklines", [&] { id = surface.join_breaklines(one, other); });
+    tally("join two breaklines", [&] { id = surface.join_breaklines(one, other); });
     surface.remove_breakline(id);
-    timed("add a point", [&] { surface.add_points({p}); });
-    timed("change a height", [&] { surface.add_points({{q.x, q.y, column}}); });
-    timed("cut a short section", [&] { CHECK(surface.cross_section({p.x, p.y}, {q.x, q.y}).size() > 1); });
-    timed("remove two points", [&] { surface.remove_points({{left.x, left.y}, {right.x, right.y}}); });
+    tally("add a point", [&] { surface.add_points({p}); });
+    tally("change a height", [&] { surface.add_points({{q.x, q.y, column}}); });
+    tally("cut a short section", [&] { CHECK(surface.cross_section({p.x, p.y}, {q.x, q.y}).size() > 1); });
+    tally("remove two points", [&] { surface.remove_points({{left.x, left.y}, {right.x, right.y}}); });
 
     // The breakline's ends may have been on surveyed points.
     surface.add_points({point_in(column - 2, row), point_in(column + 2, row)});

@@ -1,26 +1,20 @@
 // Checks that an edit along a long breakline doesn't take much longer than loading the whole survey.
 // Only the ratio of two processor times is judged, so the speed of the machine doesn't matter.
 #include <algorithm>
-#include <ctime>
 
 #include "check.hpp"
 #include "pit.hpp"
 #include "strips.hpp"
+#include "surveys.hpp"
+#include "timing.hpp"
 
 // An edit whose work is in proportion to the triangles it meets takes less time than loading. One
 // that takes a step for each pair of them takes tens or hundreds of times as long.
 constexpr double max_ratio = 4;
 
-template <class Call>
-static double seconds(Call call) {
-  std::clock_t start = std::clock();
-  call();
-  return double(std::clock() - start) / CLOCKS_PER_SEC;
-}
-
 // A lip of 4 km starts in line with a row of points, and drifts away from it.
 static void a_lip_that_leaves_a_row() {
-  std::vector<pit::Point> points;
+  Points points;
   for (int64_t y : {0, 1000})
     for (int64_t x = 0; x <= 4'000'000; x += 250) points.push_back({x, y, 0});
 

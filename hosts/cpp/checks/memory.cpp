@@ -7,6 +7,7 @@
 #include "check.hpp"
 #include "pit.hpp"
 #include "strips.hpp"
+#include "surveys.hpp"
 
 static size_t bytes_held = 0, most_held = 0;
 
@@ -34,12 +35,11 @@ static void release(void *block) {
 
 // A straight lip of 500 m, which drifts across one row of a grid of 25 cm.
 static void a_lip_that_grazes_a_grid() {
-  std::vector<pit::Point> points;
+  Points points;
   for (int64_t y = 0; y <= 750; y += 250)
     for (int64_t x = 0; x <= 500'000; x += 250) points.push_back({x, y, 0});
 
-  pit::Surface surface;
-  surface.add_points(points);
+  pit::Surface surface = surface_of(points);
   size_t before = most_held = bytes_held;
   surface.add_breakline({{0, 250, 0}, {500'000, 500, 0}});
   std::printf("%zu bytes for the surface, and %zu more for the lip\n", before, most_held - before);
@@ -49,8 +49,7 @@ static void a_lip_that_grazes_a_grid() {
 // No edit needs more than twice the surface's own memory on top of it, which is enough for every list
 // to grow.
 static void every_edit_along(const Strip &strip) {
-  pit::Surface surface;
-  surface.add_points(strip.points);
+  pit::Surface surface = surface_of(strip.points);
   size_t allowed = 3 * bytes_held;
   auto measure = [&](const char *edit, auto call) {
     most_held = bytes_held;
@@ -62,8 +61,7 @@ static void every_edit_along(const Strip &strip) {
   int64_t id = edit_along(surface, strip, measure);
   measure("remove the breakline", [&] { surface.remove_breakline(id); });
 
-  std::vector<pit::Position> positions;
-  for (const auto &point : surface.points()) positions.push_back({point.x, point.y});
+  Positions positions = positions_of(surface.points());
   measure("remove every point", [&] { surface.remove_points(positions); });
 }
 

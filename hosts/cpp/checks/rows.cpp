@@ -2,21 +2,13 @@
 // and thin. Only ratios of processor times are judged, so the speed of the machine doesn't matter.
 #include <algorithm>
 #include <cmath>
-#include <ctime>
 #include <string>
 #include <tuple>
 
 #include "check.hpp"
 #include "pit.hpp"
-
-using Points = std::vector<pit::Point>;
-
-template <class Work>
-static double seconds(Work work) {
-  std::clock_t start = std::clock();
-  work();
-  return double(std::clock() - start) / CLOCKS_PER_SEC;
-}
+#include "surveys.hpp"
+#include "timing.hpp"
 
 static int slow_count = 0;
 
@@ -46,12 +38,6 @@ static Points row(pit::Point start, pit::Position step, int64_t legs) {
 static Points operator+(Points points, const Points &more) {
   points.insert(points.end(), more.begin(), more.end());
   return points;
-}
-
-static pit::Surface surface_of(const Points &points) {
-  pit::Surface surface;
-  surface.add_points(points);
-  return surface;
 }
 
 // How a survey lies on the map. The first three keep rows exactly straight, if their x and y are
@@ -172,16 +158,6 @@ static void points_among_rows(const Lie &lie) {
   remove("a point on a line along rows", rows, 500'000, 100'000, {{-900'000, 100'000, 0}, {1'900'000, 100'000, 0}});
 }
 
-static std::vector<pit::Position> area_through(const Points &points) {
-  std::vector<pit::Position> area;
-  for (const auto &point : points) area.push_back({point.x, point.y});
-  return area;
-}
-
-static Points square(int64_t low, int64_t high) {
-  return {{low, low, 0}, {high, low, 0}, {high, high, 0}, {low, high, 0}};
-}
-
 // Replacing the area around the point with nothing may take twenty times as long as loading.
 static pit::Replacement clear_hub(const std::string &name, const Points &points, const Points &area) {
   pit::Replacement answer;
@@ -189,7 +165,7 @@ static pit::Replacement clear_hub(const std::string &name, const Points &points,
     pit::Surface surface;
     double yardstick = seconds([&] { surface.add_points(points); });
     double before = surface.volume_above(0);
-    double time = seconds([&] { answer = surface.replace_area(area_through(area), {}, {}); });
+    double time = seconds([&] { answer = surface.replace_area(positions_of(area), {}, {}); });
     CHECK(is_near(before - answer.cut + answer.fill, surface.volume_above(0)));
     return std::pair(time, yardstick);
   });
@@ -221,7 +197,7 @@ static pit::Replacement resurvey(const std::string &name, const Points &old, con
   pit::Replacement answer;
   auto replace = [&](const Points &points) {
     pit::Surface surface = surface_of(old);
-    return seconds([&] { answer = surface.replace_area(area_through(area), points, {}); });
+    return seconds([&] { answer = surface.replace_area(positions_of(area), points, {}); });
   };
   judge(name, 5, [&] {
     double yardstick = replace(parallel);
@@ -280,7 +256,7 @@ static void profiles_that_cross(const Lie &lie) {
 static void a_ramp_through_profiles() {
   Points old = profiles(160'000, 0);
   Points ramp = raised(transposed(old), [](double x, double y) { return (x + y - 160'000) / 20; });
-  auto area = area_through(square(-1000, 161'000));
+  auto area = positions_of(square(-1000, 161'000));
   auto answer = surface_of(old).replace_area(area, ramp, {});
   CHECK(is_near(answer.cut, std::pow(160'000, 3) / 120) && is_near(answer.fill, answer.cut));
 

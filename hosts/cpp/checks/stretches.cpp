@@ -1,25 +1,17 @@
 // Checks that a breakline isn't slow to add or to refuse, however far it follows another or itself.
 // Only the ratio of two processor times is judged, so the speed of the machine doesn't matter.
 #include <algorithm>
-#include <ctime>
 
 #include "check.hpp"
 #include "pit.hpp"
-
-using Line = std::vector<pit::Point>;
+#include "surveys.hpp"
+#include "timing.hpp"
 
 // Each line takes up to about twice as long as building the surface that it's added to. Following a
 // stretch again from each leg or point makes that hundreds of times.
 constexpr double max_ratio = 10;
 
-template <class Call>
-static double seconds(Call call) {
-  std::clock_t start = std::clock();
-  call();
-  return double(std::clock() - start) / CLOCKS_PER_SEC;
-}
-
-static std::string answer_to(pit::Surface &surface, const Line &line) {
+static std::string answer_to(pit::Surface &surface, const Points &line) {
   try {
     surface.add_breakline(line);
     return "accepted";
@@ -29,7 +21,7 @@ static std::string answer_to(pit::Surface &surface, const Line &line) {
 }
 
 // Adds the line, forward and backward, to a surface that has these points and the first breakline.
-static void check(const char *name, const Line &points, const Line &first, Line line, std::string expected) {
+static void check(const char *name, const Points &points, const Points &first, Points line, std::string expected) {
   for (int direction = 0; direction < 2; direction++) {
     pit::Surface surface;
     double build = seconds([&] {
@@ -44,48 +36,41 @@ static void check(const char *name, const Line &points, const Line &first, Line 
   }
 }
 
-static Line joined(std::initializer_list<Line> parts) {
-  Line line;
-  for (const Line &part : parts) line.insert(line.end(), part.begin(), part.end());
-  return line;
-}
-
-// Point i is at x = 1000 i, and every other one is a meter to the north.
-static Line zigzag(int64_t first, int64_t last) {
-  Line line;
-  for (int64_t i = first; i <= last; i++) line.push_back({1000 * i, i % 2 * 1000, 0});
+static Points joined(std::initializer_list<Points> parts) {
+  Points line;
+  for (const Points &part : parts) line.insert(line.end(), part.begin(), part.end());
   return line;
 }
 
 static const std::string crosses = "the breakline would cross breakline 1";
 
 static void along_a_zigzag() {
-  Line lip = zigzag(0, 99'999), start = joined({{{1000, -5000, 0}}, zigzag(1, 99'998)});
+  Points lip = zigzag(0, 99'999), start = joined({{{1000, -5000, 0}}, zigzag(1, 99'998)});
   check("a line over a zigzag", {}, lip, joined({start, {{99'998'000, 5000, 0}}}), crosses);
   check("a line along a zigzag", {}, lip, joined({start, {{99'998'000, -5000, 0}}}), "accepted");
 }
 
 // The two legs where the lines join are met again at each of the points.
 static void from_a_closely_surveyed_leg() {
-  Line points;
+  Points points;
   for (int64_t x = -20'000; x < 0; x++) points.push_back({x * 1000, 0, 0});
-  Line lip = joined({{{-30'000'000, 0, 0}}, zigzag(0, 20'000)});
-  Line start = {{-25'000'000, -5000, 0}, {-25'000'000, 0, 0}};
-  Line line = joined({start, zigzag(0, 19'998), {{19'998'000, -5000, 0}}});
+  Points lip = joined({{{-30'000'000, 0, 0}}, zigzag(0, 20'000)});
+  Points start = {{-25'000'000, -5000, 0}, {-25'000'000, 0, 0}};
+  Points line = joined({start, zigzag(0, 19'998), {{19'998'000, -5000, 0}}});
   check("a line that joins on a long leg", points, lip, line, "accepted");
 }
 
 // The line comes back around, and runs along its own first half.
 static void along_itself() {
-  Line far_away = zigzag(100'000, 150'000);
-  Line start = joined({zigzag(0, 20'001), {{20'001'000, 9000, 0}, {1000, 9000, 0}}, zigzag(1, 20'000)});
-  Line over = joined({start, {{20'000'000, -5000, 0}}});
+  Points far_away = zigzag(100'000, 150'000);
+  Points start = joined({zigzag(0, 20'001), {{20'001'000, 9000, 0}, {1000, 9000, 0}}, zigzag(1, 20'000)});
+  Points over = joined({start, {{20'000'000, -5000, 0}}});
   check("a line over itself", {}, far_away, over, "the breakline would cross itself");
   check("a line along itself", {}, far_away, joined({start, {{20'000'000, 5000, 0}}}), "accepted");
 }
 
 static void around_a_ring() {
-  Line ring = joined({zigzag(0, 50'000), {{50'000'000, 9000, 0}, {0, 9000, 0}, {0, 0, 0}}});
+  Points ring = joined({zigzag(0, 50'000), {{50'000'000, 9000, 0}, {0, 9000, 0}, {0, 0, 0}}});
   check("the same ring again", {}, ring, ring, "accepted");
 }
 

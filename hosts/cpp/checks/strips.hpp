@@ -6,10 +6,11 @@
 #include <string>
 
 #include "pit.hpp"
+#include "surveys.hpp"
 
 struct Strip {
   std::string name;
-  std::vector<pit::Point> points;
+  Points points;
   pit::Point from, to;
   bool grazes;  // The breakline drifts through a straight row, or from one all the way to the next.
 };
@@ -23,7 +24,7 @@ inline std::vector<Strip> strips(int64_t columns) {
   std::vector<Strip> all;
   for (int64_t bend : {0, -400, 20'000})
     for (int64_t roughness : {0, 2}) {
-      std::vector<pit::Point> points;
+      Points points;
       for (int64_t column = 0; column <= columns; column++) {
         int64_t bulge = 4 * bend * column * (columns - column) / (columns * columns);
         for (int64_t y : {-gap - bulge, -bulge, gap + bulge, 2 * gap + bulge})

@@ -4,6 +4,7 @@
 
 #include "check.hpp"
 #include "pit.hpp"
+#include "surveys.hpp"
 
 // Returns the refusal that the call has to end in.
 template <class Call>
@@ -68,7 +69,7 @@ static void a_crossing_breakline_is_refused() {
   int64_t lip = surface.add_breakline({{0, 4000, 100}, {10000, 4000, 100}});
   CHECK(surface.height_at({5000, 4000}) == 100.0);
 
-  std::vector<pit::Point> ramp = {{3000, 0, 0}, {3000, 10000, 0}};
+  Points ramp = {{3000, 0, 0}, {3000, 10000, 0}};
   auto refused = refusal_of([&] { surface.add_breakline(ramp); });
   CHECK(refused.reason.kind == pit_Refusal_crosses_breakline);
   CHECK(refused.reason.crosses_breakline == lip && surface.points().size() == 7);
@@ -107,8 +108,8 @@ static void breaklines_are_joined() {
 static void an_area_is_replaced() {
   pit::Surface surface = pyramid();
   surface.add_breakline({{0, 0, 0}, {10000, 10000, 0}});
-  std::vector<pit::Position> area = {{2000, 2000}, {8000, 2000}, {8000, 8000}, {2000, 8000}};
-  std::vector<pit::Point> toe = {{3000, 5000, 0}, {7000, 5000, 0}};
+  Positions area = {{2000, 2000}, {8000, 2000}, {8000, 8000}, {2000, 8000}};
+  Points toe = {{3000, 5000, 0}, {7000, 5000, 0}};
 
   auto refused = refusal_of([&] { surface.replace_area(area, {}, {toe, {}}); });
   pit_Fault fault = refused.reason.cannot_replace;
@@ -157,10 +158,9 @@ static void a_volume_is_in_cubic_millimeters() {
 }
 
 static void several_threads_read_at_once() {
-  std::vector<pit::Point> points;
+  Points points;
   for (int64_t i = 0; i < 2500; i++) points.push_back({i % 50 * 1000, i / 50 * 1000, i % 50 * 1000});
-  pit::Surface surface;
-  surface.add_points(points);
+  pit::Surface surface = surface_of(points);
 
   std::vector<std::thread> readers;
   for (int64_t y = 0; y < 4; y++) {
