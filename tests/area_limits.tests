@@ -3,41 +3,39 @@
 import ../pit {
   Fault, Item, LinePoint, Point, Position, Problem, Surface, explain, max_millimeters,
 }
-import ./helpers { at, in_order, level, point, surface_of }
-import ./replacing { area, expect_refused, with_lines }
+import ./helpers { area, at, in_order, level, of_lines, point, surface_of }
+import ./refusals { expect_fault }
 
 const far = max_millimeters
 
 fn plot() -> List<Position> { area([(0, 0), (100, 0), (100, 100), (0, 100)]) }
 
-fn of_lines(lines: [List<Point>]) -> Surface { with_lines(Surface.new(), lines) }
-
 test "an area needs three corners, and every number has to be in range" {
   surface = surface_of([point(5, 5)])
-  expect_refused(surface, each([], plot()[..2] + plot()[..1]), [], [], :area, :too_few_corners)
-  expect_refused(surface, plot() + [at(Int.min_value(), 0)], [], [], :corner(4), :out_of_range)
+  expect_fault(surface, each([], plot()[..2] + plot()[..1]), [], [], :area, :too_few_corners)
+  expect_fault(surface, plot() + [at(Int.min_value(), 0)], [], [], :corner(4), :out_of_range)
 
   points = [point(1, 1), each(point(far + 1, 1), point(2, 2, -far - 1))]
   second = Item.line_point(LinePoint { line: 0, index: 1 })
-  expect_refused(surface, plot(), points, [], :point(1), :out_of_range)
-  expect_refused(surface, plot(), [], [points], second, :out_of_range)
+  expect_fault(surface, plot(), points, [], :point(1), :out_of_range)
+  expect_fault(surface, plot(), [], [points], second, :out_of_range)
 }
 
 test "a new line is refused as it would be by itself" {
   (sound, bow) = (level([(1, 1), (2, 1)]), level([(10, 10), (20, 20), (20, 10), (10, 20)]))
   short = each(level([]), level([(3, 3), (3, 3)]))
-  expect_refused(Surface.new(), plot(), [], [sound, short], :line(1), :too_short)
-  expect_refused(Surface.new(), plot(), [], [sound, bow], :line(1), :crosses_itself)
+  expect_fault(Surface.new(), plot(), [], [sound, short], :line(1), :too_short)
+  expect_fault(Surface.new(), plot(), [], [sound, bow], :line(1), :crosses_itself)
 }
 
 test "a trim with no position is refused" {
   slit = area([(0, 0), (30, 0), (30, 100), (12, 100), (10, 1), (11, 100), (0, 100)])
-  expect_refused(of_lines([level([(1, 20), (20, 20)])]), slit, [], [], :pieces_of(1), :no_position)
+  expect_fault(of_lines([level([(1, 20), (20, 20)])]), slit, [], [], :pieces_of(1), :no_position)
 }
 
 test "two trims can't give one position two heights, unless an old or a new point gives it one" {
   var surface = of_lines([level([(-30, 51), (10, 50)]), [point(-30, 49, 90), point(5, 50, 90)]])
-  expect_refused(surface, plot(), [], [], :pieces_of(2), :two_heights)
+  expect_fault(surface, plot(), [], [], :pieces_of(2), :two_heights)
 
   meeting = point(0, 50, 7)
   if each(true, false) {
@@ -54,10 +52,10 @@ test "two trims can't give one position two heights, unless an old or a new poin
 // The line passes just north of (-6, 51), and its piece would pass just south of it.
 test "a piece can't be rounded across an old line or a new one" {
   (lip, spur) = (level([(-1000, 150), (1000, -49)]), level([(-6, 51), (-6, 10)]))
-  expect_refused(of_lines([lip, spur]), plot(), [], [], :pieces_of(1), :crosses(:breakline(2)))
+  expect_fault(of_lines([lip, spur]), plot(), [], [], :pieces_of(1), :crosses(:breakline(2)))
 
   horned = area([(100, 0), (100, 100), (0, 100), (0, 40), (-6, 51), (-7, 0)])
-  expect_refused(of_lines([lip]), horned, [], [spur], :pieces_of(1), :crosses(:line(0)))
+  expect_fault(of_lines([lip]), horned, [], [spur], :pieces_of(1), :crosses(:line(0)))
 }
 
 test "a piece that rounds to one position takes no id, and adds no point" {

@@ -1,12 +1,11 @@
 // Replaces drawn areas of drawn surfaces, and compares each with the model.
 
-import ../pit { Fault, Point, Replacement, Triangle, max_millimeters }
+import ../pit { Fault, Point, max_millimeters }
 import ./area_model { depth_at, goes_outside, replaced }
-import ./earthwork_model { excess }
+import ./earthwork_model { expect_volumes }
 import ./edits { Trial, Width, edited_trial, new_trial }
-import ./helpers { plan }
+import ./helpers { area, plan }
 import ./model { Xy, turn, xy }
-import ./replacing { area }
 import ./terrain { Kind }
 
 // Most have their corners in order around their middle, which seldom makes the edge meet itself.
@@ -65,23 +64,6 @@ fn try_replacing(edit trial: Trial, corners: [Xy], points: [Point], lines: [List
   expect old_points.all(p => depth_at(corners, xy(p)) >= 0 or new_points.has(p))
   expect_volumes(answer, before.triangles(), trial.surface.triangles())
   true
-}
-
-// The triangles that aren't among the others, whichever corner each starts at.
-fn without(triangles: [Triangle], others: [Triangle]) -> List<Triangle> {
-  triangles.filter(t => not others.any(o => [t.a, t.b, t.c].all(p => [o.a, o.b, o.c].has(p))))
-}
-
-// This is the accuracy that README.md gives.
-pub fn expect_volumes(answer: Replacement, before: [Triangle], after: [Triangle]) {
-  (gone, made) = (without(before, after), without(after, before))
-  (cut, fill) = (excess(gone, made), excess(made, gone))
-  redrawn = F64(gone.sum(t => turn(xy(t.a), xy(t.b), xy(t.c)))) / 2.0
-  block = redrawn * max(cut.greatest_depth, fill.greatest_depth)
-  tolerance = block * 1e-14 + F64(cut.overlap_count) * 0.001
-  expect answer.cut.is_near(cut.volume, tolerance) and answer.fill.is_near(fill.volume, tolerance)
-  expect cut.volume > 0.0 or answer.cut == 0.0
-  expect fill.volume > 0.0 or answer.fill == 0.0
 }
 
 test "a replacement agrees with the model, among other edits" (seed: Int, width: Width) {

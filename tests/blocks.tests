@@ -1,19 +1,9 @@
 // Digs blocks side by side, where one block's trim is on the edge of the next.
 
 import ../pit { Breakline, Point, Replacement, Surface }
-import ./helpers { at, in_order, level, plan, point, surface_of }
+import ./fields { plateau, plateau_with_lip }
+import ./helpers { area, at, in_order, level, plan, point, raised, with_lines }
 import ./model { Xy }
-import ./replacing { area, with_lines }
-
-pub fn raised(places: [Xy]) -> List<Point> { places.map(((x, y)) => point(x, y, 10_000)) }
-
-fn plateau() -> Surface {
-  surface_of(raised([(0, 0), (100_000, 0), (100_000, 100_000), (0, 100_000)]))
-}
-
-pub fn field() -> Surface {
-  with_lines(plateau(), [raised([(0, 50_000), (100_000, 50_000)])])
-}
 
 const west = [(20_000, 40_000), (50_000, 40_000), (50_000, 60_000), (20_000, 60_000)]
 const east = [(50_000, 40_000), (80_000, 40_000), (80_000, 60_000), (50_000, 60_000)]
@@ -28,7 +18,7 @@ fn dig(
 }
 
 test "case 1: two blocks leave the same ground in either order, or as one area" {
-  var surface = field(), at_once = field()
+  var surface = plateau_with_lip(), at_once = plateau_with_lip()
   (first, second) = each((west, east), (east, west))
   _ = dig(edit surface, first)
   answer = dig(edit surface, second)
@@ -41,7 +31,7 @@ test "case 1: two blocks leave the same ground in either order, or as one area" 
 }
 
 test "a gap of a millimeter between two blocks leaves the lip standing in it" {
-  var surface = field()
+  var surface = plateau_with_lip()
   _ = dig(edit surface, west)
   answer = dig(edit surface, [(50_001, 40_000), east[1], east[2], (50_001, 60_000)])
   expect answer.cut.is_near(5000e9, 0.0005e9) and surface.points().size == 18
@@ -50,41 +40,41 @@ test "a gap of a millimeter between two blocks leaves the lip standing in it" {
 }
 
 test "case 2: an end stays if the call gives its position" {
-  var surface = field()
+  var surface = plateau_with_lip()
   _ = dig(edit surface, west)
   _ = dig(edit surface, east, [point(50_000, 50_000, 3000)])
   expect surface.points().has(point(50_000, 50_000, 3000))
 }
 
 test "case 2: an end goes if a new line only passes through it" {
-  var surface = field()
+  var surface = plateau_with_lip()
   _ = dig(edit surface, west)
   _ = dig(edit surface, east, [], [[point(50_000, 40_000), point(50_000, 60_000)]])
   expect surface.points().size == 14 and surface.height_at(at(50_000, 50_000)) == 0.0
 }
 
-fn field_with_spur() -> Surface {
+fn plateau_with_spur() -> Surface {
   var surface = with_lines(plateau(), [raised([(50_000, 50_000), (70_000, 50_000)])])
   surface.add_points(raised([(80_000, 50_000)]))
   surface
 }
 
 test "case 2: a surveyed end goes too, and any other point on the edge stays" {
-  var surface = field_with_spur()
+  var surface = plateau_with_spur()
   _ = dig(edit surface, east)
   expect in_order(surface.points())
     == in_order(plateau().points() + level(east) + raised([(80_000, 50_000)]))
 }
 
 test "case 2: an end stays if another line lists it" {
-  var surface = with_lines(field_with_spur(), [raised([(30_000, 50_000), (50_000, 50_000)])])
+  var surface = with_lines(plateau_with_spur(), [raised([(30_000, 50_000), (50_000, 50_000)])])
   _ = dig(edit surface, east)
   expect surface.points().size == 11 and surface.points().has(point(50_000, 50_000, 10_000))
 }
 
 test "an end goes from a line that stays and only passes through it" {
   along = raised([(50_000, 30_000), (50_000, 70_000)])
-  var surface = with_lines(field_with_spur(), [along])
+  var surface = with_lines(plateau_with_spur(), [along])
   _ = surface.replace_area(area(east), [], [])
   expect surface.points().size == 7 and surface.breaklines().map(line => line.points) == [along]
 }
@@ -92,7 +82,7 @@ test "an end goes from a line that stays and only passes through it" {
 test "an end stays if its own piece lists it, or another line's trim is there" {
   hook = raised([(50_000, 50_000), (40_000, 55_000), (60_000, 55_000)])
   ramp = raised([(40_000, 45_000), (60_000, 55_000)])
-  var surface = each(with_lines(plateau(), [hook]), with_lines(field_with_spur(), [ramp]))
+  var surface = each(with_lines(plateau(), [hook]), with_lines(plateau_with_spur(), [ramp]))
   _ = dig(edit surface, east)
   expect surface.points().has(point(50_000, 50_000, 10_000))
 }

@@ -2,7 +2,7 @@
 // calls nothing in the library.
 
 import big { Integer }
-import ../pit { Point, Triangle }
+import ../pit { Point, Replacement, Triangle }
 import ./model { shuts_out, turn, xy }
 
 // The position (x / w, y / w) is kept as [x, y, w], with w positive. The function ax + by + c is
@@ -66,11 +66,11 @@ fn area_within(p: Triple, q: Triple, r: Triple) -> F64 {
   quotient(normal.dot(p), p.numbers[2].mul(a[2]).mul(b[2])) / 2.0
 }
 
-pub data Excess { volume: F64 = 0.0, greatest_depth: F64 = 0.0, overlap_count: Int = 0 }
+data Excess { volume: F64 = 0.0, greatest_depth: F64 = 0.0, overlap_count: Int = 0 }
 
 // Measures the ground of the first triangles that's above the second. Only positive numbers are
 // rounded and added, so no digits cancel.
-pub fn excess(uppers: [Triangle], lowers: [Triangle]) -> Excess {
+fn excess(uppers: [Triangle], lowers: [Triangle]) -> Excess {
   var total = Excess {}
   for upper in uppers {
     for lower in lowers {
@@ -100,4 +100,21 @@ pub fn excess(uppers: [Triangle], lowers: [Triangle]) -> Excess {
   }
 
   total
+}
+
+// The triangles that aren't among the others, whichever corner each starts at.
+fn without(triangles: [Triangle], others: [Triangle]) -> List<Triangle> {
+  triangles.filter(t => not others.any(o => [t.a, t.b, t.c].all(p => [o.a, o.b, o.c].has(p))))
+}
+
+// This is the accuracy that README.md gives.
+pub fn expect_volumes(answer: Replacement, before: [Triangle], after: [Triangle]) {
+  (gone, made) = (without(before, after), without(after, before))
+  (cut, fill) = (excess(gone, made), excess(made, gone))
+  redrawn = F64(gone.sum(t => turn(xy(t.a), xy(t.b), xy(t.c)))) / 2.0
+  block = redrawn * max(cut.greatest_depth, fill.greatest_depth)
+  tolerance = block * 1e-14 + F64(cut.overlap_count) * 0.001
+  expect answer.cut.is_near(cut.volume, tolerance) and answer.fill.is_near(fill.volume, tolerance)
+  expect cut.volume > 0.0 or answer.cut == 0.0
+  expect fill.volume > 0.0 or answer.fill == 0.0
 }

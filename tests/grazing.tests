@@ -1,10 +1,10 @@
 // Areas whose edge runs within a millimeter of a breakline.
 
 import ../pit { Point, Position, Surface }
-import ./blocks { field, raised }
-import ./helpers { in_order, level, plan, point, surface_of }
+import ./fields { plateau_with_lip }
+import ./helpers { area, in_order, level, of_lines, plan, point, raised, surface_of, with_lines }
 import ./model { Xy }
-import ./replacing { area, expect_refused, with_lines }
+import ./refusals { expect_fault }
 
 fn slope(lines: [List<Xy>]) -> Surface {
   corners = level([(0, -50_000), (100_000, -50_000), (100_000, 80_000), (0, 80_000)])
@@ -18,7 +18,7 @@ fn strip(a: Int, b: Int) -> List<Position> {
 fn lip() -> List<Xy> { [(0, 0), (100_000, 30_001)] }
 
 fn expect_grazing(surface: Surface, corners: [Position], id: Int = 1) {
-  expect_refused(surface, corners, [], [], :breakline(id), :grazes_edge)
+  expect_fault(surface, corners, [], [], :breakline(id), :grazes_edge)
 }
 
 fn lines_left(take surface: Surface, corners: [Position]) -> List<List<Point>> {
@@ -54,7 +54,7 @@ test "case 4: following the edge, ending just inside it and being 1 mm inside ar
     == [raised([(50_001, -10_000), (50_001, 15_000)])]
 
   corners = area([(20_000, 49_999), (80_000, 49_999), (80_000, 60_000), (20_000, 60_000)])
-  expect lines_left(field(), corners)
+  expect lines_left(plateau_with_lip(), corners)
     == [raised([(0, 50_000), (20_000, 50_000)]), raised([(80_000, 50_000), (100_000, 50_000)])]
 }
 
@@ -88,8 +88,8 @@ test "a line that's near one side and then another doesn't graze" {
 test "a line that goes in exactly 1 mm from a side doesn't graze, and one that's nearer does" {
   corners = area([(20_000, 0), (80_000, 0), (80_000, 40_000), (20_000, 40_000)])
   line = level([(10_000, 1), (20_000, 1), (50_000, 0), (50_000, -10_000)])
-  expect lines_left(with_lines(Surface.new(), [line]), corners) == [line[..2], line[2..]]
-  expect_grazing(with_lines(Surface.new(), [line[..1] + line[2..]]), corners)
+  expect lines_left(of_lines([line]), corners) == [line[..2], line[2..]]
+  expect_grazing(of_lines([line[..1] + line[2..]]), corners)
 }
 
 test "each old line is judged for grazing and for rounding before the next is judged at all" {
@@ -97,9 +97,9 @@ test "each old line is judged for grazing and for rounding before the next is ju
   high = [point(17_000, 29_999, 90), point(20_500, 30_000, 90)]
   grazing = level([(20_000, 6000), (50_001, 15_001), (80_000, 24_000)])
   corners = strip(6000, 24_000)
-  surface = with_lines(Surface.new(), [low, high, grazing])
-  expect_refused(surface, corners, [], [], :pieces_of(2), :two_heights)
-  expect_grazing(with_lines(Surface.new(), [low, grazing, high]), corners, 2)
+  surface = of_lines([low, high, grazing])
+  expect_fault(surface, corners, [], [], :pieces_of(2), :two_heights)
+  expect_grazing(of_lines([low, grazing, high]), corners, 2)
 }
 
 test "the least id is named, after a fault of the call's own and before lines that cross" {
@@ -109,6 +109,6 @@ test "the least id is named, after a fault of the call's own and before lines th
   surface = each(slope([ending, west, east]), slope([ending, east, west]))
   corners = strip(6000, 24_000)
   bow = level([(30_000, 30_000), (40_000, 35_000), (40_000, 30_000), (30_000, 35_000)])
-  expect_refused(surface, corners, [], [bow], :breakline(2), :grazes_edge)
-  expect_refused(surface, corners, [point(0, 0)], [], :point(0), :outside_area)
+  expect_fault(surface, corners, [], [bow], :breakline(2), :grazes_edge)
+  expect_fault(surface, corners, [point(0, 0)], [], :point(0), :outside_area)
 }

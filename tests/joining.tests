@@ -1,27 +1,13 @@
 // Joining breaklines: the cases that the owner gave, and the joins that would cross.
 
-import ../pit { Breakline, Point, Refusal, Surface, max_millimeters }
-import ./helpers { at, level, point, surface_of }
+import ../pit { Breakline, Point, Surface, max_millimeters }
+import ./fields { field_with_lip, square }
+import ./helpers { area, at, level, of_level_lines, of_lines, point, surface_of, with_lines }
 import ./model { Xy }
-import ./replacing { area, field_with_lip, square, with_lines }
-
-fn of_lines(lines: [List<Point>]) -> Surface { with_lines(Surface.new(), lines) }
-
-fn of_level_lines(lines: [List<Xy>]) -> Surface { of_lines(lines.map(line => level(line))) }
+import ./refusals { expect_join_refused }
 
 fn expect_only(surface: Surface, id: Int, points: [Point]) {
   expect surface.breaklines() == [Breakline { id, points }]
-}
-
-// The join has to be refused for this reason, and leave no trace.
-fn expect_refused(take surface: Surface, first: Int, second: Int, reason: Refusal) {
-  var before = copy surface
-  expect surface.join_breaklines(first, second) fails reason
-  expect surface.points() == before.points() and surface.triangles() == before.triangles()
-  expect surface.breaklines() == before.breaklines()
-
-  apart = level([(-900_000, 0), (-900_000, 1)])
-  expect surface.add_breakline(apart) == before.add_breakline(apart)
 }
 
 fn bend() -> List<Point> {
@@ -110,11 +96,11 @@ test "case 5: a lip's pieces are joined to the line that was surveyed between th
 test "case 6: a missing id or a ring is refused, and the first at fault is named" {
   surface =
     of_level_lines([[(0, 0), (10_000, 0)], [(0, 5000), (10_000, 5000), (0, 10_000), (0, 5000)]])
-  expect_refused(surface, 1, 9, :no_such_breakline(9))
-  expect_refused(surface, 9, 2, :no_such_breakline(9))
-  expect_refused(surface, 1, 2, :is_ring(2))
-  expect_refused(surface, 2, 9, :is_ring(2))
-  expect_refused(surface, 2, 2, :is_ring(2))
+  expect_join_refused(surface, 1, 9, :no_such_breakline(9))
+  expect_join_refused(surface, 9, 2, :no_such_breakline(9))
+  expect_join_refused(surface, 1, 2, :is_ring(2))
+  expect_join_refused(surface, 2, 9, :is_ring(2))
+  expect_join_refused(surface, 2, 2, :is_ring(2))
 }
 
 // The two squared distances are 4e22 and one more, which a float can't tell apart.
@@ -134,7 +120,7 @@ test "a straight line closes into a ring that goes there and back" {
 test "a gap can't be bridged over another line, though it may be along one or past its end" {
   halves: List<List<Xy>> = [[(0, 0), (10, 0)], [(20, 0), (30, 0)]]
   across: List<Xy> = each([(15, -5), (15, 5)], [(15, -5), (15, 0), (15, 5)])
-  expect_refused(of_level_lines(halves + [across]), 1, 2, :crosses_breakline(3))
+  expect_join_refused(of_level_lines(halves + [across]), 1, 2, :crosses_breakline(3))
 
   var surface = of_level_lines(halves + [each([(15, -5), (15, 0)], [(5, 0), (25, 0)])])
   expect surface.join_breaklines(1, 2) == 4
@@ -143,28 +129,28 @@ test "a gap can't be bridged over another line, though it may be along one or pa
 test "two halves of a ramp that end on a lip can't be joined, at a point or along a stretch" {
   south: List<Xy> = each([(6, -3), (6, 0)], [(4, -3), (4, 0), (6, 0)], [(4, -3), (4, 0)])
   surface = of_level_lines([[(0, 0), (10, 0)], south, [(6, 0), (6, 3)]])
-  expect_refused(surface, 2, 3, :crosses_breakline(1))
+  expect_join_refused(surface, 2, 3, :crosses_breakline(1))
 }
 
 test "a join is refused if the joined line would cross itself" {
   hook: List<Xy> = [(0, 0), (-10, 0), (-10, 50), (5, 50), (5, -50)]
-  expect_refused(of_level_lines([hook, [(10, 0), (90, 0)]]), 1, 2, :crosses_itself)
+  expect_join_refused(of_level_lines([hook, [(10, 0), (90, 0)]]), 1, 2, :crosses_itself)
 
   // The first line ends on itself, and the second would carry it on to the other side.
   loop_back: List<Xy> = [(-10, 0), (10, 0), (10, 10), (0, 10), (0, 0)]
-  expect_refused(of_level_lines([loop_back, [(0, 0), (0, -10)]]), 1, 2, :crosses_itself)
+  expect_join_refused(of_level_lines([loop_back, [(0, 0), (0, -10)]]), 1, 2, :crosses_itself)
 }
 
 test "a line can't be closed across itself or another" {
   zigzag: List<Xy> = [(0, 0), (10, 0), (0, 10), (10, 10)]
-  expect_refused(of_level_lines([zigzag]), 1, 1, :crosses_itself)
+  expect_join_refused(of_level_lines([zigzag]), 1, 1, :crosses_itself)
 
   cup: List<Xy> = [(0, 10), (0, 0), (10, 0), (10, 10)]
-  expect_refused(of_level_lines([cup, [(5, 5), (5, 15)]]), 1, 1, :crosses_breakline(2))
+  expect_join_refused(of_level_lines([cup, [(5, 5), (5, 15)]]), 1, 1, :crosses_breakline(2))
 }
 
 // At (0, 0) it's the ring's first point that would go from one side of the other line to the other.
 test "lines that meet at both ends can't be joined if the ring would cross at the far pair" {
   halves: List<List<Xy>> = [[(0, 0), (10, -5), (20, 0)], [(20, 0), (10, 5), (0, 0)]]
-  expect_refused(of_level_lines(halves + [[(-5, 0), (5, 0)]]), 1, 2, :crosses_breakline(3))
+  expect_join_refused(of_level_lines(halves + [[(-5, 0), (5, 0)]]), 1, 2, :crosses_breakline(3))
 }

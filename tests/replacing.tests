@@ -1,27 +1,11 @@
 // The cases that the owner gave for replacing an area.
 
-import ../pit { Breakline, Fault, Item, LinePoint, Point, Position, Problem, RemovedLine, Surface }
-import ./helpers { at, in_order, level, point, surface_of }
-import ./model { Xy }
-
-pub fn area(corners: [Xy]) -> List<Position> { corners.map(((x, y)) => at(x, y)) }
-
-pub const square = [(20_000, 20_000), (80_000, 20_000), (80_000, 80_000), (20_000, 80_000)]
+import ../pit { Breakline, LinePoint, Point, Position, RemovedLine }
+import ./fields { field, field_with_lip, square }
+import ./helpers { area, at, in_order, level, of_lines, point, surface_of, with_lines }
+import ./refusals { expect_fault }
 
 fn notched() -> List<Position> { area(square[..3]) + [at(50_000, 40_000)] + area(square[3..]) }
-
-fn field() -> Surface {
-  surface_of(level([(0, 0), (100_000, 0), (100_000, 100_000), (0, 100_000)]))
-}
-
-pub fn with_lines(take surface: Surface, lines: [List<Point>]) -> Surface {
-  for line in lines { _ = surface.add_breakline(line) }
-  surface
-}
-
-pub fn field_with_lip() -> Surface {
-  with_lines(field(), [[point(0, 50_000, 10_000), point(100_000, 50_000, 20_000)]])
-}
 
 fn northward() -> List<Point> { level([(50_000, 30_000), (50_000, 70_000)]) }
 
@@ -31,24 +15,6 @@ fn west_piece() -> Breakline {
 
 fn east_piece(id: Int) -> Breakline {
   Breakline { id, points: [point(80_000, 50_000, 18_000), point(100_000, 50_000, 20_000)] }
-}
-
-// The replacement has to be refused for this, and leave no trace.
-pub fn expect_refused(
-  take surface: Surface,
-  corners: [Position],
-  points: [Point],
-  lines: [List<Point>],
-  item: Item,
-  problem: Problem,
-) {
-  var before = copy surface
-  expect surface.replace_area(corners, points, lines) fails :cannot_replace(Fault { item, problem })
-  expect surface.points() == before.points() and surface.triangles() == before.triangles()
-  expect surface.breaklines() == before.breaklines()
-
-  apart = level([(-900_000, 0), (-900_000, 1)])
-  expect surface.add_breakline(apart) == before.add_breakline(apart)
 }
 
 test "case 1: a bench is dug into level ground" {
@@ -96,7 +62,7 @@ test "case 3: a ring leaves one piece, a line on the edge stays, and one inside 
 }
 
 test "case 4: a trim that's halfway between two positions goes to the lesser" {
-  var surface = with_lines(Surface.new(), [[point(0, 0), point(100_000, 50_000, 30_000)]])
+  var surface = of_lines([[point(0, 0), point(100_000, 50_000, 30_000)]])
   _ = surface.replace_area(
     area([(20_001, 0), (80_000, 0), (80_000, 80_000), (20_001, 80_000)]),
     [],
@@ -141,7 +107,7 @@ test "case 6: a peak is taken away, and its slopes outside the area count too" {
 test "cut counts the ground that's bridged over a bay in the survey's edge" {
   meters = [(0, 0), (200, 0), (200, 50), (50, 50), (50, 200), (0, 200), (0, 0)]
   ring = meters.map(((x, y)) => point(x * 1000, y * 1000, 10_000))
-  var surface = with_lines(Surface.new(), [ring])
+  var surface = of_lines([ring])
   corners = [(190_000, 40_000), (200_000, 40_000), (200_000, 50_000), (190_000, 50_000)]
   points = corners.map(((x, y)) => point(x, y, if (x, y) == corners[2] { 0 } else { 10_000 }))
   answer = surface.replace_area(area(corners), points, [])
@@ -162,8 +128,8 @@ test "ground that drops out of the outline isn't cut, though the volume loses it
 
 test "case 7: a refusal names what's at fault, and changes nothing" {
   bow = area([square[0], square[2], square[1], square[3]])
-  expect_refused(field_with_lip(), bow, [], [], :corner(2), :edge_meets_itself)
-  expect_refused(
+  expect_fault(field_with_lip(), bow, [], [], :corner(2), :edge_meets_itself)
+  expect_fault(
     field_with_lip(),
     area(square),
     [point(80_001, 50_000)],
@@ -174,18 +140,11 @@ test "case 7: a refusal names what's at fault, and changes nothing" {
 
   start = LinePoint { line: 0, index: 0 }
   over_notch = level([(25_000, 60_000), (75_000, 60_000)])
-  expect_refused(field_with_lip(), notched(), [], [over_notch], :leg(start), :outside_area)
+  expect_fault(field_with_lip(), notched(), [], [over_notch], :leg(start), :outside_area)
 
   lines = [northward(), level([(30_000, 40_000), (70_000, 40_000)])]
-  expect_refused(field_with_lip(), area(square), [], lines, :line(1), :crosses(:line(0)))
+  expect_fault(field_with_lip(), area(square), [], lines, :line(1), :crosses(:line(0)))
 
   above = [point(50_000, 30_000, 1)]
-  expect_refused(
-    field_with_lip(),
-    area(square),
-    above,
-    lines[..1],
-    :line_point(start),
-    :two_heights,
-  )
+  expect_fault(field_with_lip(), area(square), above, lines[..1], :line_point(start), :two_heights)
 }

@@ -2,7 +2,7 @@
 
 import random
 import ../../pit { Point, Replacement, Triangle }
-import ../../tests/areas { expect_volumes }
+import ../../tests/earthwork_model { expect_volumes }
 import ../../tests/terrain { Kind, Terrain }
 import ../geometry { Millimeters, Spot }
 
