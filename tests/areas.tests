@@ -3,10 +3,10 @@
 import ../pit { Fault, Point, max_millimeters }
 import ./area_model { depth_at, goes_outside, replaced }
 import ./earthwork_model { expect_volumes }
-import ./edits { Trial, Width, edited_trial, new_trial }
 import ./helpers { area, plan }
 import ./model { Xy, turn, xy }
 import ./terrain { Kind }
+import ./trial { Trial, Width, edited_trial, new_trial }
 
 // Most have their corners in order around their middle, which seldom makes the edge meet itself.
 fn some_corners(edit trial: Trial) -> List<Xy> {

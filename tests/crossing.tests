@@ -2,10 +2,10 @@
 
 import random
 import ../pit { Refusal, Surface }
-import ./edits { new_trial }
 import ./helpers { level, plan }
 import ./model { Xy, is_on_segment, is_ring, lines_cross }
 import ./terrain { Kind, Terrain }
+import ./trial { new_trial }
 
 // No two of these steps cut through each other, so lines only meet where both have a stop.
 const steps = [(1, 0), (1, 1), (0, 1), (-1, 0), (-1, -1), (0, -1)]

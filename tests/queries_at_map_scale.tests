@@ -2,11 +2,11 @@
 
 import ../core/contours { ContourPoint }
 import ../pit { Triangle, max_millimeters }
-import ./edits { Trial, Width, edited_trial }
 import ./exact { Fraction, Mark }
 import ./helpers { at }
 import ./model { Xy, corners }
 import ./terrain { Kind }
+import ./trial { Trial, Width, edited_trial }
 
 // A few units in the last place of a float, as a share of its size.
 const rounding = 1e-15

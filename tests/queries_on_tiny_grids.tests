@@ -1,10 +1,11 @@
-// Compares each query with the model, on surfaces that have had random edits.
+// Compares each query with a model in floats, on edited surfaces that are a few millimeters across.
+// They are small enough to try every position and every level.
 
 import ../core/contours { ContourPoint }
 import ../core/section { Station }
-import ./edits { Width, edited_trial }
 import ./helpers { at, is_close }
 import ./model { Mark, Xy, contour_pieces, distance, height_near }
+import ./trial { Width, edited_trial }
 
 fn are_close(first: F64?, second: F64?) -> Bool {
   if first is some(a) and second is some(b) { is_close(a, b) } else { first == second }
