@@ -1,5 +1,5 @@
-// A slow and obvious account of replacing an area, written from the ticket. It calls nothing in the
-// library, and is exact at any coordinates.
+// A slow and obvious account of replacing an area, written from its rules and not its code. It
+// calls nothing in the library, and is exact at any coordinates.
 
 import ../pit { Fault, Item, LinePoint, Point, Problem, RemovedLine }
 import ./exact { Fraction, Mark, mark_between, ratio }

@@ -57,7 +57,7 @@ fn try_replacing(edit trial: Trial, corners: [Xy], points: [Point], lines: [List
   expect answer.line_ids == outcome.line_ids and answer.removed == outcome.removed
   trial.model = outcome.model
 
-  // This much is the ticket's own rule, and needs only the model's word for what's inside.
+  // This much always has to hold, and needs only the model's word for what's inside.
   (old_points, new_points) = (before.points(), trial.surface.points())
   given = points + lines.flat_map(line => line)
   expect new_points.all(p => depth_at(corners, xy(p)) <= 0 or given.has(p))

@@ -17,7 +17,7 @@ fn dig(
   surface.replace_area(area(block), level(block) + points, lines)
 }
 
-test "case 1: two blocks leave the same ground in either order, or as one area" {
+test "two blocks leave the same ground in either order, or as one area" {
   var surface = plateau_with_lip(), at_once = plateau_with_lip()
   (first, second) = each((west, east), (east, west))
   _ = dig(edit surface, first)
@@ -39,14 +39,14 @@ test "a gap of a millimeter between two blocks leaves the lip standing in it" {
     .has(Breakline { id: 4, points: raised([(50_000, 50_000), (50_001, 50_000)]) })
 }
 
-test "case 2: an end stays if the call gives its position" {
+test "a removed line's end stays on the edge if the call gives its position" {
   var surface = plateau_with_lip()
   _ = dig(edit surface, west)
   _ = dig(edit surface, east, [point(50_000, 50_000, 3000)])
   expect surface.points().has(point(50_000, 50_000, 3000))
 }
 
-test "case 2: an end goes if a new line only passes through it" {
+test "an end goes if a new line only passes through it" {
   var surface = plateau_with_lip()
   _ = dig(edit surface, west)
   _ = dig(edit surface, east, [], [[point(50_000, 40_000), point(50_000, 60_000)]])
@@ -59,14 +59,14 @@ fn plateau_with_spur() -> Surface {
   surface
 }
 
-test "case 2: a surveyed end goes too, and any other point on the edge stays" {
+test "a surveyed end goes too, and any other point on the edge stays" {
   var surface = plateau_with_spur()
   _ = dig(edit surface, east)
   expect in_order(surface.points())
     == in_order(plateau().points() + level(east) + raised([(80_000, 50_000)]))
 }
 
-test "case 2: an end stays if another line lists it" {
+test "an end stays if another line lists it" {
   var surface = with_lines(plateau_with_spur(), [raised([(30_000, 50_000), (50_000, 50_000)])])
   _ = dig(edit surface, east)
   expect surface.points().size == 11 and surface.points().has(point(50_000, 50_000, 10_000))

@@ -33,22 +33,22 @@ fn expect_unchanged(before: Surface, corners: [Position]) {
   expect in_order(surface.points()) == in_order(before.points()) and plan(surface) == plan(before)
 }
 
-test "case 3: an area that's drawn along a slanting lip is refused" {
+test "an area that's drawn along a slanting lip is refused" {
   expect_grazing(slope([lip()]), strip(each(6000, 6001), 24_000))
 }
 
-test "case 3: an area that misses the lip, or has it 2 mm inside, is accepted" {
+test "an area that misses the lip, or has it 2 mm inside, is accepted" {
   expect_unchanged(slope([lip()]), strip(6001, 24_001))
   expect lines_left(slope([lip()]), strip(5998, 23_998))
     == [raised([(0, 0), (20_000, 6000)]), raised([(80_000, 24_001), (100_000, 30_001)])]
 }
 
-test "case 4: a line may graze over several legs" {
+test "a line may graze over several legs" {
   line = [(0, 0), (20_000, 6000), (50_001, 15_001), (80_000, 24_000), (100_000, 30_000)]
   expect_grazing(slope([line]), strip(6000, 24_000))
 }
 
-test "case 4: following the edge, ending just inside it and being 1 mm inside aren't grazing" {
+test "following the edge, ending just inside it and being 1 mm inside aren't grazing" {
   expect_unchanged(slope([[(0, 0), (100_000, 30_000)]]), strip(6000, 24_000))
   expect lines_left(slope([[(50_001, -10_000), (50_001, 15_001)]]), strip(6000, 24_000))
     == [raised([(50_001, -10_000), (50_001, 15_000)])]

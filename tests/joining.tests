@@ -1,4 +1,4 @@
-// Joining breaklines: the cases that the owner gave, and the joins that would cross.
+// Joining breaklines: worked examples, and the joins that would cross.
 
 import ../pit { Breakline, Point, Surface, max_millimeters }
 import ./fields { field_with_lip, square }
@@ -14,7 +14,7 @@ fn bend() -> List<Point> {
   [point(0, 0, 1000), point(10_000, 0, 2000), point(20_000, 5000, 3000)]
 }
 
-test "case 1: lines whose ends meet list that point once, and their ids are gone" {
+test "lines whose ends meet list that point once, and their ids are gone" {
   var surface = of_lines([bend()[..2], bend()[1..]])
   (first, second) = each((1, 2), (2, 1))
   expect surface.join_breaklines(first, second) == 3
@@ -23,7 +23,7 @@ test "case 1: lines whose ends meet list that point once, and their ids are gone
   expect surface.remove_breakline(2) fails :no_such_breakline(2)
 }
 
-test "case 1: the joined line runs the way that the first did" {
+test "the joined line runs the way that the first did" {
   var surface = of_lines([bend()[..2], bend()[1..].reversed()])
   (first, second, points) = each((1, 2, bend()), (2, 1, bend().reversed()))
   expect surface.join_breaklines(first, second) == 3
@@ -38,7 +38,7 @@ fn lip_with_gap() -> Surface {
   with_lines(surface_of(level([(50_000, 40_000), (50_000, 60_000)])), [lip()[..2], lip()[2..]])
 }
 
-test "case 2: a straight leg bridges the gap, and the ground follows it" {
+test "a straight leg bridges the gap, and the ground follows it" {
   var surface = lip_with_gap()
   expect surface.height_at(at(50_000, 50_000)) == 0.0
   expect surface.join_breaklines(1, 2) == 3
@@ -46,7 +46,7 @@ test "case 2: a straight leg bridges the gap, and the ground follows it" {
   expect surface.height_at(at(50_000, 50_000)) == 10_000.0 and surface.points().size == 6
 }
 
-test "case 2: a point on that leg keeps its height, isn't listed, and can be removed" {
+test "a point on that leg keeps its height, isn't listed, and can be removed" {
   var surface = lip_with_gap()
   surface.add_points([point(50_000, 50_000, 4000)])
   expect surface.join_breaklines(1, 2) == 3
@@ -56,7 +56,7 @@ test "case 2: a point on that leg keeps its height, isn't listed, and can be rem
   expect surface.height_at(at(50_000, 50_000)) == 10_000.0
 }
 
-test "case 3: a tie goes to the first line's last point, and one id twice makes a ring" {
+test "a tie goes to the first line's last point, and one id twice makes a ring" {
   var surface = of_level_lines([[(0, 0), (10_000, 0)], [(0, 5000), (10_000, 5000)]])
   points = level([(0, 0), (10_000, 0), (10_000, 5000), (0, 5000)])
   expect surface.join_breaklines(1, 2) == 3
@@ -65,13 +65,13 @@ test "case 3: a tie goes to the first line's last point, and one id twice makes 
   expect_only(surface, 4, points + [point(0, 0)])
 }
 
-test "case 3: a tie then goes to the second line's first point" {
+test "a tie then goes to the second line's first point" {
   var surface = of_level_lines([[(0, 0), (10_000, 0)], [(20_000, 5000), (20_000, -5000)]])
   expect surface.join_breaklines(1, 2) == 3
   expect_only(surface, 3, level([(0, 0), (10_000, 0), (20_000, 5000), (20_000, -5000)]))
 }
 
-test "case 4: lines that meet at both ends make a ring, and no triangle changes" {
+test "lines that meet at both ends make a ring, and no triangle changes" {
   var surface = of_level_lines([
     [(0, 0), (10_000, 0), (10_000, 10_000)],
     [(0, 0), (0, 10_000), (10_000, 10_000)],
@@ -83,7 +83,7 @@ test "case 4: lines that meet at both ends make a ring, and no triangle changes"
   expect surface.triangles() == triangles
 }
 
-test "case 5: a lip's pieces are joined to the line that was surveyed between them" {
+test "a lip's pieces are joined to the line that was surveyed between them" {
   var surface = field_with_lip()
   middle = [point(30_000, 50_000, 5000), point(70_000, 50_000, 5000)]
   _ = surface.replace_area(area(square), [], [middle])
@@ -93,7 +93,7 @@ test "case 5: a lip's pieces are joined to the line that was surveyed between th
   expect_only(surface, 6, west[..] + middle + east)
 }
 
-test "case 6: a missing id or a ring is refused, and the first at fault is named" {
+test "a missing id or a ring is refused, and the first at fault is named" {
   surface =
     of_level_lines([[(0, 0), (10_000, 0)], [(0, 5000), (10_000, 5000), (0, 10_000), (0, 5000)]])
   expect_join_refused(surface, 1, 9, :no_such_breakline(9))

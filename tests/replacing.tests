@@ -1,4 +1,4 @@
-// The cases that the owner gave for replacing an area.
+// Worked examples of replacing an area.
 
 import ../pit { Breakline, LinePoint, Point, Position, RemovedLine }
 import ./fields { field, field_with_lip, square }
@@ -17,7 +17,7 @@ fn east_piece(id: Int) -> Breakline {
   Breakline { id, points: [point(80_000, 50_000, 18_000), point(100_000, 50_000, 20_000)] }
 }
 
-test "case 1: a bench is dug into level ground" {
+test "a bench is dug into level ground" {
   var surface = field()
   surface.add_points([point(50_000, 50_000)])
   floor = [(30_000, 30_000), (70_000, 30_000), (70_000, 70_000), (30_000, 70_000), (30_000, 30_000)]
@@ -27,7 +27,7 @@ test "case 1: a bench is dug into level ground" {
   expect answer.cut.is_near(76_000e9 / 3.0, 1.0) and answer.fill == 0.0
 }
 
-test "case 2: a lip is trimmed at both sides of the area, whichever way its corners run" {
+test "a lip is trimmed at both sides of the area, whichever way its corners run" {
   var surface = field_with_lip()
   answer = surface.replace_area(each(area(square), area(square).reversed()), [], [northward()])
   expect answer.line_ids == [4] and answer.removed == [RemovedLine { id: 1, pieces: [2, 3] }]
@@ -36,7 +36,7 @@ test "case 2: a lip is trimmed at both sides of the area, whichever way its corn
   expect surface.remove_breakline(1) fails :no_such_breakline(1)
 }
 
-test "case 2: a lip keeps a piece in the area's notch" {
+test "a lip keeps a piece in the area's notch" {
   var surface = field_with_lip()
   answer = surface.replace_area(notched(), [], [])
   middle = Breakline {
@@ -48,7 +48,7 @@ test "case 2: a lip keeps a piece in the area's notch" {
   expect surface.breaklines() == [west_piece(), middle, east_piece(4)]
 }
 
-test "case 3: a ring leaves one piece, a line on the edge stays, and one inside goes" {
+test "a ring leaves one piece, a line on the edge stays, and one inside goes" {
   ring = [(10_000, 10_000), (50_000, 10_000), (50_000, 50_000), (10_000, 50_000), (10_000, 10_000)]
   along = level([(80_000, 10_000), (80_000, 90_000)])
   var surface =
@@ -61,7 +61,7 @@ test "case 3: a ring leaves one piece, a line on the edge stays, and one inside 
   expect surface.points().size == 11 and answer.cut == 0.0 and answer.fill == 0.0
 }
 
-test "case 4: a trim that's halfway between two positions goes to the lesser" {
+test "a trim that's halfway between two positions goes to the lesser" {
   var surface = of_lines([[point(0, 0), point(100_000, 50_000, 30_000)]])
   _ = surface.replace_area(
     area([(20_001, 0), (80_000, 0), (80_000, 80_000), (20_001, 80_000)]),
@@ -74,7 +74,7 @@ test "case 4: a trim that's halfway between two positions goes to the lesser" {
   ]
 }
 
-test "case 4: a trim isn't rounded into the area, and its height follows a point on the leg" {
+test "a trim isn't rounded into the area, and its height follows a point on the leg" {
   var surface = with_lines(surface_of([point(30_000, 0, 9000)]), [level([(0, 0), (100_000, 0)])])
   corners = area([(50_000, -1000), (60_000, -1000), (60_000, 4000), (50_003, 4000)])
   line = level([(50_003, 4000), (50_000, -1000)])
@@ -86,7 +86,7 @@ test "case 4: a trim isn't rounded into the area, and its height follows a point
   ]
 }
 
-test "case 5: the whole survey is replaced by a wider one, whose new ground isn't counted" {
+test "the whole survey is replaced by a wider one, whose new ground isn't counted" {
   var surface = field()
   corners = area([(-10_000, -10_000), (210_000, -10_000), (210_000, 210_000), (-10_000, 210_000)])
   west = [point(0, 0, -10_000), point(0, 100_000, -10_000)]
@@ -96,7 +96,7 @@ test "case 5: the whole survey is replaced by a wider one, whose new ground isn'
   expect in_order(surface.points()) == west[..] + east
 }
 
-test "case 6: a peak is taken away, and its slopes outside the area count too" {
+test "a peak is taken away, and its slopes outside the area count too" {
   var surface = field()
   surface.add_points([point(50_000, 50_000, 30_000)])
   answer = surface.replace_area(area(square), [], [])
@@ -126,7 +126,7 @@ test "ground that drops out of the outline isn't cut, though the volume loses it
   expect surface.volume_above(0) == 55_000e9 and surface.height_at(at(70_000, 0)) is none
 }
 
-test "case 7: a refusal names what's at fault, and changes nothing" {
+test "a refusal names what's at fault, and changes nothing" {
   bow = area([square[0], square[2], square[1], square[3]])
   expect_fault(field_with_lip(), bow, [], [], :corner(2), :edge_meets_itself)
   expect_fault(

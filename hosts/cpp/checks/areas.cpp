@@ -16,7 +16,7 @@ static Points grid(int64_t start, int64_t end, int64_t z, int64_t shift = 0) {
   return points;
 }
 
-// Case 8 of the ticket. The floor then goes on down, so that the least of several times can be taken.
+// Lowers a floor of 10,000 points by a meter a week, and returns the least time that a week took.
 static double dig_a_week(pit::Surface &surface) {
   Positions area = positions_of(square(449'500, 549'500));
   double least = INFINITY;

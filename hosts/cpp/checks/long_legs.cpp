@@ -25,7 +25,7 @@ static void a_lip_that_leaves_a_row() {
   CHECK(lip <= max_ratio * load);
 }
 
-// Removing the breakline isn't timed, and nor is adding one that grazes a row. Both can take a flip
+// Removing the breakline isn't timed, and nor is adding one that skims a row. Both can take a flip
 // for each pair of points, as README.md says.
 static bool is_quick_along(const Strip &strip) {
   pit::Surface surface;
@@ -33,7 +33,7 @@ static bool is_quick_along(const Strip &strip) {
   bool is_quick = true;
   edit_along(surface, strip, [&](const std::string &edit, auto call) {
     double ratio = seconds(call) / load;
-    if (ratio <= max_ratio || (strip.grazes && edit == "add the breakline")) return;
+    if (ratio <= max_ratio || (strip.skims_a_row && edit == "add the breakline")) return;
     std::printf("%s: %s: %.0f times as long as loading\n", strip.name.c_str(), edit.c_str(), ratio);
     is_quick = false;
   });

@@ -34,7 +34,7 @@ static void release(void *block) {
 }
 
 // A straight lip of 500 m, which drifts across one row of a grid of 25 cm.
-static void a_lip_that_grazes_a_grid() {
+static void a_lip_that_skims_a_grid() {
   Points points;
   for (int64_t y = 0; y <= 750; y += 250)
     for (int64_t x = 0; x <= 500'000; x += 250) points.push_back({x, y, 0});
@@ -69,6 +69,6 @@ int main() {
   static const pit_Allocator counting = {allocate, allocate_zeros, resize, release};
   pit_use_allocator(&counting);
   for (const Strip &strip : strips(1000)) every_edit_along(strip);
-  a_lip_that_grazes_a_grid();
+  a_lip_that_skims_a_grid();
   CHECK(bytes_held == 0);
 }

@@ -97,7 +97,7 @@ static void grid_survey() {
 
   pit::Surface surface;
   print_time("load a grid of 1,000,000 points", [&] { surface.add_points(points); });
-  print_time("add a breakline that grazes two whole rows", [&] {
+  print_time("add a breakline that skims two whole rows", [&] {
     surface.add_breakline({ground(0, 500'000), ground(width, 501'000)});
   });
   CHECK(surface.triangles().size() == 2 * 999 * 999);

@@ -12,7 +12,7 @@ struct Strip {
   std::string name;
   Points points;
   pit::Point from, to;
-  bool grazes;  // The breakline drifts through a straight row, or from one all the way to the next.
+  bool skims_a_row;  // The breakline drifts through a straight row, or from one all the way to the next.
 };
 
 // Each strip has two rows of points to the south of the breakline and two to its north. The rows are
@@ -36,8 +36,8 @@ inline std::vector<Strip> strips(int64_t columns) {
           std::string name = "bend " + std::to_string(bend) + ", roughness " + std::to_string(roughness) +
                              ", from " + std::to_string(start) + " to " + std::to_string(end);
           int ends_in_line = (start % gap == 0) + (end % gap == 0);
-          bool grazes = bend == 0 && start != end && ends_in_line >= (roughness ? 1 : 2);
-          all.push_back({name, points, {-spacing, start, 0}, {(columns + 1) * spacing, end, 0}, grazes});
+          bool skims_a_row = bend == 0 && start != end && ends_in_line >= (roughness ? 1 : 2);
+          all.push_back({name, points, {-spacing, start, 0}, {(columns + 1) * spacing, end, 0}, skims_a_row});
         }
     }
   return all;
