@@ -31,7 +31,6 @@ pub fn Mesh.walk(self, start: Place, from: Spot, to: Spot, visit: fn(Place)) -> 
   if from == to { return start }
 
   line = Line { from, to }
-  proof plane.ends_are_on_line(:at(from), :at(to))
   proof if starts_well { walk_starts(layout, start, line, line.end()) }
   var place = start
   loop {

@@ -184,7 +184,6 @@ proof fn two_corners(corner: Corner, apex: Spot, spot: Spot) {
 
   (off_east, off_north) = (pull_east(a, b, c) - east, pull_north(a, b, c) - north)
   unfold pull_east(a, b, c)
-  unfold pull_north(a, b, c)
   prove -square * (1 << 45) <= off_east <= square * (1 << 45) by { cases corner }
   prove -square * (1 << 45) <= off_north <= square * (1 << 45)
   prove if slope.at(:at(spot)) > 0 { x * east + y * north >= cube }

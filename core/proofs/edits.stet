@@ -37,7 +37,6 @@ proof fn rewired(before: Layout, after: Layout, touched: [Int]) {
     touched.has(e) or (after.is_linked(e) and after.keeps_triangle(before, e))
   } by {
     wired_at(before, e)
-    if before.is_live(e) { prove not touched.has(before.previous(e)) }
   }
 }
 

@@ -260,6 +260,4 @@ proof fn renaming_keeps_legs(before: Mesh, after: Mesh, vertex: Int, renamed: In
   require identical(after.fixed, before.fixed)
 
   claim after.keeps_legs(before)
-
-  legs_stay(before, after)
 }

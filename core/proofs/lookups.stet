@@ -128,7 +128,6 @@ proof fn end_is_furthest(layout: Layout, place: Place, line: Line, step: Step, q
   claim layout.progress(step.reaches, line, q) <= layout.progress(step.reaches, line, line.end())
 
   (from, to) = (Site.at(line.from), Site.at(line.to))
-  unfold layout.is_step(place, line, step)
   plane.pair_symmetries(from, to, q)
   if step.reaches is :vertex(vertex) { plane.pair_symmetries(layout.site(vertex), to, q) }
 

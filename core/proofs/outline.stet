@@ -168,7 +168,6 @@ proof fn leads_along_rim(layout: Layout, edge: Int, spoke: Int) {
   sound_at(layout, edge)
   spoke_facts(layout, spoke)
   (a, b, c) = (layout.first(edge), layout.second(edge), layout.third(edge))
-  site_kinds(layout, edge)
   if a is :at(from) and b is :at(to) and c is :corner(corner) and site is :at(spot) {
     plane.circle_is_line(from, to, corner, spot)
   }
@@ -176,13 +175,6 @@ proof fn leads_along_rim(layout: Layout, edge: Int, spoke: Int) {
   if a is :corner(from) and b is :corner(to) { plane.corners_have_one_side(from, to, c, site) }
   sound_at(layout, back)
   plane.across_edge(a, b, c, layout.third(back), site)
-}
-
-proof fn site_kinds(layout: Layout, edge: Int) {
-  require layout.is_sound(), layout.is_inner(edge)
-  claim (layout.first(edge) is :at(_)) == (layout.origin(edge) >= corner_count)
-  claim (layout.second(edge) is :at(_)) == (layout.target(edge) >= corner_count)
-  claim (layout.third(edge) is :at(_)) == (layout.apex(edge) >= corner_count)
 }
 
 // The next triangle has a deeper circle, or the same circle with fewer vertices left on the way.

@@ -143,10 +143,10 @@ pub proof fn weights_across(a: Site, b: Site, c: Site, from: Site, to: Site, q: 
   (u, v, w) = (area_to(b, c, q), area_to(c, a, q), area_to(a, b, q))
   prove u * exact_area(from, to, a) + v * exact_area(from, to, b) + w * exact_area(from, to, c)
     == exact_area(a, b, c) * area_to(from, to, q)
+
+  // These turn each of the equation's four terms into a sign.
   sign_of_product(u, exact_area(from, to, a))
   sign_of_product(v, exact_area(from, to, b))
-
-  // Like the two above, these turn the equation's terms into signs.
   sign_of_product(w, exact_area(from, to, c))
   sign_of_product(exact_area(a, b, c), area_to(from, to, q))
 }
@@ -214,8 +214,6 @@ pub proof fn frame_winds(q: Probe) {
       + winding(:corner(2), :corner(1), q)
       + winding(:corner(0), :corner(2), q)
     == -1
-
-  triangle_winds(:corner(0), :corner(1), :corner(2), q)
 }
 
 // Between a and b, and at neither.

@@ -45,7 +45,6 @@ proof fn renaming_is_sound(before: Layout, after: Layout, vertex: Int, renamed: 
   prove every e in 0..after.halves.size {
     after.is_linked(e) and (not after.is_inner(e) or after.is_upright(e))
   } by {
-    renamed_at(before, after, vertex, renamed, before.next(e))
     if before.is_inner(e) { sound_at(before, e) }
   }
 }

@@ -82,8 +82,6 @@ spec fn Layout.is_ear(self, spoke: Int) -> Bool {
 proof fn ear_is_flippable(layout: Layout, spoke: Int) {
   require layout.is_wired(), layout.origin(spoke) >= corner_count, layout.is_ear(spoke)
   claim layout.has_two_apexes(spoke)
-
-  spoke_facts(layout, spoke)
 }
 
 proof fn after_ear(before: Layout, after: Layout, vertex: Int, spoke: Int) {

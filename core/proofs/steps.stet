@@ -164,7 +164,6 @@ proof fn step_enters(layout: Layout, place: Place, line: Line, step: Step, q: Pr
   require layout.is_step(place, line, step), line.passes(q), layout.is_past(place, line, q)
   claim layout.is_past(step.through, line, q)
 
-  unfold layout.is_step(place, line, step)
   if place is :vertex(_) and step.through is :face(edge) {
     beside_vertex(line, layout.first(edge), layout.second(edge), q)
     beside_vertex(line, layout.first(edge), layout.third(edge), q)
@@ -178,7 +177,6 @@ proof fn beside_vertex(line: Line, a: Site, b: Site, q: Probe) {
 
   plane.along_line(:at(line.from), :at(line.to), a, b, a, q)
   plane.along_line(:at(line.from), :at(line.to), b, a, a, q)
-  plane.turn_symmetries(a, b, a)
 }
 
 proof fn step_lands(layout: Layout, place: Place, line: Line, step: Step, q: Probe) {
@@ -195,7 +193,6 @@ proof fn step_lands(layout: Layout, place: Place, line: Line, step: Step, q: Pro
   step_enters(layout, place, line, step, q)
   if step.through is :edge(edge) {
     beside_vertex(line, layout.first(edge), layout.second(edge), q)
-    plane.pair_symmetries(:at(line.from), :at(line.to), q)
   }
 
   if step.through is :face(face) {
