@@ -26,42 +26,60 @@
 
 ## Other rules
 ### Points and breaklines
-- The latest height at a position wins, on a breakline too. So a new breakline that meets a lip at
-  one of its points, but 5 m lower, pulls that point of the lip down.
 - One call that gives two heights at the same x and y is refused, since the surface can't hold a
   vertical wall. A point or a position that's simply repeated counts once.
-- A point that lies exactly on a breakline keeps its own height, and the breakline goes through it,
-  whichever came first. Unless a breakline lists it, it can be removed again.
-- A breakline whose last point repeats its first is a ring.
+- A breakline goes through any point that lies exactly on it, at that point's height, whichever came
+  first. Unless a breakline lists the point, it can be removed again.
 - Breakline ids count up from 1.
 
 ### Crossing
+- Lines may touch, and may share a stretch, which is the whole of one unbroken run along which they
+  follow the same course. It may turn corners, and they may run it in opposite directions and list
+  different points on it. Each pair of lines, and each stretch, is judged by itself.
+- Two lines, or two parts of one, cross along a stretch if both go on beyond both of its ends, and one
+  is on the other's left at one end and on its right at the other.
+- So a stretch is excused if either line ends while following it, even at one of its ends. Coming back
+  later to end on the same ground is no excuse.
+- A line that turns straight back counts as ending there and starting again. A ring has no end, and
+  two rings that never part don't cross.
 - A line that crosses both itself and another is refused for crossing itself. If it crosses several
   others, the refusal names the first that's found going along it, which may not be the nearest.
-- A stretch is excused by a line's end only if the line ends while it's following that stretch. One
-  that crosses, and later comes back to end on the same ground, is still refused.
 
 ### Replacing an area
-- A replacement with several faults is refused for the first in this order: the area, the new points,
-  each new line by itself, grazing and rounding the trims, and then lines that cross. Old breaklines
-  are judged in order of id, each for grazing and then for rounding.
-- Grazing is judged against one side at a time, from a corner to the next. A line that's exactly 1 mm
-  from that side anywhere, even just where it goes in or comes out, doesn't graze.
-- A breakline that touches the area's edge from inside has met it, as far as grazing goes. It leaves
-  no piece there, and adds no point.
-- Two trims that would give one position two heights aren't refused if the call gives it one, or if it
-  has an old point.
-- A removed line's end stays on the edge, at its old height, if another line's trim lands on it.
-- A piece that runs through a ring's first point starts where it leaves the area, so it's that ring's
-  last piece. One that starts at the first point is its first.
-- A piece that ends where it starts is a ring, and is judged for crossing as one.
-- If a piece would cross a new line, the refusal blames the old breakline, and names the new line too.
+- The corners may run either way. The edge isn't inside the area, and doesn't become a breakline. A
+  line that only follows it, or touches it from outside, is left alone.
+- A removed line's end goes from the edge, whether it was surveyed or trimmed, unless the call gives
+  that position or a breakline lists it afterwards. If another line's trim lands on it, it stays at its
+  old height.
+- A trimmed leg ends at the nearest position that isn't inside, of those found by rounding x and y up or
+  down. It has the old ground's height there, unless it ends at an old point or a new one. The piece
+  also lists the points that lay on its part of that leg, but gains none on its other legs.
+- A trim refuses the call if every position around it is inside, if its piece would cross a line, or if
+  two trims give two heights to a position that has no old or new point. If a piece would cross a new
+  line, the refusal blames the old breakline, and names the new line too.
+- A breakline grazes if it goes inside from the edge, meets the edge again, and all that way is less
+  than 1 mm from one and the same side, which runs from a corner to the next. Exactly 1 mm away isn't
+  grazing, even if that's only where it goes in or comes out. A ring's first point doesn't interrupt it.
+- A breakline that touches the edge from inside has met it, as far as grazing goes. It leaves no piece
+  there, and adds no point.
+- Fresh ids go to the pieces first, by old id and then along the old line, and then to the new lines. A
+  piece that starts at a ring's first point is its first, and one that runs through that point is its
+  last. A piece that ends where it starts is a ring.
+- A call with several faults is refused for the first in this order: the area, the new points, each new
+  line by itself, grazing and rounding the trims, and then lines that cross. Old breaklines are judged
+  in order of id, each for grazing and then for rounding.
 
 ### Joining
-- Only the nearest pair of ends is tried. If that line would cross, the join is refused, even where
-  another pair wouldn't.
-- Where one of the two lines would cross the other, the joined line is refused for crossing itself.
-- A straight line can be closed, into a ring that goes there and back.
+- If pairs of ends are equally near, the tie goes to the first line's last point, and then to the second
+  line's first point. Only that pair is tried, even if it would cross and another wouldn't.
+- The joined line runs the way that the first did, and the second is turned round if need be. If both
+  pairs of ends meet, it's a ring.
+- Ends that meet are listed once. Otherwise a straight leg goes between them, and a point that lies on
+  it isn't listed.
+- A line is closed by a leg from its last point to its first, so a straight one becomes a ring that goes
+  there and back.
+- An id that's missing or is a ring's refuses the join before any crossing does, and the first such id
+  is named. If one of the two lines would cross the other, the joined line crosses itself.
 
 ### Queries
 - Points that are all on one line make no triangles, contours or volume, but have heights and cross

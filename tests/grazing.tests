@@ -85,6 +85,13 @@ test "a line that's near one side and then another doesn't graze" {
     == [raised([(0, 0), (20_000, 6000)]), raised([(80_000, 24_001), (100_000, 30_001)])]
 }
 
+test "three corners along a lip spare it, if they're 2 mm short of it or on its own points" {
+  surveyed: List<Xy> = [(0, 0), (20_000, 6000), (50_000, 15_000), (80_000, 24_000), lip()[1]]
+  (line, shift) = each((lip(), 2), (surveyed, 0))
+  corners = strip(6000 + shift, 24_000 + shift)
+  expect_unchanged(slope([line]), corners[..1] + area([(50_000, 15_000 + shift)]) + corners[1..])
+}
+
 test "a line that goes in exactly 1 mm from a side doesn't graze, and one that's nearer does" {
   corners = area([(20_000, 0), (80_000, 0), (80_000, 40_000), (20_000, 40_000)])
   line = level([(10_000, 1), (20_000, 1), (50_000, 0), (50_000, -10_000)])
