@@ -144,6 +144,10 @@ fn Surface.add_pieces(edit self, plan: Plan) -> List<RemovedLine> {
 // Adds breaklines through points that the surface already has, and returns their ids.
 fn Surface.add_paths(edit self, paths: [Path]) -> List<Int> {
   claim @has_only_gained_lines(old self)
+  claim result.size == paths.size and every id in result { id > old @last_id }
+  claim every id: Int {
+    result.has(id) or @breaklines.get(id) == (old @breaklines).get(id)
+  }
 
   var ids = List<Int>()
   for path in paths {
