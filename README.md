@@ -120,9 +120,10 @@ replacement.stet.
   `breaklines()` lists every line once.
 - A refused edit changes nothing. An accepted one, other than a replacement, changes no point but
   those in the call.
-- Points are refused only if they're out of range or give one position two heights, and a line only
-  for that, or for being too short or crossing. A join is refused only for crossing, or for an id that's
-  missing or is a ring's. Any line can be removed, and so can any point that no line lists.
+- `add_points` refuses only a number out of range, or two heights at one position. `add_breakline`
+  refuses only those, and a line that's too short or crosses. A join is refused only for crossing, or
+  for an id that's missing or is a ring's. Any line can be removed, and so can any point that no line
+  lists.
 - No breakline crosses an earlier one, and a line that would cross itself can't be added or made by a
   join. A joined line lists both lines' points in order.
 - A breakline keeps its course on the map until it's removed, joined or replaced. No id is used twice.
